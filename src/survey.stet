@@ -1,0 +1,61 @@
+// Reads names from the disk into a Tree as they're asked for. It follows no link and opens no file.
+import file_details
+import io
+import system { FsError }
+import ./tree { Contents, Id, Kind, Tree, join, stamp_of }
+
+pub type Survey {
+  pub readonly tree: Tree,
+  pub readonly gaps: Map<Text, FsError> = Map(),  // the paths that couldn't be read, and why
+  disk: io.Folder,
+  listed: Set<Id> = Set(),
+}
+
+pub type Lookup = found(Id) | missing | unreadable
+
+pub fn Survey.new() -> Survey {
+  disk = io.Folder.open_to_read("/")
+  Survey { tree: Tree(stamp_of(file_details.metadata_of(disk).modified)), disk }
+}
+
+// Finds one name in a folder.
+pub fn Survey.look(edit self, folder: Id, name: Str) -> Lookup {
+  if @tree.child(folder, name) is some(id) { return :found(id) }
+
+  path = join(@tree.nodes[folder].path, name)
+  entry = read_entry(@disk, path[1..]) catch e {
+    @gaps[path] = e.reason
+    return :unreadable
+  }
+
+  (kind, modified) = entry else return :missing
+  :found(@tree.add(folder, name, kind, modified))
+}
+
+fn read_entry(disk: io.Folder, path: Str) -> (Kind, tree.Stamp)? {
+  details = try file_details.metadata_in(disk, path)
+  kind: Kind = match details.kind {
+    :folder => :folder
+    :file =>
+      :file(Contents { device: details.device, inode: details.inode, bytes: u64(details.size) })
+    :link => :link(system.decode_file_name(file_details.link_target_in(disk, path)))
+    :pipe | :socket | :char_device | :block_device | :unknown => :special
+  }
+
+  (kind, stamp_of(details.modified))
+}
+
+// Returns all that's in a folder, by name. If it can't be listed, that's what is known of it.
+pub fn Survey.list(edit self, folder: Id) -> List<Id> {
+  if @listed.add(folder) {
+    path = @tree.nodes[folder].path
+    names = @disk.list_names(path[1..]) catch e {
+      @gaps[path] = e.reason
+      []
+    }
+
+    for name in names { _ = @look(folder, name) }
+  }
+
+  @tree.nodes[folder].children.sorted_by(id => @tree.nodes[id].path[..])
+}

@@ -1,0 +1,58 @@
+// The part of the file system that the survey has seen, held in memory.
+import system { FileTime }
+
+pub type Id = index of Tree.nodes
+
+// Nanoseconds since 1970. A disk can store times that a Moment can't, and cleanups go by those too.
+pub type Stamp = i128
+
+pub fn stamp_of(time: FileTime) -> Stamp {
+  i128(time.seconds) * 1_000_000_000 + time.subsecond_nanos
+}
+
+pub fn stamp_at(moment: Moment) -> Stamp { i128(moment.micros()) * 1000 }
+
+// A file's data, which all of its hard links share.
+pub data Contents { device: Int, inode: Int, bytes: u64 }
+
+pub type Kind = folder | file(Contents) | link(target: Text) | special
+
+// One name in a folder. `path` is absolute and leads through no link. Only the root has no parent.
+pub data Node {
+  path: Text,
+  kind: Kind,
+  modified: Stamp,
+  parent: Id? = none,
+  children: List<Id> = [],
+}
+
+pub fn Node.name(self) -> Str {
+  @path.cut_last('/').1 else panic("a node's path is absolute")
+}
+
+pub type Tree { pub readonly nodes: List<Node>, by_path: Map<Text, Id> }
+
+// Returns a tree that has only the root folder.
+pub fn Tree.new(modified: Stamp) -> Tree {
+  Tree { nodes: [Node { path: "/", kind: :folder, modified }], by_path: Map() }
+}
+
+pub fn Tree.root(self) -> Id { Id.at(@nodes, 0) }
+
+pub fn join(folder: Str, name: Str) -> Text {
+  if folder == "/" { "/{name}" } else { "{folder}/{name}" }
+}
+
+pub fn Tree.child(self, folder: Id, name: Str) -> Id? {
+  @by_path.get(join(@nodes[folder].path, name))
+}
+
+// Adds a name that the folder doesn't have yet.
+pub fn Tree.add(edit self, folder: Id, name: Str, take kind: Kind, modified: Stamp) -> Id {
+  path = join(@nodes[folder].path, name)
+  @nodes.push(Node { path, kind, modified, parent: folder })
+  id = Id.at(@nodes, @nodes.size - 1)
+  @nodes[folder].children.push(id)
+  @by_path[path] = id
+  id
+}
