@@ -1,0 +1,52 @@
+import system { FakeDisk }
+import ./disks { make_file, make_link }
+
+with Fs, Disk, FileInfo, FileControl = FakeDisk.new()
+
+// Returns what the folder "study" needs below /here, sorted.
+fn needs() -> Text {
+  var survey = Survey()
+  study = trace_study(edit survey, "study", "/here/study")
+  paths = study.needs[1..].map(need => "{survey.tree.nodes[need.step].path.trim_prefix("/here/")}")
+  paths.sorted().join(" ")
+}
+
+test "a study needs its own files and each step of its links, and nothing beside them" {
+  make_file("run/t2m")
+  make_file("run/wind")
+  make_link("latest", "run")
+  make_file("study/notes")
+  make_link("study/maps/t2m", "../../latest/t2m")
+  expect needs() == "latest run run/t2m study study/maps study/maps/t2m study/notes"
+}
+
+test "a link to a folder needs all that's in it, and where its links lead" {
+  make_file("grid")
+  make_file("run/surface/t2m")
+  make_link("run/grid", "../grid")
+  make_link("study/run", "../run")
+  expect needs() == "grid run run/grid run/surface run/surface/t2m study study/run"
+}
+
+test "a folder that's passed through first is still entered when a link ends there" {
+  make_file("run/t2m")
+  make_file("run/wind")
+  make_link("study/a", "../run/t2m")
+  make_link("study/b", "../run")
+  expect needs() == "run run/t2m run/wind study study/a study/b"
+}
+
+test "folders that link to each other are each entered once" {
+  make_link("study/other", "../other")
+  make_link("other/back", "../study")
+  expect needs() == "other other/back study study/other"
+}
+
+test "a link that dangles deep down is blamed on the study's own link" {
+  make_link("run/grid", "../gone")
+  make_link("study/run", "../run")
+  var survey = Survey()
+  [dangling] = trace_study(edit survey, "study", "/here/study").dangling else panic("expected one")
+  expect dangling.fault == :missing("/here/gone")
+  expect dangling.through is some(link) and survey.tree.nodes[link].path == "/here/study/run"
+}
