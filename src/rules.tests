@@ -1,0 +1,59 @@
+import ./disks { at }
+
+fn read(text: Str) -> Rules { parse(text, "/site/etc", Zone.new_utc()) }
+
+fn complaint(text: Str) -> Text {
+  _ = read(text) catch e { return "{e.line}: {e.message}" }
+  ""
+}
+
+test "a cleanup has its line, policy and options" {
+  rules = read("""
+    # Scratch space
+    clean /radar/*.h5 at @daily age 14d only files
+
+    clean '../model runs/*' by name keep 8 at "30 2 * * *"  # nightly
+    """)
+  [radar, runs] = rules.cleanups else panic("expected two")
+  expect radar.line == 2 and radar.policy == :remove_at(24h * 14) and radar.only == :files
+  expect radar.pattern.parts == [:exact("radar"), :wild(["*.h5"])] and radar.order == :time
+  expect runs.line == 4 and runs.policy == :keep_newest(8) and runs.order == :name
+  expect runs.pattern.parts == [:exact("site"), :exact("model runs"), :wild(["*"])]
+}
+
+test "a zone covers the lines after it, and its clocks change" {
+  rule = `clean x at "30 2 * * *" keep 1`
+  rules = read("{rule}\nzone America/Denver\n{rule}")
+  times = rules.cleanups.map(
+    each => each.schedule.between(at("2027-03-13 02:30"), at("2027-03-16 02:30"))
+  )
+  expect times[0] == [at("2027-03-14 02:30"), at("2027-03-15 02:30")]
+  expect times[1] == [at("2027-03-13 09:30"), at("2027-03-14 09:00"), at("2027-03-15 08:30")]
+}
+
+test "each mistake is named, with its line" {
+  expect complaint("\nclean 'x") == "2: a quote isn't closed"
+  expect complaint(each("purge x", "clean", "zone")).starts_with("1: expected `clean")
+  expect complaint("zone Mars") == "1: there's no time zone Mars"
+  expect complaint("clean x keep 1") == "1: `at` is missing"
+  expect complaint("clean x keep 1 at noon")
+    == "1: `at` takes five cron fields in quotes, not `noon`"
+  expect complaint("clean x at @daily {each("", "age 1d keep 1")}")
+    == "1: a cleanup needs either `age` or `keep`"
+  expect complaint("clean x keep") == "1: `keep` needs a value"
+  expect complaint("clean x keep 1 keep 2") == "1: `keep` is given twice"
+  expect complaint("clean x kept 1") == "1: `kept` isn't one of at, age, keep, by, only, hidden"
+  expect complaint("clean x keep {each("-1", "few", "9".repeat(30))}")
+    .starts_with("1: `keep` takes")
+  expect complaint("clean x age {each("-1d", "14", "999999y")}").starts_with("1: `age` takes")
+  expect complaint("clean x age 1d by name") == "1: `by name` goes with `keep`"
+  expect complaint("clean x/../y keep 1") == "1: `..` can only come at the start of a path"
+  expect complaint("clean {each("/", ".", "''")} keep 1") == "1: the path names nothing"
+  expect complaint("clean [[:x:]] keep 1") == "1: [[:x:]] isn't a valid pattern"
+}
+
+test "a damaged line is read or refused" (position: u8, inserted: Text) {
+  line = `clean ../a/**/*.{nc,h5} at "0 */6 * * mon" keep 3 by name hidden yes`
+  cut = Int(position) % line.size
+  _ = complaint("{line[..cut]}{inserted}{line[cut + 1..]}")
+}
