@@ -19,6 +19,12 @@ pub fn follow(edit survey: Survey, from: Id, path: Str) -> Chain {
   Chain { steps, end }
 }
 
+// Returns the folder that a name leads to, or none if it leads to anything else.
+pub fn enter(edit survey: Survey, from: Id, name: Str) -> Id? {
+  :reached(id) = follow(edit survey, from, name).end else return none
+  if survey.tree.nodes[id].kind is :folder { id } else { none }
+}
+
 fn walk(edit survey: Survey, from: Id, path: Str, edit steps: List<Id>) -> End {
   var at = if path.starts_with("/") { survey.tree.root() } else { from }
   var pending = names_last_first(path), links = 0

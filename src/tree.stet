@@ -56,3 +56,8 @@ pub fn Tree.add(edit self, folder: Id, name: Str, take kind: Kind, modified: Sta
   @by_path[path] = id
   id
 }
+
+pub fn Tree.set_modified(edit self, id: Id, modified: Stamp) { @nodes[id].modified = modified }
+
+// Frees a node's name. The node stays, even among its parent's children, so that its Id is valid.
+pub fn Tree.free_name(edit self, id: Id) { _ = @by_path.swap_remove(@nodes[id].path) }

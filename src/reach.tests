@@ -1,0 +1,41 @@
+import system { FakeDisk }
+import zone { Zone }
+import ./disks { make_file, make_folder, make_link }
+
+with Fs, Disk, FileInfo, FileControl = FakeDisk.new()
+
+// Returns the paths below /here that a cleanup with this pattern and these options can remove.
+fn candidates(rule: Str) -> Text {
+  var survey = Survey(), paths = List<Text>()
+  cleanups = rules.parse("clean {rule} at @daily keep 1", "/here", Zone.new_utc()).cleanups
+  reach = explore(edit survey, cleanups)
+  for id: Id, node in survey.tree.nodes {
+    for _ in reach.cleanups_of(survey.tree, id) { paths.push(node.path.trim_prefix("/here/")) }
+  }
+
+  paths.sorted().join(" ")
+}
+
+test "a cleanup can be limited to one kind" {
+  make_file("model/file")
+  make_folder("model/folder")
+  make_link("model/link", "folder")
+  expect candidates("model/*") == "model/file model/folder model/link"
+  expect candidates("model/* only files") == "model/file"
+  expect candidates("model/* only folders") == "model/folder"
+  expect candidates("model/* only links") == "model/link"
+}
+
+test "a pattern leads through links as the shell's does, but two stars don't" {
+  make_file("disk2/gfs/run")
+  make_link("model/gfs", "../disk2/gfs")
+  expect candidates(each("model/gfs/*", "model/*/run")) == "disk2/gfs/run"
+  expect candidates("model/**") == "model/gfs"
+}
+
+test "what's reached in two ways is a candidate once" {
+  make_file("model/run/t2m")
+  make_link("model/latest", "run")
+  make_link("model/loop", "loop")
+  expect candidates(each("model/*/t2m", "model/**/**/t2m")) == "model/run/t2m"
+}
