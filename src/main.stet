@@ -1,49 +1,89 @@
-// program [FILE]
+// dangle RULES STUDY...
 //
-// Reads the named file, or standard input if there's none, passes the bytes to the rules module,
-// and writes the result to standard output.
+// Predicts the day on which each case study breaks, as cleanups remove what it links to.
 import cli
+import file_details
 import io
 import system
-import ./sample
+import zone { Zone }
+import ./forecast { Forecast, Request }
+import ./report { Report }
+import ./rules
 
-// Reads a file, and writes the result.
-data Options { file: cli.File? }
+// The survey changes nothing on the disk.
+claim never uses files except [files.read]
 
-Options is cli.Cli { file as "FILE" }
-
-// The ways that a run can fail. Each one holds the message for the user.
-type Failure = read_failed(Text) | write_failed(Text)
-
-// This keeps the whole input in memory. If it may be large, use the reader's `each_line` instead.
-fn read_input(file: cli.File?) -> List<u8> {
-  reader = if file is some(named) { io.reader(named.path()) } else { io.stdin() }
-  reader.read_all()
+// Predicts the day on which each case study breaks, as cleanups remove what it links to.
+data Options {
+  rules: cli.File,   // the cleanup rules and the timetable of runs
+  studies: Studies,  // a folder of links
+  days: Size = 42,   // how many days after today to play
+  now: Text?,        // start from this time, such as 2027-01-07T12:00
+  list: Bool,        // list all that each study loses, and not just the first
 }
 
-// If you add commands that change saved data, have them all save through one function, and check
-// your rules about that data there (`stet doc PROVE-MORE.change`).
-fn run(options: Options) {
-  input = read_input(options.file) catch e { fail Failure.read_failed("{e}") }
-  output = sample.process(input)
-  io.with_stdout(printer => printer(output)) catch e {
-    fail Failure.write_failed("the output is incomplete: {e.text()}")
+type Studies = List<cli.File> where it.size > 0
+
+Options is cli.Cli { rules as "RULES", studies as "STUDY", now as "--now TIME" }
+
+data BadInput { message: Text }
+
+fn read_request(options: Options, local: Zone) -> Request {
+  start = if options.now is some(text) { parse_time(text, local) } else { Clock.now() }
+  day_after = local.to_local(start).date.plus_days(options.days + 1)
+    else fail BadInput { message: "--days goes past the year 9999" }
+
+  text = io.read_text(options.rules.path())
+  folder = io.real_path("{options.rules.setting().parent_folder()}")
+  given = rules.parse(text, folder, local) catch e {
+    fail BadInput { message: "{options.rules.text()}:{e.line}: {e.message}" }
   }
-}
 
-// Prints the message on standard error, with any control characters escaped, and returns the code.
-fn report_error(exit_code: u8, message: Str) -> u8 {
-  io.report(exit_code, "program: {system.unquoted_line(message)}")
-}
-
-fn main() -> u8 {
-  options = cli.read<Options>("program") catch e { return cli.report(e) }
-  run(options) catch failure {
-    return match failure {
-      :read_failed(message) => report_error(2, message)
-      :write_failed(message) => report_error(3, message)
+  for study in options.studies {
+    if file_details.metadata(study.path(), follow: false) is none {
+      fail io.error(study.path(), :missing)
     }
   }
 
-  0
+  Request {
+    rules: given,
+    studies: options.studies.map(study => "{study.text()}"),
+    working_folder: io.real_path("."),
+    start,
+    end: local.start_of_day(day_after),
+  }
+}
+
+fn parse_time(text: Str, local: Zone) -> Moment {
+  parsed = zone.parse_iso8601(text)
+    else fail BadInput { message: "--now takes a time such as 2027-01-07T12:00" }
+  match parsed.moment_in(local) {
+    :unique(at) | :ambiguous(at, _) | :skipped(at, _) => at
+  }
+}
+
+fn exit_code(made: Forecast) -> u8 {
+  if not made.gaps.is_empty() { return 3 }
+  if made.studies.all(study => made.fate(study) is :safe) { 0 } else { 1 }
+}
+
+fn run(options: Options) -> u8 {
+  local = zone.local(system.time_zone()) catch e { fail BadInput { message: "{e}" } }
+  request = read_request(options, local)
+  made = forecast.make(request)
+  text = Report { request, forecast: made, zone: local, lists_all: options.list }.text()
+  io.with_stdout(print => print(text))
+  exit_code(made)
+}
+
+fn main() -> u8 {
+  options = cli.read<Options>("dangle") catch e { return cli.report(e) }
+  run(options) catch e {
+    message = match e {
+      BadInput(bad) => bad.message
+      io.Error(failure) => failure.unquoted()
+    }
+
+    io.report(2, "dangle: {system.unquoted_line(message)}")
+  }
 }

@@ -1,81 +1,129 @@
-// These tests run the real main on a simulated machine. Add your spec's examples here.
-import tasks
-import server/scenarios { CommandResult, check_concurrent, run_command, start_command }
+// These tests run the real main on a simulated machine.
+import server/scenarios { CommandResult, main_host, run_command, write_file }
+import ./disks { make_file, make_folder, make_link, set_modified }
 
-// Runs a test's commands on a machine that starts with these files.
-fn with_tool(scene: fn()) {
-  scenarios.run(main, autostart: false, files: [("in", "a\nb\n")], scene)
-}
-
-// Commands that may run at the same time on the same files. List every command that writes, and one
-// that reads. The test pauses one command at each of its file operations in turn, and runs the
-// other meanwhile. If two runs never share a file, delete this table and its test.
-table Concurrent | arguments: Str {
-  read           | "in"
-}
-
-test "two commands at once act as if one ran after the other" (
-  first: Concurrent,
-  second: Concurrent,
-) with scenarios {
-  // `busy` lists the messages with which a command refuses to run beside another on purpose.
-  with_tool(() => check_concurrent(first.arguments, second.arguments, busy: ["it's busy"]))
-}
-
-// A test like this one suits a command that writes files. It tries a kill, a power loss and a
-// failing disk at each of the command's file operations, and then runs the command again. `reads`
-// are commands that print the state. Without them, it compares the files.
-//
-//   test "whatever fails, the state is the old one or the new one" with scenarios {
-//     with_tool(() => check_all_or_nothing("append in c", reads: ["show c"]))
-//   }
-
-// The generated input uses only a few words, so that the same word often appears more than once.
-table Word | text: Str {
-  a        | "a"
-  b        | "b"
-  blank    | ""
-}
-
-// Replace this with a model of your spec: work out the answer in a slow and obvious way, and
-// compare the whole output.
-test "matches a simple model" (words: List<Word>, ends_with_newline: Bool) with scenarios {
-  var input = words.map(word => word.text).join("\n")
-  if ends_with_newline { input += "\n" }
-  expected = input  // Compute this from `words`, as the spec describes.
-  with_tool(() => {
-    expect run_command("", input: input) == CommandResult { stdout: expected }
+// Runs `scene` on a machine with these rules, and with the files that `build` makes.
+fn with_site(text: Str, build: fn() fails io.Error, scene: fn()) {
+  scenarios.run(main, autostart: false, files: [("rules", text)], () => {
+    main_host().run_function(() => build() catch e { panic("{e}") })
+    scene()
   })
 }
 
-// Changes one byte of a valid input, or truncates the input there. A loop that stops making
-// progress runs into the limits and fails this test.
-test "damaged input doesn't hang the program" (position: u16, new_byte: u8?) {
-  var input = copy "a\nb\n".bytes  // Use an input that has every part of your format in it.
-  index = Int(position) % input.size
-  if new_byte is some(byte) { input[index] = byte } else { input.truncate(index) }
-  _ = tasks.isolated(
-    limits: tasks.Limits { cpu: :total(1s), memory: 1 << 28 },
-    () => sample.process(input).size,
+fn dangle(arguments: Str) -> CommandResult {
+  run_command("--now 2030-01-07T12:00 rules {arguments}")
+}
+
+const radar_rule = `clean radar/* at "30 2 * * *" age 10d`
+
+fn radar_site() {
+  make_file("radar/a", 1500)
+  make_file("radar/b", 20)
+  set_modified("radar/a", "2030-01-01 00:00")
+  set_modified("radar/b", "2030-01-05 00:00")
+  make_link("hail/first", "../radar/b")
+  make_link("hail/second", "../radar/a")
+  make_link("flood/scan", "../radar/b")
+  make_link("old/lost", "../radar/gone")
+  make_link("old/scan", "../radar/b")
+  make_file("calm/notes")
+}
+
+test "the calendar is in order of days, and a shared file counts once in all" with scenarios {
+  with_site(radar_rule, radar_site, () => {
+    expect dangle("calm flood hail old") == CommandResult {
+      exit_code: 1,
+      stdout: """
+        4 studies, played from 2030-01-07 12:00 UTC through 2030-02-18
+
+        Already broken
+          old
+            radar/gone is missing (via old/lost)
+            preserve 20 bytes in 1 file
+
+        Fri 2030-01-11
+          hail
+            2030-01-11 02:30 line 1 removes radar/a (via hail/second)
+            preserve 1,520 bytes (1.5 kB) in 2 files
+
+        Tue 2030-01-15
+          flood
+            2030-01-15 02:30 line 1 removes radar/b (via flood/scan)
+            preserve 20 bytes in 1 file
+
+        Safe through 2030-02-18
+          calm
+
+        In all, preserve 1,520 bytes (1.5 kB) in 2 files
+
+        """,
+    }
+  })
+}
+
+test "--list shows every loss" with scenarios {
+  with_site(radar_rule, radar_site, () => {
+    expect dangle("--list old").stdout.contains("""
+          radar/gone is missing (via old/lost)
+          2030-01-15 02:30 line 1 removes radar/b (via old/scan)
+      """)
+  })
+}
+
+test "all of the last day is played, and no more" with scenarios {
+  with_site(radar_rule, radar_site, () => {
+    expect dangle("--days 3 hail").exit_code == 0
+    expect dangle("--days 4 hail").exit_code == 1
+    write_file("rules", `clean radar/* at "59 23 * * *" age 1d`)
+    expect dangle("--days 0 hail").exit_code == 1
+    write_file("rules", `clean radar/* at @midnight age 1d`)
+    expect dangle("--days 0 hail").exit_code == 0
+  })
+}
+
+fn locked_site() {
+  radar_site()
+  file_details.chmod("radar", 0)
+}
+
+test "nothing is called safe if a folder can't be read" with scenarios {
+  with_site(radar_rule, locked_site, () => {
+    outcome = dangle("hail")
+    expect outcome.exit_code == 3 and not outcome.stdout.contains("Safe")
+    expect outcome.stdout.contains("No break found, but the survey is incomplete\n  hail\n")
+    expect outcome.stdout.contains("\n  radar: access is denied\n")
+  })
+}
+
+fn unlisted_site() {
+  radar_site()
+  file_details.chmod("radar", 0o111)
+}
+
+test "a break is still found in a folder that can be entered but not listed" with scenarios {
+  with_site(radar_rule, unlisted_site, () => {
+    outcome = dangle("hail")
+    expect outcome.exit_code == 3 and outcome.stdout.contains("Fri 2030-01-11\n  hail\n")
+  })
+}
+
+fn refusal(message: Str) -> CommandResult {
+  CommandResult { exit_code: 2, stderr: "dangle: {message}\n" }
+}
+
+test "bad input is refused with 2" with scenarios {
+  with_site(
+    "",
+    () => make_folder("calm"),
+    () => {
+      expect dangle("nothing") == refusal("nothing: no such file or folder")
+      expect run_command("nothing calm") == refusal("nothing: no such file or folder")
+      expect dangle("calm --days 3000000") == refusal("--days goes past the year 9999")
+      expect run_command("rules calm --now soon")
+        == refusal("--now takes a time such as 2027-01-07T12:00")
+      expect dangle("").exit_code == 2 and dangle("calm --days=-1").exit_code == 2
+      write_file("rules", "\nclean x keep 1")
+      expect dangle("calm") == refusal("rules:2: `at` is missing")
+    },
   )
-}
-
-// Write one line for each case. Keep long output in a file:
-// `const expected: [u8] = embed "../test/a.out"`.
-test "the spec's examples, and each exit code" with scenarios {
-  with_tool(() => {
-    expect run_command("in") == CommandResult { stdout: "a\nb\n" }
-    expect run_command("x")
-      == CommandResult { exit_code: 2, stderr: "program: \"x\": no such file or folder\n" }
-    expect run_command("--help").stdout.contains("usage")
-  })
-}
-
-// To choose another code, print with `io.write_stdout`.
-test "a reader that goes away ends the tool with 141" with scenarios {
-  with_tool(() => {
-    process = start_command("in")
-    process.close_output()
-    expect process.wait_for_exit(1m) == 141
-  })
 }

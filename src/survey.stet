@@ -59,3 +59,5 @@ pub fn Survey.list(edit self, folder: Id) -> List<Id> {
 
   @tree.nodes[folder].children.sorted_by(id => @tree.nodes[id].path[..])
 }
+
+pub fn Survey.finish(take self) -> (Tree, Map<Text, FsError>) { (@tree, @gaps) }

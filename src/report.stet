@@ -1,0 +1,134 @@
+// Writes a forecast as a calendar.
+import printf
+import time
+import zone { Zone }
+import ./forecast { Forecast, Request }
+import ./outlook { Loss, Rescue }
+import ./studies { Dangling, Study }
+import ./tree { Id }
+
+pub data Report {
+  request: read Request,
+  forecast: read Forecast,
+  zone: read Zone,
+  lists_all: Bool,  // whether to show all of a study's troubles, or only the first
+}
+
+pub fn Report.text(self) -> Text {
+  sections = [[@heading()], @already_broken()] + @days() + @unbroken() + [@total()]
+
+  // Other people chose the names, so they mustn't add lines or steer the terminal.
+  shown = sections.filter(lines => not lines.is_empty())
+  shown
+    .map(lines => lines.map(line => "{printf.replace_control_chars(line)}\n").join(""))
+    .join("\n")
+}
+
+fn Report.heading(self) -> Text {
+  studies = @forecast.studies.size.with_noun("study", "studies")
+  "{studies}, played from {@zone.format("%F %R %Z", @request.start)} through {@last_day()}"
+}
+
+fn Report.last_day(self) -> time.Date { @zone.to_local(@request.end - 1us).date }
+
+fn section(title: Str, lines: [Text]) -> List<Text> {
+  if lines.is_empty() { [] } else { ["{title}"] + lines.map(line => "  {line}") }
+}
+
+fn Report.already_broken(self) -> List<Text> {
+  var lines = List<Text>()
+  for study in @forecast.studies {
+    if @forecast.fate(study) is :already_broken {
+      lines.append(@study_lines(study, @describe_dangling(study.dangling[0])))
+    }
+  }
+
+  section("Already broken", lines)
+}
+
+// Returns a section for each day on which a study breaks.
+fn Report.days(self) -> List<List<Text>> {
+  var breakages = List<(Moment, List<Text>)>()
+  for study in @forecast.studies {
+    if @forecast.fate(study) is :breaks(first) {
+      breakages.push((first.removal.at, @study_lines(study, @describe_loss(first))))
+    }
+  }
+
+  breakages.sort_by(breakage => breakage.0)
+  var days = Map<Text, List<Text>>()
+  for (at, lines) in breakages {
+    days.get_or_insert(@zone.format("%a %F", at), []).extend(lines)
+  }
+
+  days.map((day, lines) => section(day, lines))
+}
+
+fn Report.unbroken(self) -> List<List<Text>> {
+  var safe = List<Text>(), unknown = List<Text>()
+  for study in @forecast.studies {
+    match @forecast.fate(study) {
+      :safe => safe.push(study.name)
+      :unknown => unknown.push(study.name)
+      :already_broken | :breaks(_) => {}
+    }
+  }
+
+  [
+    section("Safe through {@last_day()}", safe),
+    section("No break found, but the survey is incomplete", unknown),
+    section("Couldn't be read", @forecast.gaps.map((path, reason) => "{@short(path)}: {reason}")),
+  ]
+}
+
+fn Report.study_lines(self, study: Study, first_trouble: Str) -> List<Text> {
+  var lines: List<Text> = if @lists_all { @all_troubles(study) } else { [first_trouble] }
+  var rescue = Rescue()
+  rescue.cover(study, @forecast.playback.tree, @forecast.playback.removals)
+  lines.push("preserve {describe_rescue(rescue)}")
+  section(study.name, lines)
+}
+
+fn Report.all_troubles(self, study: Study) -> List<Text> {
+  losses = outlook.losses(study, @forecast.playback.removals).sorted_by(loss => loss.removal.at)
+  study.dangling.map(each => @describe_dangling(each)) + losses.map(loss => @describe_loss(loss))
+}
+
+fn Report.total(self) -> List<Text> {
+  var rescue = Rescue()
+  for study in @forecast.studies {
+    rescue.cover(study, @forecast.playback.tree, @forecast.playback.removals)
+  }
+
+  ["In all, preserve {describe_rescue(rescue)}"]
+}
+
+fn describe_rescue(rescue: Rescue) -> Text {
+  files = rescue.files.size.with_noun("file", "files")
+  bytes = Int.of(rescue.bytes) else return "{rescue.bytes} bytes in {files}"
+  rounded = if bytes < 1000 { "" } else { " ({printf.format_size(bytes, :decimal)})" }
+  "{bytes.with_noun("byte", "bytes")}{rounded} in {files}"
+}
+
+fn Report.describe_loss(self, loss: Loss) -> Text {
+  when = @zone.format("%F %R", loss.removal.at)
+  "{when} line {loss.removal.line} removes {@path(loss.need.step)}{@blame(loss.need.through)}"
+}
+
+fn Report.describe_dangling(self, dangling: Dangling) -> Text {
+  fault = match dangling.fault {
+    :missing(path) => "{@short(path)} is missing"
+    :not_folder(path) => "{@short(path)} isn't a folder"
+    :too_many_links => "links loop, or there are too many in a row"
+  }
+
+  "{fault}{@blame(dangling.through)}"
+}
+
+fn Report.blame(self, through: Id?) -> Text {
+  if through is some(link) { " (via {@path(link)})" } else { "" }
+}
+
+fn Report.path(self, id: Id) -> Text { @short(@forecast.playback.tree.nodes[id].path) }
+
+fn Report.short(self, path: Str) -> Text { path.trim_prefix("{@request.working_folder}/") }
