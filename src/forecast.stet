@@ -5,6 +5,7 @@ import ./reach
 import ./rules { Rules }
 import ./studies { Study }
 import ./survey { Survey }
+import ./timetable
 import ./tree { join }
 import ./outlook
 
@@ -26,12 +27,13 @@ pub fn make(request: Request) -> Forecast {
   })
 
   explored = reach.explore(edit survey, request.rules.cleanups)
+  arrivals = timetable.arrivals(edit survey, request.rules.runs, request.start, request.end)
 
   (seen, gaps) = survey.finish()
   Forecast {
     studies: traced,
     gaps,
-    playback: playback.play(seen, explored, request.start, request.end),
+    playback: playback.play(seen, explored, arrivals, request.start, request.end),
   }
 }
 

@@ -7,8 +7,9 @@ import io
 import system
 import zone { Zone }
 import ./forecast { Forecast, Request }
+import ./playback { Obstacle }
 import ./report { Report }
-import ./rules
+import ./rules { BadLine }
 
 // The survey changes nothing on the disk.
 claim never uses files except [files.read]
@@ -35,9 +36,7 @@ fn read_request(options: Options, local: Zone) -> Request {
 
   text = io.read_text(options.rules.path())
   folder = io.real_path("{options.rules.setting().parent_folder()}")
-  given = rules.parse(text, folder, local) catch e {
-    fail BadInput { message: "{options.rules.text()}:{e.line}: {e.message}" }
-  }
+  given = rules.parse(text, folder, local)
 
   for study in options.studies {
     if file_details.metadata(study.path(), follow: false) is none {
@@ -81,6 +80,8 @@ fn main() -> u8 {
   run(options) catch e {
     message = match e {
       BadInput(bad) => bad.message
+      BadLine(bad) => "{options.rules.text()}:{bad.line}: {bad.message}"
+      Obstacle(found) => "{options.rules.text()}:{found.line}: {found.path} is in the run's way"
       io.Error(failure) => failure.unquoted()
     }
 

@@ -122,6 +122,8 @@ test "bad input is refused with 2" with scenarios {
       expect run_command("rules calm --now soon")
         == refusal("--now takes a time such as 2027-01-07T12:00")
       expect dangle("").exit_code == 2 and dangle("calm --days=-1").exit_code == 2
+      write_file("rules", "run rules/%d at @daily")
+      expect dangle("calm") == refusal("rules:1: /here/rules is in the run's way")
       write_file("rules", "\nclean x keep 1")
       expect dangle("calm") == refusal("rules:2: `at` is missing")
     },

@@ -2,7 +2,8 @@
 import ./reach { Reach }
 import ./retention { Candidates, Rank }
 import ./rules { Order }
-import ./tree { Id, Node, Tree, stamp_at }
+import ./timetable { Arrival }
+import ./tree { Contents, Id, Kind, Node, Tree, names_in, stamp_at }
 
 // `line` is the line of the rules that's to blame.
 pub data Removal { at: Moment, line: Int }
@@ -14,11 +15,20 @@ pub type Playback {
   candidates: List<Candidates>,  // for each cleanup
 }
 
+type Event = arrival(Size) | cleanup(Size)
+
 // Plays all that's due after `start` and before `end`.
-pub fn play(take tree: Tree, take reach: Reach, start: Moment, end: Moment) -> Playback {
-  var events = List<(Moment, Size)>()
+pub fn play(
+  take tree: Tree,
+  take reach: Reach,
+  arrivals: [Arrival],
+  start: Moment,
+  end: Moment,
+) -> Playback {
+  var events = List<(Moment, Event)>()
+  for index, arrival in arrivals { events.push((arrival.at, :arrival(index))) }
   for index, cleanup in reach.cleanups {
-    for at in cleanup.schedule.between(start, end) { events.push((at, index)) }
+    for at in cleanup.schedule.between(start, end) { events.push((at, :cleanup(index))) }
   }
 
   // The sort is stable, so what's due at the same moment stays in the order above.
@@ -27,8 +37,56 @@ pub fn play(take tree: Tree, take reach: Reach, start: Moment, end: Moment) -> P
   candidates = reach.cleanups.map(_ => Candidates())
   var playback = Playback { tree, reach, candidates }
   for index in 0..playback.tree.nodes.size { playback.enlist(Id.at(playback.tree.nodes, index)) }
-  for (at, cleanup) in events { playback.clean(cleanup, at) }
+  for (at, event) in events {
+    match event {
+      :arrival(index) => playback.land(arrivals[index])
+      :cleanup(index) => playback.clean(index, at)
+    }
+  }
+
   playback
+}
+
+// No study needs a file that doesn't exist yet, so these are never counted.
+const unwritten = Contents { device: 0, inode: 0, bytes: 0 }
+
+fn Playback.land(edit self, arrival: Arrival) {
+  (folder, name) = @make_way(arrival.path, arrival)
+
+  // A run that's being written during the survey is there already, and mustn't count twice.
+  if @tree.child(folder, name) is some(begun) { return @touch(begun, arrival.at) }
+
+  kind: Kind = match arrival.output {
+    :folder => :folder
+    :file => :file(unwritten)
+  }
+
+  _ = @create(folder, name, kind, arrival.at)
+}
+
+// A run on this line of the rules can't land, because of what's at `path`.
+pub data Obstacle { line: Int, path: Text }
+
+// Makes the folders above a path, as `mkdir -p` does. Returns the last of them, and the last name.
+fn Playback.make_way(edit self, path: Str, arrival: Arrival) -> (Id, Text) {
+  var names = names_in(path), folder = @tree.root()
+  last = names.pop() else panic("the rules refuse a path that names nothing")
+  for name in names {
+    folder = @tree.child(folder, name) else @create(folder, name, :folder, arrival.at)
+    if @tree.nodes[folder].kind is not :folder {
+      fail Obstacle { line: arrival.line, path: @tree.nodes[folder].path }
+    }
+  }
+
+  (folder, last)
+}
+
+fn Playback.create(edit self, folder: Id, name: Str, take kind: Kind, at: Moment) -> Id {
+  id = @tree.add(folder, name, kind, stamp_at(at))
+  if @tree.nodes[id].kind is :folder { @reach.extend_into(@tree, id) }
+  @enlist(id)
+  @touch(folder, at)
+  id
 }
 
 // As with `ls | tail | xargs rm -r`, all that goes is chosen before any of it is removed.

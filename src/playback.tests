@@ -14,7 +14,8 @@ fn removed(text: Str) -> List<Text> {
   var survey = Survey()
   _ = studies.trace_study(edit survey, "everything", "/here")
   found = reach.explore(edit survey, given.cleanups)
-  playback = play(survey.tree, found, start, end)
+  arrivals = timetable.arrivals(edit survey, given.runs, start, end)
+  playback = play(survey.tree, found, arrivals, start, end)
   lines = playback.removals.filter_map((id, removal) => {
     node = try survey.tree.nodes.get(Int(id))
     "{node.path.trim_prefix("/here/")} {zone.format("%-d", removal.at)}"
@@ -78,4 +79,53 @@ test "the newest can be chosen by name" {
   dated_folder("b", "2027-01-01 00:00")
   expect removed("clean * at @daily keep 1") == ["b 8"]
   expect removed("clean * at @daily keep 1 by name") == ["a 8"]
+}
+
+const keep_three = `clean gfs/* at "0 6 * * *" keep 3`
+
+fn make_three_runs() {
+  for day in 5..=7 { dated_folder("gfs/0{day}", "2027-01-0{day} 00:00") }
+}
+
+test "runs still to come push the old ones out" {
+  make_three_runs()
+  expect removed(keep_three).is_empty()
+  expect removed("{keep_three}\nrun gfs/%d at @daily") == ["gfs/05 8", "gfs/06 9", "gfs/07 10"]
+}
+
+test "a run counts from when it lands, even at the cleanup's own minute" {
+  make_three_runs()
+  expect removed("{keep_three}\nrun gfs/%d at @daily delay 6h")[0] == "gfs/05 8"
+  expect removed("{keep_three}\nrun gfs/%d at @daily delay 6h1s")[0] == "gfs/05 9"
+}
+
+test "a run that began before the survey lands once, whether or not its folder is there" {
+  for day in 4..=each(6, 7) { dated_folder("gfs/0{day}", "2027-01-0{day} 00:00") }
+  expect removed("{keep_three}\nrun gfs/%d at @daily delay 13h")[..3]
+    == ["gfs/04 8", "gfs/05 9", "gfs/06 10"]
+}
+
+test "a run with a future date holds a place until it's overtaken" {
+  make_three_runs()
+  set_modified("gfs/05", "2027-01-20 12:00")
+  expect removed("{keep_three}\nrun gfs/%d at @daily") == ["gfs/05 23", "gfs/06 8", "gfs/07 9"]
+}
+
+test "runs count when they land in new folders, behind a link" {
+  dated_file("disk2/07/00.nc", "2027-01-07 00:00")
+  make_link("gfs", "disk2")
+  run = `/%d/%H.nc at "0 0,12 * * *" as file`
+  clean = `/*/*.nc at "0 6 * * *" keep 3 only files`
+  expect removed("run {each("gfs", "disk2")}{run}\nclean {each("gfs", "disk2")}{clean}")
+    == ["disk2/07/00.nc 9"]
+}
+
+test "a folder that runs keep landing in never gets old" {
+  dated_folder("gfs", "2020-01-01 00:00")
+  expect removed("clean gfs at @daily age 2d\nrun gfs/%d at @daily").is_empty()
+}
+
+test "a timetable that can't be kept is refused" {
+  make_link("gfs", "unmounted")
+  expect removed("run gfs/%d at @daily") fails Obstacle { line: 1, path: "/here/gfs" }
 }

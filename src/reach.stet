@@ -39,6 +39,13 @@ fn Reach.explore_one(edit self, edit survey: Survey, cleanup: Size) {
   }
 }
 
+// Lets the cleanups look in a folder that a run has just made.
+pub fn Reach.extend_into(edit self, tree: Tree, folder: Id) {
+  for progress in @progress_at(tree, folder) {
+    if not @is_match(progress) { _ = @mark(tree.nodes[folder].path, progress) }
+  }
+}
+
 // Returns false if that was known.
 fn Reach.mark(edit self, folder: Str, progress: Progress) -> Bool {
   edit known = @folders.get_or_insert(folder, [])

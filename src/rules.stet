@@ -5,8 +5,9 @@ import tzdata
 import zone { Cron, Zone }
 import ./patterns { Pattern }
 import ./retention { Age, Policy }
+import ./tree { names_in }
 
-pub data Rules { cleanups: List<Cleanup> = [] }
+pub data Rules { cleanups: List<Cleanup> = [], runs: List<Run> = [] }
 
 pub data Cleanup {
   line: Int,
@@ -21,6 +22,23 @@ pub data Cleanup {
 pub type Order = time | name
 
 pub type Only = files | folders | links
+
+// A line of the timetable. A run is named for its cycle, which is when `schedule` is due, and lands
+// `delay` later. Its path is the strftime pattern `template`, below the folder `base`.
+pub data Run {
+  line: Int,
+  base: List<Text>,
+  template: Text,
+  schedule: Schedule,
+  delay: Duration,
+  output: Output,
+}
+
+pub type Output = folder | file
+
+pub fn Run.names_at(self, cycle: Moment) -> List<Text> {
+  @base + names_in(@schedule.zone.format(@template, cycle))
+}
 
 pub data Schedule { cron: Cron, zone: Zone }
 
@@ -57,7 +75,8 @@ fn Reader.read(edit self, line: Int, text: Str) {
     [] => {}
     ["zone", name] => @zone = tzdata.load(name) else fail mistake("there's no time zone {name}")
     ["clean", path, ..] => @rules.cleanups.push(@cleanup(line, path, Options.of(words[2..])))
-    else => fail mistake("expected `clean PATTERN ...` or `zone NAME`")
+    ["run", path, ..] => @rules.runs.push(@run(line, path, Options.of(words[2..])))
+    else => fail mistake("expected `clean PATTERN ...`, `run PATH ...` or `zone NAME`")
   }
 }
 
@@ -84,6 +103,25 @@ fn Reader.cleanup(self, line: Int, path: Str, options: Options) -> Cleanup {
 
 type Answer = yes | no
 
+fn Reader.run(self, line: Int, path: Str, options: Options) -> Run {
+  options.allow_only(["at", "delay", "as"])
+  (base, written) = @locate(path)
+
+  // %.f writes nothing on a whole second, so a name can vanish or turn into dots.
+  if written.any(name => zone.format(name, Moment.epoch()) is "" | "." | "..") {
+    fail mistake("the path names nothing")
+  }
+
+  Run {
+    line,
+    base,
+    template: written.join("/"),
+    schedule: @schedule(options),
+    delay: options.duration("delay") else 0s,
+    output: options.get("as", "folder or file", word => Output.from_name(word)) else Output.folder,
+  }
+}
+
 fn Reader.schedule(self, options: Options) -> Schedule {
   cron = options.get("at", "five cron fields in quotes", text => Cron.read(text))
   Schedule { cron: cron else fail mistake("`at` is missing"), zone: @zone }
@@ -101,10 +139,6 @@ fn Reader.locate(self, path: Str) -> (List<Text>, List<Text>) {
   if written.has("..") { fail mistake("`..` can only come at the start of a path") }
   if written.is_empty() or path.has(0) { fail mistake("the path names nothing") }
   (base, written)
-}
-
-fn names_in(path: Str) -> List<Text> {
-  path.split('/').map(name => "{name}").filter(name => name != "" and name != ".")
 }
 
 type Options { values: Map<Text, Text> }

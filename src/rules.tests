@@ -57,3 +57,10 @@ test "a damaged line is read or refused" (position: u8, inserted: Text) {
   cut = Int(position) % line.size
   _ = complaint("{line[..cut]}{inserted}{line[cut + 1..]}")
 }
+
+test "a run is named for its cycle, in its own zone" {
+  rules = parse("zone Asia/Tokyo\nrun gfs.%Y%m%d/%H at @hourly delay 4h", "/100%d", Zone.new_utc())
+  expect rules.runs[0].names_at(at("2027-01-07 18:00")) == ["100%d", "gfs.20270108", "03"]
+  expect rules.runs[0].delay == 4h and rules.runs[0].output == :folder
+  expect complaint("run /{each("", ".", "..")}%.f at @daily") == "1: the path names nothing"
+}

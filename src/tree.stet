@@ -43,6 +43,10 @@ pub fn join(folder: Str, name: Str) -> Text {
   if folder == "/" { "/{name}" } else { "{folder}/{name}" }
 }
 
+pub fn names_in(path: Str) -> List<Text> {
+  path.split('/').map(name => "{name}").filter(name => name != "" and name != ".")
+}
+
 pub fn Tree.child(self, folder: Id, name: Str) -> Id? {
   @by_path.get(join(@nodes[folder].path, name))
 }
