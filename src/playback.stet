@@ -51,6 +51,11 @@ pub fn play(
 const unwritten = Contents { device: 0, inode: 0, bytes: 0 }
 
 fn Playback.land(edit self, arrival: Arrival) {
+  @write_run(arrival)
+  if arrival.latest is some(link) { @repoint(link, arrival) }
+}
+
+fn Playback.write_run(edit self, arrival: Arrival) {
   (folder, name) = @make_way(arrival.path, arrival)
 
   // A run that's being written during the survey is there already, and mustn't count twice.
@@ -62,6 +67,18 @@ fn Playback.land(edit self, arrival: Arrival) {
   }
 
   _ = @create(folder, name, kind, arrival.at)
+}
+
+// The old link is removed, as by `ln -sfn`. So a study that leads through it breaks, although it
+// would still open: it would show another day's weather.
+fn Playback.repoint(edit self, link: Str, arrival: Arrival) {
+  (folder, name) = @make_way(link, arrival)
+  if @tree.child(folder, name) is some(replaced) {
+    :link(_) = @tree.nodes[replaced].kind else fail Obstacle { line: arrival.line, path: link }
+    @remove(replaced, Removal { at: arrival.at, line: arrival.line })
+  }
+
+  _ = @create(folder, name, :link(arrival.path), arrival.at)
 }
 
 // A run on this line of the rules can't land, because of what's at `path`.

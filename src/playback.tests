@@ -129,3 +129,14 @@ test "a timetable that can't be kept is refused" {
   make_link("gfs", "unmounted")
   expect removed("run gfs/%d at @daily") fails Obstacle { line: 1, path: "/here/gfs" }
 }
+
+test "the next run replaces a link to the latest one" {
+  make_three_runs()
+  make_link("gfs/latest", "07")
+  expect removed("run gfs/%d at @daily latest gfs/latest") == ["gfs/latest 8"]
+  expect removed("run gfs/%d at @daily latest links/new").is_empty()
+  expect removed("run gfs/%d at @daily latest gfs/07") fails Obstacle {
+    line: 1,
+    path: "/here/gfs/07",
+  }
+}

@@ -32,6 +32,7 @@ pub data Run {
   schedule: Schedule,
   delay: Duration,
   output: Output,
+  latest: List<Text>?,  // the names that lead to a link that each run replaces
 }
 
 pub type Output = folder | file
@@ -104,12 +105,18 @@ fn Reader.cleanup(self, line: Int, path: Str, options: Options) -> Cleanup {
 type Answer = yes | no
 
 fn Reader.run(self, line: Int, path: Str, options: Options) -> Run {
-  options.allow_only(["at", "delay", "as"])
+  options.allow_only(["at", "delay", "as", "latest"])
   (base, written) = @locate(path)
 
   // %.f writes nothing on a whole second, so a name can vanish or turn into dots.
   if written.any(name => zone.format(name, Moment.epoch()) is "" | "." | "..") {
     fail mistake("the path names nothing")
+  }
+
+  var latest: List<Text>? = none
+  if options.values.get("latest") is some(link) {
+    (folder, names) = @locate(link)
+    latest = folder + names
   }
 
   Run {
@@ -119,6 +126,7 @@ fn Reader.run(self, line: Int, path: Str, options: Options) -> Run {
     schedule: @schedule(options),
     delay: options.duration("delay") else 0s,
     output: options.get("as", "folder or file", word => Output.from_name(word)) else Output.folder,
+    latest,
   }
 }
 

@@ -4,8 +4,8 @@ import ./rules { Output, Run }
 import ./survey { Survey }
 import ./tree { join }
 
-// `path` is absolute, with the links that lead to its folder resolved.
-pub data Arrival { at: Moment, line: Int, path: Text, output: Output }
+// `path` and `latest` are absolute, with the links that lead to their folders resolved.
+pub data Arrival { at: Moment, line: Int, path: Text, output: Output, latest: Text? }
 
 // Returns the runs that land after `start` and before `end`, even those that began earlier.
 pub fn arrivals(edit survey: Survey, runs: [Run], start: Moment, end: Moment) -> List<Arrival> {
@@ -13,7 +13,14 @@ pub fn arrivals(edit survey: Survey, runs: [Run], start: Moment, end: Moment) ->
   for run in runs {
     for cycle in run.schedule.between(start - run.delay, end - run.delay) {
       path = settle(edit survey, run.names_at(cycle))
-      found.push(Arrival { at: cycle + run.delay, line: run.line, path, output: run.output })
+      latest = run.latest.map(names => settle(edit survey, names))
+      found.push(Arrival {
+        at: cycle + run.delay,
+        line: run.line,
+        path,
+        output: run.output,
+        latest,
+      })
     }
   }
 
