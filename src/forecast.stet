@@ -6,7 +6,7 @@ import ./rules { Rules }
 import ./studies { Study }
 import ./survey { Survey }
 import ./timetable
-import ./tree { join }
+import ./tree { Id, Stamp, Tree, join, stamp_at }
 import ./outlook
 
 pub data Request {
@@ -17,9 +17,17 @@ pub data Request {
   end: Moment,
 }
 
-pub data Forecast { studies: List<Study>, gaps: Map<Text, FsError>, playback: Playback }
+pub data FutureDate { id: Id, modified: Stamp }
+
+pub data Forecast {
+  studies: List<Study>,
+  gaps: Map<Text, FsError>,
+  future_dates: List<FutureDate>,
+  playback: Playback,
+}
 
 pub fn make(request: Request) -> Forecast {
+  began = Clock.monotonic()
   var survey = Survey()
   traced = request.studies.map(name => {
     path = if name.starts_with("/") { name } else { join(request.working_folder, name) }
@@ -30,11 +38,35 @@ pub fn make(request: Request) -> Forecast {
   arrivals = timetable.arrivals(edit survey, request.rules.runs, request.start, request.end)
 
   (seen, gaps) = survey.finish()
+
+  // What was written while the survey ran isn't from the future.
+  future_dates = dated_after(seen, request.start + (Clock.monotonic() - began))
   Forecast {
     studies: traced,
     gaps,
+    future_dates,
     playback: playback.play(seen, explored, arrivals, request.start, request.end),
   }
+}
+
+fn dated_after(tree: Tree, now: Moment) -> List<FutureDate> {
+  // Each future date is flagged, and no other.
+  claim every index, node in tree.nodes {
+    if node.modified > now.micros() * 1000 {
+      any flag in result { Int(flag.id) == index }
+    }
+  }
+
+  claim every flag in result {
+    flag.modified > now.micros() * 1000 and tree.nodes.get(Int(flag.id))?.modified == flag.modified
+  }
+
+  var flagged = List<FutureDate>()
+  for id: Id, node in tree.nodes {
+    if node.modified > stamp_at(now) { flagged.push(FutureDate { id, modified: node.modified }) }
+  }
+
+  flagged
 }
 
 pub fn Forecast.fate(self, study: Study) -> outlook.Fate {

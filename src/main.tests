@@ -129,3 +129,24 @@ test "bad input is refused with 2" with scenarios {
     },
   )
 }
+
+fn skewed_site() {
+  radar_site()
+  set_modified("radar/b", "2030-02-01 00:00")
+  last = system.FileTime.from_seconds(each(253_402_300_800, Int.max_value()))
+  file_details.set_times("radar/a", last, last)
+}
+
+test "future dates are flagged, and aged as they stand" with scenarios {
+  with_site(radar_rule, skewed_site, () => {
+    calendar = dangle("hail").stdout
+    expect calendar.contains("Mon 2030-02-11\n  hail\n")
+    expect calendar.contains("""
+      Dated in the future
+        radar/a is dated after the year 9999, and stays through 2030-02-18
+        radar/b is dated 2030-02-01 00:00, and line 1 removes it on 2030-02-11
+
+      In all
+      """)
+  })
+}

@@ -5,7 +5,7 @@ import zone { Zone }
 import ./forecast { Forecast, Request }
 import ./outlook { Loss, Rescue }
 import ./studies { Dangling, Study }
-import ./tree { Id }
+import ./tree { Id, Stamp }
 
 pub data Report {
   request: read Request,
@@ -15,7 +15,7 @@ pub data Report {
 }
 
 pub fn Report.text(self) -> Text {
-  sections = [[@heading()], @already_broken()] + @days() + @unbroken() + [@total()]
+  sections = [[@heading()], @already_broken()] + @days() + @unbroken() + [@future_dates(), @total()]
 
   // Other people chose the names, so they mustn't add lines or steer the terminal.
   shown = sections.filter(lines => not lines.is_empty())
@@ -92,6 +92,29 @@ fn Report.study_lines(self, study: Study, first_trouble: Str) -> List<Text> {
 fn Report.all_troubles(self, study: Study) -> List<Text> {
   losses = outlook.losses(study, @forecast.playback.removals).sorted_by(loss => loss.removal.at)
   study.dangling.map(each => @describe_dangling(each)) + losses.map(loss => @describe_loss(loss))
+}
+
+fn Report.future_dates(self) -> List<Text> {
+  lines = @forecast.future_dates.map(flag => {
+    end = match @forecast.playback.removals.get(flag.id) {
+      some(removal) => "line {removal.line} removes it on {@zone.format("%F", removal.at)}"
+      none => "stays through {@last_day()}"
+    }
+
+    "{@path(flag.id)} is dated {@describe_future(flag.modified)}, and {end}"
+  })
+
+  section("Dated in the future", lines.sorted())
+}
+
+fn Report.describe_future(self, modified: Stamp) -> Text {
+  // `format` would show any later time as the last day of 9999.
+  if Moment.checked_from_seconds(Int(modified.floor_div(1_000_000_000))) is some(at)
+      and at.ms() + @zone.offset_at(at).seconds * 1000 <= time.max_millis {
+    return @zone.format("%F %R", at)
+  }
+
+  "after the year 9999"
 }
 
 fn Report.total(self) -> List<Text> {
