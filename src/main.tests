@@ -150,3 +150,22 @@ test "future dates are flagged, and aged as they stand" with scenarios {
       """)
   })
 }
+
+test "rules that look mistyped are pointed out" with scenarios {
+  text = """
+    clean raddar/* at @daily age 10d
+    clean radar/? at @daily keep 5
+    clean radar/* at @daily keep 5
+    clean radar/scan-* at @daily keep 5
+    run radar/scan-%j at @daily as file
+    """
+  with_site(text, radar_site, () => {
+    expect dangle("hail").stdout.contains("""
+      Check these rules
+        line 1 matches nothing
+        line 2 keeps the newest, but matches no run that's to come
+
+      In all
+      """)
+  })
+}

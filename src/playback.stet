@@ -13,6 +13,8 @@ pub type Playback {
   pub readonly removals: Map<Id, Removal> = Map(),
   reach: Reach,
   candidates: List<Candidates>,  // for each cleanup
+  matched: Set<Size> = Set(),    // the cleanups that have had a candidate
+  fed: Set<Size> = Set(),        // those that have had one from a run
 }
 
 type Event = arrival(Size) | cleanup(Size)
@@ -45,6 +47,26 @@ pub fn play(
   }
 
   playback
+}
+
+// A sign of a slip in a cleanup's line, which would make studies look safer than they are.
+pub table Doubt   | message: Str {
+  matches_nothing | "matches nothing"
+  no_new_runs     | "keeps the newest, but matches no run that's to come"
+}
+
+// Returns each doubt with its line.
+pub fn Playback.doubts(self) -> List<(Int, Doubt)> {
+  var found = List<(Int, Doubt)>()
+  for index, cleanup in @reach.cleanups {
+    if not @matched.has(index) {
+      found.push((cleanup.line, :matches_nothing))
+    } else if cleanup.policy is :keep_newest(_) and not @fed.has(index) {
+      found.push((cleanup.line, :no_new_runs))
+    }
+  }
+
+  found
 }
 
 // No study needs a file that doesn't exist yet, so these are never counted.
@@ -102,6 +124,7 @@ fn Playback.create(edit self, folder: Id, name: Str, take kind: Kind, at: Moment
   id = @tree.add(folder, name, kind, stamp_at(at))
   if @tree.nodes[id].kind is :folder { @reach.extend_into(@tree, id) }
   @enlist(id)
+  @fed.extend(@reach.cleanups_of(@tree, id))
   @touch(folder, at)
   id
 }
@@ -140,6 +163,7 @@ fn Playback.touch(edit self, id: Id, at: Moment) {
 
 fn Playback.enlist(edit self, id: Id) {
   for cleanup in @reach.cleanups_of(@tree, id) {
+    @matched.add(cleanup)
     @candidates[cleanup].add(rank(@tree.nodes[id], @reach.cleanups[cleanup].order), id)
   }
 }

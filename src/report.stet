@@ -15,7 +15,10 @@ pub data Report {
 }
 
 pub fn Report.text(self) -> Text {
-  sections = [[@heading()], @already_broken()] + @days() + @unbroken() + [@future_dates(), @total()]
+  sections = [[@heading()], @already_broken()]
+    + @days()
+    + @unbroken()
+    + [@future_dates(), @doubts(), @total()]
 
   // Other people chose the names, so they mustn't add lines or steer the terminal.
   shown = sections.filter(lines => not lines.is_empty())
@@ -115,6 +118,11 @@ fn Report.describe_future(self, modified: Stamp) -> Text {
   }
 
   "after the year 9999"
+}
+
+fn Report.doubts(self) -> List<Text> {
+  lines = @forecast.playback.doubts().map(((line, doubt)) => "line {line} {doubt.message}")
+  section("Check these rules", lines)
 }
 
 fn Report.total(self) -> List<Text> {
