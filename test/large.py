@@ -1,0 +1,51 @@
+#!/usr/bin/env python3
+"""Surveys a large site whose cleanups run every minute, and then a very deep study."""
+import os
+import subprocess
+import sys
+import time
+
+RUNS = 200
+FILES = int(sys.argv[1]) if len(sys.argv) > 1 else 200  # in each run
+START = 3_787_430_400  # 2090-01-07 00:00 UTC
+
+
+def survey(*studies):
+    began = time.monotonic()
+    done = subprocess.run([os.environ["PROGRAM"], "--now", "2090-01-07", "rules", *studies],
+                          capture_output=True, text=True, env={"TZ": "UTC"}, timeout=120)
+    print(f"{time.monotonic() - began:.1f} s")
+    return done
+
+
+with open("rules", "w") as rules:
+    rules.write('run gfs/%s at @hourly\n'
+                f'clean gfs/* at "* * * * *" keep {RUNS}\n'
+                'clean gfs/**/*.nc at "* * * * *" age 200y\n')
+
+for run in range(RUNS):
+    os.makedirs(f"gfs/{run}")
+    for number in range(FILES):
+        with open(f"gfs/{run}/{number}.nc", "wb") as file:
+            file.truncate(1000)
+    os.utime(f"gfs/{run}", (START - RUNS + run,) * 2)
+    os.makedirs(f"cases/{run}")
+    os.symlink(f"../../gfs/{run}", f"cases/{run}/data")
+
+done = survey(*(f"cases/{run}" for run in range(RUNS)))
+assert done.returncode == 1, done
+assert f"In all, preserve {RUNS * FILES * 1000:,} bytes" in done.stdout
+for run in range(RUNS):
+    when = time.strftime("%F %R", time.gmtime(START + (run + 1) * 3600))
+    assert f"{when} line 2 removes gfs/{run} (via cases/{run}/data)" in done.stdout
+
+# This link's path is longer than any that Linux takes in one call.
+top = os.getcwd()
+for name in ["deep"] + ["d" * 200] * 30:
+    os.mkdir(name)
+    os.chdir(name)
+os.symlink(f"{top}/gfs/0", "data")
+os.chdir(top)
+done = survey("deep")
+subprocess.run(["rm", "-r", "deep"], check=True)
+assert done.returncode == 1 and "2090-01-07 01:00 line 2 removes gfs/0 " in done.stdout, done
