@@ -7,7 +7,7 @@ type Sample { tree: Tree, study: Study, removals: Map<Id, Removal> = Map() }
 fn Sample.new() -> Sample { Sample { tree: Tree(0), study: Study { name: "storm" } } }
 
 fn Sample.add(edit self, inode: Int, bytes: u64, removed: Str?) -> Id {
-  kind = tree.Kind.file(Contents { device: 1, inode, bytes })
+  kind = tree.Kind.file(Contents { inode: tree.Inode { device: 1, number: inode }, bytes })
   step = @tree.add(@tree.root(), "{@tree.nodes.size}", kind, 0)
   @study.needs.push(Need { step, through: none })
   if removed is some(when) { @removals[step] = Removal { at: at(when), line: 1 } }

@@ -3,7 +3,7 @@ import ./reach { Reach }
 import ./retention { Candidates, Rank }
 import ./rules { Order }
 import ./timetable { Arrival }
-import ./tree { Contents, Id, Kind, Node, Tree, names_in, stamp_at }
+import ./tree { Contents, Id, Inode, Kind, Node, Tree, names_in, stamp_at }
 
 // `line` is the line of the rules that's to blame.
 pub data Removal { at: Moment, line: Int }
@@ -70,7 +70,7 @@ pub fn Playback.doubts(self) -> List<(Int, Doubt)> {
 }
 
 // No study needs a file that doesn't exist yet, so these are never counted.
-const unwritten = Contents { device: 0, inode: 0, bytes: 0 }
+const unwritten = Contents { inode: Inode { device: 0, number: 0 }, bytes: 0 }
 
 fn Playback.land(edit self, arrival: Arrival) {
   @write_run(arrival)
@@ -138,18 +138,20 @@ fn Playback.clean(edit self, cleanup: Size, at: Moment) {
   }
 }
 
-// Removes a node and all that's below it.
+// Removes a node and all that's below it, from every view.
 fn Playback.remove(edit self, top: Id, removal: Removal) {
-  var pending: List<Id> = [top]
+  parent = @tree.nodes[top].parent else panic("the root is never a candidate")
+  var pending =
+    @tree.views_of(parent).filter_map(view => @tree.child(view, @tree.nodes[top].name()))
   while pending.pop() is some(id) {
     if @removals.has(id) { continue }
     @removals[id] = removal
     @withdraw(id)
     @tree.free_name(id)
-    pending.extend(@tree.nodes[id].children)
+    for view in @tree.views_of(id) { pending.extend(@tree.nodes[view].children) }
   }
 
-  @touch(@tree.nodes[top].parent else panic("the root is never removed"), removal.at)
+  @touch(parent, removal.at)
 }
 
 // Linux sets a folder's time whenever a name is added to it or removed from it, which makes the

@@ -140,3 +140,24 @@ test "the next run replaces a link to the latest one" {
     path: "/here/gfs/07",
   }
 }
+
+test "what's removed goes from every place where it's mounted" {
+  for path in ["disk/run/t2m", "all/run/t2m", "one/wind"] { make_file(path) }
+  var survey = Survey()
+  _ = studies.trace_study(edit survey, "everything", "/here")
+  given = rules.parse("clean disk/run at @daily keep 0", "/here", Zone.new_utc())
+  found = reach.explore(edit survey, given.cleanups)
+
+  // The fake disk has no bind mounts, so these say that two folders are one.
+  var seen = survey.finish().0
+  for number, paths in [["/here/disk", "/here/all"], ["/here/disk/run", "/here/one"]] {
+    for path in paths {
+      index = seen.nodes.find_where(node => node.path == path) else panic("it was surveyed")
+      seen.identify(Id.at(seen.nodes, index), Inode { device: -1, number })
+    }
+  }
+
+  playback = play(seen, found, [], at("2027-01-07 12:00"), at("2027-01-09 00:00"))
+  expect playback.removals.map((id, _) => "{seen.nodes[id].path.trim_prefix("/here/")}").sorted()
+    == ["all/run", "all/run/t2m", "disk/run", "disk/run/t2m", "one/wind"]
+}

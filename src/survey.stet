@@ -2,7 +2,8 @@
 import file_details
 import io
 import system { FsError }
-import ./tree { Contents, Id, Kind, Tree, join, stamp_of }
+import unix { Metadata }
+import ./tree { Contents, Id, Inode, Kind, Tree, join, stamp_of }
 
 pub type Survey {
   pub readonly tree: Tree,
@@ -28,21 +29,24 @@ pub fn Survey.look(edit self, folder: Id, name: Str) -> Lookup {
     return :unreadable
   }
 
-  (kind, modified) = entry else return :missing
-  :found(@tree.add(folder, name, kind, modified))
+  (kind, details) = entry else return :missing
+  id = @tree.add(folder, name, kind, stamp_of(details.modified))
+  if details.kind is :folder { @tree.identify(id, inode_of(details)) }
+  :found(id)
 }
 
-fn read_entry(disk: io.Folder, path: Str) -> (Kind, tree.Stamp)? {
+fn inode_of(details: Metadata) -> Inode { Inode { device: details.device, number: details.inode } }
+
+fn read_entry(disk: io.Folder, path: Str) -> (Kind, Metadata)? {
   details = try file_details.metadata_in(disk, path)
   kind: Kind = match details.kind {
     :folder => :folder
-    :file =>
-      :file(Contents { device: details.device, inode: details.inode, bytes: u64(details.size) })
+    :file => :file(Contents { inode: inode_of(details), bytes: u64(details.size) })
     :link => :link(system.decode_file_name(file_details.link_target_in(disk, path)))
     :pipe | :socket | :char_device | :block_device | :unknown => :special
   }
 
-  (kind, stamp_of(details.modified))
+  (kind, details)
 }
 
 // Returns all that's in a folder, by name. If it can't be listed, that's what is known of it.

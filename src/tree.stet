@@ -12,8 +12,10 @@ pub fn stamp_of(time: FileTime) -> Stamp {
 
 pub fn stamp_at(moment: Moment) -> Stamp { i128(moment.micros()) * 1000 }
 
+pub data Inode { device: Int, number: Int }
+
 // A file's data, which all of its hard links share.
-pub data Contents { device: Int, inode: Int, bytes: u64 }
+pub data Contents { inode: Inode, bytes: u64 }
 
 pub type Kind = folder | file(Contents) | link(target: Text) | special
 
@@ -30,7 +32,14 @@ pub fn Node.name(self) -> Str {
   @path.cut_last('/').1 else panic("a node's path is absolute")
 }
 
-pub type Tree { pub readonly nodes: List<Node>, by_path: Map<Text, Id> }
+// A bind mount shows one folder at several paths. Each of those is a node, and a view of the
+// folder.
+pub type Tree {
+  pub readonly nodes: List<Node>,
+  by_path: Map<Text, Id>,
+  inodes: Map<Id, Inode> = Map(),  // of the folders
+  views: Map<Inode, List<Id>> = Map(),
+}
 
 // Returns a tree that has only the root folder.
 pub fn Tree.new(modified: Stamp) -> Tree {
@@ -59,6 +68,17 @@ pub fn Tree.add(edit self, folder: Id, name: Str, take kind: Kind, modified: Sta
   @nodes[folder].children.push(id)
   @by_path[path] = id
   id
+}
+
+pub fn Tree.identify(edit self, folder: Id, inode: Inode) {
+  @inodes[folder] = inode
+  @views.get_or_insert(inode, []).push(folder)
+}
+
+// Returns every view of a folder, including this one.
+pub fn Tree.views_of(self, folder: Id) -> List<Id> {
+  inode = @inodes.get(folder) else return [folder]
+  @views[inode]
 }
 
 pub fn Tree.set_modified(edit self, id: Id, modified: Stamp) { @nodes[id].modified = modified }
