@@ -94,7 +94,12 @@ fn Reader.cleanup(self, line: Int, path: Str, options: Options) -> Cleanup {
   order = options.get("by", "time or name", word => Order.from_name(word)) else Order.time
   if order is :name and policy is :remove_at(_) { fail mistake("`by name` goes with `keep`") }
 
-  only = options.get("only", "files, folders or links", word => Only.from_name(word))
+  var only = options.get("only", "files, folders or links", word => Only.from_name(word))
+  if path.ends_with("/") {
+    if only is some(:files | :links) { fail mistake("a final slash matches only folders") }
+    only = :folders
+  }
+
   hidden = options.get("hidden", "yes or no", word => Answer.from_name(word))
   (base, written) = @locate(path)
   pattern = Pattern.parse(base, written, matches_hidden: hidden == :yes)

@@ -64,3 +64,8 @@ test "a run is named for its cycle, in its own zone" {
   expect rules.runs[0].delay == 4h and rules.runs[0].output == :folder
   expect complaint("run /{each("", ".", "..")}%.f at @daily") == "1: the path names nothing"
 }
+
+test "a final slash limits a pattern to folders" {
+  expect read("clean gfs/*/ at @daily keep 1").cleanups[0].only == :folders
+  expect complaint("clean gfs/*/ keep 1 only files") == "1: a final slash matches only folders"
+}
