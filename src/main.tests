@@ -39,6 +39,7 @@ test "the calendar is in order of days, and a shared file counts once in all" wi
         Already broken
           old
             radar/gone is missing (via old/lost)
+            2030-01-15 02:30 line 1 removes radar/b (via old/scan)
             preserve 20 bytes in 1 file
 
         Fri 2030-01-11
@@ -63,6 +64,10 @@ test "the calendar is in order of days, and a shared file counts once in all" wi
 
 test "--list shows every loss" with scenarios {
   with_site(radar_rule, radar_site, () => {
+    expect dangle("--list hail").stdout.contains("""
+          2030-01-11 02:30 line 1 removes radar/a (via hail/second)
+          2030-01-15 02:30 line 1 removes radar/b (via hail/first)
+      """)
     expect dangle("--list old").stdout.contains("""
           radar/gone is missing (via old/lost)
           2030-01-15 02:30 line 1 removes radar/b (via old/scan)

@@ -27,15 +27,17 @@ pub fn fate(study: Study, removals: Map<Id, Removal>, has_gaps: Bool) -> Fate {
   }
 
   if not study.dangling.is_empty() { return :already_broken }
-  if losses(study, removals).min_by(loss => loss.removal.at) is some(first) {
-    return :breaks(first)
-  }
+  if first_loss(study, removals) is some(first) { return :breaks(first) }
 
   if has_gaps { :unknown } else { :safe }
 }
 
 spec fn loses_anything(study: Study, removals: Map<Id, Removal>) -> Bool {
   any need in study.needs { removals.has(need.step) }
+}
+
+pub fn first_loss(study: Study, removals: Map<Id, Removal>) -> Loss? {
+  losses(study, removals).min_by(loss => loss.removal.at)
 }
 
 pub fn losses(study: Study, removals: Map<Id, Removal>) -> List<Loss> {

@@ -41,9 +41,15 @@ fn section(title: Str, lines: [Text]) -> List<Text> {
 fn Report.already_broken(self) -> List<Text> {
   var lines = List<Text>()
   for study in @forecast.studies {
-    if @forecast.fate(study) is :already_broken {
-      lines.append(@study_lines(study, @describe_dangling(study.dangling[0])))
+    if @forecast.fate(study) is not :already_broken { continue }
+
+    // What's left of it may still be worth saving, so say how long there is.
+    var troubles: List<Text> = [@describe_dangling(study.dangling[0])]
+    if outlook.first_loss(study, @forecast.playback.removals) is some(next) {
+      troubles.push(@describe_loss(next))
     }
+
+    lines.append(@study_lines(study, troubles))
   }
 
   section("Already broken", lines)
@@ -54,7 +60,7 @@ fn Report.days(self) -> List<List<Text>> {
   var breakages = List<(Moment, List<Text>)>()
   for study in @forecast.studies {
     if @forecast.fate(study) is :breaks(first) {
-      breakages.push((first.removal.at, @study_lines(study, @describe_loss(first))))
+      breakages.push((first.removal.at, @study_lines(study, [@describe_loss(first)])))
     }
   }
 
@@ -84,8 +90,8 @@ fn Report.unbroken(self) -> List<List<Text>> {
   ]
 }
 
-fn Report.study_lines(self, study: Study, first_trouble: Str) -> List<Text> {
-  var lines: List<Text> = if @lists_all { @all_troubles(study) } else { [first_trouble] }
+fn Report.study_lines(self, study: Study, take first_troubles: List<Text>) -> List<Text> {
+  var lines = if @lists_all { @all_troubles(study) } else { first_troubles }
   var rescue = Rescue()
   rescue.cover(study, @forecast.playback.tree, @forecast.playback.removals)
   lines.push("preserve {describe_rescue(rescue)}")
