@@ -17,3 +17,24 @@
 5. The bytes that I'm told to preserve cover every file that my study would lose, each once.
 6. If the survey couldn't see something, it says so, and calls no study safe.
 7. The survey changes nothing on my disk.
+
+## Other rules
+- A study needs its own folder and those above it. A link to a folder needs all that's in that
+  folder at the survey, and where its links lead. A hard link doesn't need the file's other names.
+- A study with a link that dangles, even deep in a linked folder, is already broken and gets no day.
+- Pointing a `latest` link at a new run removes the old link, so it breaks a study that uses it.
+- Sizes are files' lengths, even if they're sparse. Folders and links count for no bytes, so a study
+  that loses only a link has 0 bytes to preserve.
+- Age goes by the time of modification, and a link's by its own. Adding a name to a folder or
+  removing one makes the folder new again, as on Linux.
+- At the same moment, runs land first, and then cleanups run in the order of their lines. What's due
+  exactly at the start has already happened.
+- A run whose path is already there is given the new time, and doesn't count twice. One that can't
+  land, because a file or a dangling link is in its way, is bad input.
+- Paths in the rules lead through links as those stand at the survey, for all the days played. `**`
+  follows no link. A match counts once, under its real path, however it's reached.
+- A removal is seen through every bind mount of its folder. A new run is seen only at its own path.
+- Every cleanup is taken to succeed, whatever the permissions.
+- Future dates are flagged on all that the survey sees: what studies need, and what's in the folders
+  that cleanups look in. Neither they nor doubts about the rules change the exit code.
+- `--now` takes the tree as it stands, and plays nothing before that time.
