@@ -36,5 +36,5 @@
 - A removal is seen through every bind mount of its folder. A new run is seen only at its own path.
 - Every cleanup is taken to succeed, whatever the permissions.
 - Future dates are flagged on all that the survey sees: what studies need, and what's in the folders
-  that cleanups look in. Neither they nor doubts about the rules change the exit code.
+  that wildcards search. Neither they nor doubts about the rules change the exit code.
 - `--now` takes the tree as it stands, and plays nothing before that time.
