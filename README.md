@@ -59,7 +59,8 @@ couldn't be read, and cleanups that look mistyped.
 
 ## The rules file
 Each line is `clean PATTERN`, `run PATH` or `zone NAME`, and the first two go on with options.
-Quotes and `#` comments are as in the shell. A relative path starts at the file's folder.
+Quotes and `#` comments are as in the shell. A relative path starts at the folder that really holds
+the file, even if you name the file by a link.
 
 **`clean PATTERN`** removes matches, with all that's in them. A pattern can have `*`, `?`, `[a-z]`,
 `{a,b}` and `**`.

@@ -35,8 +35,7 @@ fn read_request(options: Options, local: Zone) -> Request {
     else fail BadInput { message: "--days goes past the year 9999" }
 
   text = io.read_text(options.rules.path())
-  folder = io.real_path("{options.rules.setting().parent_folder()}")
-  given = rules.parse(text, folder, local)
+  given = rules.parse(text, folder_of(options.rules), local)
 
   for study in options.studies {
     if file_details.metadata(study.path(), follow: false) is none {
@@ -51,6 +50,15 @@ fn read_request(options: Options, local: Zone) -> Request {
     start,
     end: local.start_of_day(day_after),
   }
+}
+
+// Returns the folder that really holds a file, even if it's named by a link in another one.
+fn folder_of(file: cli.File) -> Text {
+  // A pipe, as from `<(...)`, may have no real path.
+  if io.stat(file.path())?.kind != :file { return io.real_path("{file.setting().parent_folder()}") }
+
+  real = io.real_path(file.path())
+  "{real.cut_last('/').0}/"
 }
 
 fn parse_time(text: Str, local: Zone) -> Moment {

@@ -174,3 +174,16 @@ test "rules that look mistyped are pointed out" with scenarios {
       """)
   })
 }
+
+fn linked_rules_site() {
+  radar_site()
+  make_link("etc/rules", "../rules")
+  make_file("etc/radar/decoy")
+}
+
+test "rules mean the same through a link in another folder" with scenarios {
+  with_site(radar_rule, linked_rules_site, () => {
+    outcome = run_command("--now 2030-01-07T12:00 etc/rules hail")
+    expect outcome.exit_code == 1 and outcome == dangle("hail")
+  })
+}

@@ -45,6 +45,14 @@ expect_text out 'Tue 2090-01-10'
 # Paths in the rules start at their file, and a study's at the working folder.
 (cd hail && expect_exit 1 "$PROGRAM" --now 2090-01-07 ../rules .)
 
+# That's the file itself, and not a link to it. Rules can come down a pipe too.
+mkdir etc
+ln -s ../rules etc/rules
+expect_exit 1 "$PROGRAM" --now 2090-01-07 etc/rules hail
+expect_exit 1 "$PROGRAM" --now 2090-01-07 /dev/stdin hail < rules
+echo "clean '$PWD/radar/*' at @daily age 10d" |
+  expect_exit 1 "$PROGRAM" --now 2090-01-07 /dev/stdin hail
+
 expect_exit 2 "$PROGRAM" rules missing
 expect_text err 'no such file or folder'
 
