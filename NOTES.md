@@ -8,6 +8,8 @@
   `ls -t` chooses the other.
 - **Is a file that is exactly as old as the limit removed?** Taken to be so, since a real job starts
   a moment after its minute.
+- **Should a rule that looks mistyped change the exit code?** Taken not to, since a right rule can
+  match nothing today, as one for scratch files may. So a script that reads only the code misses it.
 
 ## What must always hold
 1. My study is never called safe if a file, folder or link on the way to its data is going to go.
@@ -37,4 +39,7 @@
 - Every cleanup is taken to succeed, whatever the permissions.
 - Future dates are flagged on all that the survey sees: what studies need, and what's in the folders
   that wildcards search. Neither they nor doubts about the rules change the exit code.
+- A rule is pointed out if its time never comes, if it's a cleanup that matches nothing on the disk
+  or keeps the newest of what no run adds to, or if it's a run whose `latest` link leads nowhere or
+  whose folder, up to the first `%`, isn't there. It's still played as written.
 - `--now` takes the tree as it stands, and plays nothing before that time.

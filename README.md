@@ -55,7 +55,7 @@ In all, preserve 1,258,291,200 bytes (1.3 GB) in 3 files
 ```
 
 The report also lists studies that are safe or already broken, whatever is dated in the future or
-couldn't be read, and cleanups that look mistyped.
+couldn't be read, and rules that look mistyped.
 
 ## The rules file
 Each line is `clean PATTERN`, `run PATH` or `zone NAME`, and the first two go on with options.

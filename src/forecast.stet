@@ -1,5 +1,6 @@
 // Surveys the disk, and then plays the rules forward on what was seen.
 import system { FsError }
+import ./doubts { Doubt }
 import ./playback { Playback }
 import ./reach
 import ./rules { Rules }
@@ -23,6 +24,7 @@ pub data Forecast {
   studies: List<Study>,
   gaps: Map<Text, FsError>,
   future_dates: List<FutureDate>,
+  doubts: List<Doubt>,
   playback: Playback,
 }
 
@@ -36,16 +38,20 @@ pub fn make(request: Request) -> Forecast {
 
   explored = reach.explore(edit survey, request.rules.cleanups)
   arrivals = timetable.arrivals(edit survey, request.rules.runs, request.start, request.end)
+  run_doubts = doubts.about_runs(edit survey, request.rules.runs, request.start)
 
   (seen, gaps) = survey.finish()
 
   // What was written while the survey ran isn't from the future.
   future_dates = dated_after(seen, request.start + (Clock.monotonic() - began))
+  played = playback.play(seen, explored, arrivals, request.start, request.end)
+  cleanup_doubts = doubts.about_cleanups(request.rules.cleanups, played, request.start)
   Forecast {
     studies: traced,
     gaps,
     future_dates,
-    playback: playback.play(seen, explored, arrivals, request.start, request.end),
+    doubts: (run_doubts + cleanup_doubts).sorted_by(doubt => doubt.line),
+    playback: played,
   }
 }
 

@@ -169,6 +169,7 @@ test "rules that look mistyped are pointed out" with scenarios {
       Check these rules
         line 1 matches nothing
         line 2 keeps the newest, but matches no run that's to come
+        line 4 matches nothing that's there now, only runs to come
 
       In all
       """)
@@ -185,5 +186,61 @@ test "rules mean the same through a link in another folder" with scenarios {
   with_site(radar_rule, linked_rules_site, () => {
     outcome = run_command("--now 2030-01-07T12:00 etc/rules hail")
     expect outcome.exit_code == 1 and outcome == dangle("hail")
+  })
+}
+
+// These are from the example in README.md.
+const model_rules = """
+  run   gfs/%Y%m%d  at @daily        delay 4h  latest gfs/latest
+  clean gfs/20*     at "30 6 * * *"  keep 7
+  """
+
+fn model_site() {
+  make_file("gfs/20300107/t2m.grib")
+  set_modified("gfs/20300107", "2030-01-07 00:00")
+  make_link("gfs/latest", "20300107")
+  make_link("fog/t2m", "../gfs/20300107/t2m.grib")
+}
+
+// Returns the lines under "Check these rules".
+fn doubts_about(text: Str) -> List<Text> {
+  write_file("rules", text)
+  outcome = dangle("fog")
+  expect outcome.stderr == ""
+  rest = outcome.stdout.cut_text("Check these rules\n").1 else return []
+  rest.cut_text("\n\n").0.lines().map(line => "{line.trim()}")
+}
+
+test "a run with the same slip doesn't vouch for a cleanup" with scenarios {
+  with_site("", model_site, () => {
+    expect doubts_about(model_rules).is_empty()
+    expect doubts_about(model_rules.replace("gfs/", "gsf/")) == [
+      "line 1 puts its runs in a folder that isn't there",
+      "line 2 matches nothing that's there now, only runs to come",
+    ]
+  })
+}
+
+test "a slip in a run's line alone is pointed out" with scenarios {
+  with_site("", model_site, () => {
+    expect doubts_about(model_rules.replace("gfs/latest", "gfs/lastest"))
+      == ["line 1 has a `latest` link that isn't there"]
+    for path in ["gsf/%d", "gfs/deep/run.%d/%H", "gsf/current"] {
+      expect doubts_about("run {path} at @daily")
+        == ["line 1 puts its runs in a folder that isn't there"]
+    }
+
+    for path in ["%d", "gfs/run.%d/surface/%H", "gfs/current", "current"] {
+      expect doubts_about("run {path} at @daily").is_empty()
+    }
+  })
+}
+
+test "a time that never comes is pointed out, and one that's only far off isn't" with scenarios {
+  with_site("", model_site, () => {
+    expect doubts_about(model_rules.replace("30 6 * * *", "0 0 30 2 *"))
+      == ["line 2 is at a time that never comes"]
+    expect doubts_about(`run gfs/%d at "0 0 31 4 *"`) == ["line 1 is at a time that never comes"]
+    expect doubts_about(model_rules.replace("30 6 * * *", "0 0 29 2 *")).is_empty()
   })
 }

@@ -12,9 +12,9 @@ pub type Playback {
   pub readonly tree: Tree,
   pub readonly removals: Map<Id, Removal> = Map(),
   reach: Reach,
-  candidates: List<Candidates>,  // for each cleanup
-  matched: Set<Size> = Set(),    // the cleanups that have had a candidate
-  fed: Set<Size> = Set(),        // those that have had one from a run
+  candidates: List<Candidates>,             // for each cleanup
+  pub readonly matched: Set<Size> = Set(),  // the cleanups that had a candidate at the start
+  pub readonly fed: Set<Size> = Set(),      // those that have had one from a run
 }
 
 type Event = arrival(Size) | cleanup(Size)
@@ -39,6 +39,10 @@ pub fn play(
   candidates = reach.cleanups.map(_ => Candidates())
   var playback = Playback { tree, reach, candidates }
   for index in 0..playback.tree.nodes.size { playback.enlist(Id.at(playback.tree.nodes, index)) }
+  for index, line in playback.candidates {
+    if not line.is_empty() { playback.matched.add(index) }
+  }
+
   for (at, event) in events {
     match event {
       :arrival(index) => playback.land(arrivals[index])
@@ -47,26 +51,6 @@ pub fn play(
   }
 
   playback
-}
-
-// A sign of a slip in a cleanup's line, which would make studies look safer than they are.
-pub table Doubt   | message: Str {
-  matches_nothing | "matches nothing"
-  no_new_runs     | "keeps the newest, but matches no run that's to come"
-}
-
-// Returns each doubt with its line.
-pub fn Playback.doubts(self) -> List<(Int, Doubt)> {
-  var found = List<(Int, Doubt)>()
-  for index, cleanup in @reach.cleanups {
-    if not @matched.has(index) {
-      found.push((cleanup.line, :matches_nothing))
-    } else if cleanup.policy is :keep_newest(_) and not @fed.has(index) {
-      found.push((cleanup.line, :no_new_runs))
-    }
-  }
-
-  found
 }
 
 // No study needs a file that doesn't exist yet, so these are never counted.
@@ -165,7 +149,6 @@ fn Playback.touch(edit self, id: Id, at: Moment) {
 
 fn Playback.enlist(edit self, id: Id) {
   for cleanup in @reach.cleanups_of(@tree, id) {
-    @matched.add(cleanup)
     @candidates[cleanup].add(rank(@tree.nodes[id], @reach.cleanups[cleanup].order), id)
   }
 }

@@ -127,7 +127,7 @@ fn Report.describe_future(self, modified: Stamp) -> Text {
 }
 
 fn Report.doubts(self) -> List<Text> {
-  lines = @forecast.playback.doubts().map(((line, doubt)) => "line {line} {doubt.message}")
+  lines = @forecast.doubts.map(doubt => "line {doubt.line} {doubt.sign.message}")
   section("Check these rules", lines)
 }
 

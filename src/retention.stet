@@ -15,6 +15,8 @@ pub type Candidates { line: SortedMap<Rank, Id> }
 
 pub fn Candidates.new() -> Candidates { Candidates { line: SortedMap.new() } }
 
+pub fn Candidates.is_empty(self) -> Bool { @line.is_empty() }
+
 pub fn Candidates.add(edit self, take rank: Rank, id: Id) { _ = @line.put(rank, id) }
 
 pub fn Candidates.withdraw(edit self, rank: Rank) { _ = @line.remove(rank) }

@@ -41,7 +41,16 @@ pub fn Run.names_at(self, cycle: Moment) -> List<Text> {
   @base + names_in(@schedule.zone.format(@template, cycle))
 }
 
+// Returns the names of the deepest folder that's the same for every cycle.
+pub fn Run.fixed_folder(self) -> List<Text> {
+  before_fields = @template.cut('%').0
+  (folder, some(_)) = before_fields.cut_last('/') else return @base
+  @base + names_in(folder)
+}
+
 pub data Schedule { cron: Cron, zone: Zone }
+
+pub fn Schedule.comes_after(self, start: Moment) -> Bool { @cron.next(@zone, start) is not none }
 
 // Returns each time that it's due, strictly between these two.
 pub fn Schedule.between(self, start: Moment, end: Moment) -> List<Moment> {
