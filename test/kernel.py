@@ -6,6 +6,7 @@ import os
 import random
 import re
 import shutil
+import stat
 import subprocess
 import sys
 import time
@@ -27,7 +28,7 @@ def write(path, size):
 
 
 def everything():
-    return sorted(os.path.join(top, name) for top, folders, files in os.walk(".")
+    return sorted(os.path.join(top, name)[2:] for top, folders, files in os.walk(".")
                   for name in folders + files)
 
 
@@ -59,7 +60,11 @@ def build_site(rng):
         os.makedirs(f"{study}/maps")
         for name in rng.sample(["one", "two", "maps/three"], rng.randrange(3)):
             add_link(rng, f"{study}/{name}", targets)
+        if rng.random() < 0.05:
+            os.symlink("nothing", f"{study}/lost")
 
+
+def set_times(rng):
     # Few times are used, so that there are ties. Some are in the future.
     for path in everything():
         modified = START + rng.randrange(-12, 5) * 12 * HOUR
@@ -77,8 +82,13 @@ class Cleanup:
     def line(self):
         return f'clean {self.pattern} at "0 {self.hour} * * *" {self.policy.format(self.limit)}\n'
 
+    def matches(self):
+        """Returns each match once, under its real path."""
+        found = map(os.path.split, glob.glob(self.pattern, recursive=True))
+        return sorted({f"{os.path.relpath(os.path.realpath(top))}/{name}" for top, name in found})
+
     def run(self, now):
-        paths = sorted(glob.glob(self.pattern, recursive=True))
+        paths = self.matches()
         if "name" not in self.policy:
             paths.sort(key=lambda path: os.lstat(path).st_mtime)
         if "keep" in self.policy:
@@ -97,17 +107,37 @@ def view(study):
             for name in folders + files]
 
 
-def live_through(cleanups, every, delay):
-    """Returns the time at which each study broke, and the bytes that it had lost by the end."""
-    views = {study: view(study) for study in STUDIES}
-    files = {study: {os.path.realpath(path): os.stat(path) for path in paths if os.path.isfile(path)}
-             for study, paths in views.items()}
-    broke = {}
+def find_needs():
+    """Hides each name on the disk in turn. A study needs it if Linux then finds less of that study."""
+    views = {study: [study] + view(study) for study in STUDIES}
 
-    def settle(now):
+    def state(study):
+        return [(os.path.lexists(path), os.path.exists(path)) for path in views[study]]
+
+    whole = {study: state(study) for study in STUDIES}
+    needs = {study: set() for study in STUDIES}
+    for path in everything():
+        os.rename(path, path + "~")
+        for study in STUDIES:
+            if state(study) != whole[study]:
+                needs[study].add(path)
+        os.rename(path + "~", path)
+    return needs
+
+
+def live_through(cleanups, every, delay):
+    """Returns when each study stopped working, and when and by which line each name was removed."""
+    views = {study: list(filter(os.path.exists, view(study))) for study in STUDIES}
+    names = everything()
+    broke, removed = {}, {}
+
+    def settle(now, line):
         for top, _, _ in os.walk("."):
             if os.lstat(top).st_mtime > HOURS[-1]:
                 os.utime(top, (now, now))
+        for path in names:
+            if path not in removed and not os.path.lexists(path):
+                removed[path] = (text("%F %R", now), line)
         for study, paths in views.items():
             if study not in broke and not all(map(os.path.exists, paths)):
                 broke[study] = text("%F %R", now)
@@ -118,40 +148,102 @@ def live_through(cleanups, every, delay):
             run = text("gfs/%Y%m%d%H", cycle)
             os.makedirs(run, exist_ok=True)
             os.utime(run)
-            settle(now)
-        for cleanup in cleanups:
+            settle(now, len(cleanups) + 1)
+        for line, cleanup in enumerate(cleanups, 1):
             if time.gmtime(now).tm_hour == cleanup.hour:
                 cleanup.run(now)
-                settle(now)
+                settle(now, line)
 
-    def lost_bytes(study):
-        lost = [found for path, found in files[study].items() if not os.path.exists(path)]
-        return sum({found.st_ino: found.st_size for found in lost}.values())
-
-    return {study: (when, lost_bytes(study)) for study, when in broke.items()}
+    return broke, removed
 
 
-def predict():
-    command = [os.environ["PROGRAM"], "rules", *STUDIES, "--now", text("%FT%R", START), "--days=14"]
-    done = subprocess.run(command, capture_output=True, text=True, env={"TZ": "UTC"})
-    found = re.findall(r"  (cases/.)\n    (\S+ \S+) line .*\n    preserve ([\d,]+)", done.stdout)
-    assert done.returncode == (1 if found else 0), done
-    return {study: (when, int(size.replace(",", ""))) for study, when, size in found}
+class Report:
+    def __init__(self, *options):
+        done = subprocess.run([os.environ["PROGRAM"], "rules", *STUDIES, *options, "--days=14",
+                               "--now", text("%FT%R", START)],
+                              capture_output=True, text=True, env={"TZ": "UTC"})
+        assert not done.stderr, done
+        self.exit_code, self.text = done.returncode, done.stdout
+
+    def below(self, title):
+        """Returns the lines that are indented under the first one that matches."""
+        found = re.search(rf"^( *){title}\n((?:\1 .*\n)*)", self.text, re.M)
+        return [line.strip() for line in found[2].splitlines()] if found else []
+
+    def losses(self, study):
+        return [line.split(" (via ")[0] for line in self.below(study) if " removes " in line]
+
+
+def read_rescue(line):
+    found = re.search(r"preserve ([\d,]+) byte.* in (\d+) file", line)
+    return int(found[1].replace(",", "")), int(found[2])
+
+
+def rescue(lost, before):
+    sizes = {before[path].st_ino: before[path].st_size
+             for path in lost if stat.S_ISREG(before[path].st_mode)}
+    return sum(sizes.values()), len(sizes)
+
+
+def same(predicted, happened):
+    assert predicted == happened, f"predicted {predicted}, but {happened} happened"
+
+
+def check_future_dates(report, before, removed, at_stake):
+    def describe(path):
+        end = f"stays through {text('%F', HOURS[-1])}"
+        if path in removed:
+            end = f"line {removed[path][1]} removes it on {removed[path][0][:10]}"
+        return f"{path} is dated {text('%F %R', before[path].st_mtime)}, and {end}"
+
+    # The folders above the site have the real date, which is in this future.
+    flagged = [line for line in report.below("Dated in the future") if not line.startswith("/")]
+
+    # Whatever else the survey came across is flagged too, and has to be just as right.
+    seen = at_stake | {line.split()[0] for line in flagged}
+    same(flagged, sorted(describe(path) for path in seen if before[path].st_mtime > START))
 
 
 def check(seed):
     rng = random.Random(seed)
     build_site(rng)
+    needs = find_needs()
+    set_times(rng)
+    before = {path: os.lstat(path) for path in everything()}
+    dangling = [study for study in STUDIES if not all(map(os.path.exists, view(study)))]
+
     cleanups = [Cleanup(rng) for _ in range(rng.randrange(1, 5))]
     every, delay = rng.choice([12, 24]), rng.choice([0, 6, 15])
     with open("rules", "w") as file:
         file.writelines(cleanup.line() for cleanup in cleanups)
         file.write(f'run gfs/%Y%m%d%H at "0 */{every} * * *" delay {delay}h\n')
 
-    predicted = predict()
-    happened = live_through(cleanups, every, delay)
-    assert predicted == happened, f"seed {seed}: predicted {predicted}, but {happened} happened"
-    return len(happened)
+    needed = set().union(*needs.values())
+    at_stake = needed.union(*(cleanup.matches() for cleanup in cleanups))
+    brief, full = Report(), Report("--list")
+    broke, removed = live_through(cleanups, every, delay)
+
+    safe = [study for study in STUDIES if study not in broke and study not in dangling]
+    for report in brief, full:
+        same(report.exit_code, 0 if safe == STUDIES else 1)
+        same(report.below("Safe through .*"), safe)
+        same([line for line in report.below("Already broken") if line in STUDIES], dangling)
+        same(read_rescue(report.text.splitlines()[-1]), rescue(needed & removed.keys(), before))
+        check_future_dates(report, before, removed, at_stake)
+
+    for study in sorted(set(STUDIES) - set(safe)):
+        lost = needs[study] & removed.keys()
+        losses = sorted("{} line {} removes {}".format(*removed[path], path) for path in lost)
+        listed = full.losses(study)
+        same(sorted(listed), losses)
+        same([line[:16] for line in listed], [line[:16] for line in losses])
+        same(brief.losses(study), listed[:1])
+        same(listed[0][:16] if listed else None, broke.get(study))
+        for report in brief, full:
+            same(read_rescue(report.below(study)[-1]), rescue(lost, before))
+            assert study in dangling or study in report.below(f"... {broke[study][:10]}")
+
+    return len(broke)
 
 
 sites = int(sys.argv[1]) if len(sys.argv) > 1 else 150
@@ -159,7 +251,10 @@ breakages = 0
 for seed in range(sites):
     os.mkdir("site")
     os.chdir("site")
-    breakages += check(seed)
+    try:
+        breakages += check(seed)
+    except AssertionError as failure:
+        raise AssertionError(f"seed {seed}, with these rules:\n{open('rules').read()}") from failure
     os.chdir("..")
     shutil.rmtree("site")
 
