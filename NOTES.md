@@ -31,8 +31,9 @@
   removing one makes the folder new again, as on Linux.
 - At the same moment, runs land first, and then cleanups run in the order of their lines. What's due
   exactly at the start has already happened.
-- A run whose path is already there is given the new time, and doesn't count twice. One that can't
-  land, because a file or a dangling link is in its way, is bad input.
+- A run whose path is already there is given the new time, though its other hard links aren't, and
+  doesn't count twice. One that can't land, because a file or a dangling link is in its way, is bad
+  input.
 - Paths in the rules lead through links as those stand at the survey, for all the days played. `**`
   follows no link. A match counts once, under its real path, however it's reached.
 - A removal is seen through every bind mount of its folder. A new run is seen only at its own path.

@@ -12,13 +12,21 @@ import sys
 import time
 
 HOUR = 3600
-START = 1_578_398_400  # 2020-01-07 12:00 UTC, so any time that Linux sets stands out as later
+START = 1_583_582_400  # 2020-03-07 12:00 UTC, so any time that Linux sets stands out as later
 HOURS = range(START + HOUR, START + (12 + 14 * 24) * HOUR, HOUR)
 STUDIES = ["cases/a", "cases/b", "cases/c", "cases/d"]
 
+# Each zone's hours ahead of UTC at a moment. Denver's clocks go forward on the second day.
+ZONES = {
+    "UTC": lambda moment: 0,
+    "Asia/Tokyo": lambda moment: 9,
+    "America/Denver": lambda moment: -7 if moment < START + 21 * HOUR else -6,
+}
+KINDS = {"files": stat.S_ISREG, "folders": stat.S_ISDIR, "links": stat.S_ISLNK}
 
-def text(pattern, moment):
-    return time.strftime(pattern, time.gmtime(moment))
+
+def text(pattern, moment, zone="UTC"):
+    return time.strftime(pattern, time.gmtime(moment + ZONES[zone](moment) * HOUR))
 
 
 def write(path, size):
@@ -46,12 +54,14 @@ def build_site(rng):
     write("disk2/grid", 77)
     targets = []
     for day in rng.sample(range(1, 9), 5):
-        run = f"gfs/2020010{day}00"
-        for name in ["t2m.nc", "wind.nc", "work/x.tmp"]:
+        run = f"gfs/2020030{day}00"
+        for name in ["t2m.nc", "wind.nc", "work/x.tmp", ".part.nc", ".cache/y.tmp"]:
             write(f"{run}/{name}", rng.randrange(1, 100_000))
         os.link(f"{run}/t2m.nc", f"{run}/same.nc")
         targets += [run, f"{run}/t2m.nc", f"{run}/work/../wind.nc", f"{run}/../../grid"]
 
+    os.symlink(os.path.basename(run), "gfs/latest")
+    targets += ["gfs/latest", "gfs/latest/wind.nc"]
     os.mkdir("picks")
     for number in range(4):
         add_link(rng, f"picks/{number}", targets)
@@ -71,23 +81,61 @@ def set_times(rng):
         os.utime(path, (modified, modified), follow_symlinks=False)
 
 
+class Run:
+    def __init__(self, rng):
+        self.every, self.delay = rng.choice([12, 24]), rng.choice([0, 6, 15])
+        self.file = rng.choice(["", "", "/wind.nc", "/work/new.tmp"])
+        self.latest = rng.choice([None, None, "gfs/latest", "picks/newest"])
+
+    def words(self):
+        return (f'run gfs/%Y%m%d%H{self.file} at "0 */{self.every} * * *" delay {self.delay}h'
+                + (" as file" if self.file else "")
+                + (f" latest {self.latest}" if self.latest else ""))
+
+    def act(self, now, settle):
+        cycle = now - self.delay * HOUR
+        if int(text("%H", cycle, self.zone)) % self.every != 0:
+            return
+        path = text("gfs/%Y%m%d%H", cycle, self.zone) + self.file
+        if self.file:
+            write(path, 5)
+        else:
+            os.makedirs(path, exist_ok=True)
+        os.utime(path)
+        if self.latest:
+            if os.path.lexists(self.latest):
+                os.remove(self.latest)
+                settle(now, self.line)
+            os.symlink(os.path.abspath(path), self.latest)
+        settle(now, self.line)
+
+
 class Cleanup:
     def __init__(self, rng):
         self.pattern = rng.choice(["gfs/20*", "gfs/20*", "disk2/**/*.nc", "disk2/**/*.tmp",
-                                   "gfs/*/work", "picks/*"])
+                                   "gfs/*/work", "picks/*", "gfs/*", "gfs/20*/*", "gfs/**/*"])
         self.hour = rng.choice([0, 6, 12])
         self.policy = rng.choice(["age {}d", "keep {}", "keep {} by name"])
         self.limit = rng.randrange(14)
+        self.only = rng.choice([None, None, *KINDS]) if self.pattern.endswith("/*") else None
+        self.hidden = rng.choice([None, "yes", "no"])
 
-    def line(self):
-        return f'clean {self.pattern} at "0 {self.hour} * * *" {self.policy.format(self.limit)}\n'
+    def words(self):
+        return (f'clean {self.pattern} at "0 {self.hour} * * *" {self.policy.format(self.limit)}'
+                + (f" only {self.only}" if self.only else "")
+                + (f" hidden {self.hidden}" if self.hidden else ""))
 
     def matches(self):
         """Returns each match once, under its real path."""
-        found = map(os.path.split, glob.glob(self.pattern, recursive=True))
-        return sorted({f"{os.path.relpath(os.path.realpath(top))}/{name}" for top, name in found})
+        found = glob.glob(self.pattern, recursive=True, include_hidden=self.hidden == "yes")
+        paths = {f"{os.path.relpath(os.path.realpath(top))}/{name}"
+                 for top, name in map(os.path.split, found)}
+        return sorted(path for path in paths
+                      if not self.only or KINDS[self.only](os.lstat(path).st_mode))
 
-    def run(self, now):
+    def act(self, now, settle):
+        if int(text("%H", now, self.zone)) != self.hour:
+            return
         paths = self.matches()
         if "name" not in self.policy:
             paths.sort(key=lambda path: os.lstat(path).st_mtime)
@@ -96,9 +144,24 @@ class Cleanup:
         else:
             doomed = [path for path in paths
                       if now - os.lstat(path).st_mtime >= self.limit * 24 * HOUR]
-        for path in doomed:
+        for path in filter(os.path.lexists, doomed):
             is_folder = os.path.isdir(path) and not os.path.islink(path)
             (shutil.rmtree if is_folder else os.remove)(path)
+        if doomed:
+            settle(now, self.line)
+
+
+def write_rules(rng, rules):
+    """Writes them in any order, and gives each its zone and the number of its line."""
+    lines, zone = [], "UTC"
+    for rule in rng.sample(rules, len(rules)):
+        if rng.random() < 0.3:
+            zone = rng.choice(list(ZONES))
+            lines.append(f"zone {zone}")
+        lines.append(rule.words())
+        rule.zone, rule.line = zone, len(lines)
+    with open("rules", "w") as file:
+        file.write("\n".join(lines))
 
 
 def view(study):
@@ -125,16 +188,16 @@ def find_needs():
     return needs
 
 
-def live_through(cleanups, every, delay):
+def live_through(rules):
     """Returns when each study stopped working, and when and by which line each name was removed."""
     views = {study: list(filter(os.path.exists, view(study))) for study in STUDIES}
     names = everything()
     broke, removed = {}, {}
 
     def settle(now, line):
-        for top, _, _ in os.walk("."):
-            if os.lstat(top).st_mtime > HOURS[-1]:
-                os.utime(top, (now, now))
+        for path in everything():
+            if os.lstat(path).st_mtime > HOURS[-1]:
+                os.utime(path, (now, now), follow_symlinks=False)
         for path in names:
             if path not in removed and not os.path.lexists(path):
                 removed[path] = (text("%F %R", now), line)
@@ -143,16 +206,8 @@ def live_through(cleanups, every, delay):
                 broke[study] = text("%F %R", now)
 
     for now in HOURS:
-        cycle = now - delay * HOUR
-        if cycle % (every * HOUR) == 0:
-            run = text("gfs/%Y%m%d%H", cycle)
-            os.makedirs(run, exist_ok=True)
-            os.utime(run)
-            settle(now, len(cleanups) + 1)
-        for line, cleanup in enumerate(cleanups, 1):
-            if time.gmtime(now).tm_hour == cleanup.hour:
-                cleanup.run(now)
-                settle(now, line)
+        for rule in sorted(rules, key=lambda rule: (isinstance(rule, Cleanup), rule.line)):
+            rule.act(now, settle)
 
     return broke, removed
 
@@ -213,15 +268,13 @@ def check(seed):
     dangling = [study for study in STUDIES if not all(map(os.path.exists, view(study)))]
 
     cleanups = [Cleanup(rng) for _ in range(rng.randrange(1, 5))]
-    every, delay = rng.choice([12, 24]), rng.choice([0, 6, 15])
-    with open("rules", "w") as file:
-        file.writelines(cleanup.line() for cleanup in cleanups)
-        file.write(f'run gfs/%Y%m%d%H at "0 */{every} * * *" delay {delay}h\n')
+    runs = [Run(rng) for _ in range(rng.randrange(1, 3))]
+    write_rules(rng, runs + cleanups)
 
     needed = set().union(*needs.values())
     at_stake = needed.union(*(cleanup.matches() for cleanup in cleanups))
     brief, full = Report(), Report("--list")
-    broke, removed = live_through(cleanups, every, delay)
+    broke, removed = live_through(runs + cleanups)
 
     safe = [study for study in STUDIES if study not in broke and study not in dangling]
     for report in brief, full:
