@@ -26,6 +26,8 @@ pub fn enter(edit survey: Survey, from: Id, name: Str) -> Id? {
 }
 
 fn walk(edit survey: Survey, from: Id, path: Str, edit steps: List<Id>) -> End {
+  claim survey.continues(old survey)
+
   var at = if path.starts_with("/") { survey.tree.root() } else { from }
   var pending = names_last_first(path), links = 0
   while pending.pop() is some(name) {

@@ -5,7 +5,7 @@ import ./playback { Playback }
 import ./reach
 import ./rules { Rules }
 import ./studies { Study }
-import ./survey { Survey }
+import ./survey { Survey, any_read_failed }
 import ./timetable
 import ./tree { Id, Stamp, Tree, join, stamp_at }
 import ./outlook
@@ -29,6 +29,9 @@ pub data Forecast {
 }
 
 pub fn make(request: Request) -> Forecast {
+  // No failure to read the disk is forgotten.
+  claim if succeeds and any_read_failed() { not result.gaps.is_empty() }
+
   began = Clock.monotonic()
   var survey = Survey()
   traced = request.studies.map(name => {
@@ -76,5 +79,15 @@ fn dated_after(tree: Tree, now: Moment) -> List<FutureDate> {
 }
 
 pub fn Forecast.fate(self, study: Study) -> outlook.Fate {
+  // A gap anywhere keeps every study from being safe, but hides no break that was found.
+  claim (result is :safe) == (@gaps.is_empty() and @spares(study))
+  claim (result is :unknown) == (not @gaps.is_empty() and @spares(study))
+  claim @spares(study) or result == outlook.fate(study, @playback.removals, has_gaps: false)
+
   outlook.fate(study, @playback.removals, has_gaps: not @gaps.is_empty())
+}
+
+// Nothing of the study's dangles, and nothing that it needs is removed.
+pub spec fn Forecast.spares(self, study: Study) -> Bool {
+  study.dangling.is_empty() and not outlook.loses_anything(study, @playback.removals)
 }

@@ -7,12 +7,16 @@ import io
 import system
 import zone { Zone }
 import ./forecast { Forecast, Request }
+import ./outlook
 import ./playback { Obstacle }
 import ./report { Report }
 import ./rules { BadLine }
 
 // The survey changes nothing on the disk.
 claim never uses files except [files.read]
+
+// Nothing asks for a study's fate without the survey's gaps.
+claim never uses outlook.fate except [Forecast.fate]
 
 // Predicts the day on which each case study breaks, as cleanups remove what it links to.
 data Options {
@@ -69,12 +73,29 @@ fn parse_time(text: Str, local: Zone) -> Moment {
   }
 }
 
+// The exit codes that README.md gives.
+spec fn is_code_for(code: u8, made: Forecast) -> Bool {
+  all_spared = every study in made.studies { made.spares(study) }
+  match code {
+    0 => made.gaps.is_empty() and all_spared
+    1 => made.gaps.is_empty() and not all_spared
+    3 => not made.gaps.is_empty()
+    else => false
+  }
+}
+
 fn exit_code(made: Forecast) -> u8 {
+  claim is_code_for(result, made)
+
   if not made.gaps.is_empty() { return 3 }
   if made.studies.all(study => made.fate(study) is :safe) { 0 } else { 1 }
 }
 
 fn run(options: Options) -> u8 {
+  claim if succeeds {
+    last forecast.make returned made and is_code_for(result, made)
+  }
+
   local = zone.local(system.time_zone()) catch e { fail BadInput { message: "{e}" } }
   request = read_request(options, local)
   made = forecast.make(request)
@@ -84,6 +105,9 @@ fn run(options: Options) -> u8 {
 }
 
 fn main() -> u8 {
+  claim every run returned code { result == code }
+  claim if run failed _ { result == 2 }
+
   options = cli.read<Options>("dangle") catch e { return cli.report(e) }
   run(options) catch e {
     message = match e {

@@ -32,7 +32,7 @@ pub fn fate(study: Study, removals: Map<Id, Removal>, has_gaps: Bool) -> Fate {
   if has_gaps { :unknown } else { :safe }
 }
 
-spec fn loses_anything(study: Study, removals: Map<Id, Removal>) -> Bool {
+pub spec fn loses_anything(study: Study, removals: Map<Id, Removal>) -> Bool {
   any need in study.needs { removals.has(need.step) }
 }
 

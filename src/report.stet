@@ -3,7 +3,7 @@ import printf
 import time
 import zone { Zone }
 import ./forecast { Forecast, Request }
-import ./outlook { Loss, Rescue }
+import ./outlook { Fate, Loss, Rescue }
 import ./studies { Dangling, Study }
 import ./tree { Id, Stamp }
 
@@ -17,8 +17,7 @@ pub data Report {
 pub fn Report.text(self) -> Text {
   sections = [[@heading()], @already_broken()]
     + @days()
-    + @unbroken()
-    + [@future_dates(), @doubts(), @total()]
+    + [@safe(), @unknown(), @gaps(), @future_dates(), @doubts(), @total()]
 
   // Other people chose the names, so they mustn't add lines or steer the terminal.
   shown = sections.filter(lines => not lines.is_empty())
@@ -73,21 +72,30 @@ fn Report.days(self) -> List<List<Text>> {
   days.map((day, lines) => section(day, lines))
 }
 
-fn Report.unbroken(self) -> List<List<Text>> {
-  var safe = List<Text>(), unknown = List<Text>()
-  for study in @forecast.studies {
-    match @forecast.fate(study) {
-      :safe => safe.push(study.name)
-      :unknown => unknown.push(study.name)
-      :already_broken | :breaks(_) => {}
-    }
-  }
+fn Report.safe(self) -> List<Text> {
+  // If there's a gap, no study is listed as safe.
+  claim @forecast.gaps.is_empty() or result.is_empty()
 
-  [
-    section("Safe through {@last_day()}", safe),
-    section("No break found, but the survey is incomplete", unknown),
-    section("Couldn't be read", @forecast.gaps.map((path, reason) => "{@short(path)}: {reason}")),
-  ]
+  section("Safe through {@last_day()}", @names_with(:safe))
+}
+
+fn Report.unknown(self) -> List<Text> {
+  section("No break found, but the survey is incomplete", @names_with(:unknown))
+}
+
+fn Report.names_with(self, fate: Fate) -> List<Text> {
+  @forecast.studies.filter_map(study => if @forecast.fate(study) == fate {
+    study.name
+  } else {
+    none
+  })
+}
+
+fn Report.gaps(self) -> List<Text> {
+  // Each gap has a line, below the title.
+  claim @forecast.gaps.is_empty() or result.size == @forecast.gaps.size + 1
+
+  section("Couldn't be read", @forecast.gaps.map((path, reason) => "{@short(path)}: {reason}"))
 }
 
 fn Report.study_lines(self, study: Study, take first_troubles: List<Text>) -> List<Text> {

@@ -11,6 +11,18 @@ pub type Survey {
   disk: io.Folder,
   listed: Set<Id> = Set(),
 }
+  claim every method { @continues(old self) }
+
+// What holds of all that edits a survey: a read that fails leaves a gap, and gaps aren't dropped.
+pub spec fn Survey.continues(self, earlier: Survey) -> Bool {
+  if any_read_failed() or not earlier.gaps.is_empty() { not @gaps.is_empty() }
+}
+
+pub spec fn any_read_failed() -> Bool {
+  file_details.metadata_in failed _
+    or file_details.link_target_in failed _
+    or io.Folder.list_names failed _
+}
 
 pub type Lookup = found(Id) | missing | unreadable
 

@@ -9,6 +9,8 @@ pub data Arrival { at: Moment, line: Int, path: Text, output: Output, latest: Te
 
 // Returns the runs that land after `start` and before `end`, even those that began earlier.
 pub fn arrivals(edit survey: Survey, runs: [Run], start: Moment, end: Moment) -> List<Arrival> {
+  claim survey.continues(old survey)
+
   var found = List<Arrival>()
   for run in runs {
     for cycle in run.schedule.between(start - run.delay, end - run.delay) {
@@ -30,6 +32,8 @@ pub fn arrivals(edit survey: Survey, runs: [Run], start: Moment, end: Moment) ->
 // Returns where these names lead from the root, without following the last. It adds as much of the
 // path as exists to the survey, so that the playback can take the rest to be missing.
 fn settle(edit survey: Survey, names: [Text]) -> Text {
+  claim survey.continues(old survey)
+
   var folder = survey.tree.root(), used = 0
   while used < names.size - 1 and chains.enter(edit survey, folder, names[used]) is some(inner) {
     folder = inner
