@@ -13,9 +13,10 @@ pub type Survey {
 }
   claim every method { @continues(old self) }
 
-// What holds of all that edits a survey: a read that fails leaves a gap, and gaps aren't dropped.
+// What holds of all that edits a survey: what was seen stays, and a read that fails leaves a gap.
 pub spec fn Survey.continues(self, earlier: Survey) -> Bool {
-  if any_read_failed() or not earlier.gaps.is_empty() { not @gaps.is_empty() }
+  @tree.extends(earlier.tree)
+    and if any_read_failed() or not earlier.gaps.is_empty() { not @gaps.is_empty() }
 }
 
 pub spec fn any_read_failed() -> Bool {
@@ -33,6 +34,9 @@ pub fn Survey.new() -> Survey {
 
 // Finds one name in a folder.
 pub fn Survey.look(edit self, folder: Id, name: Str) -> Lookup {
+  claim @tree.entry(folder, name) == if result is :found(id) { some(id) } else { none }
+  claim if result is :unreadable { not @gaps.is_empty() }
+
   if @tree.child(folder, name) is some(id) { return :found(id) }
 
   path = join(@tree.nodes[folder].path, name)

@@ -40,6 +40,8 @@ pub type Tree {
   inodes: Map<Id, Inode> = Map(),  // of the folders
   views: Map<Inode, List<Id>> = Map(),
 }
+  claim @nodes.size > 0
+  claim every path, id in @by_path { @nodes.get(Int(id)) is some(node) and node.path == path }
 
 // Returns a tree that has only the root folder.
 pub fn Tree.new(modified: Stamp) -> Tree {
@@ -56,12 +58,37 @@ pub fn names_in(path: Str) -> List<Text> {
   path.split('/').map(name => "{name}").filter(name => name != "" and name != ".")
 }
 
+// What a name in a folder stands for.
+pub spec fn Tree.entry(self, folder: Id, name: [u8]) -> Id? {
+  path = (try @nodes.get(Int(folder))).path
+  joined = if path == "/" { path + name } else { path + "/" + name }
+  if is_utf8(joined) and joined.size <= Size.max_items() { @by_path.get(joined) } else { none }
+}
+
+// Nothing that was in the earlier tree has lost its name, moved or changed its kind.
+pub spec fn Tree.extends(self, earlier: Tree) -> Bool {
+  @keeps_nodes_of(earlier) and every path, id in earlier.by_path { @by_path.get(path) == id }
+}
+
+pub spec fn Tree.keeps_nodes_of(self, earlier: Tree) -> Bool {
+  @nodes.size >= earlier.nodes.size and every index, was in earlier.nodes {
+    @nodes[index].path == was.path
+      and @nodes[index].kind == was.kind
+      and @nodes[index].parent == was.parent
+  }
+}
+
 pub fn Tree.child(self, folder: Id, name: Str) -> Id? {
+  claim result == @entry(folder, name)
+
   @by_path.get(join(@nodes[folder].path, name))
 }
 
 // Adds a name that the folder doesn't have yet.
 pub fn Tree.add(edit self, folder: Id, name: Str, take kind: Kind, modified: Stamp) -> Id {
+  claim @entry(folder, name) == result
+  claim if (old self).entry(folder, name) is none { @extends(old self) }
+
   path = join(@nodes[folder].path, name)
   @nodes.push(Node { path, kind, modified, parent: folder })
   id = Id.at(@nodes, @nodes.size - 1)

@@ -1,0 +1,33 @@
+// How Linux resolves a path, from path_resolution(7). It's for claims alone, and never runs.
+import ./tree { Id, Tree }
+
+// Each folder, link and file that's passed, in order, and where the path ends if it leads anywhere.
+pub spec data Route { steps: List<Id>, end: Id? }
+
+pub spec fn route(tree: Tree, from: Id, path: [u8]) -> Route {
+  resume(tree, start_of(tree, from, path), path.parts('/'), 40, [])
+}
+
+spec fn start_of(tree: Tree, from: Id, path: [u8]) -> Id {
+  if path.first() == '/' { tree.root() } else { from }
+}
+
+// The whole route, if `steps` have led to `at` and these names are left.
+pub spec fn resume(tree: Tree, at: Id, names: [[u8]], links_left: Int, steps: [Id]) -> Route {
+  decreases (max(links_left, 0), names.size)
+
+  name = names.first() else return Route { steps, end: at }
+  rest = names[1..]
+  here = tree.nodes.get(Int(at)) else return Route { steps, end: none }
+  if here.kind is not :folder { return Route { steps, end: none } }
+  if name == "" or name == "." { return resume(tree, at, rest, links_left, steps) }
+  if name == ".." {
+    return resume(tree, here.parent else at, rest, links_left, steps)
+  }
+
+  step = tree.entry(at, name) else return Route { steps, end: none }
+  some(:link(target)) =
+    tree.nodes.get(Int(step))?.kind else return resume(tree, step, rest, links_left, steps + [step])
+  if links_left <= 0 { return Route { steps: steps + [step], end: none } }
+  resume(tree, start_of(tree, at, target), target.parts('/') + rest, links_left - 1, steps + [step])
+}
