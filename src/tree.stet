@@ -32,20 +32,36 @@ pub fn Node.name(self) -> Str {
   @path.cut_last('/').1 else panic("a node's path is absolute")
 }
 
+spec fn Node.is_called(self, name: Str) -> Bool { is_name(name) and @path.cut_last('/').1 == name }
+
+pub fn is_name(text: Str) -> Bool { text is not ("" | "." | "..") and not text.has('/') }
+
 // A bind mount shows one folder at several paths. Each of those is a node, and a view of the
 // folder.
 pub type Tree {
   pub readonly nodes: List<Node>,
-  by_path: Map<Text, Id>,
-  inodes: Map<Id, Inode> = Map(),  // of the folders
+  by_name: Map<(Id, Text), Id> = Map(),  // for each folder and name in it
+  inodes: Map<Id, Inode> = Map(),        // of the folders
   views: Map<Inode, List<Id>> = Map(),
 }
   claim @nodes.size > 0
-  claim every path, id in @by_path { @nodes.get(Int(id)) is some(node) and node.path == path }
+
+  // Parents, children and names all tell the same story.
+  claim every id: Id, node in @nodes {
+    if node.parent is some(folder) { folder < id and @nodes[folder].children.has(id) }
+  }
+
+  claim every folder: Id, node in @nodes {
+    every id in node.children { Int(id) < @nodes.size and @nodes[id].parent == folder }
+  }
+
+  claim every key, id in @by_name {
+    Int(id) < @nodes.size and @nodes[id].parent == key.0 and @nodes[id].is_called(key.1)
+  }
 
 // Returns a tree that has only the root folder.
 pub fn Tree.new(modified: Stamp) -> Tree {
-  Tree { nodes: [Node { path: "/", kind: :folder, modified }], by_path: Map() }
+  Tree { nodes: [Node { path: "/", kind: :folder, modified }] }
 }
 
 pub fn Tree.root(self) -> Id { Id.at(@nodes, 0) }
@@ -60,14 +76,12 @@ pub fn names_in(path: Str) -> List<Text> {
 
 // What a name in a folder stands for.
 pub spec fn Tree.entry(self, folder: Id, name: [u8]) -> Id? {
-  path = (try @nodes.get(Int(folder))).path
-  joined = if path == "/" { path + name } else { path + "/" + name }
-  if is_utf8(joined) and joined.size <= Size.max_items() { @by_path.get(joined) } else { none }
+  if is_utf8(name) and name.size <= Size.max_items() { @by_name.get((folder, name)) } else { none }
 }
 
 // Nothing that was in the earlier tree has lost its name, moved or changed its kind.
 pub spec fn Tree.extends(self, earlier: Tree) -> Bool {
-  @keeps_nodes_of(earlier) and every path, id in earlier.by_path { @by_path.get(path) == id }
+  @keeps_nodes_of(earlier) and every key, id in earlier.by_name { @by_name.get(key) == id }
 }
 
 pub spec fn Tree.keeps_nodes_of(self, earlier: Tree) -> Bool {
@@ -81,11 +95,12 @@ pub spec fn Tree.keeps_nodes_of(self, earlier: Tree) -> Bool {
 pub fn Tree.child(self, folder: Id, name: Str) -> Id? {
   claim result == @entry(folder, name)
 
-  @by_path.get(join(@nodes[folder].path, name))
+  @by_name.get((folder, name))
 }
 
 // Adds a name that the folder doesn't have yet.
 pub fn Tree.add(edit self, folder: Id, name: Str, take kind: Kind, modified: Stamp) -> Id {
+  require is_name(name)
   claim @entry(folder, name) == result
   claim if (old self).entry(folder, name) is none { @extends(old self) }
 
@@ -93,7 +108,7 @@ pub fn Tree.add(edit self, folder: Id, name: Str, take kind: Kind, modified: Sta
   @nodes.push(Node { path, kind, modified, parent: folder })
   id = Id.at(@nodes, @nodes.size - 1)
   @nodes[folder].children.push(id)
-  @by_path[path] = id
+  @by_name[(folder, name)] = id
   id
 }
 
@@ -111,4 +126,7 @@ pub fn Tree.views_of(self, folder: Id) -> List<Id> {
 pub fn Tree.set_modified(edit self, id: Id, modified: Stamp) { @nodes[id].modified = modified }
 
 // Frees a node's name. The node stays, even among its parent's children, so that its Id is valid.
-pub fn Tree.free_name(edit self, id: Id) { _ = @by_path.swap_remove(@nodes[id].path) }
+pub fn Tree.free_name(edit self, id: Id) {
+  folder = @nodes[id].parent else panic("the root has no name")
+  _ = @by_name.swap_remove((folder, @nodes[id].name()))
+}
