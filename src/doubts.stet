@@ -41,6 +41,8 @@ table cleanup_sign(comes: Bool, matches_now: Bool, matches_runs: Bool, counts: B
 }
 
 pub fn about_runs(edit survey: Survey, runs: [Run], start: Moment) -> List<Doubt> {
+  claim survey.continues(old survey)
+
   runs.filter_map(run => Doubt { line: run.line, sign: try run_sign(edit survey, run, start) })
 }
 

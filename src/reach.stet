@@ -12,15 +12,21 @@ pub type Reach { pub readonly cleanups: List<Cleanup>, folders: Map<Text, List<P
 
 // Adds all that the cleanups can match to the survey.
 pub fn explore(edit survey: Survey, take cleanups: List<Cleanup>) -> Reach {
+  claim survey.continues(old survey)
+
   var reach = Reach { cleanups }
   for cleanup in 0..reach.cleanups.size { reach.explore_one(edit survey, cleanup) }
   reach
 }
 
 fn Reach.explore_one(edit self, edit survey: Survey, cleanup: Size) {
+  claim survey.continues(old survey)
+
   pattern = @cleanups[cleanup].pattern
   var pending: List<(Id, Size)> = [(survey.tree.root(), 0)]
   while pending.pop() is some((folder, position)) {
+    invariant survey.continues(old survey)
+
     if not @mark(survey.tree.nodes[folder].path, Progress { cleanup, position }) { continue }
 
     entries: List<Id> = match pattern.parts[position] {
@@ -29,8 +35,12 @@ fn Reach.explore_one(edit self, edit survey: Survey, cleanup: Size) {
     }
 
     for id in entries {
+      invariant survey.continues(old survey)
+
       name = "{survey.tree.nodes[id].name()}"
       for next in pattern.advance(position, name, survey.tree.nodes[id].kind is :folder) {
+        invariant survey.continues(old survey)
+
         if next < pattern.parts.size and chains.enter(edit survey, folder, name) is some(inner) {
           pending.push((inner, next))
         }

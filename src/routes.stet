@@ -31,3 +31,25 @@ pub spec fn resume(tree: Tree, at: Id, names: [[u8]], links_left: Int, steps: [I
   if links_left <= 0 { return Route { steps: steps + [step], end: none } }
   resume(tree, start_of(tree, at, target), target.parts('/') + rest, links_left - 1, steps + [step])
 }
+
+// A path that leads somewhere takes the same route when more of the disk has been seen.
+pub proof fn route_stays(tree: Tree, later: Tree, from: Id, path: [u8]) {
+  require later.extends(tree), route(tree, from, path).end is not none
+  claim route(later, from, path) == route(tree, from, path)
+
+  rest_stays(tree, later, start_of(tree, from, path), path.parts('/'), 40, [])
+}
+
+proof fn rest_stays(tree: Tree, later: Tree, at: Id, names: [[u8]], links_left: Int, steps: [Id]) {
+  require later.extends(tree), resume(tree, at, names, links_left, steps).end is not none
+  claim resume(later, at, names, links_left, steps) == resume(tree, at, names, links_left, steps)
+}
+
+// What isn't a link is one step from its folder.
+pub proof fn one_step(tree: Tree, folder: Id, id: Id) {
+  require tree.is_named(id)
+    and tree.nodes[id].parent == folder
+    and tree.nodes[id].kind is not :link(_)
+  require tree.nodes[folder].kind is :folder
+  claim route(tree, folder, tree.nodes[id].last_name()) == Route { steps: [id], end: id }
+}

@@ -1,7 +1,10 @@
 // Finds all that a case study depends on.
+part proofs/studies
+
 import ./chains { Fault }
+import ./routes { route }
 import ./survey { Survey }
-import ./tree { Id }
+import ./tree { Id, Tree }
 
 // A file, folder or link that a study depends on. `through` is a link of the study's that leads
 // there, and is none for the study's own folder and what's in it.
@@ -10,39 +13,130 @@ pub data Need { step: Id, through: Id? }
 pub data Dangling { fault: Fault, through: Id? }
 
 // A folder comes before what's in it in `needs`, and no step is there twice.
-pub data Study { name: Text, needs: List<Need> = [], dangling: List<Dangling> = [] }
-
-type Trace {
-  study: Study,
-  needed: Set<Id> = Set(),
-  entered: Set<Id> = Set(),
-  folders_left: Deque<Need> = Deque(),
+pub data Study {
+  name: Text,
+  needs: List<Need> = [],
+  folders: Set<Id> = Set(),  // those of which it needs all, and not just a way through
+  dangling: List<Dangling> = [],
 }
+
+// The study has all that it takes to open its own path, and then each name in each folder that it
+// comes to, however deep.
+pub spec fn Study.is_complete(self, tree: Tree, path: Str) -> Bool {
+  @covers(tree, tree.root(), path) and every folder in @folders { @covers_all_in(tree, folder) }
+}
+
+pub spec fn Study.covers_all_in(self, tree: Tree, folder: Id) -> Bool {
+  tree.is_listed(folder) and every id: Id, node in tree.nodes {
+    if tree.lists(folder, id) { @covers(tree, folder, node.last_name()) }
+  }
+}
+
+// The path leads somewhere, and each step on the way is needed. If it ends at a folder, so is all
+// of that.
+pub spec fn Study.covers(self, tree: Tree, from: Id, path: [u8]) -> Bool {
+  way = route(tree, from, path)
+  end = way.end else return false
+  node = tree.nodes.get(Int(end)) else return false
+  (every step in way.steps { @depends_on(step) }) and if node.kind is :folder { @folders.has(end) }
+}
+
+pub spec fn Study.depends_on(self, step: Id) -> Bool {
+  any need in @needs { need.step == step }
+}
+
+// No link has dangled, and no read has failed.
+spec fn is_clear(study: Study, survey: Survey) -> Bool {
+  study.dangling.is_empty() and survey.gaps.is_empty()
+}
+
+type Trace { study: Study, needed: Set<Id> = Set(), folders_left: Deque<Need> = Deque() }
+  claim every step in @needed { @study.depends_on(step) }
+  claim every method { @builds_on(old self) }
 
 // `path` is absolute. A link to a folder needs all that's in that folder, and its links in turn.
 pub fn trace_study(edit survey: Survey, name: Str, path: Str) -> Study {
+  claim if is_clear(result, survey) { result.is_complete(survey.tree, path) }
+  claim result.name == name and survey.continues(old survey)
+
   var found = Trace { study: Study { name } }
   found.follow(edit survey, survey.tree.root(), path, none)
-  while found.folders_left.pop_front() is some(folder) {
-    for id in survey.list(folder.step) {
-      found.need(id, folder.through)
-      match survey.tree.nodes[id].kind {
-        :folder => found.enter(id, folder.through)
-        :link(_) => {
-          link_name = "{survey.tree.nodes[id].name()}"
-          found.follow(edit survey, folder.step, link_name, folder.through else id)
-        }
-        :file(_) | :special => {}
-      }
+  while found.folders_left.first() is some(folder) {
+    invariant found.study.name == name and survey.continues(old survey)
+    invariant if is_clear(found.study, survey) { found.is_on_track(survey.tree, path) }
+
+    spec earlier = found
+    spec seen = survey.tree
+    found.search(edit survey, folder)
+    proof if is_clear(found.study, survey) {
+      cover_stays(earlier.study, found.study, seen, survey.tree)
     }
+
+    prove if is_clear(found.study, survey) { found.is_on_track(survey.tree, path) }
+    _ = found.folders_left.pop_front()
   }
 
   found.study
 }
 
+fn Trace.search(edit self, edit survey: Survey, folder: Need) {
+  require survey.tree.nodes[folder.step].kind is :folder
+  claim if is_clear(@study, survey) { @study.covers_all_in(survey.tree, folder.step) }
+  claim survey.continues(old survey)
+
+  entries = survey.list(folder.step)
+  spec listed = survey.tree
+  for done, id in entries {
+    invariant @builds_on(old self) and survey.continues(old survey) and survey.tree.extends(listed)
+    invariant if is_clear(@study, survey) {
+      every each in entries[..done] {
+        @study.covers(survey.tree, folder.step, listed.nodes[each].last_name())
+      }
+    }
+
+    spec earlier = @study
+    spec seen = survey.tree
+    @visit(edit survey, folder, id)
+    proof cover_stays(earlier, @study, seen, survey.tree)
+  }
+}
+
+fn Trace.visit(edit self, edit survey: Survey, folder: Need, id: Id) {
+  proved require survey.tree.nodes.get(Int(id)) is some(node) and node.parent == folder.step
+  proved require survey.tree.nodes[folder.step].kind is :folder
+  claim if is_clear(@study, survey) {
+    @study.covers(survey.tree, folder.step, (old survey).tree.nodes[id].last_name())
+  }
+
+  claim survey.continues(old survey)
+
+  @need(id, folder.through)
+  proof if survey.tree.nodes[id].kind is not :link(_) {
+    routes.one_step(survey.tree, folder.step, id)
+  }
+
+  match survey.tree.nodes[id].kind {
+    :folder => @enter(id, folder.through)
+    :link(_) => {
+      link_name = "{survey.tree.nodes[id].name()}"
+      @follow(edit survey, folder.step, link_name, folder.through else id)
+    }
+    :file(_) | :special => {}
+  }
+}
+
 fn Trace.follow(edit self, edit survey: Survey, from: Id, path: Str, through: Id?) {
+  claim if is_clear(@study, survey) { @study.covers(survey.tree, from, path) }
+  claim survey.continues(old survey)
+
   chain = chains.follow(edit survey, from, path)
-  for step in chain.steps { @need(step, through) }
+  for done, step in chain.steps {
+    invariant @builds_on(old self)
+    invariant every earlier in chain.steps[..done] { @study.depends_on(earlier) }
+
+    @need(step, through)
+  }
+
   match chain.end {
     :reached(id) => if survey.tree.nodes[id].kind is :folder { @enter(id, through) }
     :dangling(fault) => @study.dangling.push(Dangling { fault, through })
@@ -51,9 +145,13 @@ fn Trace.follow(edit self, edit survey: Survey, from: Id, path: Str, through: Id
 }
 
 fn Trace.need(edit self, step: Id, through: Id?) {
+  claim @study.depends_on(step)
+
   if @needed.add(step) { @study.needs.push(Need { step, through }) }
 }
 
 fn Trace.enter(edit self, folder: Id, through: Id?) {
-  if @entered.add(folder) { @folders_left.push_back(Need { step: folder, through }) }
+  claim @study.folders.has(folder)
+
+  if @study.folders.add(folder) { @folders_left.push_back(Need { step: folder, through }) }
 }

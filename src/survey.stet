@@ -9,8 +9,8 @@ pub type Survey {
   pub readonly tree: Tree,
   pub readonly gaps: Map<Text, FsError> = Map(),  // the paths that couldn't be read, and why
   disk: io.Folder,
-  listed: Set<Id> = Set(),
 }
+  claim every id: Id, _ in @tree.nodes { @tree.is_named(id) }
   claim every method { @continues(old self) }
 
 // What holds of all that edits a survey: what was seen stays, and a read that fails leaves a gap.
@@ -36,6 +36,7 @@ pub fn Survey.new() -> Survey {
 pub fn Survey.look(edit self, folder: Id, name: Str) -> Lookup {
   claim @tree.entry(folder, name) == if result is :found(id) { some(id) } else { none }
   claim if result is :unreadable { not @gaps.is_empty() }
+  claim if result is :missing { file_details.metadata_in returned none }
 
   if @tree.child(folder, name) is some(id) { return :found(id) }
 
@@ -67,14 +68,41 @@ fn read_entry(disk: io.Folder, path: Str) -> (Kind, Metadata)? {
 
 // Returns all that's in a folder, by name. If it can't be listed, that's what is known of it.
 pub fn Survey.list(edit self, folder: Id) -> List<Id> {
-  if @listed.add(folder) {
+  claim @tree.is_listed(folder)
+  claim every id: Id, node in @tree.nodes {
+    if node.parent == folder { result.has(id) }
+  }
+
+  claim every id in result {
+    Int(id) < @tree.nodes.size and @tree.nodes[id].parent == folder
+  }
+
+  // Each name that the disk gives is listed, unless one then can't be read or has gone.
+  claim not @gaps.is_empty()
+    or file_details.metadata_in returned none
+    or every io.Folder.list_names returned names {
+      every name in names {
+        @tree.entry(folder, name) is some(id) and @tree.lists(folder, id)
+      }
+    }
+
+  if not @tree.is_listed(folder) {
     path = @tree.nodes[folder].path
     names = @disk.list_names(path[1..]) catch e {
       @gaps[path] = e.reason
       []
     }
 
-    for name in names { _ = @look(folder, name) }
+    for done, name in names {
+      invariant @continues(old self) and not @tree.is_listed(folder)
+      invariant not @gaps.is_empty()
+        or file_details.metadata_in returned none
+        or every seen in names[..done] { @tree.entry(folder, seen) is not none }
+
+      _ = @look(folder, name)
+    }
+
+    @tree.mark_listed(folder)
   }
 
   @tree.nodes[folder].children.sorted_by(id => @tree.nodes[id].path[..])

@@ -29,10 +29,12 @@ pub data Node {
 }
 
 pub fn Node.name(self) -> Str {
+  claim result == @last_name()
+
   @path.cut_last('/').1 else panic("a node's path is absolute")
 }
 
-spec fn Node.is_called(self, name: Str) -> Bool { is_name(name) and @path.cut_last('/').1 == name }
+pub spec fn Node.last_name(self) -> [u8] { @path.cut_last('/').1 else "" }
 
 pub fn is_name(text: Str) -> Bool { text is not ("" | "." | "..") and not text.has('/') }
 
@@ -43,8 +45,10 @@ pub type Tree {
   by_name: Map<(Id, Text), Id> = Map(),  // for each folder and name in it
   inodes: Map<Id, Inode> = Map(),        // of the folders
   views: Map<Inode, List<Id>> = Map(),
+  listed: Map<Id, Size> = Map(),  // how many nodes there were once each folder was listed
 }
   claim @nodes.size > 0
+  claim every _, count in @listed { count <= @nodes.size }
 
   // Parents, children and names all tell the same story.
   claim every id: Id, node in @nodes {
@@ -56,7 +60,10 @@ pub type Tree {
   }
 
   claim every key, id in @by_name {
-    Int(id) < @nodes.size and @nodes[id].parent == key.0 and @nodes[id].is_called(key.1)
+    Int(id) < @nodes.size
+      and @nodes[id].parent == key.0
+      and @nodes[id].last_name() == key.1
+      and is_name(key.1)
   }
 
 // Returns a tree that has only the root folder.
@@ -79,9 +86,17 @@ pub spec fn Tree.entry(self, folder: Id, name: [u8]) -> Id? {
   if is_utf8(name) and name.size <= Size.max_items() { @by_name.get((folder, name)) } else { none }
 }
 
+// Whether a node can be found by its name.
+pub spec fn Tree.is_named(self, id: Id) -> Bool {
+  @nodes.get(Int(id)) is some(node)
+    and if node.parent is some(folder) { @entry(folder, node.last_name()) == id }
+}
+
 // Nothing that was in the earlier tree has lost its name, moved or changed its kind.
 pub spec fn Tree.extends(self, earlier: Tree) -> Bool {
-  @keeps_nodes_of(earlier) and every key, id in earlier.by_name { @by_name.get(key) == id }
+  @keeps_nodes_of(earlier)
+    and (every folder, count in earlier.listed { @listed.get(folder) == count })
+    and every key, id in earlier.by_name { @by_name.get(key) == id }
 }
 
 pub spec fn Tree.keeps_nodes_of(self, earlier: Tree) -> Bool {
@@ -110,6 +125,20 @@ pub fn Tree.add(edit self, folder: Id, name: Str, take kind: Kind, modified: Sta
   @nodes[folder].children.push(id)
   @by_name[(folder, name)] = id
   id
+}
+
+pub fn Tree.is_listed(self, folder: Id) -> Bool { @listed.has(folder) }
+
+// Notes that all of a folder's names have been added.
+pub fn Tree.mark_listed(edit self, folder: Id) {
+  claim @extends(old self) and @is_listed(folder)
+
+  _ = @listed.get_or_insert(folder, @nodes.size)
+}
+
+// Whether a node was in a folder when that was listed. One that's made later may be seen too.
+pub spec fn Tree.lists(self, folder: Id, id: Id) -> Bool {
+  @listed.get(folder) is some(count) and Int(id) < count and @nodes[id].parent == folder
 }
 
 pub fn Tree.identify(edit self, folder: Id, inode: Inode) {

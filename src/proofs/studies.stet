@@ -1,0 +1,46 @@
+// Why a trace ends up complete: it only grows, and each folder is either searched or waiting.
+part of studies
+
+spec fn Study.includes(self, earlier: Study) -> Bool {
+  earlier.needs.is_prefix_of(@needs) and @folders.has_all(earlier.folders)
+}
+
+spec fn Trace.is_waiting(self, folder: Id) -> Bool {
+  any left in @folders_left.items() { left.step == folder }
+}
+
+spec fn Trace.builds_on(self, earlier: Trace) -> Bool {
+  @study.name == earlier.study.name
+    and @study.includes(earlier.study)
+    and @study.dangling.size >= earlier.study.dangling.size
+    and earlier.folders_left.items().is_prefix_of(@folders_left.items())
+    and every folder in @study.folders { earlier.study.folders.has(folder) or @is_waiting(folder) }
+}
+
+spec fn Trace.is_on_track(self, tree: Tree, path: Str) -> Bool {
+  @study.covers(tree, tree.root(), path)
+    and every folder in @study.folders { @is_waiting(folder) or @study.covers_all_in(tree, folder) }
+}
+
+// What's covered stays so as the study and the tree grow.
+proof fn cover_stays(study: Study, grown: Study, tree: Tree, later: Tree) {
+  require grown.includes(study), later.extends(tree)
+  claim every from: Id {
+    every path: List<u8> {
+      if study.covers(tree, from, path) { grown.covers(later, from, path) }
+    }
+  } by {
+    path_stays(study, grown, tree, later, from, path)
+  }
+
+  claim every folder: Id {
+    if study.covers_all_in(tree, folder) { grown.covers_all_in(later, folder) }
+  }
+}
+
+proof fn path_stays(study: Study, grown: Study, tree: Tree, later: Tree, from: Id, path: [u8]) {
+  require grown.includes(study), later.extends(tree), study.covers(tree, from, path)
+  claim grown.covers(later, from, path)
+
+  routes.route_stays(tree, later, from, path)
+}
