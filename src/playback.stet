@@ -116,9 +116,9 @@ fn Playback.create(edit self, folder: Id, name: Str, take kind: Kind, at: Moment
 // As with `ls | tail | xargs rm -r`, all that goes is chosen before any of it is removed.
 fn Playback.clean(edit self, cleanup: Size, at: Moment) {
   removal = Removal { at, line: @reach.cleanups[cleanup].line }
-  chosen = @candidates[cleanup].sweep(@reach.cleanups[cleanup].policy, at)
-  for entry in chosen {
-    if not @removals.has(entry.value) { @remove(entry.value, removal) }
+  chosen = @candidates[cleanup].due(@reach.cleanups[cleanup].policy, at)
+  for id in chosen {
+    if not @removals.has(id) { @remove(id, removal) }
   }
 }
 
@@ -149,19 +149,19 @@ fn Playback.touch(edit self, id: Id, at: Moment) {
 
 fn Playback.enlist(edit self, id: Id) {
   for cleanup in @reach.cleanups_of(@tree, id) {
-    @candidates[cleanup].add(rank(@tree.nodes[id], @reach.cleanups[cleanup].order), id)
+    @candidates[cleanup].add(rank(id, @tree.nodes[id], @reach.cleanups[cleanup].order))
   }
 }
 
 fn Playback.withdraw(edit self, id: Id) {
   for cleanup in @reach.cleanups_of(@tree, id) {
-    @candidates[cleanup].withdraw(rank(@tree.nodes[id], @reach.cleanups[cleanup].order))
+    @candidates[cleanup].withdraw(rank(id, @tree.nodes[id], @reach.cleanups[cleanup].order))
   }
 }
 
-fn rank(node: Node, order: Order) -> Rank {
+fn rank(id: Id, node: Node, order: Order) -> Rank {
   match order {
-    :time => (node.modified, node.path)
-    :name => (0, node.path)
+    :time => (node.modified, node.path, id)
+    :name => (0, node.path, id)
   }
 }

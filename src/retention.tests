@@ -8,8 +8,12 @@ fn noon() -> Moment { at("2027-01-07 12:00") }
 // Each candidate is a path and its date. Returns the paths that go at `now`.
 fn swept(candidates: [(Str, Stamp)], policy: Policy, now: Moment) -> Text {
   var line = Candidates()
-  for (path, modified) in candidates { line.add((modified, path), tree.Tree(0).root()) }
-  line.sweep(policy, now).map(entry => entry.key.1).join(" ")
+  var names = tree.Tree(0)
+  for (path, modified) in candidates {
+    line.add((modified, path, names.add(names.root(), path, :special, modified)))
+  }
+
+  line.due(policy, now).map(id => "{names.nodes[id].name()}").join(" ")
 }
 
 test "a file goes at the limit, and not a nanosecond short of it" {
