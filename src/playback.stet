@@ -135,13 +135,13 @@ fn Playback.remove(edit self, top: Id, removal: Removal) {
     for view in @tree.views_of(id) { pending.extend(@tree.nodes[view].children) }
   }
 
-  @touch(parent, removal.at)
+  for view in @tree.views_of(parent) { @touch(view, removal.at) }
 }
 
 // Linux sets a folder's time whenever a name is added to it or removed from it, which makes the
 // folder new again for every cleanup.
 fn Playback.touch(edit self, id: Id, at: Moment) {
-  if @tree.nodes[id].modified == stamp_at(at) { return }
+  if @removals.has(id) or @tree.nodes[id].modified == stamp_at(at) { return }
   @withdraw(id)
   @tree.set_modified(id, stamp_at(at))
   @enlist(id)

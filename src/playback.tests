@@ -7,15 +7,24 @@ import ./studies
 with Fs, Disk, FileInfo, FileControl = FakeDisk.new()
 
 // Plays from noon on January 7 to the end of that month. Returns "PATH DAY" for each removal of
-// something that's on the disk now, sorted.
-fn removed(text: Str) -> List<Text> {
+// something that's on the disk now, sorted. The fake disk has no bind mounts, so each of `mounts`
+// says that two folders are one.
+fn removed(text: Str, mounts: [(Str, Str)] = []) -> List<Text> {
   (start, end) = (at("2027-01-07 12:00"), at("2027-02-01 00:00"))
   given = rules.parse(text, "/here", Zone.new_utc())
   var survey = Survey()
   _ = studies.trace_study(edit survey, "everything", "/here")
   found = reach.explore(edit survey, given.cleanups)
   arrivals = timetable.arrivals(edit survey, given.runs, start, end)
-  playback = play(survey.tree, found, arrivals, start, end)
+  var seen = copy survey.tree
+  for number, (folder, view) in mounts {
+    for path in [folder, view] {
+      index = seen.nodes.find_where(node => node.path == "/here/{path}") else panic("not surveyed")
+      seen.identify(Id.at(seen.nodes, index), Inode { device: -1, number })
+    }
+  }
+
+  playback = play(seen, found, arrivals, start, end)
   lines = playback.removals.filter_map((id, removal) => {
     node = try survey.tree.nodes.get(Int(id))
     "{node.path.trim_prefix("/here/")} {zone.format("%-d", removal.at)}"
@@ -143,21 +152,24 @@ test "the next run replaces a link to the latest one" {
 
 test "what's removed goes from every place where it's mounted" {
   for path in ["disk/run/t2m", "all/run/t2m", "one/wind"] { make_file(path) }
-  var survey = Survey()
-  _ = studies.trace_study(edit survey, "everything", "/here")
-  given = rules.parse("clean disk/run at @daily keep 0", "/here", Zone.new_utc())
-  found = reach.explore(edit survey, given.cleanups)
+  expect removed("clean disk/run at @daily keep 0", [("disk", "all"), ("disk/run", "one")])
+    == ["all/run 8", "all/run/t2m 8", "disk/run 8", "disk/run/t2m 8", "one/wind 8"]
+}
 
-  // The fake disk has no bind mounts, so these say that two folders are one.
-  var seen = survey.finish().0
-  for number, paths in [["/here/disk", "/here/all"], ["/here/disk/run", "/here/one"]] {
-    for path in paths {
-      index = seen.nodes.find_where(node => node.path == path) else panic("it was surveyed")
-      seen.identify(Id.at(seen.nodes, index), Inode { device: -1, number })
-    }
+test "a removal makes its folder new wherever that's mounted" {
+  for view in ["disk/run", "all/run"] {
+    dated_file("{view}/scratch", "2027-01-06 00:00")
+    set_modified(view, "2027-01-06 00:00")
   }
 
-  playback = play(seen, found, [], at("2027-01-07 12:00"), at("2027-01-09 00:00"))
-  expect playback.removals.map((id, _) => "{seen.nodes[id].path.trim_prefix("/here/")}").sorted()
-    == ["all/run", "all/run/t2m", "disk/run", "disk/run/t2m", "one/wind"]
+  text = "clean all/run at @daily age 10d\nclean disk/run/scratch at @daily age 3d"
+  expect removed(text, [("disk", "all"), ("disk/run", "all/run")])
+    == ["all/run 19", "all/run/scratch 9", "disk/run 19", "disk/run/scratch 9"]
+}
+
+test "a folder that goes through a mount below it doesn't come back as the newest" {
+  make_folder("a/new/run/up")
+  dated_folder("b/old", "2027-01-01 00:00")
+  text = "clean a/new/run at @daily keep 0\nclean */* at @daily keep 1"
+  expect removed(text, [("a", "a/new/run/up")]) == ["a/new 8", "a/new/run 8", "a/new/run/up 8"]
 }
