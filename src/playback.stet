@@ -106,9 +106,9 @@ fn Playback.make_way(edit self, path: Str, arrival: Arrival) -> (Id, Text) {
 
 fn Playback.create(edit self, folder: Id, name: Str, take kind: Kind, at: Moment) -> Id {
   id = @tree.add(folder, name, kind, stamp_at(at))
-  if @tree.nodes[id].kind is :folder { @reach.extend_into(@tree, id) }
+  if @tree.nodes[id].kind is :folder { @reach.extend_into(id, @tree.nodes[id]) }
   @enlist(id)
-  @fed.extend(@reach.cleanups_of(@tree, id))
+  @fed.extend(@reach.cleanups_of(@tree.nodes[id]))
   @touch(folder, at)
   id
 }
@@ -148,13 +148,13 @@ fn Playback.touch(edit self, id: Id, at: Moment) {
 }
 
 fn Playback.enlist(edit self, id: Id) {
-  for cleanup in @reach.cleanups_of(@tree, id) {
+  for cleanup in @reach.cleanups_of(@tree.nodes[id]) {
     @candidates[cleanup].add(rank(id, @tree.nodes[id], @reach.cleanups[cleanup].order))
   }
 }
 
 fn Playback.withdraw(edit self, id: Id) {
-  for cleanup in @reach.cleanups_of(@tree, id) {
+  for cleanup in @reach.cleanups_of(@tree.nodes[id]) {
     @candidates[cleanup].withdraw(rank(id, @tree.nodes[id], @reach.cleanups[cleanup].order))
   }
 }

@@ -134,6 +134,18 @@ test "a folder that runs keep landing in never gets old" {
   expect removed("clean gfs at @daily age 2d\nrun gfs/%d at @daily").is_empty()
 }
 
+test "a folder that's made again is still looked in, though a link led there" {
+  dated_file("disk2/day/first", "2027-01-02 00:00")
+  dated_file("models/nam/old", "2027-01-01 00:00")
+  make_link("models/gfs", "../disk2/day")
+  text = """
+    clean disk2/day at "0 13 7 * *" keep 0
+    run disk2/day/%d at @daily
+    clean models/*/* at @daily keep 2
+    """
+  expect removed(text) == ["disk2/day 7", "disk2/day/first 7", "models/nam/old 9"]
+}
+
 test "a timetable that can't be kept is refused" {
   make_link("gfs", "unmounted")
   expect removed("run gfs/%d at @daily") fails Obstacle { line: 1, path: "/here/gfs" }

@@ -2,17 +2,28 @@
 import ./chains
 import ./rules { Cleanup, Only }
 import ./survey { Survey }
-import ./tree { Id, Kind, Tree }
+import ./tree { Id, Kind, Node, name_at }
 
 // How far one cleanup's pattern has got.
 data Progress { cleanup: Size, position: Size }
 
-// Folders are known by path, so that one that's removed and made again is still looked in.
-pub type Reach { pub readonly cleanups: List<Cleanup>, folders: Map<Text, List<Progress>> = Map() }
+pub type Reach {
+  pub readonly cleanups: List<Cleanup>,
+  folders: Map<Id, List<Progress>> = Map(),
+  surveyed: Map<Text, Id> = Map(),  // so that a folder that's made again is still looked in
+}
+
+// Whether a cleanup's pattern and options take in this node, whatever its time.
+pub spec fn Reach.selects(self, cleanup: Int, node: Node) -> Bool {
+  parent = node.parent else return false
+  above = @folders.get(parent) else return false
+  matching(@cleanups, above, node.path, node.kind) returns _
+    and any index in matching(@cleanups, above, node.path, node.kind) { index == cleanup }
+}
 
 // Adds all that the cleanups can match to the survey.
 pub fn explore(edit survey: Survey, take cleanups: List<Cleanup>) -> Reach {
-  claim survey.continues(old survey)
+  claim identical(result.cleanups, cleanups) and survey.continues(old survey)
 
   var reach = Reach { cleanups }
   for cleanup in 0..reach.cleanups.size { reach.explore_one(edit survey, cleanup) }
@@ -20,14 +31,15 @@ pub fn explore(edit survey: Survey, take cleanups: List<Cleanup>) -> Reach {
 }
 
 fn Reach.explore_one(edit self, edit survey: Survey, cleanup: Size) {
-  claim survey.continues(old survey)
+  claim identical(@cleanups, old @cleanups) and survey.continues(old survey)
 
   pattern = @cleanups[cleanup].pattern
   var pending: List<(Id, Size)> = [(survey.tree.root(), 0)]
   while pending.pop() is some((folder, position)) {
     invariant survey.continues(old survey)
 
-    if not @mark(survey.tree.nodes[folder].path, Progress { cleanup, position }) { continue }
+    if not @mark(folder, Progress { cleanup, position }) { continue }
+    @surveyed[survey.tree.nodes[folder].path] = folder
 
     entries: List<Id> = match pattern.parts[position] {
       :exact(name) => if survey.look(folder, name) is :found(id) { [id] } else { [] }
@@ -50,14 +62,28 @@ fn Reach.explore_one(edit self, edit survey: Survey, cleanup: Size) {
 }
 
 // Lets the cleanups look in a folder that a run has just made.
-pub fn Reach.extend_into(edit self, tree: Tree, folder: Id) {
-  for progress in @progress_at(tree, folder) {
-    if not @is_match(progress) { _ = @mark(tree.nodes[folder].path, progress) }
+pub fn Reach.extend_into(edit self, folder: Id, node: Node) {
+  // That changes nothing outside the folder.
+  claim identical(@cleanups, old @cleanups)
+  claim every cleanup in 0..@cleanups.size {
+    every other: Node {
+      other.parent == folder or @selects(cleanup, other) == (old self).selects(cleanup, other)
+    }
   }
+
+  var known = List<Progress>()
+  if @surveyed.get(node.path) is some(former) { known = @folders[former] }
+  if node.parent is some(parent) and @folders.get(parent) is some(above) {
+    for progress in advance(@cleanups, above, node.path, node.kind) {
+      if not is_match(@cleanups, progress) { known.push_unique(progress) }
+    }
+  }
+
+  @folders[folder] = known
 }
 
 // Returns false if that was known.
-fn Reach.mark(edit self, folder: Str, progress: Progress) -> Bool {
+fn Reach.mark(edit self, folder: Id, progress: Progress) -> Bool {
   edit known = @folders.get_or_insert(folder, [])
   if known.has(progress) { return false }
   known.push(progress)
@@ -65,11 +91,19 @@ fn Reach.mark(edit self, folder: Str, progress: Progress) -> Bool {
 }
 
 // Returns the cleanups for which this node is a candidate.
-pub fn Reach.cleanups_of(self, tree: Tree, id: Id) -> List<Size> {
+pub fn Reach.cleanups_of(self, node: Node) -> List<Size> {
+  claim every cleanup: Size { result.has(cleanup) == @selects(cleanup, node) }
+
+  parent = node.parent else return []
+  above = @folders.get(parent) else return []
+  matching(@cleanups, above, node.path, node.kind)
+}
+
+// `above` is how far the patterns had got in the folder that holds `path`.
+fn matching(cleanups: [Cleanup], above: [Progress], path: Str, kind: Kind) -> List<Size> {
   var found = List<Size>()
-  for progress in @progress_at(tree, id) {
-    only = @cleanups[progress.cleanup].only
-    if @is_match(progress) and admits(only, tree.nodes[id].kind) {
+  for progress in advance(cleanups, above, path, kind) {
+    if is_match(cleanups, progress) and admits(cleanups[progress.cleanup].only, kind) {
       found.push_unique(progress.cleanup)
     }
   }
@@ -77,19 +111,16 @@ pub fn Reach.cleanups_of(self, tree: Tree, id: Id) -> List<Size> {
   found
 }
 
-fn Reach.progress_at(self, tree: Tree, id: Id) -> List<Progress> {
-  node = tree.nodes[id]
-  parent = node.parent else return []
-  above = @folders.get(tree.nodes[parent].path) else return []
+fn advance(cleanups: [Cleanup], above: [Progress], path: Str, kind: Kind) -> List<Progress> {
   above.flat_map(before => {
-    pattern = @cleanups[before.cleanup].pattern
-    positions = pattern.advance(before.position, node.name(), node.kind is :folder)
+    pattern = cleanups[before.cleanup].pattern
+    positions = pattern.advance(before.position, name_at(path), kind is :folder)
     positions.map(position => Progress { ..before, position })
   })
 }
 
-fn Reach.is_match(self, progress: Progress) -> Bool {
-  progress.position == @cleanups[progress.cleanup].pattern.parts.size
+fn is_match(cleanups: [Cleanup], progress: Progress) -> Bool {
+  progress.position == cleanups[progress.cleanup].pattern.parts.size
 }
 
 fn admits(only: Only?, kind: Kind) -> Bool {

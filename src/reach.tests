@@ -9,8 +9,8 @@ fn candidates(rule: Str) -> Text {
   var survey = Survey(), paths = List<Text>()
   cleanups = rules.parse("clean {rule} at @daily keep 1", "/here", Zone.new_utc()).cleanups
   reach = explore(edit survey, cleanups)
-  for id: Id, node in survey.tree.nodes {
-    for _ in reach.cleanups_of(survey.tree, id) { paths.push(node.path.trim_prefix("/here/")) }
+  for node in survey.tree.nodes {
+    for _ in reach.cleanups_of(node) { paths.push(node.path.trim_prefix("/here/")) }
   }
 
   paths.sorted().join(" ")

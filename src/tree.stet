@@ -31,8 +31,10 @@ pub data Node {
 pub fn Node.name(self) -> Str {
   claim result == @last_name()
 
-  @path.cut_last('/').1 else panic("a node's path is absolute")
+  name_at(@path)
 }
+
+pub fn name_at(path: Str) -> Str { path.cut_last('/').1 else panic("a node's path is absolute") }
 
 pub spec fn Node.last_name(self) -> [u8] { @path.cut_last('/').1 else "" }
 
