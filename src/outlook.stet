@@ -1,5 +1,5 @@
 // What the removals mean for one study: when it breaks, and what would save it.
-import ./playback { Removal }
+import ./site { Removal }
 import ./studies { Need, Study }
 import ./tree { Contents, Id, Tree }
 

@@ -1,18 +1,11 @@
 // Plays the coming weeks forward on the tree in memory, and notes when each node is removed.
 import ./reach { Reach }
-import ./retention { Candidates, Rank }
-import ./rules { Order }
+import ./site { Removal, Site }
 import ./timetable { Arrival }
-import ./tree { Contents, Id, Inode, Kind, Node, Tree, names_in, stamp_at }
-
-// `line` is the line of the rules that's to blame.
-pub data Removal { at: Moment, line: Int }
+import ./tree { Contents, Id, Inode, Kind, Tree, names_in, stamp_at }
 
 pub type Playback {
-  pub readonly tree: Tree,
-  pub readonly removals: Map<Id, Removal> = Map(),
-  reach: Reach,
-  candidates: List<Candidates>,             // for each cleanup
+  pub readonly site: Site,
   pub readonly matched: Set<Size> = Set(),  // the cleanups that had a candidate at the start
   pub readonly fed: Set<Size> = Set(),      // those that have had one from a run
 }
@@ -27,6 +20,8 @@ pub fn play(
   start: Moment,
   end: Moment,
 ) -> Playback {
+  proved require every id: Id, _ in tree.nodes { tree.is_named(id) }
+
   var events = List<(Moment, Event)>()
   for index, arrival in arrivals { events.push((arrival.at, :arrival(index))) }
   for index, cleanup in reach.cleanups {
@@ -36,10 +31,8 @@ pub fn play(
   // The sort is stable, so what's due at the same moment stays in the order above.
   events.sort_by(event => event.0)
 
-  candidates = reach.cleanups.map(_ => Candidates())
-  var playback = Playback { tree, reach, candidates }
-  for index in 0..playback.tree.nodes.size { playback.enlist(Id.at(playback.tree.nodes, index)) }
-  for index, line in playback.candidates {
+  var playback = Playback { site: Site(tree, reach) }
+  for index, line in playback.site.candidates {
     if not line.is_empty() { playback.matched.add(index) }
   }
 
@@ -57,34 +50,35 @@ pub fn play(
 const unwritten = Contents { inode: Inode { device: 0, number: 0 }, bytes: 0 }
 
 fn Playback.land(edit self, arrival: Arrival) {
-  @write_run(arrival)
-  if arrival.latest is some(link) { @repoint(link, arrival) }
-}
-
-fn Playback.write_run(edit self, arrival: Arrival) {
-  (folder, name) = @make_way(arrival.path, arrival)
-
-  // A run that's being written during the survey is there already, and mustn't count twice.
-  if @tree.child(folder, name) is some(begun) { return @touch(begun, arrival.at) }
-
   kind: Kind = match arrival.output {
     :folder => :folder
     :file => :file(unwritten)
   }
+
+  @write(arrival.path, kind, arrival)
+  if arrival.latest is some(link) {
+    @unlink(link, arrival)
+    @write(link, :link(arrival.path), arrival)
+  }
+}
+
+fn Playback.write(edit self, path: Str, take kind: Kind, arrival: Arrival) {
+  (folder, name) = @make_way(path, arrival)
+
+  // A run that's being written during the survey is there already, and mustn't count twice.
+  if @site.tree.child(folder, name) is some(begun) { return @touch(begun, arrival.at) }
 
   _ = @create(folder, name, kind, arrival.at)
 }
 
 // The old link is removed, as by `ln -sfn`. So a study that leads through it breaks, although it
 // would still open: it would show another day's weather.
-fn Playback.repoint(edit self, link: Str, arrival: Arrival) {
+fn Playback.unlink(edit self, link: Str, arrival: Arrival) {
   (folder, name) = @make_way(link, arrival)
-  if @tree.child(folder, name) is some(replaced) {
-    :link(_) = @tree.nodes[replaced].kind else fail Obstacle { line: arrival.line, path: link }
+  if @site.tree.child(folder, name) is some(replaced) {
+    :link(_) = @site.tree.nodes[replaced].kind else fail Obstacle { line: arrival.line, path: link }
     @remove(replaced, Removal { at: arrival.at, line: arrival.line })
   }
-
-  _ = @create(folder, name, :link(arrival.path), arrival.at)
 }
 
 // A run on this line of the rules can't land, because of what's at `path`.
@@ -92,12 +86,12 @@ pub data Obstacle { line: Int, path: Text }
 
 // Makes the folders above a path, as `mkdir -p` does. Returns the last of them, and the last name.
 fn Playback.make_way(edit self, path: Str, arrival: Arrival) -> (Id, Text) {
-  var names = names_in(path), folder = @tree.root()
+  var names = names_in(path), folder = @site.tree.root()
   last = names.pop() else panic("the rules refuse a path that names nothing")
   for name in names {
-    folder = @tree.child(folder, name) else @create(folder, name, :folder, arrival.at)
-    if @tree.nodes[folder].kind is not :folder {
-      fail Obstacle { line: arrival.line, path: @tree.nodes[folder].path }
+    folder = @site.tree.child(folder, name) else @create(folder, name, :folder, arrival.at)
+    if @site.tree.nodes[folder].kind is not :folder {
+      fail Obstacle { line: arrival.line, path: @site.tree.nodes[folder].path }
     }
   }
 
@@ -105,63 +99,40 @@ fn Playback.make_way(edit self, path: Str, arrival: Arrival) -> (Id, Text) {
 }
 
 fn Playback.create(edit self, folder: Id, name: Str, take kind: Kind, at: Moment) -> Id {
-  id = @tree.add(folder, name, kind, stamp_at(at))
-  if @tree.nodes[id].kind is :folder { @reach.extend_into(id, @tree.nodes[id]) }
-  @enlist(id)
-  @fed.extend(@reach.cleanups_of(@tree.nodes[id]))
+  proved require @site.tree.entry(folder, name) is none
+
+  id = @site.add(folder, name, kind, stamp_at(at))
+  @fed.extend(@site.reach.cleanups_of(@site.tree.nodes[id]))
   @touch(folder, at)
   id
 }
 
 // As with `ls | tail | xargs rm -r`, all that goes is chosen before any of it is removed.
 fn Playback.clean(edit self, cleanup: Size, at: Moment) {
-  removal = Removal { at, line: @reach.cleanups[cleanup].line }
-  chosen = @candidates[cleanup].due(@reach.cleanups[cleanup].policy, at)
+  removal = Removal { at, line: @site.reach.cleanups[cleanup].line }
+  chosen = @site.candidates[cleanup].due(@site.reach.cleanups[cleanup].policy, at)
   for id in chosen {
-    if not @removals.has(id) { @remove(id, removal) }
+    if not @site.removals.has(id) { @remove(id, removal) }
   }
 }
 
 // Removes a node and all that's below it, from every view.
 fn Playback.remove(edit self, top: Id, removal: Removal) {
-  parent = @tree.nodes[top].parent else panic("the root is never a candidate")
-  var pending =
-    @tree.views_of(parent).filter_map(view => @tree.child(view, @tree.nodes[top].name()))
+  parent = @site.tree.nodes[top].parent else panic("the root is never a candidate")
+  var pending = @site.tree.views_of(parent)
+    .filter_map(view => @site.tree.child(view, @site.tree.nodes[top].name()))
   while pending.pop() is some(id) {
-    if @removals.has(id) { continue }
-    @removals[id] = removal
-    @withdraw(id)
-    @tree.free_name(id)
-    for view in @tree.views_of(id) { pending.extend(@tree.nodes[view].children) }
+    if @site.removals.has(id) { continue }
+    @site.remove(id, removal)
+    for view in @site.tree.views_of(id) { pending.extend(@site.tree.nodes[view].children) }
   }
 
-  for view in @tree.views_of(parent) { @touch(view, removal.at) }
+  for view in @site.tree.views_of(parent) { @touch(view, removal.at) }
 }
 
 // Linux sets a folder's time whenever a name is added to it or removed from it, which makes the
 // folder new again for every cleanup.
 fn Playback.touch(edit self, id: Id, at: Moment) {
-  if @removals.has(id) or @tree.nodes[id].modified == stamp_at(at) { return }
-  @withdraw(id)
-  @tree.set_modified(id, stamp_at(at))
-  @enlist(id)
-}
-
-fn Playback.enlist(edit self, id: Id) {
-  for cleanup in @reach.cleanups_of(@tree.nodes[id]) {
-    @candidates[cleanup].add(rank(id, @tree.nodes[id], @reach.cleanups[cleanup].order))
-  }
-}
-
-fn Playback.withdraw(edit self, id: Id) {
-  for cleanup in @reach.cleanups_of(@tree.nodes[id]) {
-    @candidates[cleanup].withdraw(rank(id, @tree.nodes[id], @reach.cleanups[cleanup].order))
-  }
-}
-
-fn rank(id: Id, node: Node, order: Order) -> Rank {
-  match order {
-    :time => (node.modified, node.path, id)
-    :name => (0, node.path, id)
-  }
+  if @site.removals.has(id) or @site.tree.nodes[id].modified == stamp_at(at) { return }
+  @site.set_modified(id, stamp_at(at))
 }

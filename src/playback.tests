@@ -1,6 +1,7 @@
 import system { FakeDisk }
 import zone { Zone }
 import ./disks { at, make_file, make_folder, make_link, set_modified }
+import ./rules
 import ./survey { Survey }
 import ./studies
 
@@ -25,7 +26,7 @@ fn removed(text: Str, mounts: [(Str, Str)] = []) -> List<Text> {
   }
 
   playback = play(seen, found, arrivals, start, end)
-  lines = playback.removals.filter_map((id, removal) => {
+  lines = playback.site.removals.filter_map((id, removal) => {
     node = try survey.tree.nodes.get(Int(id))
     "{node.path.trim_prefix("/here/")} {zone.format("%-d", removal.at)}"
   })

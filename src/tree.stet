@@ -120,6 +120,10 @@ pub fn Tree.add(edit self, folder: Id, name: Str, take kind: Kind, modified: Sta
   require is_name(name)
   claim @entry(folder, name) == result
   claim if (old self).entry(folder, name) is none { @extends(old self) }
+  claim Int(result) == old @nodes.size and @nodes.size == Int(result) + 1 and @is_named(result)
+  claim if (old self).entry(folder, name) is none {
+    every id: Id, _ in old @nodes { @is_named(id) == (old self).is_named(id) }
+  }
 
   path = join(@nodes[folder].path, name)
   @nodes.push(Node { path, kind, modified, parent: folder })
@@ -158,6 +162,11 @@ pub fn Tree.set_modified(edit self, id: Id, modified: Stamp) { @nodes[id].modifi
 
 // Frees a node's name. The node stays, even among its parent's children, so that its Id is valid.
 pub fn Tree.free_name(edit self, id: Id) {
+  proved require @is_named(id)
+  claim every other: Id, _ in @nodes {
+    @is_named(other) == (other != id and (old self).is_named(other))
+  }
+
   folder = @nodes[id].parent else panic("the root has no name")
   _ = @by_name.swap_remove((folder, @nodes[id].name()))
 }

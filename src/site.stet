@@ -1,0 +1,173 @@
+// The tree as runs and cleanups change it. Each change keeps the cleanups' candidates in step.
+import ./reach { Reach }
+import ./retention { Candidates, Rank }
+import ./rules { Order }
+import ./tree { Id, Kind, Node, Stamp, Tree }
+
+// `line` is the line of the rules that's to blame.
+pub data Removal { at: Moment, line: Int }
+
+pub type Site {
+  pub readonly tree: Tree,
+  pub readonly removals: Map<Id, Removal> = Map(),
+  pub readonly reach: Reach,
+  pub readonly candidates: List<Candidates>,  // for each cleanup
+}
+  // A cleanup's candidates are just the nodes that it selects and that are still there, each in
+  // the place that its present time gives it.
+  claim @candidates.size == @reach.cleanups.size
+  claim every cleanup, line in @candidates {
+    every rank: Rank {
+      line.has(rank)
+        == (is_there(@tree, @removals, rank.2)
+          and belongs(@reach, cleanup, @tree.nodes[rank.2], rank))
+    }
+  }
+
+  // A node has its name until it's removed, and no longer.
+  claim every id, _ in @removals { Int(id) < @tree.nodes.size }
+  claim every id: Id, _ in @tree.nodes { @tree.is_named(id) == not @removals.has(id) }
+
+spec fn is_there(tree: Tree, removals: Map<Id, Removal>, id: Id) -> Bool {
+  Int(id) < tree.nodes.size and not removals.has(id)
+}
+
+pub spec fn Site.has(self, id: Id) -> Bool { is_there(@tree, @removals, id) }
+
+// The cleanup selects the node, and this is its rank.
+spec fn belongs(reach: Reach, cleanup: Int, node: Node, rank: Rank) -> Bool {
+  rule = reach.cleanups.get(cleanup) else return false
+  reach.selects(cleanup, node)
+    and rank.1 == node.path
+    and rank.0 == if rule.order is :time { node.modified } else { 0 }
+}
+
+// The earlier nodes are where they were, and the same cleanups select them.
+pub spec fn Site.keeps_layout_of(self, earlier: Site) -> Bool {
+  @tree.keeps_nodes_of(earlier.tree)
+    and identical(@reach.cleanups, earlier.reach.cleanups)
+    and every cleanup in 0..@reach.cleanups.size {
+      every index, was in earlier.tree.nodes {
+        @reach.selects(cleanup, @tree.nodes[index]) == earlier.reach.selects(cleanup, was)
+      }
+    }
+}
+
+pub fn Site.new(take tree: Tree, take reach: Reach) -> Site {
+  proved require every id: Id, _ in tree.nodes { tree.is_named(id) }
+  claim identical(result.tree, tree)
+    and identical(result.reach, reach)
+    and result.removals.is_empty()
+
+  var candidates = List.filled(reach.cleanups.size, Candidates())
+  for index, node in tree.nodes {
+    invariant candidates.size == reach.cleanups.size
+    invariant every cleanup, line in candidates {
+      every rank: Rank {
+        line.has(rank)
+          == (Int(rank.2) < index and belongs(reach, cleanup, tree.nodes[rank.2], rank))
+      }
+    }
+
+    enlist(edit candidates, reach, Id.at(tree.nodes, index), node)
+  }
+
+  Site { tree, reach, candidates }
+}
+
+pub fn Site.add(edit self, folder: Id, name: Str, take kind: Kind, modified: Stamp) -> Id {
+  proved require @tree.entry(folder, name) is none
+  claim Int(result) == old @tree.nodes.size and @tree.nodes.size == Int(result) + 1
+  claim @tree.nodes[result].parent == folder and @tree.nodes[result].modified == modified
+  claim @tree.nodes[result].kind == kind
+  claim every index, was in old @tree.nodes { @tree.nodes[index].modified == was.modified }
+  claim @keeps_layout_of(old self) and identical(@removals, old @removals)
+
+  id = @tree.add(folder, name, kind, modified)
+  if @tree.nodes[id].kind is :folder { @reach.extend_into(id, @tree.nodes[id]) }
+  enlist(edit @candidates, @reach, id, @tree.nodes[id])
+  id
+}
+
+pub fn Site.set_modified(edit self, id: Id, modified: Stamp) {
+  proved require @has(id)
+  claim @keeps_layout_of(old self) and identical(@removals, old @removals)
+  claim @tree.nodes
+    == (old @tree.nodes).with_item_at(Int(id), Node { ..old @tree.nodes[id], modified })
+
+  withdraw(edit @candidates, @reach, id, @tree.nodes[id])
+  @tree.set_modified(id, modified)
+  enlist(edit @candidates, @reach, id, @tree.nodes[id])
+}
+
+// Removes one node, and leaves what's below it to the caller.
+pub fn Site.remove(edit self, id: Id, removal: Removal) {
+  proved require not @removals.has(id)
+  claim @keeps_layout_of(old self) and @tree.nodes == old @tree.nodes
+  claim every other: Id {
+    @removals.get(other) == if other == id { some(removal) } else { (old @removals).get(other) }
+  }
+
+  withdraw(edit @candidates, @reach, id, @tree.nodes[id])
+  @tree.free_name(id)
+  @removals[id] = removal
+}
+
+fn enlist(edit candidates: List<Candidates>, reach: Reach, id: Id, node: Node) {
+  claim candidates.size == old candidates.size
+  claim every cleanup, line in candidates {
+    every rank: Rank {
+      line.has(rank)
+        == ((old candidates)[cleanup].has(rank)
+          or (rank.2 == id and belongs(reach, cleanup, node, rank)))
+    }
+  }
+
+  cleanups = reach.cleanups_of(node)
+  for done, cleanup in cleanups {
+    invariant candidates.size == old candidates.size
+    invariant every index, line in candidates {
+      every rank: Rank {
+        line.has(rank)
+          == ((old candidates)[index].has(rank)
+            or (cleanups[..done].has(index) and rank.2 == id and belongs(reach, index, node, rank)))
+      }
+    }
+
+    candidates[cleanup].add(rank_of(id, node, reach.cleanups[cleanup].order))
+  }
+}
+
+fn withdraw(edit candidates: List<Candidates>, reach: Reach, id: Id, node: Node) {
+  claim candidates.size == old candidates.size
+  claim every cleanup, line in candidates {
+    every rank: Rank {
+      line.has(rank)
+        == ((old candidates)[cleanup].has(rank)
+          and not (rank.2 == id and belongs(reach, cleanup, node, rank)))
+    }
+  }
+
+  cleanups = reach.cleanups_of(node)
+  for done, cleanup in cleanups {
+    invariant candidates.size == old candidates.size
+    invariant every index, line in candidates {
+      every rank: Rank {
+        line.has(rank)
+          == ((old candidates)[index].has(rank)
+            and not (cleanups[..done].has(index)
+              and rank.2 == id
+              and belongs(reach, index, node, rank)))
+      }
+    }
+
+    candidates[cleanup].withdraw(rank_of(id, node, reach.cleanups[cleanup].order))
+  }
+}
+
+fn rank_of(id: Id, node: Node, order: Order) -> Rank {
+  match order {
+    :time => (node.modified, node.path, id)
+    :name => (0, node.path, id)
+  }
+}
