@@ -8,6 +8,45 @@ pub type Playback {
   pub readonly site: Site,
   pub readonly matched: Set<Size> = Set(),  // the cleanups that had a candidate at the start
   pub readonly fed: Set<Size> = Set(),      // those that have had one from a run
+  now: Moment,
+}
+  // Nothing outlasts the folder that it's in.
+  claim every id: Id, node in @site.tree.nodes {
+    if node.parent is some(folder) and @site.removals.get(folder) is some(above) {
+      @site.removals.get(id) is some(own) and own.at <= above.at
+    }
+  }
+
+  // A removal has the time at which it's played. Time only goes forward, and a removal is never
+  // changed, so that's the first time that anything takes the node.
+  claim every _, removal in @site.removals { removal.at <= @now }
+  claim every method except [play_event] { @now == old @now }
+  claim every method { @now >= old @now and changed_at(@now, old @site, @site) }
+
+// All that's different about a site happened at this moment.
+spec fn changed_at(now: Moment, earlier: Site, later: Site) -> Bool {
+  later.keeps_layout_of(earlier)
+    and (every id, removal in earlier.removals { later.removals.get(id) == removal })
+    and (every id, removal in later.removals { earlier.removals.has(id) or removal.at == now })
+    and every index, was in earlier.tree.nodes {
+      later.tree.nodes[index].modified == was.modified
+        or later.tree.nodes[index].modified == now.micros() * 1000
+    }
+}
+
+// Each new removal is blamed on this line. Without bind mounts, it's of one of `tops`, or of
+// something in a folder that has just gone.
+spec fn took_only(tops: [Id], line: Int, earlier: Site, later: Site) -> Bool {
+  every id, removal in later.removals {
+    if not earlier.removals.has(id) {
+      removal.line == line
+        and (tops.has(id)
+          or earlier.tree.has_bind_mounts()
+          or (later.tree.nodes[id].parent is some(folder)
+            and later.removals.has(folder)
+            and not earlier.removals.has(folder)))
+    }
+  }
 }
 
 type Event = arrival(Size) | cleanup(Size)
@@ -31,19 +70,29 @@ pub fn play(
   // The sort is stable, so what's due at the same moment stays in the order above.
   events.sort_by(event => event.0)
 
-  var playback = Playback { site: Site(tree, reach) }
+  var playback = Playback { site: Site(tree, reach), now: events.first()?.0 else start }
   for index, line in playback.site.candidates {
     if not line.is_empty() { playback.matched.add(index) }
   }
 
-  for (at, event) in events {
-    match event {
-      :arrival(index) => playback.land(arrivals[index])
-      :cleanup(index) => playback.clean(index, at)
-    }
+  for done, (at, event) in events {
+    invariant every next in events[done..] { playback.now <= next.0 }
+
+    playback.play_event(at, event, arrivals)
   }
 
   playback
+}
+
+fn Playback.play_event(edit self, at: Moment, event: Event, arrivals: [Arrival]) {
+  proved require at >= @now
+  claim @now == at
+
+  @now = at
+  match event {
+    :arrival(index) => @land(arrivals[index])
+    :cleanup(index) => @clean(index)
+  }
 }
 
 // No study needs a file that doesn't exist yet, so these are never counted.
@@ -66,9 +115,9 @@ fn Playback.write(edit self, path: Str, take kind: Kind, arrival: Arrival) {
   (folder, name) = @make_way(path, arrival)
 
   // A run that's being written during the survey is there already, and mustn't count twice.
-  if @site.tree.child(folder, name) is some(begun) { return @touch(begun, arrival.at) }
+  if @site.tree.child(folder, name) is some(begun) { return @touch(begun) }
 
-  _ = @create(folder, name, kind, arrival.at)
+  _ = @create(folder, name, kind)
 }
 
 // The old link is removed, as by `ln -sfn`. So a study that leads through it breaks, although it
@@ -77,7 +126,7 @@ fn Playback.unlink(edit self, link: Str, arrival: Arrival) {
   (folder, name) = @make_way(link, arrival)
   if @site.tree.child(folder, name) is some(replaced) {
     :link(_) = @site.tree.nodes[replaced].kind else fail Obstacle { line: arrival.line, path: link }
-    @remove(replaced, Removal { at: arrival.at, line: arrival.line })
+    @remove(replaced, arrival.line)
   }
 }
 
@@ -86,10 +135,14 @@ pub data Obstacle { line: Int, path: Text }
 
 // Makes the folders above a path, as `mkdir -p` does. Returns the last of them, and the last name.
 fn Playback.make_way(edit self, path: Str, arrival: Arrival) -> (Id, Text) {
+  claim if succeeds { @site.has(result.0) }
+
   var names = names_in(path), folder = @site.tree.root()
   last = names.pop() else panic("the rules refuse a path that names nothing")
   for name in names {
-    folder = @site.tree.child(folder, name) else @create(folder, name, :folder, arrival.at)
+    invariant @site.has(folder) and @now == old @now and changed_at(@now, old @site, @site)
+
+    folder = @site.tree.child(folder, name) else @create(folder, name, :folder)
     if @site.tree.nodes[folder].kind is not :folder {
       fail Obstacle { line: arrival.line, path: @site.tree.nodes[folder].path }
     }
@@ -98,41 +151,89 @@ fn Playback.make_way(edit self, path: Str, arrival: Arrival) -> (Id, Text) {
   (folder, last)
 }
 
-fn Playback.create(edit self, folder: Id, name: Str, take kind: Kind, at: Moment) -> Id {
-  proved require @site.tree.entry(folder, name) is none
+fn Playback.create(edit self, folder: Id, name: Str, take kind: Kind) -> Id {
+  proved require @site.has(folder) and @site.tree.entry(folder, name) is none
+  claim @site.has(result)
 
-  id = @site.add(folder, name, kind, stamp_at(at))
+  id = @site.add(folder, name, kind, stamp_at(@now))
   @fed.extend(@site.reach.cleanups_of(@site.tree.nodes[id]))
-  @touch(folder, at)
+  @touch(folder)
   id
 }
 
 // As with `ls | tail | xargs rm -r`, all that goes is chosen before any of it is removed.
-fn Playback.clean(edit self, cleanup: Size, at: Moment) {
-  removal = Removal { at, line: @site.reach.cleanups[cleanup].line }
-  chosen = @site.candidates[cleanup].due(@site.reach.cleanups[cleanup].policy, at)
-  for id in chosen {
-    if not @site.removals.has(id) { @remove(id, removal) }
+fn Playback.clean(edit self, cleanup: Size) {
+  require cleanup < @site.reach.cleanups.size
+  spec rule = old @site.reach.cleanups[cleanup]
+  spec due = old @site.candidates[cleanup].due(rule.policy, @now)
+
+  // All that's due goes, and nothing else.
+  claim every id in due { @site.removals.has(id) }
+  claim took_only(due, rule.line, old @site, @site)
+
+  line = @site.reach.cleanups[cleanup].line
+  chosen = @site.candidates[cleanup].due(@site.reach.cleanups[cleanup].policy, @now)
+  for done, id in chosen {
+    invariant @now == old @now and changed_at(@now, old @site, @site)
+    invariant every gone in chosen[..done] { @site.removals.has(gone) }
+    invariant took_only(chosen, line, old @site, @site)
+
+    if not @site.removals.has(id) { @remove(id, line) }
   }
 }
 
 // Removes a node and all that's below it, from every view.
-fn Playback.remove(edit self, top: Id, removal: Removal) {
-  parent = @site.tree.nodes[top].parent else panic("the root is never a candidate")
-  var pending = @site.tree.views_of(parent)
-    .filter_map(view => @site.tree.child(view, @site.tree.nodes[top].name()))
-  while pending.pop() is some(id) {
-    if @site.removals.has(id) { continue }
-    @site.remove(id, removal)
-    for view in @site.tree.views_of(id) { pending.extend(@site.tree.nodes[view].children) }
-  }
+fn Playback.remove(edit self, top: Id, line: Int) {
+  claim @site.removals.has(top) and took_only([top], line, old @site, @site)
 
-  for view in @site.tree.views_of(parent) { @touch(view, removal.at) }
+  parent = @site.tree.nodes[top].parent else panic("the root is never a candidate")
+  views = @site.tree.other_views(parent)
+  twins = views.filter_map(view => @site.tree.child(view, @site.tree.nodes[top].name()))
+  @remove_trees([top] + twins, line)
+
+  spec removed = @site
+  for view in [parent] + views {
+    invariant @now == old @now and changed_at(@now, removed, @site)
+    invariant identical(@site.removals, removed.removals)
+
+    @touch(view)
+  }
+}
+
+fn Playback.remove_trees(edit self, tops: [Id], line: Int) {
+  claim every top in tops { @site.removals.has(top) }
+  claim took_only(tops, line, old @site, @site)
+
+  var pending = copy tops
+  while pending.pop() is some(id) {
+    invariant changed_at(@now, old @site, @site) and @site.tree.nodes == old @site.tree.nodes
+    invariant took_only(tops, line, old @site, @site)
+    invariant every top in tops { @site.removals.has(top) or pending.has(top) }
+    invariant every child: Id, node in @site.tree.nodes {
+      if node.parent is some(folder) and @site.removals.has(folder) {
+        @site.removals.has(child) or pending.has(child)
+      }
+    }
+
+    invariant @site.tree.has_bind_mounts() or every next in pending {
+      tops.has(next)
+        or (@site.tree.nodes.get(Int(next))?.parent is some(folder)
+          and @site.removals.has(folder)
+          and not (old @site.removals).has(folder))
+    }
+
+    if @site.removals.has(id) { continue }
+    @site.remove(id, Removal { at: @now, line })
+    pending.extend(@site.tree.nodes[id].children)
+    pending.append(@site.tree.other_views(id).flat_map(view => @site.tree.nodes[view].children))
+  }
 }
 
 // Linux sets a folder's time whenever a name is added to it or removed from it, which makes the
 // folder new again for every cleanup.
-fn Playback.touch(edit self, id: Id, at: Moment) {
-  if @site.removals.has(id) or @site.tree.nodes[id].modified == stamp_at(at) { return }
-  @site.set_modified(id, stamp_at(at))
+fn Playback.touch(edit self, id: Id) {
+  claim identical(@site.removals, old @site.removals)
+
+  if @site.removals.has(id) or @site.tree.nodes[id].modified == stamp_at(@now) { return }
+  @site.set_modified(id, stamp_at(@now))
 }

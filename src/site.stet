@@ -45,6 +45,7 @@ spec fn belongs(reach: Reach, cleanup: Int, node: Node, rank: Rank) -> Bool {
 // The earlier nodes are where they were, and the same cleanups select them.
 pub spec fn Site.keeps_layout_of(self, earlier: Site) -> Bool {
   @tree.keeps_nodes_of(earlier.tree)
+    and @tree.has_bind_mounts() == earlier.tree.has_bind_mounts()
     and identical(@reach.cleanups, earlier.reach.cleanups)
     and every cleanup in 0..@reach.cleanups.size {
       every index, was in earlier.tree.nodes {

@@ -152,10 +152,18 @@ pub fn Tree.identify(edit self, folder: Id, inode: Inode) {
   @views.get_or_insert(inode, []).push(folder)
 }
 
-// Returns every view of a folder, including this one.
-pub fn Tree.views_of(self, folder: Id) -> List<Id> {
-  inode = @inodes.get(folder) else return [folder]
-  @views[inode]
+// Returns the other places where a folder is mounted.
+pub fn Tree.other_views(self, folder: Id) -> List<Id> {
+  claim @has_bind_mounts() or result.is_empty()
+
+  inode = @inodes.get(folder) else return []
+  @views[inode].filter(view => view != folder)
+}
+
+pub spec fn Tree.has_bind_mounts(self) -> Bool {
+  any folder, inode in @inodes {
+    @views.get(inode) is some(views) and any view in views { view != folder }
+  }
 }
 
 pub fn Tree.set_modified(edit self, id: Id, modified: Stamp) { @nodes[id].modified = modified }
