@@ -1,8 +1,10 @@
 // Plays the coming weeks forward on the tree in memory, and notes when each node is removed.
+import ./agenda { Event }
 import ./reach { Reach }
+import ./retention { Age, age_of }
 import ./site { Removal, Site }
 import ./timetable { Arrival }
-import ./tree { Contents, Id, Inode, Kind, Tree, names_in, stamp_at }
+import ./tree { Contents, Id, Inode, Kind, Stamp, Tree, names_in, stamp_at }
 
 pub type Playback {
   pub readonly site: Site,
@@ -49,8 +51,6 @@ spec fn took_only(tops: [Id], line: Int, earlier: Site, later: Site) -> Bool {
   }
 }
 
-type Event = arrival(Size) | cleanup(Size)
-
 // Plays all that's due after `start` and before `end`.
 pub fn play(
   take tree: Tree,
@@ -61,35 +61,91 @@ pub fn play(
 ) -> Playback {
   proved require every id: Id, _ in tree.nodes { tree.is_named(id) }
 
-  var events = List<(Moment, Event)>()
-  for index, arrival in arrivals { events.push((arrival.at, :arrival(index))) }
-  for index, cleanup in reach.cleanups {
-    for at in cleanup.schedule.between(start, end) { events.push((at, :cleanup(index))) }
+  // Every event is played, once and in its turn.
+  spec planned = agenda.events((old reach).cleanups, arrivals, start, end)
+  claim before Playback.play_event(_, event, _) {
+    planned.get(Playback.play_event.calls.size) == event
   }
 
-  // The sort is stable, so what's due at the same moment stays in the order above.
-  events.sort_by(event => event.0)
+  claim if succeeds { Playback.play_event.calls.size == planned.size }
 
-  var playback = Playback { site: Site(tree, reach), now: events.first()?.0 else start }
+  // Nothing that was surveyed outlasts a cleanup for which it's too old.
+  claim if succeeds {
+    result.site.tree.keeps_nodes_of(tree)
+      and every event in planned { leaves_nothing_old(event, tree, reach, result.site) }
+  }
+
+  events = agenda.events(reach.cleanups, arrivals, start, end)
+  var playback = Playback { site: Site(tree, reach), now: events.first()?.at else start }
   for index, line in playback.site.candidates {
     if not line.is_empty() { playback.matched.add(index) }
   }
 
-  for done, (at, event) in events {
-    invariant every next in events[done..] { playback.now <= next.0 }
+  spec first = playback.site
+  for done, event in events {
+    invariant Playback.play_event.calls.size == done
+    invariant every next in events[done..] { playback.now <= next.at }
+    invariant playback.site.keeps_layout_of(first)
+      and renewed_by(playback.now, first, playback.site)
+    invariant every past in events[..done] {
+      leaves_nothing_old(past, first.tree, first.reach, playback.site)
+    }
 
-    playback.play_event(at, event, arrivals)
+    spec earlier = playback
+    playback.play_event(event, arrivals)
+    prove every past in events[..done] {
+      leaves_nothing_old(past, first.tree, first.reach, playback.site)
+    } by {
+      stays_clean(past, first, earlier.site, playback.site, event.at)
+    }
   }
 
   playback
 }
 
-fn Playback.play_event(edit self, at: Moment, event: Event, arrivals: [Arrival]) {
-  proved require at >= @now
-  claim @now == at
+// If this is a cleanup by age, each node of `tree` that it selects has gone by then, unless it's
+// too young. It's enough to be too young by the time that it had at the survey, or has at the end.
+spec fn leaves_nothing_old(event: Event, tree: Tree, reach: Reach, site: Site) -> Bool {
+  :cleanup(cleanup) = event.action else return true
+  some(:remove_at(age)) = reach.cleanups.get(cleanup)?.policy else return true
+  every id: Id, was in tree.nodes {
+    if reach.selects(cleanup, was)
+        and site.tree.nodes.get(Int(id)) is some(node)
+        and has_reached(age, was.modified, event.at)
+        and has_reached(age, node.modified, event.at) {
+      site.removals.get(id) is some(removal) and removal.at <= event.at
+    }
+  }
+}
 
-  @now = at
-  match event {
+spec fn has_reached(age: Age, modified: Stamp, now: Moment) -> Bool {
+  age_of(modified, now) >= age.micros() * 1000
+}
+
+spec fn renewed_by(now: Moment, first: Site, site: Site) -> Bool {
+  every index, was in first.tree.nodes {
+    site.tree.nodes.get(index) is some(node)
+      and (node.modified == was.modified or age_of(node.modified, now) >= 0)
+  }
+}
+
+proof fn stays_clean(past: Event, first: Site, earlier: Site, later: Site, now: Moment) {
+  require renewed_by(now, first, earlier), changed_at(now, earlier, later)
+  require leaves_nothing_old(past, first.tree, first.reach, earlier)
+  claim leaves_nothing_old(past, first.tree, first.reach, later)
+}
+
+fn Playback.play_event(edit self, event: Event, arrivals: [Arrival]) {
+  proved require event.at >= @now
+  claim @now == event.at
+  claim leaves_nothing_old(event, old @site.tree, old @site.reach, @site)
+  claim match event.action {
+    :arrival(index) => arrivals.get(index) is some(arrival) and Playback.land(_, arrival) called
+    :cleanup(index) => Playback.clean(_, index) called
+  }
+
+  @now = event.at
+  match event.action {
     :arrival(index) => @land(arrivals[index])
     :cleanup(index) => @clean(index)
   }
@@ -112,6 +168,14 @@ fn Playback.land(edit self, arrival: Arrival) {
 }
 
 fn Playback.write(edit self, path: Str, take kind: Kind, arrival: Arrival) {
+  // It's there and new afterwards, and so it counts for each cleanup that selects it.
+  claim if succeeds {
+    last Playback.make_way returned place
+      and @site.tree.entry(place.0, place.1) is some(id)
+      and @site.has(id)
+      and age_of(@site.tree.nodes[id].modified, @now) == 0
+  }
+
   (folder, name) = @make_way(path, arrival)
 
   // A run that's being written during the survey is there already, and mustn't count twice.
@@ -165,14 +229,20 @@ fn Playback.create(edit self, folder: Id, name: Str, take kind: Kind) -> Id {
 fn Playback.clean(edit self, cleanup: Size) {
   require cleanup < @site.reach.cleanups.size
   spec rule = old @site.reach.cleanups[cleanup]
-  spec due = old @site.candidates[cleanup].due(rule.policy, @now)
+  spec due = old @site.due(cleanup, @now)
 
   // All that's due goes, and nothing else.
   claim every id in due { @site.removals.has(id) }
   claim took_only(due, rule.line, old @site, @site)
+  claim leaves_nothing_old(
+    Event { at: @now, action: :cleanup(cleanup) },
+    old @site.tree,
+    old @site.reach,
+    @site,
+  )
 
   line = @site.reach.cleanups[cleanup].line
-  chosen = @site.candidates[cleanup].due(@site.reach.cleanups[cleanup].policy, @now)
+  chosen = @site.due(cleanup, @now)
   for done, id in chosen {
     invariant @now == old @now and changed_at(@now, old @site, @site)
     invariant every gone in chosen[..done] { @site.removals.has(gone) }

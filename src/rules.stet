@@ -16,7 +16,7 @@ pub data Cleanup {
   policy: Policy,
   order: Order,
   only: Only?,
-}
+} where order is :time or policy is :keep_newest(_)
 
 // What makes one candidate newer than another.
 pub type Order = time | name

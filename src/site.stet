@@ -1,6 +1,6 @@
 // The tree as runs and cleanups change it. Each change keeps the cleanups' candidates in step.
 import ./reach { Reach }
-import ./retention { Candidates, Rank }
+import ./retention { Candidates, Rank, age_of }
 import ./rules { Order }
 import ./tree { Id, Kind, Node, Stamp, Tree }
 
@@ -74,6 +74,51 @@ pub fn Site.new(take tree: Tree, take reach: Reach) -> Site {
   }
 
   Site { tree, reach, candidates }
+}
+
+pub spec fn Site.is_candidate(self, cleanup: Int, id: Id) -> Bool {
+  @has(id) and @reach.selects(cleanup, @tree.nodes[id])
+}
+
+// Returns what a cleanup would take if it ran at `now`.
+pub fn Site.due(self, cleanup: Size, now: Moment) -> List<Id> {
+  require cleanup < @reach.cleanups.size
+  spec rule = @reach.cleanups[cleanup]
+  claim every id in result { @is_candidate(cleanup, id) }
+
+  // By age, that's each candidate whose time in the tree is old enough, and no other.
+  claim if rule.policy is :remove_at(age) {
+    every id: Id, node in @tree.nodes {
+      if @is_candidate(cleanup, id) {
+        result.has(id) == (age_of(node.modified, now) >= age.micros() * 1000)
+      }
+    }
+  }
+
+  // None that goes is newer than one that stays.
+  claim every gone in result {
+    every id: Id, kept in @tree.nodes {
+      if @is_candidate(cleanup, id) and not result.has(id) {
+        @has(gone) and not is_newer(@tree.nodes[gone], kept, rule.order)
+      }
+    }
+  }
+
+  prove every id: Id, node in @tree.nodes {
+    if @is_candidate(cleanup, id) {
+      @candidates[cleanup].ranks().has(rank_of(id, node, rule.order))
+    }
+  }
+
+  @candidates[cleanup].due(@reach.cleanups[cleanup].policy, now)
+}
+
+spec fn is_newer(node: Node, other: Node, order: Order) -> Bool {
+  if order is :time and node.modified != other.modified {
+    node.modified > other.modified
+  } else {
+    node.path > other.path
+  }
 }
 
 pub fn Site.add(edit self, folder: Id, name: Str, take kind: Kind, modified: Stamp) -> Id {
