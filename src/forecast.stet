@@ -7,7 +7,7 @@ import ./rules { Rules }
 import ./studies { Study }
 import ./survey { Survey, any_read_failed }
 import ./timetable
-import ./tree { Id, Stamp, Tree, join, stamp_at }
+import ./tree { Id, Stamp, Tree, stamp_at }
 import ./outlook
 
 pub data Request {
@@ -32,18 +32,28 @@ pub fn make(request: Request) -> Forecast {
   // No failure to read the disk is forgotten.
   claim if succeeds and any_read_failed() { not result.gaps.is_empty() }
 
+  // The user's cleanups are played on the surveyed tree, and on that same tree each study has all
+  // of its needs, unless it dangles or there's a gap.
+  claim if succeeds {
+    any playback.play(seen, explored, _, start, end) returned played {
+      identical(played, result.playback)
+        and identical(explored.cleanups, request.rules.cleanups)
+        and (start, end) == (request.start, request.end)
+        and result.studies.size == request.studies.size
+        and if result.gaps.is_empty() { request.is_traced(result.studies, seen) }
+    }
+  }
+
   began = Clock.monotonic()
   var survey = Survey()
-  traced = request.studies.map(name => {
-    path = if name.starts_with("/") { name } else { join(request.working_folder, name) }
-    studies.trace_study(edit survey, name, path)
-  })
-
+  traced = trace_studies(edit survey, request)
+  spec when_traced = survey.tree
   explored = reach.explore(edit survey, request.rules.cleanups)
   arrivals = timetable.arrivals(edit survey, request.rules.runs, request.start, request.end)
   run_doubts = doubts.about_runs(edit survey, request.rules.runs, request.start)
 
   (seen, gaps) = survey.finish()
+  proof if gaps.is_empty() { stays_traced(request, traced, when_traced, seen) }
 
   // What was written while the survey ran isn't from the future.
   future_dates = dated_after(seen, request.start + (Clock.monotonic() - began))
@@ -55,6 +65,48 @@ pub fn make(request: Request) -> Forecast {
     future_dates,
     doubts: (run_doubts + cleanup_doubts).sorted_by(doubt => doubt.line),
     playback: played,
+  }
+}
+
+fn trace_studies(edit survey: Survey, request: Request) -> List<Study> {
+  claim result.size == request.studies.size and survey.continues(old survey)
+  claim if survey.gaps.is_empty() { request.is_traced(result, survey.tree) }
+
+  var traced = List<Study>()
+  for done, name in request.studies {
+    invariant traced.size == done and survey.continues(old survey)
+    invariant if survey.gaps.is_empty() { request.is_traced(traced, survey.tree) }
+
+    spec earlier = survey.tree
+    path = if name.starts_with("/") { name } else { "{request.working_folder}/{name}" }
+    study = studies.trace_study(edit survey, name, path)
+    proof if survey.gaps.is_empty() { stays_traced(request, traced, earlier, survey.tree) }
+    traced.push(study)
+  }
+
+  traced
+}
+
+// These are the first of the studies that were asked for, and each is complete or else dangles.
+spec fn Request.is_traced(self, traced: [Study], tree: Tree) -> Bool {
+  every index, study in traced {
+    @studies.get(index) == study.name
+      and if study.dangling.is_empty() { study.is_complete(tree, @path_of(study.name)) }
+  }
+}
+
+spec fn Request.path_of(self, name: Str) -> [u8] {
+  if name.starts_with("/") { name } else { @working_folder + "/" + name }
+}
+
+proof fn stays_traced(request: Request, traced: [Study], tree: Tree, later: Tree) {
+  require request.is_traced(traced, tree), later.extends(tree)
+  claim request.is_traced(traced, later)
+
+  prove every study in traced {
+    if study.dangling.is_empty() { study.is_complete(later, request.path_of(study.name)) }
+  } by {
+    studies.stays_complete(study, tree, later, request.path_of(study.name))
   }
 }
 

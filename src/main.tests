@@ -100,6 +100,22 @@ test "nothing is called safe if a folder can't be read" with scenarios {
   })
 }
 
+test "whichever read fails, the answer is right or says that it isn't whole" with scenarios {
+  with_site(radar_rule, radar_site, () => {
+    whole = dangle("calm hail")
+    simulate(only: [:error], () => {
+      outcome = dangle("calm hail")
+      match outcome.exit_code {
+        // Output can be lost after some of it was written.
+        2 => expect whole.stdout.starts_with(outcome.stdout) and outcome.stderr != ""
+        3 => expect outcome.stdout.contains("Couldn't be read")
+          and not outcome.stdout.contains("Safe")
+        else => expect outcome == whole
+      }
+    })
+  })
+}
+
 fn unlisted_site() {
   radar_site()
   file_details.chmod("radar", 0o111)

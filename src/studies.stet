@@ -22,7 +22,7 @@ pub data Study {
 
 // The study has all that it takes to open its own path, and then each name in each folder that it
 // comes to, however deep.
-pub spec fn Study.is_complete(self, tree: Tree, path: Str) -> Bool {
+pub spec fn Study.is_complete(self, tree: Tree, path: [u8]) -> Bool {
   @covers(tree, tree.root(), path) and every folder in @folders { @covers_all_in(tree, folder) }
 }
 

@@ -44,3 +44,11 @@ proof fn path_stays(study: Study, grown: Study, tree: Tree, later: Tree, from: I
 
   routes.route_stays(tree, later, from, path)
 }
+
+pub proof fn stays_complete(study: Study, tree: Tree, later: Tree, path: [u8]) {
+  require study.is_complete(tree, path), later.extends(tree)
+  claim study.is_complete(later, path)
+
+  path_stays(study, study, tree, later, tree.root(), path)
+  cover_stays(study, study, tree, later)
+}
