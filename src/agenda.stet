@@ -39,12 +39,6 @@ pub fn events(cleanups: [Cleanup], arrivals: [Arrival], start: Moment, end: Mome
   }
 
   for index, cleanup in cleanups {
-    invariant every done, earlier in cleanups[..index] {
-      every at in earlier.schedule.between(start, end) {
-        found.has(Event { at, action: :cleanup(done) })
-      }
-    }
-
     times = cleanup.schedule.between(start, end)
     found.append(times.map(at => Event { at, action: :cleanup(index) }))
   }

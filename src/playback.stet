@@ -83,7 +83,6 @@ pub fn play(
 
   spec first = playback.site
   for done, event in events {
-    invariant Playback.play_event.calls.size == done
     invariant every next in events[done..] { playback.now <= next.at }
     invariant playback.site.keeps_layout_of(first)
       and renewed_by(playback.now, first, playback.site)
@@ -122,6 +121,7 @@ spec fn has_reached(age: Age, modified: Stamp, now: Moment) -> Bool {
   age_of(modified, now) >= age.micros() * 1000
 }
 
+// Each time is still the one that was surveyed, or else was set by `now`.
 spec fn renewed_by(now: Moment, first: Site, site: Site) -> Bool {
   every index, was in first.tree.nodes {
     site.tree.nodes.get(index) is some(node)
@@ -129,6 +129,7 @@ spec fn renewed_by(now: Moment, first: Site, site: Site) -> Bool {
   }
 }
 
+// A later change can't make a node look too old for a cleanup that it has survived.
 proof fn stays_clean(past: Event, first: Site, earlier: Site, later: Site, now: Moment) {
   require renewed_by(now, first, earlier), changed_at(now, earlier, later)
   require leaves_nothing_old(past, first.tree, first.reach, earlier)
@@ -261,13 +262,7 @@ fn Playback.remove(edit self, top: Id, line: Int) {
   twins = views.filter_map(view => @site.tree.child(view, @site.tree.nodes[top].name()))
   @remove_trees([top] + twins, line)
 
-  spec removed = @site
-  for view in [parent] + views {
-    invariant @now == old @now and changed_at(@now, removed, @site)
-    invariant identical(@site.removals, removed.removals)
-
-    @touch(view)
-  }
+  for view in [parent] + views { @touch(view) }
 }
 
 fn Playback.remove_trees(edit self, tops: [Id], line: Int) {

@@ -62,7 +62,6 @@ pub fn Site.new(take tree: Tree, take reach: Reach) -> Site {
 
   var candidates = List.filled(reach.cleanups.size, Candidates())
   for index, node in tree.nodes {
-    invariant candidates.size == reach.cleanups.size
     invariant every cleanup, line in candidates {
       every rank: Rank {
         line.has(rank)
@@ -171,7 +170,6 @@ fn enlist(edit candidates: List<Candidates>, reach: Reach, id: Id, node: Node) {
 
   cleanups = reach.cleanups_of(node)
   for done, cleanup in cleanups {
-    invariant candidates.size == old candidates.size
     invariant every index, line in candidates {
       every rank: Rank {
         line.has(rank)
@@ -196,7 +194,6 @@ fn withdraw(edit candidates: List<Candidates>, reach: Reach, id: Id, node: Node)
 
   cleanups = reach.cleanups_of(node)
   for done, cleanup in cleanups {
-    invariant candidates.size == old candidates.size
     invariant every index, line in candidates {
       every rank: Rank {
         line.has(rank)

@@ -62,7 +62,6 @@ pub fn trace_study(edit survey: Survey, name: Str, path: Str) -> Study {
   var found = Trace { study: Study { name } }
   found.follow(edit survey, survey.tree.root(), path, none)
   while found.folders_left.first() is some(folder) {
-    invariant found.study.name == name and survey.continues(old survey)
     invariant if is_clear(found.study, survey) { found.is_on_track(survey.tree, path) }
 
     spec earlier = found
@@ -87,6 +86,7 @@ fn Trace.search(edit self, edit survey: Survey, folder: Need) {
   entries = survey.list(folder.step)
   spec listed = survey.tree
   for done, id in entries {
+    // The entries so far stay covered, although following a link adds to the tree.
     invariant @builds_on(old self) and survey.continues(old survey) and survey.tree.extends(listed)
     invariant if is_clear(@study, survey) {
       every each in entries[..done] {
@@ -131,7 +131,6 @@ fn Trace.follow(edit self, edit survey: Survey, from: Id, path: Str, through: Id
 
   chain = chains.follow(edit survey, from, path)
   for done, step in chain.steps {
-    invariant @builds_on(old self)
     invariant every earlier in chain.steps[..done] { @study.depends_on(earlier) }
 
     @need(step, through)

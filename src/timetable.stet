@@ -13,11 +13,7 @@ pub fn arrivals(edit survey: Survey, runs: [Run], start: Moment, end: Moment) ->
 
   var found = List<Arrival>()
   for run in runs {
-    invariant survey.continues(old survey)
-
     for cycle in run.schedule.between(start - run.delay, end - run.delay) {
-      invariant survey.continues(old survey)
-
       path = settle(edit survey, run.names_at(cycle))
       latest = run.latest.map(names => settle(edit survey, names))
       found.push(Arrival {

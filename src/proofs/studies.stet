@@ -50,5 +50,4 @@ pub proof fn stays_complete(study: Study, tree: Tree, later: Tree, path: [u8]) {
   claim study.is_complete(later, path)
 
   path_stays(study, study, tree, later, tree.root(), path)
-  cover_stays(study, study, tree, later)
 }
