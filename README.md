@@ -88,18 +88,43 @@ of the run's cycle. If a cleanup matches files inside runs, give those files `ru
 calendar always is.
 
 ## What's proved, and what's tested
-Proved, of calls that return:
-- Given the steps that a study needs and the times of the removals, it breaks at the first removal
-  of any of them. It's judged safe just when none goes, none dangles and no read failed.
-- Of its candidates, a cleanup by age takes exactly those that have reached that age, and so none
-  before its own date. A cleanup by count takes the oldest, and leaves just as many as it keeps.
+The compiler checks that the program can only read the disk. The following is proved, of calls that
+return. The proofs assume that matching a pattern and listing the coming events do return.
+
+**What a study needs.** A path is followed through just the folders, links and file that
+src/routes.stet, a model of Linux, gives on the surveyed tree. If nothing of a study's dangles and
+no read failed, its needs hold every step to the study, and to each thing that was listed in it or
+in a folder that it leads to, however deep. Only tested: that the model is true to Linux, that the
+tree is true to the disk, that the needs hold nothing more, and the needs of a study that dangles or
+whose survey is incomplete.
+
+**What goes, and when.**
+- Every run and cleanup that was found to be due is played, in order of time.
+- At each point, a cleanup's candidates are just the things that it matches and that are still
+  there, ranked by their present times or by name.
+- A cleanup by age chooses exactly those that have reached that age, and so none before its own
+  date. One by count chooses the oldest, and spares just as many as it keeps.
+- All that it chooses is removed, with all that's below it. If there are no bind mounts, it removes
+  nothing else.
+- A removal has the time of the first run or cleanup that takes that thing.
+
+Only tested: reading the rules, what a pattern matches, when a schedule is due, the order within one
+moment, where a run lands, replacing a `latest` link, and what goes through a bind mount.
+
+**What you're told.**
+- A study that doesn't dangle breaks at the first removal of any of its needs. It's judged safe just
+  when none goes, none dangles and the survey has no gap.
+- Any read that fails during the survey leaves a gap. Then the list of safe studies is empty, and
+  the list of what couldn't be read has a line for each gap.
+- Once the report is written, the exit code is 3 just when there's a gap, 0 just when every study is
+  safe, and otherwise 1.
 - The bytes to preserve are the sum over exactly the needed files that go. Names with the same inode
   and size count once.
 - Of the dates that were surveyed, just those after the survey's end are flagged.
 
-The compiler checks that the program can only read the disk.
+Only tested: putting all that into the report's text, and pointing out rules that look mistyped.
 
-Only tested: reading the rules and the disk, following links, finding and ranking each cleanup's
-candidates, playing runs and cleanups in order, and writing the report. test/kernel.py really does
-the cleanups on random trees, and compares what Linux then fails to open with the predictions. Bind
-mounts are tested only on a tree in memory. A million files took 6 seconds and 380 MB.
+test/kernel.py really lands the runs and does the cleanups on random trees, with every option of the
+rules. It asks Linux what each study needs and when it stops opening, and compares the calendar,
+`--list`, the bytes, the total, the future dates and the exit code. Bind mounts are tested only on a
+tree in memory, and failed reads only on a simulated disk. A million files took 4 seconds and 350 MB.
