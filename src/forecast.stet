@@ -48,12 +48,23 @@ pub fn make(request: Request) -> Forecast {
   var survey = Survey()
   traced = trace_studies(edit survey, request)
   spec when_traced = survey.tree
+  spec was_whole = survey.gaps.is_empty()
   explored = reach.explore(edit survey, request.rules.cleanups)
+  spec when_explored = survey.tree
   arrivals = timetable.arrivals(edit survey, request.rules.runs, request.start, request.end)
+  spec when_planned = survey.tree
   run_doubts = doubts.about_runs(edit survey, request.rules.runs, request.start)
 
+  // Since the studies were traced, the survey has lost no name and no gap.
+  prove survey.tree.extends(when_traced) by {
+    tree.extends_in_turn(when_traced, when_explored, when_planned)
+    tree.extends_in_turn(when_traced, when_planned, survey.tree)
+  }
+
+  prove if survey.gaps.is_empty() { was_whole }
+
   (seen, gaps) = survey.finish()
-  proof if gaps.is_empty() { stays_traced(request, traced, when_traced, seen) }
+  proof if was_whole { stays_traced(request, traced, when_traced, seen) }
 
   // What was written while the survey ran isn't from the future.
   future_dates = dated_after(seen, request.start + (Clock.monotonic() - began))

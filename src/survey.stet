@@ -16,7 +16,8 @@ pub type Survey {
 // What holds of all that edits a survey: what was seen stays, and a read that fails leaves a gap.
 pub spec fn Survey.continues(self, earlier: Survey) -> Bool {
   @tree.extends(earlier.tree)
-    and if any_read_failed() or not earlier.gaps.is_empty() { not @gaps.is_empty() }
+    and (earlier.gaps.is_empty() or not @gaps.is_empty())
+    and if any_read_failed() { not @gaps.is_empty() }
 }
 
 pub spec fn any_read_failed() -> Bool {

@@ -101,6 +101,11 @@ pub spec fn Tree.extends(self, earlier: Tree) -> Bool {
     and every key, id in earlier.by_name { @by_name.get(key) == id }
 }
 
+pub proof fn extends_in_turn(first: Tree, second: Tree, third: Tree) {
+  require second.extends(first), third.extends(second)
+  claim third.extends(first)
+}
+
 pub spec fn Tree.keeps_nodes_of(self, earlier: Tree) -> Bool {
   @nodes.size >= earlier.nodes.size and every index, was in earlier.nodes {
     @nodes[index].path == was.path
