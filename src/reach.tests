@@ -39,3 +39,11 @@ test "what's reached in two ways is a candidate once" {
   make_link("model/loop", "loop")
   expect candidates(each("model/*/t2m", "model/**/**/t2m")) == "model/run/t2m"
 }
+
+test "a choice in braces can be empty, or span folders" {
+  make_file("gfs/a")
+  make_file("gfs/old/b")
+  pattern = each(`gfs/{,old}/?`, `gfs/{.,old}/?`, `{gfs,gfs/old}/?`, `gfs/{**,old}/?`)
+  expect candidates(pattern) == "gfs/a gfs/old/b"
+  expect candidates(`{/here/gfs,../here/gfs/old}/?`) == "gfs/a gfs/old/b"
+}
