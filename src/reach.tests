@@ -47,3 +47,24 @@ test "a choice in braces can be empty, or span folders" {
   expect candidates(pattern) == "gfs/a gfs/old/b"
   expect candidates(`{/here/gfs,../here/gfs/old}/?`) == "gfs/a gfs/old/b"
 }
+
+table Piece | written: Str {
+  nothing   | ""
+  dot       | "."
+  folder    | "a"
+  deeper    | "a/b"
+  star      | "*"
+  stars     | "**"
+}
+
+test "braces match just what their choices match" (first: Piece, second: Piece) {
+  for path in ["x", "b/x", "a/x", "a/a/x", "a/b/x", "a/a/b/x", "a/ab/x"] { make_file(path) }
+  (before, after) = (each("./", "a/", "a/a"), each("/x", "b/*", "x"))
+  var apart = Set<Text>()
+  for piece in [first, second] {
+    for path in candidates("{before}{piece.written}{after}").words() { apart.add(path) }
+  }
+
+  together = candidates("{before}\{{first.written},{second.written}\}{after}")
+  expect together == apart.keys().sorted().join(" ")
+}
