@@ -63,7 +63,7 @@ Quotes and `#` comments are as in the shell. A relative path starts at the folde
 the file, even if you name the file by a link.
 
 **`clean PATTERN`** removes matches, with all that's in them. A pattern can have `*`, `?`, `[a-z]`,
-`{a,b}` and `**`.
+`{a,b}` and `**`. Braces are expanded first, as in the shell, to at most 10,000 paths.
 
 | Option | Meaning |
 |-|-|

@@ -1,40 +1,60 @@
 // Shell patterns for paths. They're matched a name at a time, so that the survey reads only the
 // folders that can hold a match, and a new run can be matched from where its folder had got to.
 import glob
-import system
 
-pub type Part = exact(Text) | wild(choices: List<Text>) | any_depth
+pub type Part = exact(Text) | wild(Text) | any_depth | end
 
-// The last part is never `any_depth`.
-pub type Pattern { pub readonly parts: List<Part>, matches_hidden: Bool }
+// The parts of each choice that the braces give, one choice after another. Each begins at one of
+// `starts`, and stops at an `end`, which never follows `any_depth`.
+pub type Pattern {
+  pub readonly parts: List<Part> = [],
+  pub readonly starts: List<Size> = [],
+  matches_hidden: Bool,
+}
 
-// `base` is the names of a folder, which are taken as they are, and `written` is the pattern below
-// it. Returns none if that's malformed.
-pub fn Pattern.parse(base: [Text], written: [Text], matches_hidden: Bool) -> Pattern? {
-  var parts = base.map(name => Part.exact(name))
-  for name in written { parts.push(try parse_part(name)) }
-  if parts.last() is some(:any_depth) { parts.push(:wild(["*"])) }
-  Pattern { parts, matches_hidden }
+const max_choices = 10_000  // Each pair of braces can double them.
+
+// Returns the paths that braces stand for, or none if the pattern is malformed. As in the shell,
+// that comes first, so a choice can be empty or have slashes.
+pub fn expand(path: Str) -> List<Text>? {
+  // This refuses other tools' syntax, such as `*.{a, b}` or `+(a|b)*`.
+  for name in path.split('/') {
+    if has_wildcard(name) {
+      _ = glob.Pattern.read(name, glob.Options {}) catch _ { return none }
+    }
+  }
+
+  glob.expand_braces(path, max_choices)
+}
+
+// A choice is the names of a folder, which are taken as they are, and the names written below it,
+// with their braces expanded. Returns none if one is malformed.
+pub fn Pattern.parse(choices: [(List<Text>, List<Text>)], matches_hidden: Bool) -> Pattern? {
+  var pattern = Pattern { matches_hidden }
+  for (base, written) in choices {
+    pattern.starts.push(pattern.parts.size)
+    for name in base { pattern.parts.push(:exact(name)) }
+    for name in written { pattern.parts.push(try parse_part(name)) }
+    if pattern.parts.last() is some(:any_depth) { pattern.parts.push(:wild("*")) }
+    pattern.parts.push(:end)
+  }
+
+  pattern
 }
 
 const special = ascii_set(`*?[{\`)
 
+fn has_wildcard(name: Str) -> Bool { name.find_in(special) is not none }
+
 fn parse_part(name: Str) -> Part? {
   if name == "**" { return :any_depth }
-  if name.find_in(special) is none { return :exact(name) }
+  if not has_wildcard(name) { return :exact(name) }
 
-  // This refuses braces that would expand without bound.
-  _ = glob.Pattern.read(name, glob.Options {}) catch _ { return none }
-  choices = try glob.expand_braces(name, system.no_limit)
-  for choice in choices {
-    _ = glob.fnmatch(choice, "", glob.Options {}) catch _ { return none }
-  }
-
-  :wild(choices)
+  _ = glob.fnmatch(name, "", glob.Options {}) catch _ { return none }
+  :wild(name)
 }
 
 // Returns where the pattern can have got to after `name`, if it was at the part `position` before.
-// `parts.size` means that all of it has matched.
 pub fn Pattern.advance(self, position: Size, name: Str, is_folder: Bool) -> List<Size> {
   var next = List<Size>(), at = position
   while @parts[at] is :any_depth {
@@ -43,7 +63,7 @@ pub fn Pattern.advance(self, position: Size, name: Str, is_folder: Bool) -> List
   }
 
   if @parts[at] is :exact(wanted) and wanted == name { next.push(at + 1) }
-  if @parts[at] is :wild(choices) and choices.any(each => @fits(each, name)) { next.push(at + 1) }
+  if @parts[at] is :wild(wildcard) and @fits(wildcard, name) { next.push(at + 1) }
   next
 }
 

@@ -1,17 +1,18 @@
 fn parse(text: Str, matches_hidden: Bool = false) -> Pattern? {
-  Pattern.parse([], text.split('/').map(name => "{name}"), matches_hidden)
+  choices = try expand(text)
+  located = choices.map(path => (List<Text>(), path.split('/').map(name => "{name}")))
+  Pattern.parse(located, matches_hidden)
 }
 
 // Every name is taken to be a folder, except "link".
 fn matches(text: Str, path: Str, matches_hidden: Bool = false) -> Bool {
   pattern = parse(text, matches_hidden) else panic("a bad pattern")
-  var positions: List<Size> = [0]
+  var positions = copy pattern.starts
   for name in path.split('/') {
-    positions.retain(at => at < pattern.parts.size)
     positions = positions.flat_map(at => pattern.advance(at, name, name != "link"))
   }
 
-  positions.has(pattern.parts.size)
+  positions.any(at => pattern.parts[at] is :end)
 }
 
 test "a wildcard stays within one name" {
@@ -33,11 +34,12 @@ test "hidden names match only when that's asked for" {
 }
 
 test "the base folder's names aren't patterns" {
-  pattern = Pattern.parse(["[a]"], [], false) else panic("a bad pattern")
+  pattern = Pattern.parse([(["[a]"], [])], false) else panic("a bad pattern")
   expect pattern.advance(0, "[a]", true) == [1] and pattern.advance(0, "a", true).is_empty()
 }
 
 expect parse(each(`a\`, "[[:nothing:]]", "x[[:nothing:]]", `{1..3}`)) is none
+expect parse(each(`*.{a, b}`, `{a,b}/`.repeat(40))) is none
 
 test "a pattern that parses can be matched with any name" (text: Text, name: Text) {
   if parse(text) is some(pattern) { _ = pattern.advance(0, name, true) }

@@ -34,7 +34,7 @@ fn Reach.explore_one(edit self, edit survey: Survey, cleanup: Size) {
   claim identical(@cleanups, old @cleanups) and survey.continues(old survey)
 
   pattern = @cleanups[cleanup].pattern
-  var pending: List<(Id, Size)> = [(survey.tree.root(), 0)]
+  var pending = pattern.starts.map(start => (survey.tree.root(), start))
   while pending.pop() is some((folder, position)) {
     invariant survey.continues(old survey)
 
@@ -44,6 +44,7 @@ fn Reach.explore_one(edit self, edit survey: Survey, cleanup: Size) {
     entries: List<Id> = match pattern.parts[position] {
       :exact(name) => if survey.look(folder, name) is :found(id) { [id] } else { [] }
       :wild(_) | :any_depth => survey.list(folder)
+      :end => panic("a match isn't entered")
     }
 
     for id in entries {
@@ -53,7 +54,8 @@ fn Reach.explore_one(edit self, edit survey: Survey, cleanup: Size) {
       for next in pattern.advance(position, name, survey.tree.nodes[id].kind is :folder) {
         invariant survey.continues(old survey)
 
-        if next < pattern.parts.size and chains.enter(edit survey, folder, name) is some(inner) {
+        if pattern.parts[next] is not :end
+            and chains.enter(edit survey, folder, name) is some(inner) {
           pending.push((inner, next))
         }
       }
@@ -120,7 +122,7 @@ fn advance(cleanups: [Cleanup], above: [Progress], path: Str, kind: Kind) -> Lis
 }
 
 fn is_match(cleanups: [Cleanup], progress: Progress) -> Bool {
-  progress.position == cleanups[progress.cleanup].pattern.parts.size
+  cleanups[progress.cleanup].pattern.parts[progress.position] is :end
 }
 
 fn admits(only: Only?, kind: Kind) -> Bool {

@@ -103,16 +103,22 @@ fn Reader.cleanup(self, line: Int, path: Str, options: Options) -> Cleanup {
   order = options.get("by", "time or name", word => Order.from_name(word)) else Order.time
   if order is :name and policy is :remove_at(_) { fail mistake("`by name` goes with `keep`") }
 
+  invalid = mistake("{path} isn't a valid pattern")
+  choices = patterns.expand(path) else fail invalid
   var only = options.get("only", "files, folders or links", word => Only.from_name(word))
-  if path.ends_with("/") {
+  slashes = choices.count(choice => choice.ends_with("/"))
+  if slashes > 0 {
+    if slashes < choices.size {
+      fail mistake("a final slash has to be on every choice, or none")
+    }
+
     if only is some(:files | :links) { fail mistake("a final slash matches only folders") }
     only = :folders
   }
 
   hidden = options.get("hidden", "yes or no", word => Answer.from_name(word))
-  (base, written) = @locate(path)
-  pattern = Pattern.parse(base, written, matches_hidden: hidden == :yes)
-    else fail mistake("{path} isn't a valid pattern")
+  located = choices.map(choice => @locate(choice))
+  pattern = Pattern.parse(located, matches_hidden: hidden == :yes) else fail invalid
   Cleanup { line, pattern, schedule: @schedule(options), policy, order, only }
 }
 

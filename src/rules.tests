@@ -16,9 +16,9 @@ test "a cleanup has its line, policy and options" {
     """)
   [radar, runs] = rules.cleanups else panic("expected two")
   expect radar.line == 2 and radar.policy == :remove_at(24h * 14) and radar.only == :files
-  expect radar.pattern.parts == [:exact("radar"), :wild(["*.h5"])] and radar.order == :time
+  expect radar.pattern.parts == [:exact("radar"), :wild("*.h5"), :end] and radar.order == :time
   expect runs.line == 4 and runs.policy == :keep_newest(8) and runs.order == :name
-  expect runs.pattern.parts == [:exact("site"), :exact("model runs"), :wild(["*"])]
+  expect runs.pattern.parts == [:exact("site"), :exact("model runs"), :wild("*"), :end]
 }
 
 test "a zone covers the lines after it, and its clocks change" {
@@ -68,4 +68,7 @@ test "a run is named for its cycle, in its own zone" {
 test "a final slash limits a pattern to folders" {
   expect read("clean gfs/*/ at @daily keep 1").cleanups[0].only == :folders
   expect complaint("clean gfs/*/ keep 1 only files") == "1: a final slash matches only folders"
+  expect read(`clean {gfs/*/,nam/*/} at @daily keep 1`).cleanups[0].only == :folders
+  expect complaint(`clean {gfs/*/,nam/*} keep 1`)
+    == "1: a final slash has to be on every choice, or none"
 }
