@@ -91,6 +91,21 @@ test "the newest can be chosen by name" {
   expect removed("clean * at @daily keep 1 by name") == ["a 8"]
 }
 
+test "a month that was moved to another disk keeps its place by name" {
+  for path in ["spill/202612/31", "gfs/202701/06", "gfs/202701/07"] { make_folder(path) }
+  make_link("gfs/202612", "../spill/202612")
+  expect removed("run gfs/%Y%m/%d at @daily\nclean gfs/*/* at @daily keep 3 by name")
+    == ["gfs/202701/06 9", "gfs/202701/07 10", "spill/202612/31 8"]
+}
+
+test "a second way to a match doesn't change its place by name" {
+  for path in ["disk2/run1/t2m", "disk2/run2/t2m"] { make_file(path) }
+  make_link("gfs", "disk2")
+  make_link("disk2/current", "run2")
+  make_link("disk2/yesterday", "run1")
+  expect removed("clean gfs/*/t2m at @daily keep 1 by name") == ["disk2/run1/t2m 8"]
+}
+
 const keep_three = `clean gfs/* at "0 6 * * *" keep 3`
 
 fn make_three_runs() {
