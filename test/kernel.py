@@ -62,6 +62,15 @@ def build_site(rng):
 
     os.symlink(os.path.basename(run), "gfs/latest")
     targets += ["gfs/latest", "gfs/latest/wind.nc"]
+
+    # The older month is on a disk whose name sorts later.
+    os.mkdir("months")
+    os.symlink("../spill", "months/202002")
+    os.symlink("../gfs", "months/202003")
+    for day in [28, 29]:
+        write(f"spill/202002{day}00/t2m.nc", day)
+        targets.append(f"months/202002/202002{day}00")
+
     os.mkdir("picks")
     for number in range(4):
         add_link(rng, f"picks/{number}", targets)
@@ -113,7 +122,8 @@ class Run:
 class Cleanup:
     def __init__(self, rng):
         self.pattern = rng.choice(["gfs/20*", "gfs/20*", "disk2/**/*.nc", "disk2/**/*.tmp",
-                                   "gfs/*/work", "picks/*", "gfs/*", "gfs/20*/*", "gfs/**/*"])
+                                   "gfs/*/work", "picks/*", "gfs/*", "gfs/20*/*", "gfs/**/*",
+                                   "months/*/20*"])
         self.hour = rng.choice([0, 6, 12])
         self.policy = rng.choice(["age {}d", "keep {}", "keep {} by name"])
         self.limit = rng.randrange(14)
@@ -126,12 +136,12 @@ class Cleanup:
                 + (f" hidden {self.hidden}" if self.hidden else ""))
 
     def matches(self):
-        """Returns each match once, under its real path."""
-        found = glob.glob(self.pattern, recursive=True, include_hidden=self.hidden == "yes")
-        paths = {f"{os.path.relpath(os.path.realpath(top))}/{name}"
-                 for top, name in map(os.path.split, found)}
-        return sorted(path for path in paths
-                      if not self.only or KINDS[self.only](os.lstat(path).st_mode))
+        """Returns the real path of each match once, in the order in which `ls` would print them."""
+        found = sorted(glob.glob(self.pattern, recursive=True, include_hidden=self.hidden == "yes"))
+        paths = dict.fromkeys(f"{os.path.relpath(os.path.realpath(top))}/{name}"
+                              for top, name in map(os.path.split, found))
+        return [path for path in paths
+                if not self.only or KINDS[self.only](os.lstat(path).st_mode)]
 
     def act(self, now, settle):
         if int(text("%H", now, self.zone)) != self.hour:
