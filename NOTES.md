@@ -35,7 +35,8 @@
   doesn't count twice. One that can't land, because a file or a dangling link is in its way, is bad
   input.
 - Paths in the rules lead through links as those stand at the survey, for all the days played. `**`
-  follows no link. A match counts once, under its real path, however it's reached.
+  follows no link. A match counts once, however it's reached. It sorts by its path as the pattern
+  spells it, through the fewest links, and is reported under its real path.
 - A removal is seen through every bind mount of its folder. A new run is seen only at its own path.
 - Every cleanup is taken to succeed, whatever the permissions.
 - Future dates are flagged on all that the survey sees: what studies need, and what's in the folders

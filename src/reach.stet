@@ -2,10 +2,10 @@
 import ./chains
 import ./rules { Cleanup, Only }
 import ./survey { Survey }
-import ./tree { Id, Kind, Node, name_at }
+import ./tree { Id, Kind, Node, join, name_at }
 
-// How far one cleanup's pattern has got.
-data Progress { cleanup: Size, position: Size }
+// How far one cleanup's pattern has got, and by what path, which may lead through links.
+data Progress { cleanup: Size, position: Size, path: Text }
 
 pub type Reach {
   pub readonly cleanups: List<Cleanup>,
@@ -21,6 +21,15 @@ pub spec fn Reach.selects(self, cleanup: Int, node: Node) -> Bool {
     and any index in matching(@cleanups, above, node.path, node.kind) { index == cleanup }
 }
 
+// The path by which a cleanup knows a node that it selects.
+pub spec fn Reach.spelling(self, cleanup: Int, node: Node) -> Text {
+  parent = node.parent else return ""
+  above = @folders.get(parent) else return ""
+  index = Size.of(cleanup) else return ""
+  if not (spell(@cleanups, above, index, node.path) returns _) { return "" }
+  spell(@cleanups, above, index, node.path)
+}
+
 // Adds all that the cleanups can match to the survey.
 pub fn explore(edit survey: Survey, take cleanups: List<Cleanup>) -> Reach {
   claim identical(result.cleanups, cleanups) and survey.continues(old survey)
@@ -34,14 +43,20 @@ fn Reach.explore_one(edit self, edit survey: Survey, cleanup: Size) {
   claim identical(@cleanups, old @cleanups) and survey.continues(old survey)
 
   pattern = @cleanups[cleanup].pattern
-  var pending = pattern.starts.map(start => (survey.tree.root(), start))
-  while pending.pop() is some((folder, position)) {
+
+  // What's behind a link waits at the back, so that each folder is found by the fewest links.
+  var pending = Deque<(Id, Progress)>()
+  for position in pattern.starts {
+    pending.push_back((survey.tree.root(), Progress { cleanup, position, path: "/" }))
+  }
+
+  while pending.pop_front() is some((folder, progress)) {
     invariant survey.continues(old survey)
 
-    if not @mark(folder, Progress { cleanup, position }) { continue }
+    if not mark(edit @folders.get_or_insert(folder, []), progress) { continue }
     @surveyed[survey.tree.nodes[folder].path] = folder
 
-    entries: List<Id> = match pattern.parts[position] {
+    entries: List<Id> = match pattern.parts[progress.position] {
       :exact(name) => if survey.look(folder, name) is :found(id) { [id] } else { [] }
       :wild(_) | :any_depth => survey.list(folder)
       :end => panic("a match isn't entered")
@@ -51,12 +66,13 @@ fn Reach.explore_one(edit self, edit survey: Survey, cleanup: Size) {
       invariant survey.continues(old survey)
 
       name = "{survey.tree.nodes[id].name()}"
-      for next in pattern.advance(position, name, survey.tree.nodes[id].kind is :folder) {
+      for next in pattern.advance(progress.position, name, survey.tree.nodes[id].kind is :folder) {
         invariant survey.continues(old survey)
 
         if pattern.parts[next] is not :end
             and chains.enter(edit survey, folder, name) is some(inner) {
-          pending.push((inner, next))
+          visit = (inner, Progress { cleanup, position: next, path: join(progress.path, name) })
+          if inner == id { pending.push_front(visit) } else { pending.push_back(visit) }
         }
       }
     }
@@ -69,7 +85,9 @@ pub fn Reach.extend_into(edit self, folder: Id, node: Node) {
   claim identical(@cleanups, old @cleanups)
   claim every cleanup in 0..@cleanups.size {
     every other: Node {
-      other.parent == folder or @selects(cleanup, other) == (old self).selects(cleanup, other)
+      other.parent == folder
+        or (@selects(cleanup, other) == (old self).selects(cleanup, other)
+          and @spelling(cleanup, other) == (old self).spelling(cleanup, other))
     }
   }
 
@@ -77,17 +95,19 @@ pub fn Reach.extend_into(edit self, folder: Id, node: Node) {
   if @surveyed.get(node.path) is some(former) { known = @folders[former] }
   if node.parent is some(parent) and @folders.get(parent) is some(above) {
     for progress in advance(@cleanups, above, node.path, node.kind) {
-      if not is_match(@cleanups, progress) { known.push_unique(progress) }
+      if not is_match(@cleanups, progress) { _ = mark(edit known, progress) }
     }
   }
 
   @folders[folder] = known
 }
 
-// Returns false if that was known.
-fn Reach.mark(edit self, folder: Id, progress: Progress) -> Bool {
-  edit known = @folders.get_or_insert(folder, [])
-  if known.has(progress) { return false }
+// Returns false if the pattern had got that far already, by any path.
+fn mark(edit known: List<Progress>, progress: Progress) -> Bool {
+  if known.any(each => each.cleanup == progress.cleanup and each.position == progress.position) {
+    return false
+  }
+
   known.push(progress)
   true
 }
@@ -99,6 +119,20 @@ pub fn Reach.cleanups_of(self, node: Node) -> List<Size> {
   parent = node.parent else return []
   above = @folders.get(parent) else return []
   matching(@cleanups, above, node.path, node.kind)
+}
+
+pub fn Reach.path_for(self, cleanup: Size, node: Node) -> Text {
+  claim result == @spelling(cleanup, node)
+
+  parent = node.parent else panic("the root is never a candidate")
+  spell(@cleanups, @folders[parent], cleanup, node.path)
+}
+
+fn spell(cleanups: [Cleanup], above: [Progress], cleanup: Size, path: Str) -> Text {
+  pattern = cleanups[cleanup].pattern
+  folder = above.first_where(each => each.cleanup == cleanup and pattern.can_finish(each.position))
+    else panic("the cleanup selects it")
+  join(folder.path, name_at(path))
 }
 
 // `above` is how far the patterns had got in the folder that holds `path`.
@@ -117,7 +151,11 @@ fn advance(cleanups: [Cleanup], above: [Progress], path: Str, kind: Kind) -> Lis
   above.flat_map(before => {
     pattern = cleanups[before.cleanup].pattern
     positions = pattern.advance(before.position, name_at(path), kind is :folder)
-    positions.map(position => Progress { ..before, position })
+    positions.map(position => Progress {
+      ..before,
+      position,
+      path: join(before.path, name_at(path)),
+    })
   })
 }
 

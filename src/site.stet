@@ -1,7 +1,6 @@
 // The tree as runs and cleanups change it. Each change keeps the cleanups' candidates in step.
 import ./reach { Reach }
 import ./retention { Candidates, Rank, age_of }
-import ./rules { Order }
 import ./tree { Id, Kind, Node, Stamp, Tree }
 
 // `line` is the line of the rules that's to blame.
@@ -38,7 +37,7 @@ pub spec fn Site.has(self, id: Id) -> Bool { is_there(@tree, @removals, id) }
 spec fn belongs(reach: Reach, cleanup: Int, node: Node, rank: Rank) -> Bool {
   rule = reach.cleanups.get(cleanup) else return false
   reach.selects(cleanup, node)
-    and rank.1 == node.path
+    and rank.1 == reach.spelling(cleanup, node)
     and rank.0 == if rule.order is :time { node.modified } else { 0 }
 }
 
@@ -98,25 +97,26 @@ pub fn Site.due(self, cleanup: Size, now: Moment) -> List<Id> {
   claim every gone in result {
     every id: Id, kept in @tree.nodes {
       if @is_candidate(cleanup, id) and not result.has(id) {
-        @has(gone) and not is_newer(@tree.nodes[gone], kept, rule.order)
+        @has(gone) and not is_newer(@reach, cleanup, @tree.nodes[gone], kept)
       }
     }
   }
 
   prove every id: Id, node in @tree.nodes {
     if @is_candidate(cleanup, id) {
-      @candidates[cleanup].ranks().has(rank_of(id, node, rule.order))
+      time = if rule.order is :time { node.modified } else { 0 }
+      @candidates[cleanup].ranks().has((time, @reach.spelling(cleanup, node), id))
     }
   }
 
   @candidates[cleanup].due(@reach.cleanups[cleanup].policy, now)
 }
 
-spec fn is_newer(node: Node, other: Node, order: Order) -> Bool {
-  if order is :time and node.modified != other.modified {
+spec fn is_newer(reach: Reach, cleanup: Int, node: Node, other: Node) -> Bool {
+  if reach.cleanups.get(cleanup)?.order == :time and node.modified != other.modified {
     node.modified > other.modified
   } else {
-    node.path > other.path
+    reach.spelling(cleanup, node) > reach.spelling(cleanup, other)
   }
 }
 
@@ -178,7 +178,7 @@ fn enlist(edit candidates: List<Candidates>, reach: Reach, id: Id, node: Node) {
       }
     }
 
-    candidates[cleanup].add(rank_of(id, node, reach.cleanups[cleanup].order))
+    candidates[cleanup].add(rank_of(reach, cleanup, id, node))
   }
 }
 
@@ -204,13 +204,14 @@ fn withdraw(edit candidates: List<Candidates>, reach: Reach, id: Id, node: Node)
       }
     }
 
-    candidates[cleanup].withdraw(rank_of(id, node, reach.cleanups[cleanup].order))
+    candidates[cleanup].withdraw(rank_of(reach, cleanup, id, node))
   }
 }
 
-fn rank_of(id: Id, node: Node, order: Order) -> Rank {
-  match order {
-    :time => (node.modified, node.path, id)
-    :name => (0, node.path, id)
+fn rank_of(reach: Reach, cleanup: Size, id: Id, node: Node) -> Rank {
+  path = reach.path_for(cleanup, node)
+  match reach.cleanups[cleanup].order {
+    :time => (node.modified, path, id)
+    :name => (0, path, id)
   }
 }
