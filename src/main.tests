@@ -100,6 +100,20 @@ test "nothing is called safe if a folder can't be read" with scenarios {
   })
 }
 
+test "a run behind a link that can't be read is a gap, and not bad input" with scenarios {
+  with_site(
+    "run scans/%d at @daily\nclean calm/* at @daily keep 0",
+    () => {
+      make_link("scans", "radar/scans")
+      locked_site()
+    },
+    () => {
+      outcome = dangle("calm")
+      expect outcome.exit_code == 3 and outcome.stdout.contains("Tue 2030-01-08\n  calm\n")
+    },
+  )
+}
+
 test "whichever read fails, the answer is right or says that it isn't whole" with scenarios {
   with_site(radar_rule, radar_site, () => {
     whole = dangle("calm hail")

@@ -167,6 +167,32 @@ test "a timetable that can't be kept is refused" {
   expect removed("run gfs/%d at @daily") fails Obstacle { line: 1, path: "/here/gfs" }
 }
 
+test "a run is refused if its own name is taken by another kind of thing" {
+  make_file("file")
+  make_folder("folder")
+  make_link("link", "nowhere")
+  (name, kind) = each(("file", "folder"), ("folder", "file"), ("link", "folder"), ("link", "file"))
+  expect removed("run {name} at @daily as {kind}") fails Obstacle { line: 1, .. }
+}
+
+test "a run lands where the latest link points by then" {
+  dated_file("gfs/07/t2m", "2027-01-07 01:00")
+  make_link("gfs/latest", "07")
+  text = """
+    run gfs/%d at @daily latest gfs/latest
+    run gfs/latest/t2m at @daily delay 1h as file
+    clean gfs/??/t2m at "0 6 * * *" keep 3
+    """
+  expect removed(text) == ["gfs/07/t2m 10", "gfs/latest 8"]
+}
+
+test "a run that lands on a link renews its target, and not the link" {
+  dated_folder("disk2/00", "2027-01-07 00:00")
+  make_link("gfs/00", "../disk2/00")
+  set_modified("gfs/00", "2027-01-07 00:00")
+  expect removed("run gfs/%H at @daily\nclean */* at @daily age 3d") == ["disk2/00 13", "gfs/00 10"]
+}
+
 test "the next run replaces a link to the latest one" {
   make_three_runs()
   make_link("gfs/latest", "07")
