@@ -63,6 +63,11 @@ def build_site(rng):
     os.symlink(os.path.basename(run), "gfs/latest")
     targets += ["gfs/latest", "gfs/latest/wind.nc"]
 
+    # Runs may land through these.
+    os.symlink(run, "today")
+    os.mkdir("slots")
+    os.symlink("../" + rng.choice([targets[0], "today", "picks/../today/"]), "slots/00")
+
     # The older month is on a disk whose name sorts later.
     os.mkdir("months")
     os.symlink("../spill", "months/202002")
@@ -94,10 +99,14 @@ class Run:
     def __init__(self, rng):
         self.every, self.delay = rng.choice([12, 24]), rng.choice([0, 6, 15])
         self.file = rng.choice(["", "", "/wind.nc", "/work/new.tmp"])
-        self.latest = rng.choice([None, None, "gfs/latest", "picks/newest"])
+        self.folder, self.latest = rng.choice(
+            [("gfs/%Y%m%d%H", link) for link in [None, "gfs/latest", "picks/newest", "today"]] * 2
+            + [("today", None), ("today/%d%H", None), ("slots/%H", None), ("slots/%H", "today")])
+        if self.latest == "today":
+            self.file = ""
 
     def words(self):
-        return (f'run gfs/%Y%m%d%H{self.file} at "0 */{self.every} * * *" delay {self.delay}h'
+        return (f'run {self.folder}{self.file} at "0 */{self.every} * * *" delay {self.delay}h'
                 + (" as file" if self.file else "")
                 + (f" latest {self.latest}" if self.latest else ""))
 
@@ -105,7 +114,7 @@ class Run:
         cycle = now - self.delay * HOUR
         if int(text("%H", cycle, self.zone)) % self.every != 0:
             return
-        path = text("gfs/%Y%m%d%H", cycle, self.zone) + self.file
+        path = os.path.realpath(text(self.folder, cycle, self.zone) + self.file)
         if self.file:
             write(path, 5)
         else:
@@ -115,7 +124,7 @@ class Run:
             if os.path.lexists(self.latest):
                 os.remove(self.latest)
                 settle(now, self.line)
-            os.symlink(os.path.abspath(path), self.latest)
+            os.symlink(path, self.latest)
         settle(now, self.line)
 
 
