@@ -31,10 +31,11 @@
   removing one makes the folder new again, as on Linux.
 - At the same moment, runs land first, and then cleanups run in the order of their lines. What's due
   exactly at the start has already happened.
-- A run whose path is already there is given the new time, though its other hard links aren't, and
-  doesn't count twice. One that can't land, because a file or a dangling link is in its way, is bad
-  input.
-- Paths in the rules lead through links as those stand at the survey, for all the days played. `**`
+- A run follows links as they stand when it lands, even at its last name, and makes what's missing,
+  even a link's target that was cleaned up. If its path is already there, that's given the new time
+  and doesn't count twice. Finding a file for a folder, a folder for a file, or a link that has
+  dangled since the survey is bad input.
+- A cleanup's pattern leads through links as those stand at the survey, for all the days played. `**`
   follows no link. A match counts once, however it's reached. It sorts by its path as the pattern
   spells it, through the fewest links, and is reported under its real path.
 - A removal is seen through every bind mount of its folder. A new run is seen only at its own path.

@@ -19,9 +19,21 @@ pub fn follow(edit survey: Survey, from: Id, path: Str) -> Chain {
   claim if result.end is :unreadable { not survey.gaps.is_empty() }
   claim survey.continues(old survey)
 
-  var steps = List<Id>()
-  end = walk(edit survey, from, path, edit steps)
-  Chain { steps, end }
+  var walk = Walk(survey.tree, from, path)
+  loop {
+    invariant survey.continues(old survey) and walk.is_along(survey.tree, from, path)
+
+    end: End = match walk.advance(survey.tree) {
+      :ended(end) => end
+      :lacks(name) => match survey.look(walk.at, name) {
+        :found(_) => continue
+        :missing => :dangling(:missing(join(survey.tree.nodes[walk.at].path, name)))
+        :unreadable => :unreadable
+      }
+    }
+
+    return Chain { steps: walk.steps, end }
+  }
 }
 
 spec fn is_route(wanted: Route, steps: [Id], end: End) -> Bool {
@@ -34,53 +46,93 @@ pub fn enter(edit survey: Survey, from: Id, name: Str) -> Id? {
   if survey.tree.nodes[id].kind is :folder { id } else { none }
 }
 
-fn walk(edit survey: Survey, from: Id, path: Str, edit steps: List<Id>) -> End {
-  proved require steps.is_empty()
-  claim is_route(route(survey.tree, from, path), steps, result)
-  claim if result is :unreadable { not survey.gaps.is_empty() }
-  claim survey.continues(old survey)
+// A path that's being followed. It waits at a name that the tree lacks, so that the survey can look
+// for that on the disk, or a run can make it.
+pub type Walk {
+  pub readonly at: Id,
+  pub readonly steps: List<Id> = [],
+  pending: List<Text>,
+  links_left: Size = max_links,
+}
 
-  var at = if path.starts_with("/") { survey.tree.root() } else { from }
-  var pending = names_last_first(path), links = 0
-  while pending.pop() is some(name) {
-    invariant survey.continues(old survey) and 0 <= links <= 40
+pub type Stop = ended(End) | lacks(name: Text)
 
-    // Whatever else the survey comes to see, the steps so far are how the route begins.
-    invariant every later: Tree {
-      if later.extends(survey.tree) {
-        route(later, from, path) == resume(later, at, pending.reversed(), 40 - links, steps)
+pub spec fn Walk.route_in(self, tree: Tree) -> Route {
+  resume(tree, @at, @pending.reversed(), @links_left, @steps)
+}
+
+// Whatever is added to the tree, the steps so far are how the path's route begins.
+pub spec fn Walk.is_along(self, tree: Tree, from: Id, path: [u8]) -> Bool {
+  every later: Tree {
+    if later.extends(tree) { route(later, from, path) == @route_in(later) }
+  }
+}
+
+pub fn Walk.new(tree: Tree, from: Id, path: Str) -> Walk {
+  claim result.is_along(tree, from, path)
+
+  Walk {
+    at: if path.starts_with("/") { tree.root() } else { from },
+    pending: names_last_first(path),
+  }
+}
+
+pub fn Walk.is_at_last_name(self) -> Bool { @pending.size == 1 }
+
+pub fn Walk.advance(edit self, tree: Tree) -> Stop {
+  claim if result is :ended(end) {
+    is_route((old self).route_in(tree), @steps, end) and end is not :unreadable
+  }
+
+  claim if result is :lacks(name) {
+    tree.entry(@at, name) is none and every later: Tree {
+      if later.extends(tree) {
+        (old self).route_in(later) == @route_in(later)
+          and if later.entry(@at, name) is none {
+            @route_in(later) == Route { steps: @steps, end: none }
+          }
       }
+    }
+  }
+
+  // It never stands on what has been removed.
+  claim if tree.has_no_orphans() and tree.is_named(old @at) { tree.is_named(@at) }
+  claim if result is :ended(:reached(id)) { id == @at }
+
+  while @pending.pop() is some(name) {
+    invariant if tree.has_no_orphans() and tree.is_named(old @at) { tree.is_named(@at) }
+    invariant every later: Tree {
+      if later.extends(tree) { (old self).route_in(later) == @route_in(later) }
     }
 
     // Even a trailing slash or a dot needs a folder before it.
-    if survey.tree.nodes[at].kind is not :folder {
-      return :dangling(:not_folder(survey.tree.nodes[at].path))
+    if tree.nodes[@at].kind is not :folder {
+      return :ended(:dangling(:not_folder(tree.nodes[@at].path)))
     }
 
     if name == "" or name == "." { continue }
     if name == ".." {
-      at = survey.tree.nodes[at].parent else at
+      @at = tree.nodes[@at].parent else @at
       continue
     }
 
-    step = match survey.look(at, name) {
-      :found(id) => id
-      :missing => return :dangling(:missing(join(survey.tree.nodes[at].path, name)))
-      :unreadable => return :unreadable
+    step = tree.child(@at, name) else {
+      @pending.push(name)
+      return :lacks(name)
     }
 
-    steps.push(step)
-    if survey.tree.nodes[step].kind is :link(target) {
-      links += 1
-      if links > max_links { return :dangling(:too_many_links) }
-      if target.starts_with("/") { at = survey.tree.root() }
-      pending.append(names_last_first(target))
+    @steps.push(step)
+    if tree.nodes[step].kind is :link(target) {
+      if @links_left == 0 { return :ended(:dangling(:too_many_links)) }
+      @links_left -= 1
+      if target.starts_with("/") { @at = tree.root() }
+      @pending.append(names_last_first(target))
     } else {
-      at = step
+      @at = step
     }
   }
 
-  :reached(at)
+  :ended(:reached(@at))
 }
 
 fn names_last_first(path: Str) -> List<Text> {

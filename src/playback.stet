@@ -1,10 +1,13 @@
 // Plays the coming weeks forward on the tree in memory, and notes when each node is removed.
 import ./agenda { Event }
+import ./chains { Walk }
 import ./reach { Reach }
 import ./retention { Age, age_of }
+import ./routes { route }
+import ./rules { Output }
 import ./site { Removal, Site }
 import ./timetable { Arrival }
-import ./tree { Contents, Id, Inode, Kind, Stamp, Tree, names_in, stamp_at }
+import ./tree { Contents, Id, Inode, Kind, Stamp, Tree, stamp_at }
 
 pub type Playback {
   pub readonly site: Site,
@@ -155,70 +158,94 @@ fn Playback.play_event(edit self, event: Event, arrivals: [Arrival]) {
 // No study needs a file that doesn't exist yet, so these are never counted.
 const unwritten = Contents { inode: Inode { device: 0, number: 0 }, bytes: 0 }
 
-fn Playback.land(edit self, arrival: Arrival) {
-  kind: Kind = match arrival.output {
-    :folder => :folder
-    :file => :file(unwritten)
-  }
+// A run on this line of the rules can't land, because of what's at `path`.
+pub data Obstacle { line: Int, path: Text }
 
-  @write(arrival.path, kind, arrival)
-  if arrival.latest is some(link) {
-    @unlink(link, arrival)
-    @write(link, :link(arrival.path), arrival)
-  }
+fn Playback.obstacle(self, id: Id, line: Int) -> Obstacle {
+  Obstacle { line, path: @site.tree.nodes[id].path }
 }
 
-fn Playback.write(edit self, path: Str, take kind: Kind, arrival: Arrival) {
-  // It's there and new afterwards, and so it counts for each cleanup that selects it.
-  claim if succeeds {
-    last Playback.make_way returned place
-      and @site.tree.entry(place.0, place.1) is some(id)
-      and @site.has(id)
-      and age_of(@site.tree.nodes[id].modified, @now) == 0
+fn Playback.land(edit self, arrival: Arrival) {
+  claim if succeeds { Playback.write(_, arrival) returned _ }
+
+  for link in arrival.dangling {
+    if not @site.removals.has(link) { fail @obstacle(link, arrival.line) }
   }
 
-  (folder, name) = @make_way(path, arrival)
+  run = @write(arrival)
+  if arrival.latest is some(link) { @point(link, run, arrival.line) }
+}
 
-  // A run that's being written during the survey is there already, and mustn't count twice.
-  if @site.tree.child(folder, name) is some(begun) { return @touch(begun) }
+// A run that's being written during the survey is there already, and mustn't count twice.
+fn Playback.write(edit self, arrival: Arrival) -> Id {
+  // Afterwards, Linux would find something new at the run's path, of the right kind.
+  claim if succeeds {
+    route(@site.tree, @site.tree.root(), arrival.path).end == result
+      and @site.has(result)
+      and is_kind(@site.tree.nodes[result].kind, arrival.output)
+      and age_of(@site.tree.nodes[result].modified, @now) == 0
+  }
 
-  _ = @create(folder, name, kind)
+  run = @make_path(arrival.path, arrival.output, arrival.line)
+  spec made = @site.tree
+  @touch(run)
+  proof routes.route_stays(made, @site.tree, made.root(), arrival.path)
+  run
 }
 
 // The old link is removed, as by `ln -sfn`. So a study that leads through it breaks, although it
 // would still open: it would show another day's weather.
-fn Playback.unlink(edit self, link: Str, arrival: Arrival) {
-  (folder, name) = @make_way(link, arrival)
+fn Playback.point(edit self, link: Str, run: Id, line: Int) {
+  (above, some(name)) = link.cut_last('/') else panic("the path is absolute")
+  folder = @make_path(above, :folder, line)
   if @site.tree.child(folder, name) is some(replaced) {
-    :link(_) = @site.tree.nodes[replaced].kind else fail Obstacle { line: arrival.line, path: link }
-    @remove(replaced, arrival.line)
+    if @site.tree.nodes[replaced].kind is not :link(_) { fail @obstacle(replaced, line) }
+    @remove(replaced, line)
+  }
+
+  if @site.removals.has(folder) or @site.tree.child(folder, name) is not none {
+    panic("removing a link frees its name, and takes nothing else")
+  }
+
+  _ = @create(folder, name, :link(@site.tree.nodes[run].path))
+}
+
+// Follows a path through the links as they are now, and makes whatever is missing.
+fn Playback.make_path(edit self, path: Str, output: Output, line: Int) -> Id {
+  claim if succeeds {
+    route(@site.tree, @site.tree.root(), path).end == result
+      and @site.has(result)
+      and is_kind(@site.tree.nodes[result].kind, output)
+  }
+
+  root = @site.tree.root()
+  var walk = Walk(@site.tree, root, path)
+  loop {
+    invariant @site.has(walk.at) and @now == old @now and changed_at(@now, old @site, @site)
+    invariant walk.is_along(@site.tree, root, path)
+
+    match walk.advance(@site.tree) {
+      :lacks(name) => {
+        is_file = output is :file and walk.is_at_last_name()
+        _ = @create(walk.at, name, if is_file { :file(unwritten) } else { :folder })
+      }
+      :ended(:reached(id)) if is_kind(@site.tree.nodes[id].kind, output) => return id
+      :ended(_) => fail @obstacle(walk.steps.last() else root, line)
+    }
   }
 }
 
-// A run on this line of the rules can't land, because of what's at `path`.
-pub data Obstacle { line: Int, path: Text }
-
-// Makes the folders above a path, as `mkdir -p` does. Returns the last of them, and the last name.
-fn Playback.make_way(edit self, path: Str, arrival: Arrival) -> (Id, Text) {
-  claim if succeeds { @site.has(result.0) }
-
-  var names = names_in(path), folder = @site.tree.root()
-  last = names.pop() else panic("the rules refuse a path that names nothing")
-  for name in names {
-    invariant @site.has(folder) and @now == old @now and changed_at(@now, old @site, @site)
-
-    folder = @site.tree.child(folder, name) else @create(folder, name, :folder)
-    if @site.tree.nodes[folder].kind is not :folder {
-      fail Obstacle { line: arrival.line, path: @site.tree.nodes[folder].path }
-    }
+fn is_kind(kind: Kind, output: Output) -> Bool {
+  match output {
+    :folder => kind is :folder
+    :file => kind is :file(_)
   }
-
-  (folder, last)
 }
 
 fn Playback.create(edit self, folder: Id, name: Str, take kind: Kind) -> Id {
   proved require @site.has(folder) and @site.tree.entry(folder, name) is none
-  claim @site.has(result)
+  claim @site.has(result) and @site.tree.extends(old @site.tree)
+  claim identical(@site.removals, old @site.removals)
 
   id = @site.add(folder, name, kind, stamp_at(@now))
   @fed.extend(@site.reach.cleanups_of(@site.tree.nodes[id]))
@@ -297,7 +324,8 @@ fn Playback.remove_trees(edit self, tops: [Id], line: Int) {
 // Linux sets a folder's time whenever a name is added to it or removed from it, which makes the
 // folder new again for every cleanup.
 fn Playback.touch(edit self, id: Id) {
-  claim identical(@site.removals, old @site.removals)
+  claim identical(@site.removals, old @site.removals) and @site.tree.extends(old @site.tree)
+  claim if @site.has(id) { age_of(@site.tree.nodes[id].modified, @now) == 0 }
 
   if @site.removals.has(id) or @site.tree.nodes[id].modified == stamp_at(@now) { return }
   @site.set_modified(id, stamp_at(@now))

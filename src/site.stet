@@ -124,7 +124,7 @@ pub fn Site.add(edit self, folder: Id, name: Str, take kind: Kind, modified: Sta
   proved require @tree.entry(folder, name) is none
   claim Int(result) == old @tree.nodes.size and @tree.nodes.size == Int(result) + 1
   claim @tree.nodes[result].parent == folder and @tree.nodes[result].modified == modified
-  claim @tree.nodes[result].kind == kind
+  claim @tree.nodes[result].kind == kind and @tree.extends(old @tree)
   claim every index, was in old @tree.nodes { @tree.nodes[index].modified == was.modified }
   claim @keeps_layout_of(old self) and identical(@removals, old @removals)
 
@@ -136,6 +136,7 @@ pub fn Site.add(edit self, folder: Id, name: Str, take kind: Kind, modified: Sta
 
 pub fn Site.set_modified(edit self, id: Id, modified: Stamp) {
   proved require @has(id)
+  claim @tree.extends(old @tree)
   claim @keeps_layout_of(old self) and identical(@removals, old @removals)
   claim @tree.nodes
     == (old @tree.nodes).with_item_at(Int(id), Node { ..old @tree.nodes[id], modified })

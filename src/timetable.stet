@@ -2,10 +2,17 @@
 import ./chains
 import ./rules { Output, Run }
 import ./survey { Survey }
-import ./tree { join }
+import ./tree { Id }
 
-// `path` and `latest` are absolute, with the links that lead to their folders resolved.
-pub data Arrival { at: Moment, line: Int, path: Text, output: Output, latest: Text? }
+// `path` and `latest` are absolute, and may lead through links.
+pub data Arrival {
+  at: Moment,
+  line: Int,
+  path: Text,
+  output: Output,
+  latest: Text?,
+  dangling: List<Id>,  // the links in its way that led nowhere at the survey
+}
 
 // Returns the runs that land after `start` and before `end`, even those that began earlier.
 pub fn arrivals(edit survey: Survey, runs: [Run], start: Moment, end: Moment) -> List<Arrival> {
@@ -14,14 +21,22 @@ pub fn arrivals(edit survey: Survey, runs: [Run], start: Moment, end: Moment) ->
   var found = List<Arrival>()
   for run in runs {
     for cycle in run.schedule.between(start - run.delay, end - run.delay) {
-      path = settle(edit survey, run.names_at(cycle))
-      latest = run.latest.map(names => settle(edit survey, names))
+      names = run.names_at(cycle)
+      var dangling = List<Id>()
+      if scout(edit survey, names) is some(link) { dangling.push(link) }
+      if run.latest is some(latest) {
+        // That link itself may dangle, since it's replaced.
+        _ = scout(edit survey, latest)
+        if scout(edit survey, latest[..latest.size - 1]) is some(link) { dangling.push(link) }
+      }
+
       found.push(Arrival {
         at: cycle + run.delay,
         line: run.line,
-        path,
+        path: path_of(names),
         output: run.output,
-        latest,
+        latest: run.latest.map(latest => path_of(latest)),
+        dangling,
       })
     }
   }
@@ -29,17 +44,22 @@ pub fn arrivals(edit survey: Survey, runs: [Run], start: Moment, end: Moment) ->
   found
 }
 
-// Returns where these names lead from the root, without following the last. It adds as much of the
-// path as exists to the survey, so that the playback can take the rest to be missing.
-fn settle(edit survey: Survey, names: [Text]) -> Text {
+fn path_of(names: [Text]) -> Text { "/{names.join("/")}" }
+
+// Adds as much of a path as exists to the survey, so that the playback can take the rest to be
+// missing. If one of these names is a link that dangles, returns that.
+fn scout(edit survey: Survey, names: [Text]) -> Id? {
   claim survey.continues(old survey)
 
-  var folder = survey.tree.root(), used = 0
-  while used < names.size - 1 and chains.enter(edit survey, folder, names[used]) is some(inner) {
-    folder = inner
-    used += 1
+  var folder = survey.tree.root()
+  for name in names {
+    chain = chains.follow(edit survey, folder, name)
+    match chain.end {
+      :reached(inner) => folder = inner
+      :dangling(_) => return chain.steps.first()
+      :unreadable => return none
+    }
   }
 
-  _ = survey.look(folder, names[used])
-  join(survey.tree.nodes[folder].path, names[used..].join("/"))
+  none
 }

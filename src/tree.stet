@@ -94,6 +94,12 @@ pub spec fn Tree.is_named(self, id: Id) -> Bool {
     and if node.parent is some(folder) { @entry(folder, node.last_name()) == id }
 }
 
+pub spec fn Tree.has_no_orphans(self) -> Bool {
+  @is_named(@root()) and every id: Id, node in @nodes {
+    if @is_named(id) and node.parent is some(folder) { @is_named(folder) }
+  }
+}
+
 // Nothing that was in the earlier tree has lost its name, moved or changed its kind.
 pub spec fn Tree.extends(self, earlier: Tree) -> Bool {
   @keeps_nodes_of(earlier)
