@@ -227,3 +227,9 @@ test "a folder that goes through a mount below it doesn't come back as the newes
   text = "clean a/new/run at @daily keep 0\nclean */* at @daily keep 1"
   expect removed(text, [("a", "a/new/run/up")]) == ["a/new 8", "a/new/run 8", "a/new/run/up 8"]
 }
+
+test "a run counts for a cleanup that sees its folder through a mount" {
+  for view in ["disk", "all"] { dated_folder("{view}/07", "2027-01-07 00:00") }
+  expect removed("run disk/%d at @daily\nclean all/* at @daily keep 2", [("disk", "all")])
+    == ["all/07 9", "disk/07 9"]
+}
