@@ -233,3 +233,33 @@ test "a run counts for a cleanup that sees its folder through a mount" {
   expect removed("run disk/%d at @daily\nclean all/* at @daily keep 2", [("disk", "all")])
     == ["all/07 9", "disk/07 9"]
 }
+
+// VIEW stands for either mount of the folder.
+table Rule      | written: Str {
+  new_folder    | "run VIEW/%d at @daily latest VIEW/latest"
+  new_file      | "run VIEW/%d/t2m at @daily as file"
+  same_folder   | "run VIEW/07 at @daily"
+  same_file     | "run VIEW/07/t2m at @daily as file"
+  inside        | "run VIEW/07/%d at @daily"
+  count_folders | "clean VIEW/* at @daily keep 3"
+  count_files   | "clean VIEW/??/* at @daily keep 3"
+  age_folders   | "clean VIEW/* at @daily age 5d"
+  age_files     | "clean VIEW/??/* at @daily age 4d"
+}
+
+test "a rule means the same through either mount" (drawn: [(Rule, Bool); 4]) {
+  for view in ["disk", "all"] {
+    dated_file("{view}/07/t2m", "2027-01-07 00:00")
+    set_modified("{view}/07", "2027-01-07 00:00")
+  }
+
+  var plain = "", mixed = ""
+  for (rule, is_mounted) in drawn {
+    plain += "{rule.written.replace("VIEW", "disk")}\n"
+    mixed += "{rule.written.replace("VIEW", if is_mounted { "all" } else { "disk" })}\n"
+  }
+
+  unmounted = removed(plain)
+  expect removed(mixed, [("disk", "all"), ("disk/07", "all/07")])
+    == unmounted.map(line => line.replace("disk", "all")) + unmounted
+}
