@@ -38,7 +38,7 @@
 - A cleanup's pattern leads through links as those stand at the survey, for all the days played. `**`
   follows no link. A match counts once, however it's reached. It sorts by its path as the pattern
   spells it, through the fewest links, and is reported under its real path.
-- A removal is seen through every bind mount of its folder. A new run is seen only at its own path.
+- A removal or a run is seen through every bind mount of its folder that the survey came across.
 - Every cleanup is taken to succeed, whatever the permissions.
 - Future dates are flagged on all that the survey sees: what studies need, and what's in the folders
   that wildcards search. Neither they nor doubts about the rules change the exit code.

@@ -188,7 +188,7 @@ fn Playback.write(edit self, arrival: Arrival) -> Id {
 
   run = @make_path(arrival.path, arrival.output, arrival.line)
   spec made = @site.tree
-  @touch(run)
+  @renew(run)
   proof routes.route_stays(made, @site.tree, made.root(), arrival.path)
   run
 }
@@ -207,7 +207,7 @@ fn Playback.point(edit self, link: Str, run: Id, line: Int) {
     panic("removing a link frees its name, and takes nothing else")
   }
 
-  _ = @create(folder, name, :link(@site.tree.nodes[run].path))
+  @create(folder, name, :link(@site.tree.nodes[run].path))
 }
 
 // Follows a path through the links as they are now, and makes whatever is missing.
@@ -227,7 +227,7 @@ fn Playback.make_path(edit self, path: Str, output: Output, line: Int) -> Id {
     match walk.advance(@site.tree) {
       :lacks(name) => {
         is_file = output is :file and walk.is_at_last_name()
-        _ = @create(walk.at, name, if is_file { :file(unwritten) } else { :folder })
+        @create(walk.at, name, if is_file { :file(unwritten) } else { :folder })
       }
       :ended(:reached(id)) if is_kind(@site.tree.nodes[id].kind, output) => return id
       :ended(_) => fail @obstacle(walk.steps.last() else root, line)
@@ -242,7 +242,24 @@ fn is_kind(kind: Kind, output: Output) -> Bool {
   }
 }
 
-fn Playback.create(edit self, folder: Id, name: Str, take kind: Kind) -> Id {
+// Adds a name to every view of a folder.
+fn Playback.create(edit self, folder: Id, name: Str, kind: Kind) {
+  proved require @site.has(folder) and @site.tree.entry(folder, name) is none
+  claim identical(@site.removals, old @site.removals) and @site.tree.extends(old @site.tree)
+
+  views = @site.tree.other_views(folder)
+  id = @create_in(folder, name, kind)
+  for view in views {
+    invariant @now == old @now and changed_at(@now, old @site, @site)
+    invariant identical(@site.removals, old @site.removals) and @site.tree.extends(old @site.tree)
+
+    if @site.removals.has(view) or @site.tree.child(view, name) is not none { continue }
+    twin = @create_in(view, name, kind)
+    if kind is :folder { @site.add_view(id, twin) }
+  }
+}
+
+fn Playback.create_in(edit self, folder: Id, name: Str, take kind: Kind) -> Id {
   proved require @site.has(folder) and @site.tree.entry(folder, name) is none
   claim @site.has(result) and @site.tree.extends(old @site.tree)
   claim identical(@site.removals, old @site.removals)
@@ -285,11 +302,8 @@ fn Playback.remove(edit self, top: Id, line: Int) {
   claim @site.removals.has(top) and took_only([top], line, old @site, @site)
 
   parent = @site.tree.nodes[top].parent else panic("the root is never a candidate")
-  views = @site.tree.other_views(parent)
-  twins = views.filter_map(view => @site.tree.child(view, @site.tree.nodes[top].name()))
-  @remove_trees([top] + twins, line)
-
-  for view in [parent] + views { @touch(view) }
+  @remove_trees([top] + @site.tree.twins(top), line)
+  @renew(parent)
 }
 
 fn Playback.remove_trees(edit self, tops: [Id], line: Int) {
@@ -322,7 +336,17 @@ fn Playback.remove_trees(edit self, tops: [Id], line: Int) {
 }
 
 // Linux sets a folder's time whenever a name is added to it or removed from it, which makes the
-// folder new again for every cleanup.
+// folder new again for every cleanup, in every view.
+fn Playback.renew(edit self, id: Id) {
+  claim identical(@site.removals, old @site.removals) and @site.tree.extends(old @site.tree)
+  claim if @site.has(id) { age_of(@site.tree.nodes[id].modified, @now) == 0 }
+
+  is_folder = @site.tree.nodes[id].kind is :folder
+  others = if is_folder { @site.tree.other_views(id) } else { @site.tree.twins(id) }
+  for other in others { @touch(other) }
+  @touch(id)
+}
+
 fn Playback.touch(edit self, id: Id) {
   claim identical(@site.removals, old @site.removals) and @site.tree.extends(old @site.tree)
   claim if @site.has(id) { age_of(@site.tree.nodes[id].modified, @now) == 0 }

@@ -146,6 +146,14 @@ pub fn Site.set_modified(edit self, id: Id, modified: Stamp) {
   enlist(edit @candidates, @reach, id, @tree.nodes[id])
 }
 
+pub fn Site.add_view(edit self, folder: Id, view: Id) {
+  proved require @tree.has_bind_mounts()
+  claim @keeps_layout_of(old self) and identical(@removals, old @removals)
+  claim @tree.nodes == old @tree.nodes and @tree.extends(old @tree)
+
+  @tree.add_view(folder, view)
+}
+
 // Removes one node, and leaves what's below it to the caller.
 pub fn Site.remove(edit self, id: Id, removal: Removal) {
   proved require not @removals.has(id)

@@ -51,6 +51,9 @@ pub type Tree {
 }
   claim @nodes.size > 0
   claim every _, count in @listed { count <= @nodes.size }
+  claim every _, views in @views {
+    every view in views { Int(view) < @nodes.size }
+  }
 
   // Parents, children and names all tell the same story.
   claim every id: Id, node in @nodes {
@@ -159,16 +162,36 @@ pub spec fn Tree.lists(self, folder: Id, id: Id) -> Bool {
 }
 
 pub fn Tree.identify(edit self, folder: Id, inode: Inode) {
+  require Int(folder) < @nodes.size
+
   @inodes[folder] = inode
   @views.get_or_insert(inode, []).push(folder)
+}
+
+// Notes that a folder that a run has made is also seen as `view`. No disk has given it an inode.
+pub fn Tree.add_view(edit self, folder: Id, view: Id) {
+  claim if (old self).has_bind_mounts() { @has_bind_mounts() }
+
+  inode = Inode { device: 0, number: Int(folder) }
+  if not @inodes.has(folder) { @identify(folder, inode) }
+  if not @inodes.has(view) { @identify(view, inode) }
 }
 
 // Returns the other places where a folder is mounted.
 pub fn Tree.other_views(self, folder: Id) -> List<Id> {
   claim @has_bind_mounts() or result.is_empty()
+  claim every view in result { Int(view) < @nodes.size }
 
   inode = @inodes.get(folder) else return []
   @views[inode].filter(view => view != folder)
+}
+
+// Returns the same name in the other views of a node's folder.
+pub fn Tree.twins(self, id: Id) -> List<Id> {
+  claim @has_bind_mounts() or result.is_empty()
+
+  folder = @nodes[id].parent else return []
+  @other_views(folder).filter_map(view => @child(view, @nodes[id].name()))
 }
 
 pub spec fn Tree.has_bind_mounts(self) -> Bool {
