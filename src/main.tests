@@ -114,6 +114,14 @@ test "a run behind a link that can't be read is a gap, and not bad input" with s
   )
 }
 
+test "a study that can't be reached doesn't hide the others" with scenarios {
+  with_site("clean calm/* at @daily keep 0", locked_site, () => {
+    outcome = dangle("calm radar/a")
+    expect outcome.exit_code == 3 and outcome.stdout.contains("Tue 2030-01-08\n  calm\n")
+    expect outcome.stdout.contains("No break found, but the survey is incomplete\n  radar/a\n")
+  })
+}
+
 test "whichever read fails, the answer is right or says that it isn't whole" with scenarios {
   with_site(radar_rule, radar_site, () => {
     whole = dangle("calm hail")
