@@ -128,8 +128,14 @@ test "whichever read fails, the answer is right or says that it isn't whole" wit
     simulate(only: [:error], () => {
       outcome = dangle("calm hail")
       match outcome.exit_code {
-        // Output can be lost after some of it was written.
-        2 => expect whole.stdout.starts_with(outcome.stdout) and outcome.stderr != ""
+        2 => {
+          // Output can be lost after some of it was written.
+          expect whole.stdout.starts_with(outcome.stdout)
+
+          // Nothing can be done without these, but any other failure is only a gap.
+          essentials = ["the time zone", "rules:", ".:", "/:", "standard output:"]
+          expect essentials.any(name => outcome.stderr.starts_with("dangle: {name}"))
+        }
         3 => expect outcome.stdout.contains("Couldn't be read")
           and not outcome.stdout.contains("Safe")
         else => expect outcome == whole
