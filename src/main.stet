@@ -42,9 +42,9 @@ fn read_request(options: Options, local: Zone) -> Request {
   given = rules.parse(text, folder_of(options.rules), local)
 
   for study in options.studies {
-    if file_details.metadata(study.path(), follow: false) is none {
-      fail io.error(study.path(), :missing)
-    }
+    // The survey reports one that can't be reached, along with all the others.
+    details = file_details.metadata(study.path(), follow: false) catch _ { continue }
+    if details is none { fail io.error(study.path(), :missing) }
   }
 
   Request {

@@ -127,17 +127,18 @@ test "whichever read fails, the answer is right or says that it isn't whole" wit
     whole = dangle("calm hail")
     simulate(only: [:error], () => {
       outcome = dangle("calm hail")
+      admits_gap =
+        outcome.stdout.contains("Couldn't be read") and not outcome.stdout.contains("Safe")
       match outcome.exit_code {
         2 => {
           // Output can be lost after some of it was written.
-          expect whole.stdout.starts_with(outcome.stdout)
+          expect whole.stdout.starts_with(outcome.stdout) or admits_gap
 
           // Nothing can be done without these, but any other failure is only a gap.
           essentials = ["the time zone", "rules:", ".:", "/:", "standard output:"]
           expect essentials.any(name => outcome.stderr.starts_with("dangle: {name}"))
         }
-        3 => expect outcome.stdout.contains("Couldn't be read")
-          and not outcome.stdout.contains("Safe")
+        3 => expect admits_gap
         else => expect outcome == whole
       }
     })
