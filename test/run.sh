@@ -53,6 +53,9 @@ expect_exit 1 "$PROGRAM" --now 2090-01-07 /dev/stdin hail < rules
 echo "clean '$PWD/radar/*' at @daily age 10d" |
   expect_exit 1 "$PROGRAM" --now 2090-01-07 /dev/stdin hail
 
+# Rules that no folder holds start at the working folder.
+cat rules | expect_exit 1 "$PROGRAM" --now 2090-01-07 /dev/stdin hail
+
 expect_exit 2 "$PROGRAM" rules missing
 expect_text err 'no such file or folder'
 
