@@ -56,6 +56,29 @@ echo "clean '$PWD/radar/*' at @daily age 10d" |
 # Rules that no folder holds start at the working folder.
 cat rules | expect_exit 1 "$PROGRAM" --now 2090-01-07 /dev/stdin hail
 
+# So the calendar is the same, however the rules arrive.
+cp out calendar
+expect_calendar() {
+  expect_exit 1 "$PROGRAM" --now 2090-01-07 "$1" hail
+  cmp out calendar
+}
+
+ln -s /dev/stdin etc/stdin
+for name in /dev/stdin /dev/fd/0 /proc/self/fd/0 etc/stdin; do
+  expect_calendar $name < rules
+  cat rules | expect_calendar $name
+  cp rules etc/unlinked
+  { rm etc/unlinked; expect_calendar $name; } < etc/unlinked
+done
+
+mkfifo named
+ln -s ../named etc/named
+for name in named etc/named; do
+  timeout 60 cp rules named &
+  expect_calendar $name
+  wait
+done
+
 expect_exit 2 "$PROGRAM" rules missing
 expect_text err 'no such file or folder'
 
