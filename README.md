@@ -60,7 +60,8 @@ couldn't be read, and rules that look mistyped.
 ## The rules file
 Each line is `clean PATTERN`, `run PATH` or `zone NAME`, and the first two go on with options.
 Quotes and `#` comments are as in the shell. A relative path starts at the folder that really holds
-the file, even if you name the file by a link.
+the file, even if you name the file by a link. If the rules are piped in or typed, it starts at the
+working folder.
 
 **`clean PATTERN`** removes matches, with all that's in them. A pattern can have `*`, `?`, `[a-z]`,
 `{a,b}` and `**`. Braces are expanded first, as in the shell, to at most 10,000 paths.

@@ -38,8 +38,9 @@ fn read_request(options: Options, local: Zone) -> Request {
   day_after = local.to_local(start).date.plus_days(options.days + 1)
     else fail BadInput { message: "--days goes past the year 9999" }
 
+  working_folder = io.real_path(".")
   text = io.read_text(options.rules.path())
-  given = rules.parse(text, folder_of(options.rules), local)
+  given = rules.parse(text, folder_of(options.rules) else working_folder, local)
 
   for study in options.studies {
     // The survey reports one that can't be reached, along with all the others.
@@ -50,18 +51,18 @@ fn read_request(options: Options, local: Zone) -> Request {
   Request {
     rules: given,
     studies: options.studies.map(study => "{study.text()}"),
-    working_folder: io.real_path("."),
+    working_folder,
     start,
     end: local.start_of_day(day_after),
   }
 }
 
-// Returns the folder that really holds a file, even if it's named by a link in another one.
-fn folder_of(file: cli.File) -> Text {
-  // A pipe, as from `<(...)`, may have no real path.
-  if io.stat(file.path())?.kind != :file { return io.real_path("{file.setting().parent_folder()}") }
+// Returns the folder that really holds a file, even if it's named by a link in another one. That's
+// none for a terminal, or a pipe with no name, as from `<(...)`.
+fn folder_of(file: cli.File) -> Text? {
+  if file_details.metadata(file.path(), follow: true)?.kind == :char_device { return none }
 
-  real = io.real_path(file.path())
+  real = io.real_path(file.path()) catch io.Error { reason: :missing, .. } { return none }
   "{real.cut_last('/').0}/"
 }
 
