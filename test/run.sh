@@ -84,3 +84,13 @@ expect_text err 'no such file or folder'
 
 expect_exit 0 "$PROGRAM" --help
 expect_text out usage
+
+# What's written while the program runs isn't from the future.
+mkdir fresh
+{ sleep 1; touch fresh/notes; } | expect_exit 0 "$PROGRAM" /dev/stdin fresh
+if grep 'fresh.* is dated' out; then exit 1; fi
+
+# But --now stands still, however long the survey takes.
+touch -d '2090-01-07 00:00:00.000001' fresh/notes
+expect_exit 0 "$PROGRAM" --now 2090-01-07 rules fresh
+expect_text out 'fresh/notes is dated'
