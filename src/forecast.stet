@@ -16,6 +16,7 @@ pub data Request {
   working_folder: Text,
   start: Moment,
   end: Moment,
+  is_live: Bool,  // whether `start` came from the clock, and not from --now
 }
 
 pub data FutureDate { id: Id, modified: Stamp }
@@ -41,6 +42,19 @@ pub fn make(request: Request) -> Forecast {
         and (start, end) == (request.start, request.end)
         and result.studies.size == request.studies.size
         and if result.gaps.is_empty() { request.is_traced(result.studies, seen) }
+    }
+  }
+
+  // That tree's dates are flagged against the clock, or else against the time that was given.
+  claim if succeeds {
+    any dated_after(dated, now) returned flagged {
+      flagged == result.future_dates
+        and (any playback.play(seen, _, _, _, _) returned _ { identical(seen, dated) })
+        and if request.is_live {
+          last Clock.now returned time and time == now
+        } else {
+          now == request.start
+        }
     }
   }
 

@@ -54,6 +54,7 @@ fn read_request(options: Options, local: Zone) -> Request {
     working_folder,
     start,
     end: local.start_of_day(day_after),
+    is_live: options.now is none,
   }
 }
 
