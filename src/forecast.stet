@@ -58,7 +58,6 @@ pub fn make(request: Request) -> Forecast {
     }
   }
 
-  began = Clock.monotonic()
   var survey = Survey()
   traced = trace_studies(edit survey, request)
   spec when_traced = survey.tree
@@ -81,7 +80,7 @@ pub fn make(request: Request) -> Forecast {
   proof if was_whole { stays_traced(request, traced, when_traced, seen) }
 
   // What was written while the survey ran isn't from the future.
-  future_dates = dated_after(seen, request.start + (Clock.monotonic() - began))
+  future_dates = dated_after(seen, if request.is_live { Clock.now() } else { request.start })
   played = playback.play(seen, explored, arrivals, request.start, request.end)
   cleanup_doubts = doubts.about_cleanups(request.rules.cleanups, played, request.start)
   Forecast {
