@@ -45,7 +45,14 @@ pub fn make(request: Request) -> Forecast {
     }
   }
 
-  // That tree's dates are flagged against the clock, or else against the time that was given.
+  // The runs that are played are those of the user's timetable.
+  claim before playback.play(_, _, coming, start, end) {
+    any timetable.arrivals(_, runs, from, until) returned planned {
+      identical(runs, request.rules.runs) and (from, until) == (start, end) and planned == coming
+    }
+  }
+
+  // The played tree's dates are flagged against the clock, or else against the time that was given.
   claim if succeeds {
     any dated_after(dated, now) returned flagged {
       flagged == result.future_dates

@@ -93,6 +93,14 @@ pub fn Site.due(self, cleanup: Size, now: Moment) -> List<Id> {
     }
   }
 
+  // By count, none is chosen twice, and as many are left as the rule keeps, if it had that many.
+  claim if rule.policy is :keep_newest(count) {
+    total = @candidates[cleanup].ranks().size
+    total - result.size == min(count, total) and every later in 0..result.size {
+      every earlier in 0..later { result[earlier] != result[later] }
+    }
+  }
+
   // None that goes is newer than one that stays.
   claim every gone in result {
     every id: Id, kept in @tree.nodes {

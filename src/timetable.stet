@@ -18,6 +18,13 @@ pub data Arrival {
 pub fn arrivals(edit survey: Survey, runs: [Run], start: Moment, end: Moment) -> List<Arrival> {
   claim survey.continues(old survey)
 
+  // No cycle is left out.
+  claim every run in runs {
+    every cycle in run.schedule.between(start - run.delay, end - run.delay) {
+      any arrival in result { arrival.line == run.line and arrival.at == cycle + run.delay }
+    }
+  }
+
   var found = List<Arrival>()
   for run in runs {
     for cycle in run.schedule.between(start - run.delay, end - run.delay) {
