@@ -289,3 +289,10 @@ test "a time that never comes is pointed out, and one that's only far off isn't"
     expect doubts_about(model_rules.replace("30 6 * * *", "0 0 29 2 *")).is_empty()
   })
 }
+
+test "a latest link doesn't pass for the runs that a cleanup counts" with scenarios {
+  with_site("", model_site, () => {
+    expect doubts_about("run %Y%m%d at @daily latest gfs/latest\nclean gfs/* at @daily keep 7")
+      == ["line 2 keeps the newest, but matches no run that's to come"]
+  })
+}
