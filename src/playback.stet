@@ -22,6 +22,13 @@ pub type Playback {
     }
   }
 
+  // Only a folder or a file counts as a run for a cleanup.
+  claim every cleanup in @fed {
+    cleanup < @site.reach.cleanups.size and any node in @site.tree.nodes {
+      node.kind is not :link(_) and @site.reach.selects(cleanup, node)
+    }
+  }
+
   // A removal has the time at which it's played. Time only goes forward, and a removal is never
   // changed, so that's the first time that anything takes the node.
   claim every _, removal in @site.removals { removal.at <= @now }

@@ -115,6 +115,7 @@ fn mark(edit known: List<Progress>, progress: Progress) -> Bool {
 // Returns the cleanups for which this node is a candidate.
 pub fn Reach.cleanups_of(self, node: Node) -> List<Size> {
   claim every cleanup: Size { result.has(cleanup) == @selects(cleanup, node) }
+  claim every cleanup in result { cleanup < @cleanups.size }
 
   parent = node.parent else return []
   above = @folders.get(parent) else return []
