@@ -272,7 +272,8 @@ fn Playback.create_in(edit self, folder: Id, name: Str, take kind: Kind) -> Id {
   claim identical(@site.removals, old @site.removals)
 
   id = @site.add(folder, name, kind, stamp_at(@now))
-  @fed.extend(@site.reach.cleanups_of(@site.tree.nodes[id]))
+  made = @site.tree.nodes[id]
+  if made.kind is not :link(_) { @fed.extend(@site.reach.cleanups_of(made)) }
   @touch(folder)
   id
 }
