@@ -7,8 +7,12 @@ import ./tree { Id, Kind, Node, join, name_at }
 // How far one cleanup's pattern has got, and by what path, which may lead through links.
 data Progress { cleanup: Size, position: Size, path: Text }
 
+// A cleanup's pattern found its way into `folder` through this link.
+pub data Detour { cleanup: Size, link: Id, folder: Id }
+
 pub type Reach {
   pub readonly cleanups: List<Cleanup>,
+  pub readonly detours: List<Detour> = [],
   folders: Map<Id, List<Progress>> = Map(),
   surveyed: Map<Text, Id> = Map(),  // so that a folder that's made again is still looked in
 }
@@ -39,22 +43,27 @@ pub fn explore(edit survey: Survey, take cleanups: List<Cleanup>) -> Reach {
   reach
 }
 
+// A folder to look in, and the links that its name led through.
+data Visit { folder: Id, progress: Progress, links: List<Id> }
+
 fn Reach.explore_one(edit self, edit survey: Survey, cleanup: Size) {
   claim identical(@cleanups, old @cleanups) and survey.continues(old survey)
 
   pattern = @cleanups[cleanup].pattern
 
   // What's behind a link waits at the back, so that each folder is found by the fewest links.
-  var pending = Deque<(Id, Progress)>()
+  var pending = Deque<Visit>()
   for position in pattern.starts {
-    pending.push_back((survey.tree.root(), Progress { cleanup, position, path: "/" }))
+    progress = Progress { cleanup, position, path: "/" }
+    pending.push_back(Visit { folder: survey.tree.root(), progress, links: [] })
   }
 
-  while pending.pop_front() is some((folder, progress)) {
+  while pending.pop_front() is some(Visit { folder, progress, links }) {
     invariant survey.continues(old survey)
 
     if not mark(edit @folders.get_or_insert(folder, []), progress) { continue }
     @surveyed[survey.tree.nodes[folder].path] = folder
+    @detours.append(links.map(link => Detour { cleanup, link, folder }))
 
     entries: List<Id> = match pattern.parts[progress.position] {
       :exact(name) => if survey.look(folder, name) is :found(id) { [id] } else { [] }
@@ -69,11 +78,11 @@ fn Reach.explore_one(edit self, edit survey: Survey, cleanup: Size) {
       for next in pattern.advance(progress.position, name, survey.tree.nodes[id].kind is :folder) {
         invariant survey.continues(old survey)
 
-        if pattern.parts[next] is not :end
-            and chains.enter(edit survey, folder, name) is some(inner) {
-          visit = (inner, Progress { cleanup, position: next, path: join(progress.path, name) })
-          if inner == id { pending.push_front(visit) } else { pending.push_back(visit) }
-        }
+        if pattern.parts[next] is :end { continue }
+        (inner, passed) = chains.enter(edit survey, folder, name) else continue
+        further = Progress { cleanup, position: next, path: join(progress.path, name) }
+        visit = Visit { folder: inner, progress: further, links: passed }
+        if passed.is_empty() { pending.push_front(visit) } else { pending.push_back(visit) }
       }
     }
   }
