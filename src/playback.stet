@@ -11,8 +11,9 @@ import ./tree { Contents, Id, Inode, Kind, Stamp, Tree, stamp_at }
 
 pub type Playback {
   pub readonly site: Site,
-  pub readonly matched: Set<Size> = Set(),  // the cleanups that had a candidate at the start
-  pub readonly fed: Set<Size> = Set(),      // those that have had one from a run
+  pub readonly matched: Set<Size> = Set(),     // the cleanups that had a candidate at the start
+  pub readonly fed: Set<Size> = Set(),         // those that have had one from a run
+  pub readonly written: Map<Id, Int> = Map(),  // each file that a run wrote, and that run's line
   now: Moment,
 }
   // Nothing outlasts the folder that it's in.
@@ -180,6 +181,7 @@ fn Playback.land(edit self, arrival: Arrival) {
   }
 
   run = @write(arrival)
+  if arrival.output is :file { @written[run] = arrival.line }
   if arrival.latest is some(link) { @point(link, run, arrival.line) }
 }
 
