@@ -239,7 +239,7 @@ fn Playback.make_path(edit self, path: Str, output: Output, line: Int) -> Id {
         @create(walk.at, name, if is_file { :file(unwritten) } else { :folder })
       }
       :ended(:reached(id)) if is_kind(@site.tree.nodes[id].kind, output) => return id
-      :ended(_) => fail @obstacle(walk.steps.last() else root, line)
+      :ended(_) => fail @obstacle(walk.steps.last() else panic("the path has a name"), line)
     }
   }
 }
