@@ -8,8 +8,22 @@
   `ls -t` chooses the other.
 - **Is a file that is exactly as old as the limit removed?** Taken to be so, since a real job starts
   a moment after its minute.
-- **Should a rule that looks mistyped change the exit code?** Taken not to, since a right rule can
+- **Should a warning about the rules change the exit code?** Taken not to, since a right rule can
   match nothing today, as one for scratch files may. So a script that reads only the code misses it.
+- **Should rules with no cleanup be refused?** Taken not to be, so an empty file, or a pipe whose
+  writer died, removes nothing and gives no warning.
+- **Does a run that writes over a study's file break it?** Taken not to, since nothing is removed,
+  but it's pointed out. The file's other hard links keep their time, as they do if the run renames
+  its file into place. If it writes in place, they'd be new too, and go later than predicted.
+- **Should a cleanup follow links as they change?** Its pattern leads through them as they stand at
+  the survey, for all the days played. So `clean gfs/latest/*` keeps cleaning today's run, and its
+  days can be wrong. A link that it relies on and that goes is pointed out. One that only later
+  leads it somewhere new isn't.
+- **Does a match that's reached twice count twice?** Taken not to. A job that counts the lines of
+  `ls gfs/*/t2m` counts `gfs/latest/t2m` too, and so removes each run one run sooner than predicted.
+- **Should the table of mounts be read?** It isn't, so a bind mount is known only if the survey comes
+  across the folder at both paths. One of a single file, or of a folder deep in a run that no
+  pattern or study enters, isn't seen to go with that run.
 
 ## What must always hold
 1. My study is never called safe if a file, folder or link on the way to its data is going to go.
@@ -35,10 +49,11 @@
   even a link's target that was cleaned up. If its path is already there, that's given the new time
   and doesn't count twice. Finding a file for a folder, a folder for a file, or a link that has
   dangled since the survey is bad input.
-- A cleanup's pattern leads through links as those stand at the survey, for all the days played. `**`
-  follows no link. A match counts once, however it's reached. It sorts by its path as the pattern
-  spells it, through the fewest links, and is reported under its real path.
-- A removal or a run is seen through every bind mount of its folder that the survey came across.
+- A pattern leads through links, except by `**`. A match sorts by its path as the pattern spells it,
+  through the fewest links, and is reported under its real path.
+- A removal or a run is seen through every bind mount of its folder that's known.
+- A study that isn't there is bad input. One that can't be reached counts as unread, and so does a
+  name that's too long for the disk.
 - Every cleanup is taken to succeed, whatever the permissions.
 - Future dates are flagged on all that the survey sees: what studies need, and what's in the folders
   that wildcards search. Neither they nor doubts about the rules change the exit code.

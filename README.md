@@ -55,7 +55,8 @@ In all, preserve 1,258,291,200 bytes (1.3 GB) in 3 files
 ```
 
 The report also lists studies that are safe or already broken, whatever is dated in the future or
-couldn't be read, and rules that look mistyped.
+couldn't be read, and rules to check: those that look mistyped, a cleanup that relies on a link that
+goes, and a run that writes over a study's file.
 
 ## The rules file
 Each line is `clean PATTERN`, `run PATH` or `zone NAME`, and the first two go on with options.
@@ -100,7 +101,9 @@ tree is true to the disk, that the needs hold nothing more, and the needs of a s
 whose survey is incomplete.
 
 **What goes, and when.**
-- Every run and cleanup that was found to be due is played, in order of time.
+- Every run and cleanup that its schedule makes due is played, in order of time.
+- Once a run is written, its path leads to something of its kind that has that moment's time.
+  That's by the same model of Linux, with the links as they are then.
 - At each point, a cleanup's candidates are just the things that it matches and that are still
   there, ranked by their present times or by name.
 - A cleanup by age chooses exactly those that have reached that age, and so none before its own
@@ -109,8 +112,9 @@ whose survey is incomplete.
   nothing else.
 - A removal has the time of the first run or cleanup that takes that thing.
 
-Only tested: reading the rules, what a pattern matches, when a schedule is due, the order within one
-moment, where a run lands, replacing a `latest` link, and what goes through a bind mount.
+Only tested: reading the rules, what a pattern matches and how it spells that, when a schedule is
+due, the order within one moment, working out a run's path and kind, that a run changes nothing
+else, which folders become new, replacing a `latest` link, and what goes through a bind mount.
 
 **What you're told.**
 - A study that doesn't dangle breaks at the first removal of any of its needs. It's judged safe just
@@ -121,9 +125,10 @@ moment, where a run lands, replacing a `latest` link, and what goes through a bi
   safe, and otherwise 1.
 - The bytes to preserve are the sum over exactly the needed files that go. Names with the same inode
   and size count once.
-- Of the dates that were surveyed, just those after the survey's end are flagged.
+- Of the dates that were surveyed, just those after the survey's end, or after `--now`, are flagged.
 
-Only tested: putting all that into the report's text, and pointing out rules that look mistyped.
+Only tested: putting all that into the report's text, reading the options, and pointing out rules to
+check.
 
 test/kernel.py really lands the runs and does the cleanups on random trees, with every option of the
 rules. It asks Linux what each study needs and when it stops opening, and compares the calendar,
