@@ -71,8 +71,10 @@ pub fn make(request: Request) -> Forecast {
   spec was_whole = survey.gaps.is_empty()
   explored = reach.explore(edit survey, request.rules.cleanups)
   spec when_explored = survey.tree
+  spec whole_when_explored = survey.gaps.is_empty()
   arrivals = timetable.arrivals(edit survey, request.rules.runs, request.start, request.end)
   spec when_planned = survey.tree
+  spec whole_when_planned = survey.gaps.is_empty()
   run_doubts = doubts.about_runs(edit survey, request.rules.runs, request.start)
 
   // Since the studies were traced, the survey has lost no name and no gap.
@@ -81,7 +83,11 @@ pub fn make(request: Request) -> Forecast {
     tree.extends_in_turn(when_traced, when_planned, survey.tree)
   }
 
-  prove if survey.gaps.is_empty() { was_whole }
+  prove if survey.gaps.is_empty() { was_whole } by {
+    // Going back one stage at a time keeps the search short.
+    prove whole_when_planned
+    prove whole_when_explored
+  }
 
   (seen, gaps) = survey.finish()
   proof if was_whole { stays_traced(request, traced, when_traced, seen) }
