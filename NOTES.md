@@ -48,7 +48,8 @@
 - A run follows links as they stand when it lands, even at its last name, and makes what's missing,
   even a link's target that was cleaned up. If its path is already there, that's given the new time
   and doesn't count twice. Finding a file for a folder, a folder for a file, or a link that has
-  dangled since the survey is bad input.
+  dangled since the survey is bad input. Where a moved link leads it to a name that the survey never
+  looked up, that's taken to be missing.
 - A pattern leads through links, except by `**`. A match sorts by its path as the pattern spells it,
   through the fewest links, and is reported under its real path.
 - A removal or a run is seen through every bind mount of its folder that's known.
