@@ -21,8 +21,8 @@
   leads it somewhere new isn't.
 - **Does a match that's reached twice count twice?** Taken not to. A job that counts the lines of
   `ls gfs/*/t2m` counts `gfs/latest/t2m` too, and so removes each run one run sooner than predicted.
-- **Should the table of mounts be read?** It isn't, so a bind mount is known only if the survey comes
-  across the folder at both paths. One of a single file, or of a folder deep in a run that no
+- **Should the table of mounts be read?** It isn't, so a bind mount is known only if the survey
+  comes across the folder at both paths. One of a single file, or of a folder deep in a run that no
   pattern or study enters, isn't seen to go with that run.
 
 ## What must always hold

@@ -133,4 +133,5 @@ check.
 test/kernel.py really lands the runs and does the cleanups on random trees, with every option of the
 rules. It asks Linux what each study needs and when it stops opening, and compares the calendar,
 `--list`, the bytes, the total, the future dates and the exit code. Bind mounts are tested only on a
-tree in memory, and failed reads only on a simulated disk. A million files took 4 seconds and 350 MB.
+tree in memory, and failed reads only on a simulated disk.
+A million files take about 5 seconds and 350 MB.
