@@ -321,3 +321,66 @@ test "a run is pointed out if it writes over what a study needs" with scenarios 
     expect doubts_about("run gfs/latest at @daily").is_empty()
   })
 }
+
+const nam_rule = `run nam/t%Hz.grib at "0 */12 * * *" delay 2h as file`
+
+fn nam_site() {
+  make_file("nam/t00z.grib", 5)
+  make_file("nam/t12z.grib", 7)
+  make_file("nam/notes", 12)
+}
+
+fn dangle_at_three(arguments: Str) -> CommandResult {
+  run_command("--now 2030-01-07T15:00 rules {arguments}")
+}
+
+test "a study breaks when a run replaces its file, unless a cleanup is first" with scenarios {
+  (cleanup, first) =
+    each(("", "02:00 line 1"), ("clean nam/t00z.grib at @daily age 1d", "00:00 line 2"))
+  with_site("{nam_rule}\n{cleanup}", nam_site, () => {
+    expect dangle_at_three("nam --list") == CommandResult {
+      exit_code: 1,
+      stdout: """
+        1 study, played from 2030-01-07 15:00 UTC through 2030-02-18
+
+        Tue 2030-01-08
+          nam
+            2030-01-08 {first} removes nam/t00z.grib
+            2030-01-08 14:00 line 1 removes nam/t12z.grib
+            preserve 12 bytes in 2 files
+
+        In all, preserve 12 bytes in 2 files
+
+        """,
+    }
+  })
+}
+
+test "replacing a file makes its folder new, and reusing a folder removes nothing" with scenarios {
+  text = """
+    run nam/out.grib at @daily as file
+    run nam/static at @daily
+    clean nam/ at "30 6 * * *" age 2d
+    """
+  with_site(
+    text,
+    () => {
+      make_file("nam/out.grib", 5)
+      make_file("nam/static/terrain", 6)
+    },
+    () => {
+      expect dangle_at_three("nam/static") == CommandResult {
+        exit_code: 0,
+        stdout: """
+          1 study, played from 2030-01-07 15:00 UTC through 2030-02-18
+
+          Safe through 2030-02-18
+            nam/static
+
+          In all, preserve 0 bytes in 0 files
+
+          """,
+      }
+    },
+  )
+}
