@@ -195,6 +195,14 @@ fn Playback.write(edit self, arrival: Arrival) -> Id {
       and age_of(@site.tree.nodes[result].modified, @now) == 0
   }
 
+  // Any file that Linux would have found there before has gone, and the run is to blame.
+  spec former = route(old @site.tree, (old @site.tree).root(), arrival.path).end
+  claim if succeeds and arrival.output is :file and former is some(file) {
+    @site.removals.has(file) and took_only([file], arrival.line, old @site, @site)
+  }
+
+  claim if arrival.output is :folder { identical(@site.removals, old @site.removals) }
+
   run = @make_path(arrival.path, arrival.output, arrival.line)
   spec made = @site.tree
   @renew(run)

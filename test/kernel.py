@@ -98,7 +98,7 @@ def set_times(rng):
 class Run:
     def __init__(self, rng):
         self.every, self.delay = rng.choice([12, 24]), rng.choice([0, 6, 15])
-        self.file = rng.choice(["", "", "/wind.nc", "/work/new.tmp"])
+        self.file = rng.choice(["", "", "/wind.nc", "/t2m.nc", "/work/new.tmp"])
         self.folder, self.latest = rng.choice(
             [("gfs/%Y%m%d%H", link) for link in [None, "gfs/latest", "picks/newest", "today"]] * 2
             + [("today", None), ("today/%d%H", None), ("slots/%H", None), ("slots/%H", "today")])
@@ -116,6 +116,10 @@ class Run:
             return
         path = os.path.realpath(text(self.folder, cycle, self.zone) + self.file)
         if self.file:
+            # As with a rename, the old file's other hard links are left alone.
+            if os.path.exists(path):
+                os.remove(path)
+                settle(now, self.line)
             write(path, 5)
         else:
             os.makedirs(path, exist_ok=True)
