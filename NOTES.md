@@ -12,9 +12,6 @@
   match nothing today, as one for scratch files may. So a script that reads only the code misses it.
 - **Should rules with no cleanup be refused?** Taken not to be, so an empty file, or a pipe whose
   writer died, removes nothing and gives no warning.
-- **Does a run that writes over a study's file break it?** Taken not to, since nothing is removed,
-  but it's pointed out. The file's other hard links keep their time, as they do if the run renames
-  its file into place. If it writes in place, they'd be new too, and go later than predicted.
 - **Should a cleanup follow links as they change?** Its pattern leads through them as they stand at
   the survey, for all the days played. So `clean gfs/latest/*` keeps cleaning today's run, and its
   days can be wrong. A link that it relies on and that goes is pointed out. One that only later
@@ -33,6 +30,7 @@
 5. The bytes that I'm told to preserve cover every file that my study would lose, each once.
 6. If the survey couldn't see something, it says so, and calls no study safe.
 7. The survey changes nothing on my disk.
+8. My study is never called safe if a run in the timetable is going to replace a file that it needs.
 
 ## Other rules
 - A study needs its own folder and those above it. A link to a folder needs all that's in that
@@ -46,10 +44,10 @@
 - At the same moment, runs land first, and then cleanups run in the order of their lines. What's due
   exactly at the start has already happened.
 - A run follows links as they stand when it lands, even at its last name, and makes what's missing,
-  even a link's target that was cleaned up. If its path is already there, that's given the new time
-  and doesn't count twice. Finding a file for a folder, a folder for a file, or a link that has
-  dangled since the survey is bad input. Where a moved link leads it to a name that the survey never
-  looked up, that's taken to be missing.
+  even a link's target that was cleaned up. A folder that's already there is given the new time, and
+  a file is replaced. Either counts once. Finding a file for a folder, a folder for a file, or a link
+  that has dangled since the survey is bad input. Where a moved link leads it to a name that the
+  survey never looked up, that's taken to be missing.
 - A pattern leads through links, except by `**`. A match sorts by its path as the pattern spells it,
   through the fewest links, and is reported under its real path.
 - A removal or a run is seen through every bind mount of its folder that's known.

@@ -55,8 +55,8 @@ In all, preserve 1,258,291,200 bytes (1.3 GB) in 3 files
 ```
 
 The report also lists studies that are safe or already broken, whatever is dated in the future or
-couldn't be read, and rules to check: those that look mistyped, a cleanup that relies on a link that
-goes, and a run that writes over a study's file.
+couldn't be read, and rules to check: those that look mistyped, and a cleanup that relies on a link
+that goes.
 
 ## The rules file
 Each line is `clean PATTERN`, `run PATH` or `zone NAME`, and the first two go on with options.
@@ -86,8 +86,18 @@ of the run's cycle. If a cleanup matches files inside runs, give those files `ru
 | `as file` | The run is a file and not a folder. |
 | `latest PATH` | A link that's pointed at each run as it lands. |
 
+A run that lands on a file removes the old file, even one that may only have come early. A run that
+lands on a folder removes nothing, so the files in a reused folder need their own `run` lines.
+
 **`zone UTC`** sets the time zone for the lines below it. Otherwise they're in local time, as the
 calendar always is.
+
+## Limits
+- A file that's already at a coming run's path is taken to be lost, even if it's that run's own
+  output, and only came early.
+- A run is taken to rename its new file into place. So the folder that holds it becomes new, and the
+  old file's other hard links keep their data and their time. If yours writes in place, the folder
+  can go sooner than predicted, and those links lose their data too.
 
 ## What's proved, and what's tested
 The compiler checks that the program can only read the disk. The following is proved, of calls that
@@ -104,6 +114,8 @@ whose survey is incomplete.
 - Every run and cleanup that its schedule makes due is played, in order of time.
 - Once a run is written, its path leads to something of its kind that has that moment's time.
   That's by the same model of Linux, with the links as they are then.
+- Writing a file removes the one that its path led to, and without bind mounts, nothing along with
+  it. Writing a folder removes nothing.
 - At each point, a cleanup's candidates are just the things that it matches and that are still
   there, ranked by their present times or by name.
 - A cleanup by age chooses exactly those that have reached that age, and so none before its own

@@ -3,7 +3,6 @@ import ./chains
 import ./playback { Playback }
 import ./rules { Cleanup, Run }
 import ./site { Site }
-import ./studies { Study }
 import ./survey { Survey }
 
 pub table Sign      | message: Str {
@@ -14,7 +13,6 @@ pub table Sign      | message: Str {
   stale_link        | "goes through a link that's removed or replaced, but is played as if it stayed"
   no_folder         | "puts its runs in a folder that isn't there"
   no_latest         | "has a `latest` link that isn't there"
-  overwrites        | "writes over a file that a study needs, which isn't counted as a break"
 }
 
 pub data Doubt { line: Int, sign: Sign }
@@ -54,15 +52,6 @@ table cleanup_sign(comes: Bool, matches_now: Bool, matches_runs: Bool, counts: B
   _     | false | true  | _    => :matches_only_runs
   _     | true  | false | true => :no_new_runs
   _     | _     | _     | _    => none
-}
-
-pub fn about_overwrites(studies: [Study], playback: Playback) -> List<Doubt> {
-  var lines = Set<Int>()
-  for study in studies {
-    lines.extend(study.needs.filter_map(need => playback.written.get(need.step)))
-  }
-
-  lines.map(line => Doubt { line, sign: :overwrites })
 }
 
 pub fn about_runs(edit survey: Survey, runs: [Run], start: Moment) -> List<Doubt> {

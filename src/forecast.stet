@@ -96,12 +96,11 @@ pub fn make(request: Request) -> Forecast {
   future_dates = dated_after(seen, if request.is_live { Clock.now() } else { request.start })
   played = playback.play(seen, explored, arrivals, request.start, request.end)
   cleanup_doubts = doubts.about_cleanups(request.rules.cleanups, played, request.start)
-  overwrites = doubts.about_overwrites(traced, played)
   Forecast {
     studies: traced,
     gaps,
     future_dates,
-    doubts: (run_doubts + cleanup_doubts + overwrites).sorted_by(doubt => doubt.line),
+    doubts: (run_doubts + cleanup_doubts).sorted_by(doubt => doubt.line),
     playback: played,
   }
 }

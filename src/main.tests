@@ -313,15 +313,6 @@ test "a cleanup is pointed out if it relies on a link that goes" with scenarios 
   })
 }
 
-test "a run is pointed out if it writes over what a study needs" with scenarios {
-  with_site("", model_site, () => {
-    expect doubts_about("run gfs/latest/t2m.grib at @daily as file")
-      == ["line 1 writes over a file that a study needs, which isn't counted as a break"]
-    expect doubts_about("run gfs/latest/wind.grib at @daily as file").is_empty()
-    expect doubts_about("run gfs/latest at @daily").is_empty()
-  })
-}
-
 const nam_rule = `run nam/t%Hz.grib at "0 */12 * * *" delay 2h as file`
 
 fn nam_site() {

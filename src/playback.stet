@@ -11,9 +11,8 @@ import ./tree { Contents, Id, Inode, Kind, Stamp, Tree, stamp_at }
 
 pub type Playback {
   pub readonly site: Site,
-  pub readonly matched: Set<Size> = Set(),     // the cleanups that had a candidate at the start
-  pub readonly fed: Set<Size> = Set(),         // those that have had one from a run
-  pub readonly written: Map<Id, Int> = Map(),  // each file that a run wrote, and that run's line
+  pub readonly matched: Set<Size> = Set(),  // the cleanups that had a candidate at the start
+  pub readonly fed: Set<Size> = Set(),      // those that have had one from a run
   now: Moment,
 }
   // Nothing outlasts the folder that it's in.
@@ -181,11 +180,10 @@ fn Playback.land(edit self, arrival: Arrival) {
   }
 
   run = @write(arrival)
-  if arrival.output is :file { @written[run] = arrival.line }
   if arrival.latest is some(link) { @point(link, run, arrival.line) }
 }
 
-// A run that's being written during the survey is there already, and mustn't count twice.
+// A folder that's there already is reused. A file is replaced, as by a rename.
 fn Playback.write(edit self, arrival: Arrival) -> Id {
   // Afterwards, Linux would find something new at the run's path, of the right kind.
   claim if succeeds {
@@ -203,7 +201,17 @@ fn Playback.write(edit self, arrival: Arrival) -> Id {
 
   claim if arrival.output is :folder { identical(@site.removals, old @site.removals) }
 
-  run = @make_path(arrival.path, arrival.output, arrival.line)
+  earlier_nodes = @site.tree.nodes.size
+  var run = @make_path(arrival.path, arrival.output, arrival.line)
+  proof if former is not none {
+    routes.route_stays(old @site.tree, @site.tree, @site.tree.root(), arrival.path)
+  }
+
+  if arrival.output is :file and Int(run) < earlier_nodes {
+    @remove(run, arrival.line)
+    run = @make_path(arrival.path, :file, arrival.line)
+  }
+
   spec made = @site.tree
   @renew(run)
   proof routes.route_stays(made, @site.tree, made.root(), arrival.path)
@@ -235,10 +243,13 @@ fn Playback.make_path(edit self, path: Str, output: Output, line: Int) -> Id {
       and is_kind(@site.tree.nodes[result].kind, output)
   }
 
+  claim identical(@site.removals, old @site.removals) and @site.tree.extends(old @site.tree)
+
   root = @site.tree.root()
   var walk = Walk(@site.tree, root, path)
   loop {
     invariant @site.has(walk.at) and @now == old @now and changed_at(@now, old @site, @site)
+    invariant identical(@site.removals, old @site.removals) and @site.tree.extends(old @site.tree)
     invariant walk.is_along(@site.tree, root, path)
 
     match walk.advance(@site.tree) {
@@ -359,9 +370,7 @@ fn Playback.renew(edit self, id: Id) {
   claim identical(@site.removals, old @site.removals) and @site.tree.extends(old @site.tree)
   claim if @site.has(id) { age_of(@site.tree.nodes[id].modified, @now) == 0 }
 
-  is_folder = @site.tree.nodes[id].kind is :folder
-  others = if is_folder { @site.tree.other_views(id) } else { @site.tree.twins(id) }
-  for other in others { @touch(other) }
+  for view in @site.tree.other_views(id) { @touch(view) }
   @touch(id)
 }
 

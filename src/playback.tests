@@ -193,6 +193,21 @@ test "a run that lands on a link renews its target, and not the link" {
   expect removed("run gfs/%H at @daily\nclean */* at @daily age 3d") == ["disk2/00 13", "gfs/00 10"]
 }
 
+test "a file that came early is replaced, and the new one counts once" {
+  for day in 5..=7 { dated_file("nam/0{day}", "2027-01-0{day} 00:00") }
+  expect removed("run nam/%d at @daily delay 13h as file\nclean nam/* at @daily keep 3")
+    == ["nam/05 9", "nam/06 10", "nam/07 7"]
+}
+
+test "a run replaces the file that its path leads to, and nothing else" {
+  make_file("gfs/07/t2m")
+  make_link("gfs/latest", "07")
+  make_link("t2m", "gfs/latest/t2m")
+  expect removed("run {each("gfs/latest/t2m", "t2m")} at @daily as file") == ["gfs/07/t2m 8"]
+  expect removed("run gfs/latest/wind at @daily as file").is_empty()
+  expect removed("run gfs/latest at @daily").is_empty()
+}
+
 test "the next run replaces a link to the latest one" {
   make_three_runs()
   make_link("gfs/latest", "07")

@@ -15,6 +15,7 @@ spec fn start_of(tree: Tree, from: Id, path: [u8]) -> Id {
 // The whole route, if `steps` have led to `at` and these names are left.
 pub spec fn resume(tree: Tree, at: Id, names: [[u8]], links_left: Int, steps: [Id]) -> Route {
   decreases (max(links_left, 0), names.size)
+  claim if Int(at) < tree.nodes.size and result.end is some(end) { Int(end) < tree.nodes.size }
 
   name = names.first() else return Route { steps, end: at }
   rest = names[1..]
