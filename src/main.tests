@@ -375,3 +375,32 @@ test "replacing a file makes its folder new, and reusing a folder removes nothin
     },
   )
 }
+
+const wrf_rule = `run wrf/%H at "0 */12 * * *" latest wrf/latest`
+
+fn wrf_site() {
+  for hour in ["00", "12"] {
+    make_file("wrf/{hour}/out", 5)
+    set_modified("wrf/{hour}/out", "2030-01-07 00:00")
+  }
+
+  make_link("wrf/latest", "12")
+  make_link("cases/a/out", "../../wrf/00/out")
+  make_link("cases/b/out", "../../wrf/12/out")
+}
+
+test "a run replaces a file that it only comes to once a link has moved" with scenarios {
+  with_site(
+    "{wrf_rule}\nrun wrf/latest/maps/rain at @daily as file",
+    () => {
+      wrf_site()
+      make_file("flood/rain")
+      make_link("wrf/00/maps", "../../flood")
+    },
+    () => {
+      outcome = dangle("flood")
+      expect outcome.exit_code == 1
+      expect outcome.stdout.contains("2030-01-08 00:00 line 2 removes flood/rain\n")
+    },
+  )
+}
