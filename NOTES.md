@@ -46,8 +46,9 @@
 - A run follows links as they stand when it lands, even at its last name, and makes what's missing,
   even a link's target that was cleaned up. A folder that's already there is given the new time, and
   a file is replaced. Either counts once. Finding a file for a folder, a folder for a file, or a link
-  that has dangled since the survey is bad input. Where a moved link leads it to a name that the
-  survey never looked up, that's taken to be missing.
+  that has dangled since the survey is bad input.
+- If a link that changes leads to a part of the disk that wasn't read, the survey starts again and
+  reads that too. The report is of the last survey alone.
 - A pattern leads through links, except by `**`. A match sorts by its path as the pattern spells it,
   through the fewest links, and is reported under its real path.
 - A removal or a run is seen through every bind mount of its folder that's known.

@@ -131,8 +131,8 @@ else, which folders become new, replacing a `latest` link, and what goes through
 **What you're told.**
 - A study that doesn't dangle breaks at the first removal of any of its needs. It's judged safe just
   when none goes, none dangles and the survey has no gap.
-- Any read that fails during the survey leaves a gap. Then the list of safe studies is empty, and
-  the list of what couldn't be read has a line for each gap.
+- Any read that fails during the survey that's reported leaves a gap. Then the list of safe studies
+  is empty, and the list of what couldn't be read has a line for each gap.
 - Once the report is written, the exit code is 3 just when there's a gap, 0 just when every study is
   safe, and otherwise 1.
 - The bytes to preserve are the sum over exactly the needed files that go. Names with the same inode

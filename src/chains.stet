@@ -81,6 +81,11 @@ pub fn Walk.new(tree: Tree, from: Id, path: Str) -> Walk {
 
 pub fn Walk.is_at_last_name(self) -> Bool { @pending.size == 1 }
 
+// Returns the path that's left to follow, from the root.
+pub fn Walk.rest(self, tree: Tree) -> Text {
+  join(tree.nodes[@at].path, @pending.reversed().join("/"))
+}
+
 pub fn Walk.advance(edit self, tree: Tree) -> Stop {
   claim if result is :ended(end) {
     is_route((old self).route_in(tree), @steps, end) and end is not :unreadable

@@ -1,7 +1,8 @@
 // Surveys the disk, and then plays the rules forward on what was seen.
 import system { FsError }
+import ./chains
 import ./doubts { Doubt }
-import ./playback { Playback }
+import ./playback { Playback, Unsurveyed }
 import ./reach
 import ./rules { Rules }
 import ./studies { Study }
@@ -29,7 +30,23 @@ pub data Forecast {
   playback: Playback,
 }
 
+// Only playing shows where links will lead. If that's to a part of the disk that wasn't read, this
+// starts again, with a survey that takes that in too.
 pub fn make(request: Request) -> Forecast {
+  claim if succeeds {
+    last attempt(asked, _) returned made and identical(asked, request) and identical(made, result)
+  }
+
+  var extra_paths = List<Text>()
+  loop {
+    return attempt(request, extra_paths) catch Unsurveyed(more) {
+      extra_paths.extend(more.paths)
+      continue
+    }
+  }
+}
+
+fn attempt(request: Request, extra_paths: [Text]) -> Forecast {
   // No failure to read the disk is forgotten.
   claim if succeeds and any_read_failed() { not result.gaps.is_empty() }
 
@@ -66,6 +83,7 @@ pub fn make(request: Request) -> Forecast {
   }
 
   var survey = Survey()
+  look_up(edit survey, extra_paths)
   traced = trace_studies(edit survey, request)
   spec when_traced = survey.tree
   spec was_whole = survey.gaps.is_empty()
@@ -103,6 +121,12 @@ pub fn make(request: Request) -> Forecast {
     doubts: (run_doubts + cleanup_doubts).sorted_by(doubt => doubt.line),
     playback: played,
   }
+}
+
+fn look_up(edit survey: Survey, paths: [Text]) {
+  claim survey.continues(old survey)
+
+  for path in paths { _ = chains.follow(edit survey, survey.tree.root(), path) }
 }
 
 fn trace_studies(edit survey: Survey, request: Request) -> List<Study> {

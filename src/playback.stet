@@ -7,12 +7,13 @@ import ./routes { route }
 import ./rules { Output }
 import ./site { Removal, Site }
 import ./timetable { Arrival }
-import ./tree { Contents, Id, Inode, Kind, Stamp, Tree, stamp_at }
+import ./tree { Contents, Id, Inode, Kind, Stamp, Tree, join, stamp_at }
 
 pub type Playback {
   pub readonly site: Site,
   pub readonly matched: Set<Size> = Set(),  // the cleanups that had a candidate at the start
   pub readonly fed: Set<Size> = Set(),      // those that have had one from a run
+  unseen: Set<Text> = Set(),                // paths that were only guessed to be missing
   now: Moment,
 }
   // Nothing outlasts the folder that it's in.
@@ -61,6 +62,9 @@ spec fn took_only(tops: [Id], line: Int, earlier: Site, later: Site) -> Bool {
   }
 }
 
+// Links that changed have led to these paths, which the survey didn't look up.
+pub data Unsurveyed { paths: List<Text> }
+
 // Plays all that's due after `start` and before `end`.
 pub fn play(
   take tree: Tree,
@@ -78,6 +82,8 @@ pub fn play(
   }
 
   claim if succeeds { Playback.play_event.calls.size == planned.size }
+
+  claim if succeeds { result.unseen.is_empty() }
 
   // Nothing that was surveyed outlasts a cleanup for which it's too old.
   claim if succeeds {
@@ -101,7 +107,11 @@ pub fn play(
     }
 
     spec earlier = playback
-    playback.play_event(event, arrivals)
+    playback.play_event(event, arrivals) catch obstacle {
+      playback.refuse_guesses()  // A wrong one may have made the obstacle.
+      fail obstacle
+    }
+
     prove every past in events[..done] {
       leaves_nothing_old(past, first.tree, first.reach, playback.site)
     } by {
@@ -109,7 +119,12 @@ pub fn play(
     }
   }
 
+  playback.refuse_guesses()
   playback
+}
+
+fn Playback.refuse_guesses(self) {
+  if not @unseen.is_empty() { fail Unsurveyed { paths: @unseen.keys() } }
 }
 
 // If this is a cleanup by age, each node of `tree` that it selects has gone by then, unless it's
@@ -223,6 +238,7 @@ fn Playback.write(edit self, arrival: Arrival) -> Id {
 fn Playback.point(edit self, link: Str, run: Id, line: Int) {
   (above, some(name)) = link.cut_last('/') else panic("the path is absolute")
   folder = @make_path(above, :folder, line)
+  if @site.tree.is_unseen(folder, name) { @unseen.add(join(@site.tree.nodes[folder].path, name)) }
   if @site.tree.child(folder, name) is some(replaced) {
     if @site.tree.nodes[replaced].kind is not :link(_) { fail @obstacle(replaced, line) }
     @remove(replaced, line)
@@ -254,6 +270,7 @@ fn Playback.make_path(edit self, path: Str, output: Output, line: Int) -> Id {
 
     match walk.advance(@site.tree) {
       :lacks(name) => {
+        if @site.tree.is_unseen(walk.at, name) { @unseen.add(walk.rest(@site.tree)) }
         is_file = output is :file and walk.is_at_last_name()
         @create(walk.at, name, if is_file { :file(unwritten) } else { :folder })
       }

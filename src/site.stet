@@ -137,7 +137,11 @@ pub fn Site.add(edit self, folder: Id, name: Str, take kind: Kind, modified: Sta
   claim @keeps_layout_of(old self) and identical(@removals, old @removals)
 
   id = @tree.add(folder, name, kind, modified)
-  if @tree.nodes[id].kind is :folder { @reach.extend_into(id, @tree.nodes[id]) }
+  if @tree.nodes[id].kind is :folder {
+    @tree.mark_listed(id)  // It's empty, whatever the disk has at that path.
+    @reach.extend_into(id, @tree.nodes[id])
+  }
+
   enlist(edit @candidates, @reach, id, @tree.nodes[id])
   id
 }

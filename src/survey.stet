@@ -44,10 +44,15 @@ pub fn Survey.look(edit self, folder: Id, name: Str) -> Lookup {
   path = join(@tree.nodes[folder].path, name)
   entry = read_entry(@disk, path[1..]) catch e {
     @gaps[path] = e.reason
+    @tree.mark_absent(folder, name)
     return :unreadable
   }
 
-  (kind, details) = entry else return :missing
+  (kind, details) = entry else {
+    @tree.mark_absent(folder, name)
+    return :missing
+  }
+
   id = @tree.add(folder, name, kind, stamp_of(details.modified))
   if details.kind is :folder { @tree.identify(id, inode_of(details)) }
   :found(id)

@@ -47,7 +47,8 @@ pub type Tree {
   by_name: Map<(Id, Text), Id> = Map(),  // for each folder and name in it
   inodes: Map<Id, Inode> = Map(),        // of the folders
   views: Map<Inode, List<Id>> = Map(),
-  listed: Map<Id, Size> = Map(),  // how many nodes there were once each folder was listed
+  listed: Map<Id, Size> = Map(),    // how many nodes there were once each folder was listed
+  absent: Set<(Id, Text)> = Set(),  // names that weren't found, or have been freed
 }
   claim @nodes.size > 0
   claim every _, count in @listed { count <= @nodes.size }
@@ -161,6 +162,15 @@ pub spec fn Tree.lists(self, folder: Id, id: Id) -> Bool {
   @listed.get(folder) is some(count) and Int(id) < count and @nodes[id].parent == folder
 }
 
+pub fn Tree.mark_absent(edit self, folder: Id, name: Str) {
+  if not @is_listed(folder) { @absent.add((folder, name)) }
+}
+
+// Whether a name may be on the disk although the tree lacks it, because nobody has looked.
+pub fn Tree.is_unseen(self, folder: Id, name: Str) -> Bool {
+  not (@is_listed(folder) or @by_name.has((folder, name)) or @absent.has((folder, name)))
+}
+
 pub fn Tree.identify(edit self, folder: Id, inode: Inode) {
   require Int(folder) < @nodes.size
 
@@ -210,5 +220,7 @@ pub fn Tree.free_name(edit self, id: Id) {
   }
 
   folder = @nodes[id].parent else panic("the root has no name")
-  _ = @by_name.swap_remove((folder, @nodes[id].name()))
+  name = "{@nodes[id].name()}"
+  _ = @by_name.swap_remove((folder, name))
+  @mark_absent(folder, name)
 }
