@@ -404,3 +404,25 @@ test "a run replaces a file that it only comes to once a link has moved" with sc
     },
   )
 }
+
+test "a cleanup through a moving link cleans the run that it leads to then" with scenarios {
+  with_site(wrf_rule + "\n" + `clean wrf/latest/* at "30 6 * * *" age 1d`, wrf_site, () => {
+    expect dangle("cases/a cases/b") == CommandResult {
+      exit_code: 1,
+      stdout: """
+        2 studies, played from 2030-01-07 12:00 UTC through 2030-02-18
+
+        Tue 2030-01-08
+          cases/a
+            2030-01-08 06:30 line 2 removes wrf/00/out (via cases/a/out)
+            preserve 5 bytes in 1 file
+
+        Safe through 2030-02-18
+          cases/b
+
+        In all, preserve 5 bytes in 1 file
+
+        """,
+    }
+  })
+}

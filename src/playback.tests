@@ -162,6 +162,38 @@ test "a folder that's made again is still looked in, though a link led there" {
   expect removed(text) == ["disk2/day 7", "disk2/day/first 7", "models/nam/old 9"]
 }
 
+test "a link that has gone leads a cleanup nowhere" {
+  dated_file("disk2/t2m", "2027-01-07 00:00")
+  make_link("links/gfs", "../disk2")
+  make_link("gfs", "links/gfs")
+  by_age = "clean gfs/* at @daily age 1d"
+  unlink = "clean {each("gfs", "links", "links/gfs")} at @daily keep 0"
+  expect removed("{by_age}\n{unlink}").has("disk2/t2m 8")
+  expect not removed("{unlink}\n{by_age}").any(line => line.starts_with("disk2"))
+}
+
+test "a cleanup goes through a link that a run has made" {
+  dated_file("wrf/00/out", "2027-01-07 00:00")
+  run = "run wrf/%H at @daily latest links/new"
+  pattern = each("links/new/*", "links/*/out", "**/new/**")
+  expect removed("{run}\nclean {pattern} at @daily age 2d") == ["wrf/00/out 9"]
+}
+
+test "a cleanup goes through a link that dangled until a run made its target" {
+  dated_file("models/nam/old", "2027-01-01 00:00")
+  make_link("models/gfs", "../disk2")
+  expect removed("run disk2/%d at @daily\nclean models/*/* at @daily keep 2")
+    == ["models/nam/old 9"]
+}
+
+test "a match takes another place by name when the link that spelled it goes" {
+  for path in ["disk2/t2m", "gfs/b/t2m"] { make_file(path) }
+  for link in ["gfs/a", "gfs/c"] { make_link(link, "../disk2") }
+  by_name = "clean gfs/*/t2m at @daily keep 1 by name"
+  expect removed(by_name) == ["disk2/t2m 8"]
+  expect removed("clean gfs/a at @daily keep 0\n{by_name}") == ["gfs/a 8", "gfs/b/t2m 8"]
+}
+
 test "a timetable that can't be kept is refused" {
   make_link("gfs", "unmounted")
   expect removed("run gfs/%d at @daily") fails Obstacle { line: 1, path: "/here/gfs" }
