@@ -33,6 +33,9 @@ table Rule    | written: Str {
   inner_link  | "run wrf/latest/post at @daily latest newest"
   second_link | "run newest/maps/rain at @daily delay 1h as file"
   old_folders | "clean store/* at @daily age 2d"
+  newest_file | "clean wrf/latest/* at @daily keep 1 by name"
+  deep_files  | "clean wrf/latest/**/maps/* at @daily age 2d"
+  exact_file  | "clean newest/maps/rain at @daily age 2d"
 }
 
 test "a study loses the same, however much else is surveyed" (drawn: [Rule; 3]) {

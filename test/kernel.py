@@ -76,6 +76,16 @@ def build_site(rng):
         write(f"spill/202002{day}00/t2m.nc", day)
         targets.append(f"months/202002/202002{day}00")
 
+    # These folders are reused, and each links to more of its output.
+    for hour in ["00", "12"]:
+        for path in [f"wrf/{hour}/t2m.nc", f"wrf/{hour}/wind.nc",
+                     f"scratch/{hour}/new.tmp", f"scratch/{hour}/x.tmp"]:
+            write(path, rng.randrange(1, 100_000))
+            targets.append(path)
+        os.symlink(f"../../scratch/{hour}", f"wrf/{hour}/work")
+    os.symlink("12", "wrf/latest")
+    os.symlink("wrf/latest", "current")
+
     os.mkdir("picks")
     for number in range(4):
         add_link(rng, f"picks/{number}", targets)
@@ -95,13 +105,26 @@ def set_times(rng):
         os.utime(path, (modified, modified), follow_symlinks=False)
 
 
+# Runs, each with its `latest` link, and patterns that go well with them.
+DATED = ([("gfs/%Y%m%d%H", link) for link in [None, "gfs/latest", "picks/newest", "today"]] * 2
+         + [("today", None), ("today/%d%H", None), ("slots/%H", None), ("slots/%H", "today")],
+         ["gfs/20*", "gfs/20*", "disk2/**/*.nc", "disk2/**/*.tmp", "gfs/*/work", "picks/*", "gfs/*",
+          "gfs/20*/*", "gfs/**/*", "months/*/20*"])
+
+# These patterns lead through links that are made, moved and removed.
+MOVING = ([("wrf/%H", link) for link in ["wrf/latest", "wrf/latest", "picks/newest", "today"]]
+          + [("gfs/%Y%m%d%H", link) for link in ["gfs/latest", "wrf/latest", "picks/newest"]]
+          + [("today", None)],
+          ["wrf/latest/*", "wrf/latest/work/*", "current/*.nc", "current/*/x.tmp", "today/*",
+           "wrf/*/work/*", "gfs/latest/*", "*/latest/*.nc", "picks/*/*", "picks/*/work/*",
+           "slots/*/*", "picks/*", "wrf/*", "months/*", "months/*/20*"])
+
+
 class Run:
-    def __init__(self, rng):
+    def __init__(self, rng, choices):
         self.every, self.delay = rng.choice([12, 24]), rng.choice([0, 6, 15])
         self.file = rng.choice(["", "", "/wind.nc", "/t2m.nc", "/work/new.tmp"])
-        self.folder, self.latest = rng.choice(
-            [("gfs/%Y%m%d%H", link) for link in [None, "gfs/latest", "picks/newest", "today"]] * 2
-            + [("today", None), ("today/%d%H", None), ("slots/%H", None), ("slots/%H", "today")])
+        self.folder, self.latest = rng.choice(choices)
         if self.latest == "today":
             self.file = ""
 
@@ -132,11 +155,13 @@ class Run:
         settle(now, self.line)
 
 
+def links_in(path):
+    return os.path.islink(path) + links_in(os.path.dirname(path)) if path else 0
+
+
 class Cleanup:
-    def __init__(self, rng):
-        self.pattern = rng.choice(["gfs/20*", "gfs/20*", "disk2/**/*.nc", "disk2/**/*.tmp",
-                                   "gfs/*/work", "picks/*", "gfs/*", "gfs/20*/*", "gfs/**/*",
-                                   "months/*/20*"])
+    def __init__(self, rng, patterns):
+        self.pattern = rng.choice(patterns)
         self.hour = rng.choice([0, 6, 12])
         self.policy = rng.choice(["age {}d", "keep {}", "keep {} by name"])
         self.limit = rng.randrange(14)
@@ -149,11 +174,12 @@ class Cleanup:
                 + (f" hidden {self.hidden}" if self.hidden else ""))
 
     def matches(self):
-        """Returns the real path of each match once, in the order in which `ls` would print them."""
-        found = sorted(glob.glob(self.pattern, recursive=True, include_hidden=self.hidden == "yes"))
-        paths = dict.fromkeys(f"{os.path.relpath(os.path.realpath(top))}/{name}"
-                              for top, name in map(os.path.split, found))
-        return [path for path in paths
+        """Returns the real path of each match once, sorted by its spelling with the fewest links."""
+        found = glob.glob(self.pattern, recursive=True, include_hidden=self.hidden == "yes")
+        spellings = {}
+        for top, name in sorted(map(os.path.split, found), key=lambda at: (links_in(at[0]), at)):
+            spellings.setdefault(f"{os.path.relpath(os.path.realpath(top))}/{name}", f"{top}/{name}")
+        return [path for path in sorted(spellings, key=spellings.get)
                 if not self.only or KINDS[self.only](os.lstat(path).st_mode)]
 
     def act(self, now, settle):
@@ -287,12 +313,13 @@ def check(seed):
     build_site(rng)
     needs = find_needs()
     set_times(rng)
-    before = {path: os.lstat(path) for path in everything()}
     dangling = [study for study in STUDIES if not all(map(os.path.exists, view(study)))]
 
-    cleanups = [Cleanup(rng) for _ in range(rng.randrange(1, 5))]
-    runs = [Run(rng) for _ in range(rng.randrange(1, 3))]
+    run_choices, patterns = [DATED, MOVING][seed % 2]
+    cleanups = [Cleanup(rng, patterns) for _ in range(rng.randrange(1, 5))]
+    runs = [Run(rng, run_choices) for _ in range(rng.randrange(1, 3))]
     write_rules(rng, runs + cleanups)
+    before = {path: os.lstat(path) for path in everything()}
 
     needed = set().union(*needs.values())
     at_stake = needed.union(*(cleanup.matches() for cleanup in cleanups))
@@ -322,7 +349,7 @@ def check(seed):
     return len(broke)
 
 
-sites = int(sys.argv[1]) if len(sys.argv) > 1 else 150
+sites = int(sys.argv[1]) if len(sys.argv) > 1 else 300
 breakages = 0
 for seed in range(sites):
     os.mkdir("site")
