@@ -12,10 +12,6 @@
   match nothing today, as one for scratch files may. So a script that reads only the code misses it.
 - **Should rules with no cleanup be refused?** Taken not to be, so an empty file, or a pipe whose
   writer died, removes nothing and gives no warning.
-- **Should a cleanup follow links as they change?** Its pattern leads through them as they stand at
-  the survey, for all the days played. So `clean gfs/latest/*` keeps cleaning today's run, and its
-  days can be wrong. A link that it relies on and that goes is pointed out. One that only later
-  leads it somewhere new isn't.
 - **Does a match that's reached twice count twice?** Taken not to. A job that counts the lines of
   `ls gfs/*/t2m` counts `gfs/latest/t2m` too, and so removes each run one run sooner than predicted.
 - **Should the table of mounts be read?** It isn't, so a bind mount is known only if the survey
@@ -31,6 +27,7 @@
 6. If the survey couldn't see something, it says so, and calls no study safe.
 7. The survey changes nothing on my disk.
 8. My study is never called safe if a run in the timetable is going to replace a file that it needs.
+9. A cleanup chooses from just what its pattern would match at the moment that it runs.
 
 ## Other rules
 - A study needs its own folder and those above it. A link to a folder needs all that's in that
@@ -50,7 +47,8 @@
 - If a link that changes leads to a part of the disk that wasn't read, the survey starts again and
   reads that too. The report is of the last survey alone.
 - A pattern leads through links, except by `**`. A match sorts by its path as the pattern spells it,
-  through the fewest links, and is reported under its real path.
+  through the fewest links, and is reported under its real path. If spellings have as many links,
+  the first choice in braces counts, and then the one that sorts first.
 - A removal or a run is seen through every bind mount of its folder that's known.
 - A study that isn't there is bad input. One that can't be reached counts as unread, and so does a
   name that's too long for the disk.

@@ -55,8 +55,7 @@ In all, preserve 1,258,291,200 bytes (1.3 GB) in 3 files
 ```
 
 The report also lists studies that are safe or already broken, whatever is dated in the future or
-couldn't be read, and rules to check: those that look mistyped, and a cleanup that relies on a link
-that goes.
+couldn't be read, and rules to check because they look mistyped.
 
 ## The rules file
 Each line is `clean PATTERN`, `run PATH` or `zone NAME`, and the first two go on with options.
@@ -65,7 +64,9 @@ the file, even if you name the file by a link. If the rules are piped in or type
 working folder.
 
 **`clean PATTERN`** removes matches, with all that's in them. A pattern can have `*`, `?`, `[a-z]`,
-`{a,b}` and `**`. Braces are expanded first, as in the shell, to at most 10,000 paths.
+`{a,b}` and `**`. Braces are expanded first, as in the shell, to at most 10,000 paths. Each time that
+a cleanup runs, its pattern leads through links as they stand then, even one that a run has made or
+moved. A link that has gone leads nowhere.
 
 | Option | Meaning |
 |-|-|
@@ -116,17 +117,18 @@ whose survey is incomplete.
   That's by the same model of Linux, with the links as they are then.
 - Writing a file removes the one that its path led to, and without bind mounts, nothing along with
   it. Writing a folder removes nothing.
-- At each point, a cleanup's candidates are just the things that it matches and that are still
-  there, ranked by their present times or by name.
+- A cleanup never chooses while a folder or link is waiting to be matched again. Its candidates are
+  just the matches that were found and are still there, ranked by their present times or by name.
 - A cleanup by age chooses exactly those that have reached that age, and so none before its own
   date. One by count chooses the oldest, and spares just as many as it keeps.
 - All that it chooses is removed, with all that's below it. If there are no bind mounts, it removes
   nothing else.
 - A removal has the time of the first run or cleanup that takes that thing.
 
-Only tested: reading the rules, what a pattern matches and how it spells that, when a schedule is
-due, the order within one moment, working out a run's path and kind, that a run changes nothing
-else, which folders become new, replacing a `latest` link, and what goes through a bind mount.
+Only tested: reading the rules, what a pattern matches as folders and links change and how it spells
+that, that the survey reads all that a moved link leads to, when a schedule is due, the order within
+one moment, working out a run's path and kind, that a run changes nothing else, which folders become
+new, replacing a `latest` link, and what goes through a bind mount.
 
 **What you're told.**
 - A study that doesn't dangle breaks at the first removal of any of its needs. It's judged safe just

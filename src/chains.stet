@@ -40,12 +40,10 @@ spec fn is_route(wanted: Route, steps: [Id], end: End) -> Bool {
   wanted.steps == steps and wanted.end == if end is :reached(id) { some(id) } else { none }
 }
 
-// Returns the folder that a name leads to and the links on the way, or none if it leads elsewhere.
-pub fn enter(edit survey: Survey, from: Id, name: Str) -> (Id, List<Id>)? {
-  chain = follow(edit survey, from, name)
-  :reached(id) = chain.end else return none
-  if survey.tree.nodes[id].kind is not :folder { return none }
-  (id, chain.steps.filter(step => survey.tree.nodes[step].kind is :link(_)))
+// Returns the folder that a path leads to, or none if it leads elsewhere.
+pub fn enter(edit survey: Survey, from: Id, path: Str) -> Id? {
+  :reached(id) = follow(edit survey, from, path).end else return none
+  if survey.tree.nodes[id].kind is :folder { id } else { none }
 }
 
 // A path that's being followed. It waits at a name that the tree lacks, so that the survey can look

@@ -2,7 +2,6 @@
 import ./chains
 import ./playback { Playback }
 import ./rules { Cleanup, Run }
-import ./site { Site }
 import ./survey { Survey }
 
 pub table Sign      | message: Str {
@@ -10,7 +9,6 @@ pub table Sign      | message: Str {
   matches_nothing   | "matches nothing"
   matches_only_runs | "matches nothing that's there now, only runs to come"
   no_new_runs       | "keeps the newest, but matches no run that's to come"
-  stale_link        | "goes through a link that's removed or replaced, but is played as if it stayed"
   no_folder         | "puts its runs in a folder that isn't there"
   no_latest         | "has a `latest` link that isn't there"
 }
@@ -24,25 +22,13 @@ pub fn about_cleanups(cleanups: [Cleanup], playback: Playback, start: Moment) ->
     sign = cleanup_sign(
       cleanup.schedule.comes_after(start),
       playback.matched.has(index),
-      playback.fed.has(index),
+      playback.tally.fed.has(index),
       cleanup.policy is :keep_newest(_),
     )
     if sign is some(slip) { found.push(Doubt { line: cleanup.line, sign: slip }) }
-    if loses_its_way(index, playback.site) {
-      found.push(Doubt { line: cleanup.line, sign: :stale_link })
-    }
   }
 
   found
-}
-
-// Whether a link goes before the folder that it led the cleanup into.
-fn loses_its_way(cleanup: Size, site: Site) -> Bool {
-  site.reach.detours.any(
-    detour => detour.cleanup == cleanup
-      and site.removals.get(detour.link) is some(link)
-      and not (site.removals.get(detour.folder) is some(folder) and folder.at <= link.at)
-  )
 }
 
 // A run can't vouch for a pattern, since its path may have the same slip.

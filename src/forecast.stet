@@ -1,9 +1,8 @@
 // Surveys the disk, and then plays the rules forward on what was seen.
 import system { FsError }
-import ./chains
 import ./doubts { Doubt }
 import ./playback { Playback, Unsurveyed }
-import ./reach
+import ./reach { Unseen }
 import ./rules { Rules }
 import ./studies { Study }
 import ./survey { Survey, any_read_failed }
@@ -37,25 +36,25 @@ pub fn make(request: Request) -> Forecast {
     last attempt(asked, _) returned made and identical(asked, request) and identical(made, result)
   }
 
-  var extra_paths = List<Text>()
+  var missed = List<Unseen>()
   loop {
-    return attempt(request, extra_paths) catch Unsurveyed(more) {
-      extra_paths.extend(more.paths)
+    return attempt(request, missed) catch Unsurveyed(more) {
+      missed.extend(more.parts)
       continue
     }
   }
 }
 
-fn attempt(request: Request, extra_paths: [Text]) -> Forecast {
+fn attempt(request: Request, missed: [Unseen]) -> Forecast {
   // No failure to read the disk is forgotten.
   claim if succeeds and any_read_failed() { not result.gaps.is_empty() }
 
   // The user's cleanups are played on the surveyed tree, and on that same tree each study has all
   // of its needs, unless it dangles or there's a gap.
   claim if succeeds {
-    any playback.play(seen, explored, _, start, end) returned played {
+    any playback.play(seen, cleanups, _, start, end) returned played {
       identical(played, result.playback)
-        and identical(explored.cleanups, request.rules.cleanups)
+        and identical(cleanups, request.rules.cleanups)
         and (start, end) == (request.start, request.end)
         and result.studies.size == request.studies.size
         and if result.gaps.is_empty() { request.is_traced(result.studies, seen) }
@@ -83,11 +82,11 @@ fn attempt(request: Request, extra_paths: [Text]) -> Forecast {
   }
 
   var survey = Survey()
-  look_up(edit survey, extra_paths)
+  reach.explore_unseen(edit survey, request.rules.cleanups, missed)
   traced = trace_studies(edit survey, request)
   spec when_traced = survey.tree
   spec was_whole = survey.gaps.is_empty()
-  explored = reach.explore(edit survey, request.rules.cleanups)
+  reach.explore(edit survey, request.rules.cleanups)
   spec when_explored = survey.tree
   spec whole_when_explored = survey.gaps.is_empty()
   arrivals = timetable.arrivals(edit survey, request.rules.runs, request.start, request.end)
@@ -112,7 +111,7 @@ fn attempt(request: Request, extra_paths: [Text]) -> Forecast {
 
   // What was written while the survey ran isn't from the future.
   future_dates = dated_after(seen, if request.is_live { Clock.now() } else { request.start })
-  played = playback.play(seen, explored, arrivals, request.start, request.end)
+  played = playback.play(seen, request.rules.cleanups, arrivals, request.start, request.end)
   cleanup_doubts = doubts.about_cleanups(request.rules.cleanups, played, request.start)
   Forecast {
     studies: traced,
@@ -121,12 +120,6 @@ fn attempt(request: Request, extra_paths: [Text]) -> Forecast {
     doubts: (run_doubts + cleanup_doubts).sorted_by(doubt => doubt.line),
     playback: played,
   }
-}
-
-fn look_up(edit survey: Survey, paths: [Text]) {
-  claim survey.continues(old survey)
-
-  for path in paths { _ = chains.follow(edit survey, survey.tree.root(), path) }
 }
 
 fn trace_studies(edit survey: Survey, request: Request) -> List<Study> {

@@ -297,19 +297,13 @@ test "a latest link doesn't pass for the runs that a cleanup counts" with scenar
   })
 }
 
-test "a cleanup is pointed out if it relies on a link that goes" with scenarios {
+test "a cleanup isn't doubted for relying on a link that goes" with scenarios {
   with_site("", model_site, () => {
-    warning = "line 1 goes through a link that's removed or replaced, but is played as if it stayed"
-    for others in [model_rules, "clean gfs/latest at @daily age 1d"] {
-      expect doubts_about("clean gfs/latest/* at @daily age 9d\n{others}") == [warning]
-
-      // This one finds the folder without the link.
-      expect doubts_about("clean gfs/*/* at @daily age 9d\n{others}").is_empty()
+    for others in [model_rules, "clean gfs/latest at @daily age 1d", "clean gfs at @daily age 1d"] {
+      for pattern in ["gfs/latest/*", "gfs/*/*"] {
+        expect doubts_about("clean {pattern} at @daily age 9d\n{others}").is_empty()
+      }
     }
-
-    // Nothing is left to take if the folder goes too.
-    expect doubts_about("clean gfs/latest/* at @daily age 9d\nclean gfs at @daily age 1d")
-      .is_empty()
   })
 }
 

@@ -1,32 +1,25 @@
 // Plays the coming weeks forward on the tree in memory, and notes when each node is removed.
 import ./agenda { Event }
 import ./chains { Walk }
-import ./reach { Reach }
+import ./reach { Reach, Unseen }
 import ./retention { Age, age_of }
 import ./routes { route }
-import ./rules { Output }
+import ./rules { Cleanup, Output }
 import ./site { Removal, Site }
+import ./tally { Tally }
 import ./timetable { Arrival }
 import ./tree { Contents, Id, Inode, Kind, Stamp, Tree, join, stamp_at }
 
 pub type Playback {
   pub readonly site: Site,
   pub readonly matched: Set<Size> = Set(),  // the cleanups that had a candidate at the start
-  pub readonly fed: Set<Size> = Set(),      // those that have had one from a run
-  unseen: Set<Text> = Set(),                // paths that were only guessed to be missing
+  pub readonly tally: Tally = Tally(),
   now: Moment,
 }
   // Nothing outlasts the folder that it's in.
   claim every id: Id, node in @site.tree.nodes {
     if node.parent is some(folder) and @site.removals.get(folder) is some(above) {
       @site.removals.get(id) is some(own) and own.at <= above.at
-    }
-  }
-
-  // Only a folder or a file counts as a run for a cleanup.
-  claim every cleanup in @fed {
-    cleanup < @site.reach.cleanups.size and any node in @site.tree.nodes {
-      node.kind is not :link(_) and @site.reach.selects(cleanup, node)
     }
   }
 
@@ -62,13 +55,13 @@ spec fn took_only(tops: [Id], line: Int, earlier: Site, later: Site) -> Bool {
   }
 }
 
-// Links that changed have led to these paths, which the survey didn't look up.
-pub data Unsurveyed { paths: List<Text> }
+// Links that changed have led to these parts of the disk, which the survey didn't read.
+pub data Unsurveyed { parts: List<Unseen> }
 
 // Plays all that's due after `start` and before `end`.
 pub fn play(
   take tree: Tree,
-  take reach: Reach,
+  cleanups: [Cleanup],
   arrivals: [Arrival],
   start: Moment,
   end: Moment,
@@ -76,23 +69,26 @@ pub fn play(
   proved require every id: Id, _ in tree.nodes { tree.is_named(id) }
 
   // Every event is played, once and in its turn.
-  spec planned = agenda.events((old reach).cleanups, arrivals, start, end)
+  spec planned = agenda.events(cleanups, arrivals, start, end)
   claim before Playback.play_event(_, event, _) {
     planned.get(Playback.play_event.calls.size) == event
   }
 
   claim if succeeds { Playback.play_event.calls.size == planned.size }
 
-  claim if succeeds { result.unseen.is_empty() }
+  claim if succeeds { result.site.unseen.is_empty() }
 
-  // Nothing that was surveyed outlasts a cleanup for which it's too old.
+  // Nothing that was surveyed outlasts a cleanup that matches it then, and for which it's too old.
   claim if succeeds {
     result.site.tree.keeps_nodes_of(tree)
-      and every event in planned { leaves_nothing_old(event, tree, reach, result.site) }
+      and every Playback.play_event(then, event, _) returned _ {
+        leaves_nothing_old(event, tree, then.site.reach, result.site)
+      }
   }
 
-  events = agenda.events(reach.cleanups, arrivals, start, end)
-  var playback = Playback { site: Site(tree, reach), now: events.first()?.at else start }
+  events = agenda.events(cleanups, arrivals, start, end)
+  var playback = Playback { site: Site(tree, cleanups), now: events.first()?.at else start }
+  playback.rematch()
   for index, line in playback.site.candidates {
     if not line.is_empty() { playback.matched.add(index) }
   }
@@ -102,8 +98,8 @@ pub fn play(
     invariant every next in events[done..] { playback.now <= next.at }
     invariant playback.site.keeps_layout_of(first)
       and renewed_by(playback.now, first, playback.site)
-    invariant every past in events[..done] {
-      leaves_nothing_old(past, first.tree, first.reach, playback.site)
+    invariant every Playback.play_event(then, past, _) returned _ {
+      leaves_nothing_old(past, first.tree, then.site.reach, playback.site)
     }
 
     spec earlier = playback
@@ -112,19 +108,22 @@ pub fn play(
       fail obstacle
     }
 
-    prove every past in events[..done] {
-      leaves_nothing_old(past, first.tree, first.reach, playback.site)
-    } by {
-      stays_clean(past, first, earlier.site, playback.site, event.at)
-    }
+    proof stays_clean(first, earlier.site, playback.site, event.at)
   }
 
+  playback.rematch()  // The runs since the last cleanup are tallied too.
   playback.refuse_guesses()
   playback
 }
 
 fn Playback.refuse_guesses(self) {
-  if not @unseen.is_empty() { fail Unsurveyed { paths: @unseen.keys() } }
+  if not @site.unseen.is_empty() { fail Unsurveyed { parts: @site.unseen.keys() } }
+}
+
+fn Playback.rematch(edit self) {
+  claim @site.is_matched() and @site.has_same_disk_as(old @site)
+
+  for folder in @site.rematch() { @tally.recount(@site, folder) }
 }
 
 // If this is a cleanup by age, each node of `tree` that it selects has gone by then, unless it's
@@ -155,16 +154,21 @@ spec fn renewed_by(now: Moment, first: Site, site: Site) -> Bool {
 }
 
 // A later change can't make a node look too old for a cleanup that it has survived.
-proof fn stays_clean(past: Event, first: Site, earlier: Site, later: Site, now: Moment) {
+proof fn stays_clean(first: Site, earlier: Site, later: Site, now: Moment) {
   require renewed_by(now, first, earlier), changed_at(now, earlier, later)
-  require leaves_nothing_old(past, first.tree, first.reach, earlier)
-  claim leaves_nothing_old(past, first.tree, first.reach, later)
+  claim every past: Event {
+    every reach: Reach {
+      if leaves_nothing_old(past, first.tree, reach, earlier) {
+        leaves_nothing_old(past, first.tree, reach, later)
+      }
+    }
+  }
 }
 
 fn Playback.play_event(edit self, event: Event, arrivals: [Arrival]) {
   proved require event.at >= @now
   claim @now == event.at
-  claim leaves_nothing_old(event, old @site.tree, old @site.reach, @site)
+  claim leaves_nothing_old(event, old @site.tree, @site.reach, @site)
   claim match event.action {
     :arrival(index) => arrivals.get(index) is some(arrival) and Playback.land(_, arrival) called
     :cleanup(index) => Playback.clean(_, index) called
@@ -173,7 +177,10 @@ fn Playback.play_event(edit self, event: Event, arrivals: [Arrival]) {
   @now = event.at
   match event.action {
     :arrival(index) => @land(arrivals[index])
-    :cleanup(index) => @clean(index)
+    :cleanup(index) => {
+      @rematch()
+      @clean(index)
+    }
   }
 }
 
@@ -238,7 +245,10 @@ fn Playback.write(edit self, arrival: Arrival) -> Id {
 fn Playback.point(edit self, link: Str, run: Id, line: Int) {
   (above, some(name)) = link.cut_last('/') else panic("the path is absolute")
   folder = @make_path(above, :folder, line)
-  if @site.tree.is_unseen(folder, name) { @unseen.add(join(@site.tree.nodes[folder].path, name)) }
+  if @site.tree.is_unseen(folder, name) {
+    @site.guess_missing(join(@site.tree.nodes[folder].path, name))
+  }
+
   if @site.tree.child(folder, name) is some(replaced) {
     if @site.tree.nodes[replaced].kind is not :link(_) { fail @obstacle(replaced, line) }
     @remove(replaced, line)
@@ -270,7 +280,7 @@ fn Playback.make_path(edit self, path: Str, output: Output, line: Int) -> Id {
 
     match walk.advance(@site.tree) {
       :lacks(name) => {
-        if @site.tree.is_unseen(walk.at, name) { @unseen.add(walk.rest(@site.tree)) }
+        if @site.tree.is_unseen(walk.at, name) { @site.guess_missing(walk.rest(@site.tree)) }
         is_file = output is :file and walk.is_at_last_name()
         @create(walk.at, name, if is_file { :file(unwritten) } else { :folder })
       }
@@ -310,8 +320,7 @@ fn Playback.create_in(edit self, folder: Id, name: Str, take kind: Kind) -> Id {
   claim identical(@site.removals, old @site.removals)
 
   id = @site.add(folder, name, kind, stamp_at(@now))
-  made = @site.tree.nodes[id]
-  if made.kind is not :link(_) { @fed.extend(@site.reach.cleanups_of(made)) }
+  @tally.add_run(@site, id)
   @touch(folder)
   id
 }
@@ -319,6 +328,7 @@ fn Playback.create_in(edit self, folder: Id, name: Str, take kind: Kind) -> Id {
 // As with `ls | tail | xargs rm -r`, all that goes is chosen before any of it is removed.
 fn Playback.clean(edit self, cleanup: Size) {
   require cleanup < @site.reach.cleanups.size
+  proved require @site.is_matched()
   spec rule = old @site.reach.cleanups[cleanup]
   spec due = old @site.due(cleanup, @now)
 

@@ -15,7 +15,7 @@ fn removed(text: Str, mounts: [(Str, Str)] = []) -> List<Text> {
   given = rules.parse(text, "/here", Zone.new_utc())
   var survey = Survey()
   _ = studies.trace_study(edit survey, "everything", "/here")
-  found = reach.explore(edit survey, given.cleanups)
+  reach.explore(edit survey, given.cleanups)
   arrivals = timetable.arrivals(edit survey, given.runs, start, end)
   var seen = copy survey.tree
   for number, (folder, view) in mounts {
@@ -25,7 +25,7 @@ fn removed(text: Str, mounts: [(Str, Str)] = []) -> List<Text> {
     }
   }
 
-  playback = play(seen, found, arrivals, start, end)
+  playback = play(seen, given.cleanups, arrivals, start, end)
   lines = playback.site.removals.filter_map((id, removal) => {
     node = try survey.tree.nodes.get(Int(id))
     "{node.path.trim_prefix("/here/")} {zone.format("%-d", removal.at)}"

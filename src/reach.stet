@@ -2,20 +2,20 @@
 import ./chains
 import ./rules { Cleanup, Only }
 import ./survey { Survey }
-import ./tree { Id, Kind, Node, join, name_at }
+import ./tree { Id, Kind, Node, Tree, join, name_at }
+import ./patterns { Pattern }
 
-// How far one cleanup's pattern has got, and by what path, which may lead through links.
-data Progress { cleanup: Size, position: Size, path: Text }
+// How far one cleanup's pattern has got, by what path, and how many of its names are links.
+pub type Progress { cleanup: Size, position: Size, path: Text, links: Size }
 
-// A cleanup's pattern found its way into `folder` through this link.
-pub data Detour { cleanup: Size, link: Id, folder: Id }
+pub type Reach { pub readonly cleanups: List<Cleanup>, folders: Map<Id, List<Progress>> = Map() }
 
-pub type Reach {
-  pub readonly cleanups: List<Cleanup>,
-  pub readonly detours: List<Detour> = [],
-  folders: Map<Id, List<Progress>> = Map(),
-  surveyed: Map<Text, Id> = Map(),  // so that a folder that's made again is still looked in
-}
+// A part of the disk that the survey hasn't read: a path, or all that the rest of a cleanup's
+// pattern can match in a folder.
+pub type Unseen = path(Text) | search(folder: Text, cleanup: Size, position: Size)
+
+// No cleanup looks in any folder yet.
+pub fn Reach.new(take cleanups: List<Cleanup>) -> Reach { Reach { cleanups } }
 
 // Whether a cleanup's pattern and options take in this node, whatever its time.
 pub spec fn Reach.selects(self, cleanup: Int, node: Node) -> Bool {
@@ -34,38 +34,42 @@ pub spec fn Reach.spelling(self, cleanup: Int, node: Node) -> Text {
   spell(@cleanups, above, index, node.path)
 }
 
-// Adds all that the cleanups can match to the survey.
-pub fn explore(edit survey: Survey, take cleanups: List<Cleanup>) -> Reach {
-  claim identical(result.cleanups, cleanups) and survey.continues(old survey)
+// Adds all that the cleanups can match to the survey, with the links as they are on the disk.
+pub fn explore(edit survey: Survey, cleanups: [Cleanup]) {
+  claim survey.continues(old survey)
 
-  var reach = Reach { cleanups }
-  for cleanup in 0..reach.cleanups.size { reach.explore_one(edit survey, cleanup) }
-  reach
+  for cleanup in cleanups {
+    search(edit survey, survey.tree.root(), cleanup.pattern, cleanup.pattern.starts)
+  }
 }
 
-// A folder to look in, and the links that its name led through.
-data Visit { folder: Id, progress: Progress, links: List<Id> }
+pub fn explore_unseen(edit survey: Survey, cleanups: [Cleanup], parts: [Unseen]) {
+  claim survey.continues(old survey)
 
-fn Reach.explore_one(edit self, edit survey: Survey, cleanup: Size) {
-  claim identical(@cleanups, old @cleanups) and survey.continues(old survey)
-
-  pattern = @cleanups[cleanup].pattern
-
-  // What's behind a link waits at the back, so that each folder is found by the fewest links.
-  var pending = Deque<Visit>()
-  for position in pattern.starts {
-    progress = Progress { cleanup, position, path: "/" }
-    pending.push_back(Visit { folder: survey.tree.root(), progress, links: [] })
-  }
-
-  while pending.pop_front() is some(Visit { folder, progress, links }) {
+  for unseen in parts {
     invariant survey.continues(old survey)
 
-    if not mark(edit @folders.get_or_insert(folder, []), progress) { continue }
-    @surveyed[survey.tree.nodes[folder].path] = folder
-    @detours.append(links.map(link => Detour { cleanup, link, folder }))
+    match unseen {
+      :path(path) => _ = chains.follow(edit survey, survey.tree.root(), path)
+      :search(path, cleanup, position) => {
+        folder = chains.enter(edit survey, survey.tree.root(), path) else continue
+        search(edit survey, folder, cleanups[cleanup].pattern, [position])
+      }
+    }
+  }
+}
 
-    entries: List<Id> = match pattern.parts[progress.position] {
+fn search(edit survey: Survey, top: Id, pattern: Pattern, starts: [Size]) {
+  claim survey.continues(old survey)
+
+  var pending = Deque<(Id, Size)>(), searched = Set<(Id, Size)>()
+  for position in starts { pending.push_back((top, position)) }
+
+  while pending.pop_front() is some((folder, position)) {
+    invariant survey.continues(old survey)
+
+    if not searched.add((folder, position)) { continue }
+    entries: List<Id> = match pattern.parts[position] {
       :exact(name) => if survey.look(folder, name) is :found(id) { [id] } else { [] }
       :wild(_) | :any_depth => survey.list(folder)
       :end => panic("a match isn't entered")
@@ -75,21 +79,51 @@ fn Reach.explore_one(edit self, edit survey: Survey, cleanup: Size) {
       invariant survey.continues(old survey)
 
       name = "{survey.tree.nodes[id].name()}"
-      for next in pattern.advance(progress.position, name, survey.tree.nodes[id].kind is :folder) {
+      for next in pattern.advance(position, name, survey.tree.nodes[id].kind is :folder) {
         invariant survey.continues(old survey)
 
         if pattern.parts[next] is :end { continue }
-        (inner, passed) = chains.enter(edit survey, folder, name) else continue
-        further = Progress { cleanup, position: next, path: join(progress.path, name) }
-        visit = Visit { folder: inner, progress: further, links: passed }
-        if passed.is_empty() { pending.push_front(visit) } else { pending.push_back(visit) }
+        inner = chains.enter(edit survey, folder, name) else continue
+        if inner == id {
+          pending.push_front((inner, next))
+        } else {
+          pending.push_back((inner, next))
+        }
       }
     }
   }
 }
 
-// Lets the cleanups look in a folder that a run has just made.
-pub fn Reach.extend_into(edit self, folder: Id, node: Node) {
+// Works out how far the patterns get in a folder, by its own name or by these links to it. Of two
+// ways to the same point, the one with fewer links counts, and then the one that sorts first.
+pub fn Reach.find_progress(self, tree: Tree, folder: Id, links: [Id]) -> List<Progress> {
+  var found = ([folder] + links).flat_map(id => @progress_past(tree.nodes[id]))
+  if folder == tree.root() {
+    for cleanup, rule in @cleanups {
+      for position in rule.pattern.starts {
+        found.push(Progress { cleanup, position, path: "/", links: 0 })
+      }
+    }
+  }
+
+  found.sort_by(each => (each.cleanup, each.position, each.links, each.path[..]))
+  found.dedup_by(each => (each.cleanup, each.position))
+  found.sort_by(each => each.links)  // `spell` takes the first that will do.
+  found
+}
+
+// Returns how far the patterns that go on through this folder or link have then got.
+pub fn Reach.progress_past(self, node: Node) -> List<Progress> {
+  parent = node.parent else return []
+  above = @folders.get(parent) else return []
+  advance(@cleanups, above, node.path, node.kind).filter(each => not is_match(@cleanups, each))
+}
+
+pub fn Reach.has_progress(self, folder: Id, progress: [Progress]) -> Bool {
+  if @folders.get(folder) is some(known) { known == progress } else { progress.is_empty() }
+}
+
+pub fn Reach.set_progress(edit self, folder: Id, take progress: List<Progress>) {
   // That changes nothing outside the folder.
   claim identical(@cleanups, old @cleanups)
   claim every cleanup in 0..@cleanups.size {
@@ -100,25 +134,25 @@ pub fn Reach.extend_into(edit self, folder: Id, node: Node) {
     }
   }
 
-  var known = List<Progress>()
-  if @surveyed.get(node.path) is some(former) { known = @folders[former] }
-  if node.parent is some(parent) and @folders.get(parent) is some(above) {
-    for progress in advance(@cleanups, above, node.path, node.kind) {
-      if not is_match(@cleanups, progress) { _ = mark(edit known, progress) }
+  @folders[folder] = progress
+}
+
+// Returns what the patterns look for in a folder, and the survey didn't.
+pub fn Reach.unseen_in(self, tree: Tree, folder: Id) -> List<Unseen> {
+  var found = List<Unseen>()
+  for Progress { cleanup, position, .. } in @folders[folder] {
+    is_unseen = match @cleanups[cleanup].pattern.parts[position] {
+      :exact(name) => tree.is_unseen(folder, name)
+      :wild(_) | :any_depth => not tree.is_listed(folder)
+      :end => panic("a match isn't entered")
+    }
+
+    if is_unseen {
+      found.push(:search(tree.nodes[folder].path, cleanup, position))
     }
   }
 
-  @folders[folder] = known
-}
-
-// Returns false if the pattern had got that far already, by any path.
-fn mark(edit known: List<Progress>, progress: Progress) -> Bool {
-  if known.any(each => each.cleanup == progress.cleanup and each.position == progress.position) {
-    return false
-  }
-
-  known.push(progress)
-  true
+  found
 }
 
 // Returns the cleanups for which this node is a candidate.
@@ -165,6 +199,7 @@ fn advance(cleanups: [Cleanup], above: [Progress], path: Str, kind: Kind) -> Lis
       ..before,
       position,
       path: join(before.path, name_at(path)),
+      links: if kind is :link(_) { before.links + 1 } else { before.links },
     })
   })
 }

@@ -1,6 +1,7 @@
 import system { FakeDisk }
 import zone { Zone }
 import ./disks { make_file, make_folder, make_link }
+import ./site { Site }
 
 with Fs, Disk, FileInfo, FileControl = FakeDisk.new()
 
@@ -8,9 +9,12 @@ with Fs, Disk, FileInfo, FileControl = FakeDisk.new()
 fn candidates(rule: Str) -> Text {
   var survey = Survey(), paths = List<Text>()
   cleanups = rules.parse("clean {rule} at @daily keep 1", "/here", Zone.new_utc()).cleanups
-  reach = explore(edit survey, cleanups)
+  explore(edit survey, cleanups)
+  var site = Site(survey.tree, cleanups)
+  _ = site.rematch()
+  expect site.unseen.is_empty()
   for node in survey.tree.nodes {
-    for _ in reach.cleanups_of(node) { paths.push(node.path.trim_prefix("/here/")) }
+    for _ in site.reach.cleanups_of(node) { paths.push(node.path.trim_prefix("/here/")) }
   }
 
   paths.sorted().join(" ")

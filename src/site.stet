@@ -1,6 +1,8 @@
 // The tree as runs and cleanups change it. Each change keeps the cleanups' candidates in step.
-import ./reach { Reach }
+import ./links { Links }
+import ./reach { Progress, Reach, Unseen }
 import ./retention { Candidates, Rank, age_of }
+import ./rules { Cleanup }
 import ./tree { Id, Kind, Node, Stamp, Tree }
 
 // `line` is the line of the rules that's to blame.
@@ -11,6 +13,9 @@ pub type Site {
   pub readonly removals: Map<Id, Removal> = Map(),
   pub readonly reach: Reach,
   pub readonly candidates: List<Candidates>,  // for each cleanup
+  pub readonly unseen: Set<Unseen> = Set(),   // what was only guessed to be missing
+  links: Links = Links(),                     // those that a pattern goes through
+  stale: Set<Id>,                             // folders and links where `reach` may be out of date
 }
   // A cleanup's candidates are just the nodes that it selects and that are still there, each in
   // the place that its present time gives it.
@@ -41,37 +46,116 @@ spec fn belongs(reach: Reach, cleanup: Int, node: Node, rank: Rank) -> Bool {
     and rank.0 == if rule.order is :time { node.modified } else { 0 }
 }
 
-// The earlier nodes are where they were, and the same cleanups select them.
+// The earlier nodes are where they were, and there are the same cleanups.
 pub spec fn Site.keeps_layout_of(self, earlier: Site) -> Bool {
   @tree.keeps_nodes_of(earlier.tree)
     and @tree.has_bind_mounts() == earlier.tree.has_bind_mounts()
     and identical(@reach.cleanups, earlier.reach.cleanups)
-    and every cleanup in 0..@reach.cleanups.size {
-      every index, was in earlier.tree.nodes {
-        @reach.selects(cleanup, @tree.nodes[index]) == earlier.reach.selects(cleanup, was)
-      }
-    }
 }
 
-pub fn Site.new(take tree: Tree, take reach: Reach) -> Site {
+// The cleanups have no candidates until `rematch` is called.
+pub fn Site.new(take tree: Tree, take cleanups: List<Cleanup>) -> Site {
   proved require every id: Id, _ in tree.nodes { tree.is_named(id) }
   claim identical(result.tree, tree)
-    and identical(result.reach, reach)
+    and identical(result.reach.cleanups, cleanups)
     and result.removals.is_empty()
 
-  var candidates = List.filled(reach.cleanups.size, Candidates())
-  for index, node in tree.nodes {
-    invariant every cleanup, line in candidates {
+  candidates = List.filled(cleanups.size, Candidates())
+  stale = Set.of([tree.root()])
+  Site { tree, reach: Reach(cleanups), candidates, stale }
+}
+
+// No folder or link has come or gone since the patterns were last matched.
+pub spec fn Site.is_matched(self) -> Bool { @stale.is_empty() }
+
+// Matches the patterns again, wherever a folder or a link that came or went can have changed their
+// way. Returns the folders where it did.
+pub fn Site.rematch(edit self) -> Set<Id> {
+  claim @is_matched() and @has_same_disk_as(old self)
+
+  var changed = Set<Id>()
+  while not @stale.is_empty() {
+    invariant @has_same_disk_as(old self)
+
+    for id in replace(edit @stale, Set()) {
+      invariant @has_same_disk_as(old self)
+
+      if @tree.nodes[id].kind is :link(_) {
+        @follow_again(id)
+      } else if not @removals.has(id) {
+        progress = @reach.find_progress(@tree, id, @links.leading_to(id))
+        if @reach.has_progress(id, progress) { continue }
+        @set_progress(id, progress)
+        changed.add(id)
+      }
+    }
+  }
+
+  for folder in changed { @unseen.extend(@reach.unseen_in(@tree, folder)) }
+
+  changed
+}
+
+pub spec fn Site.has_same_disk_as(self, earlier: Site) -> Bool {
+  identical(@tree, earlier.tree)
+    and identical(@removals, earlier.removals)
+    and identical(@reach.cleanups, earlier.reach.cleanups)
+}
+
+fn Site.follow_again(edit self, link: Id) {
+  if @links.forget(link) is some(former) { @stale.add(former) }
+  if @removals.has(link) or @reach.progress_past(@tree.nodes[link]).is_empty() { return }
+
+  match @links.follow(@tree, link) {
+    :folder(target) => @stale.add(target)
+    :unseen(path) => @guess_missing(path)
+    :no_folder => {}
+  }
+}
+
+pub fn Site.guess_missing(edit self, path: Str) { @unseen.add(:path(path)) }
+
+fn Site.set_progress(edit self, folder: Id, take progress: List<Progress>) {
+  claim @has_same_disk_as(old self)
+
+  present = @tree.nodes[folder].children.filter(id => not @removals.has(id))
+  for done, id in present {
+    invariant @candidates.size == @reach.cleanups.size
+    invariant every cleanup, line in @candidates {
       every rank: Rank {
-        line.has(rank)
-          == (Int(rank.2) < index and belongs(reach, cleanup, tree.nodes[rank.2], rank))
+        line.has(rank) == ((old @candidates)[cleanup].has(rank) and not present[..done].has(rank.2))
       }
     }
 
-    enlist(edit candidates, reach, Id.at(tree.nodes, index), node)
+    withdraw(edit @candidates, @reach, id, @tree.nodes[id])
   }
 
-  Site { tree, reach, candidates }
+  @reach.set_progress(folder, progress)
+  spec others = @candidates
+  for done, id in present {
+    invariant @candidates.size == @reach.cleanups.size
+    invariant every cleanup, line in @candidates {
+      every rank: Rank {
+        line.has(rank)
+          == (others[cleanup].has(rank)
+            or (present[..done].has(rank.2)
+              and belongs(@reach, cleanup, @tree.nodes[rank.2], rank)))
+      }
+    }
+
+    enlist(edit @candidates, @reach, id, @tree.nodes[id])
+  }
+
+  @stale.extend(present.filter(id => can_lead_on(@tree.nodes[id].kind)))
+}
+
+fn can_lead_on(kind: Kind) -> Bool { kind is :folder | :link(_) }
+
+// Call this for each node that comes or goes.
+fn Site.note_change(edit self, id: Id) {
+  if not can_lead_on(@tree.nodes[id].kind) { return }
+  @stale.add_all(@links.take_affected(@tree.nodes[id].path))
+  @stale.add(id)
 }
 
 pub spec fn Site.is_candidate(self, cleanup: Int, id: Id) -> Bool {
@@ -81,6 +165,7 @@ pub spec fn Site.is_candidate(self, cleanup: Int, id: Id) -> Bool {
 // Returns what a cleanup would take if it ran at `now`.
 pub fn Site.due(self, cleanup: Size, now: Moment) -> List<Id> {
   require cleanup < @reach.cleanups.size
+  proved require @is_matched()
   spec rule = @reach.cleanups[cleanup]
   claim every id in result { @is_candidate(cleanup, id) }
 
@@ -137,12 +222,11 @@ pub fn Site.add(edit self, folder: Id, name: Str, take kind: Kind, modified: Sta
   claim @keeps_layout_of(old self) and identical(@removals, old @removals)
 
   id = @tree.add(folder, name, kind, modified)
-  if @tree.nodes[id].kind is :folder {
-    @tree.mark_listed(id)  // It's empty, whatever the disk has at that path.
-    @reach.extend_into(id, @tree.nodes[id])
-  }
 
+  // A new folder is empty, whatever the disk has at that path.
+  if @tree.nodes[id].kind is :folder { @tree.mark_listed(id) }
   enlist(edit @candidates, @reach, id, @tree.nodes[id])
+  @note_change(id)
   id
 }
 
@@ -177,6 +261,7 @@ pub fn Site.remove(edit self, id: Id, removal: Removal) {
   withdraw(edit @candidates, @reach, id, @tree.nodes[id])
   @tree.free_name(id)
   @removals[id] = removal
+  @note_change(id)
 }
 
 fn enlist(edit candidates: List<Candidates>, reach: Reach, id: Id, node: Node) {

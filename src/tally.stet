@@ -1,0 +1,37 @@
+// Notes which cleanups have had a run among their candidates.
+import ./site { Site }
+import ./tree { Id }
+
+pub type Tally { runs: Set<Id> = Set(), pub readonly fed: Set<Size> = Set() }
+
+pub fn Tally.new() -> Tally { Tally {} }
+
+pub fn Tally.add_run(edit self, site: Site, id: Id) {
+  claim @follows(old self, site)
+
+  @runs.add(id)
+  @count(site, id)
+}
+
+// Call this when other cleanups have come to look in a folder.
+pub fn Tally.recount(edit self, site: Site, folder: Id) {
+  claim @follows(old self, site)
+
+  for id in site.tree.nodes[folder].children {
+    if @runs.has(id) and not site.removals.has(id) { @count(site, id) }
+  }
+}
+
+// Only a folder or a file that it selects counts as a run for a cleanup.
+pub spec fn Tally.follows(self, earlier: Tally, site: Site) -> Bool {
+  every cleanup in @fed {
+    earlier.fed.has(cleanup) or any node in site.tree.nodes {
+      node.kind is not :link(_) and site.reach.selects(cleanup, node)
+    }
+  }
+}
+
+fn Tally.count(edit self, site: Site, id: Id) {
+  node = site.tree.nodes[id]
+  if node.kind is not :link(_) { @fed.extend(site.reach.cleanups_of(node)) }
+}
