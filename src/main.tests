@@ -420,3 +420,58 @@ test "a cleanup through a moving link cleans the run that it leads to then" with
     }
   })
 }
+
+fn one_run_site() {
+  make_file("gfs/20300101/t2m", 5)
+  set_modified("gfs/20300101/t2m", "2030-01-01 00:00")
+}
+
+test "a rule that's doubted gives 4 in place of 0" with scenarios {
+  with_site("clean gsf/20* at @daily age 7d", one_run_site, () => {
+    expect dangle_at_three("gfs/20300101") == CommandResult {
+      exit_code: 4,
+      stdout: """
+        1 study, played from 2030-01-07 15:00 UTC through 2030-02-18
+
+        Safe through 2030-02-18
+          gfs/20300101
+
+        Check these rules
+          line 1 matches nothing
+
+        In all, preserve 0 bytes in 0 files
+
+        """,
+    }
+  })
+}
+
+test "a break still gives 1 if a rule is doubted" with scenarios {
+  text = "clean gsf/20* at @daily age 7d\nclean gfs/20*/* at @daily age 7d"
+  with_site(text, one_run_site, () => {
+    expect dangle_at_three("gfs/20300101") == CommandResult {
+      exit_code: 1,
+      stdout: """
+        1 study, played from 2030-01-07 15:00 UTC through 2030-02-18
+
+        Tue 2030-01-08
+          gfs/20300101
+            2030-01-08 00:00 line 2 removes gfs/20300101/t2m
+            preserve 5 bytes in 1 file
+
+        Check these rules
+          line 1 matches nothing
+
+        In all, preserve 5 bytes in 1 file
+
+        """,
+    }
+  })
+}
+
+test "rules with no cleanup and no run are refused" with scenarios {
+  with_site(each("", "\n", "zone UTC\n# clean gfs/20* at @daily age 7d\n"), one_run_site, () => {
+    expect dangle_at_three("gfs/20300101")
+      == refusal("rules: no rules: expected a `clean` line or a `run` line")
+  })
+}

@@ -82,6 +82,11 @@ done
 expect_exit 2 "$PROGRAM" rules missing
 expect_text err 'no such file or folder'
 
+# A pipe whose writer died looks empty.
+true | expect_exit 2 "$PROGRAM" /dev/stdin hail
+expect_text err 'no rules'
+test ! -s out
+
 expect_exit 0 "$PROGRAM" --help
 expect_text out usage
 
