@@ -18,6 +18,9 @@ claim never uses files except [files.read]
 // Nothing asks for a study's fate without the survey's gaps.
 claim never uses outlook.fate except [Forecast.fate]
 
+// With no rules, every study would look safe.
+claim before forecast.make(request) { request.rules.cleanups.size + request.rules.runs.size > 0 }
+
 // Predicts the day on which each case study breaks, as cleanups remove what it links to.
 data Options {
   rules: cli.File,   // the cleanup rules and the timetable of runs
@@ -79,9 +82,10 @@ fn parse_time(text: Str, local: Zone) -> Moment {
 spec fn is_code_for(code: u8, made: Forecast) -> Bool {
   all_spared = every study in made.studies { made.spares(study) }
   match code {
-    0 => made.gaps.is_empty() and all_spared
+    0 => made.gaps.is_empty() and all_spared and made.doubts.is_empty()
     1 => made.gaps.is_empty() and not all_spared
     3 => not made.gaps.is_empty()
+    4 => made.gaps.is_empty() and all_spared and not made.doubts.is_empty()
     else => false
   }
 }

@@ -136,6 +136,9 @@ fn Report.describe_future(self, modified: Stamp) -> Text {
 }
 
 fn Report.doubts(self) -> List<Text> {
+  // The exit code goes by the same doubts.
+  claim result.is_empty() == @forecast.doubts.is_empty()
+
   lines = @forecast.doubts.map(doubt => "line {doubt.line} {doubt.sign.message}")
   section("Check these rules", lines)
 }

@@ -328,7 +328,8 @@ def check(seed):
 
     safe = [study for study in STUDIES if study not in broke and study not in dangling]
     for report in brief, full:
-        same(report.exit_code, 0 if safe == STUDIES else 1)
+        is_doubted = bool(report.below("Check these rules"))
+        same(report.exit_code, 1 if safe != STUDIES else 4 if is_doubted else 0)
         same(report.below("Safe through .*"), safe)
         same([line for line in report.below("Already broken") if line in STUDIES], dangling)
         same(read_rescue(report.text.splitlines()[-1]), rescue(needed & removed.keys(), before))
