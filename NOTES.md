@@ -8,10 +8,6 @@
   `ls -t` chooses the other.
 - **Is a file that is exactly as old as the limit removed?** Taken to be so, since a real job starts
   a moment after its minute.
-- **Should a warning about the rules change the exit code?** Taken not to, since a right rule can
-  match nothing today, as one for scratch files may. So a script that reads only the code misses it.
-- **Should rules with no cleanup be refused?** Taken not to be, so an empty file, or a pipe whose
-  writer died, removes nothing and gives no warning.
 - **Does a match that's reached twice count twice?** Taken not to. A job that counts the lines of
   `ls gfs/*/t2m` counts `gfs/latest/t2m` too, and so removes each run one run sooner than predicted.
 - **Should the table of mounts be read?** It isn't, so a bind mount is known only if the survey
@@ -54,7 +50,7 @@
   name that's too long for the disk.
 - Every cleanup is taken to succeed, whatever the permissions.
 - Future dates are flagged on all that the survey sees: what studies need, and what's in the folders
-  that wildcards search. Neither they nor doubts about the rules change the exit code.
+  that wildcards search. They don't change the exit code.
 - A rule is pointed out if its time never comes, if it's a cleanup that matches nothing on the disk
   or keeps the newest of what no run adds to, or if it's a run whose `latest` link leads nowhere or
   whose folder, up to the first `%`, isn't there. It's still played as written.

@@ -8,8 +8,15 @@ breakages with the bytes that would have to be preserved. It runs on Linux.
     dangle RULES STUDY... [--days 42] [--now TIME] [--list]
 
 `--list` shows every file, folder and link that a study loses, and not just the first. The exit code
-is 0 if every study is safe, 1 if one is broken or will break, 2 for bad input or lost output, and 3
-if part of the tree couldn't be read.
+is the first of these that applies:
+
+| Code | Meaning |
+|-|-|
+| 2 | Bad input, such as rules with no `clean` line and no `run` line, or lost output. |
+| 3 | Part of the tree couldn't be read. |
+| 1 | A study is broken or will break. |
+| 4 | The report has "Check these rules", even for a right rule that matches nothing today. |
+| 0 | Every study is safe, all was read, and no rule was doubted. |
 
 ## An example
 In an empty folder:
@@ -135,8 +142,9 @@ new, replacing a `latest` link, and what goes through a bind mount.
   when none goes, none dangles and the survey has no gap.
 - Any read that fails during the survey that's reported leaves a gap. Then the list of safe studies
   is empty, and the list of what couldn't be read has a line for each gap.
-- Once the report is written, the exit code is 3 just when there's a gap, 0 just when every study is
-  safe, and otherwise 1.
+- Once the report is written, the exit code is 3 just when there's a gap. Otherwise it's 1 unless
+  every study is safe, and then 4 if a rule was doubted, and 0 if none was.
+- No forecast is made from rules with no cleanup and no run.
 - The bytes to preserve are the sum over exactly the needed files that go. Names with the same inode
   and size count once.
 - Of the dates that were surveyed, just those after the survey's end, or after `--now`, are flagged.

@@ -51,6 +51,11 @@ fn read_request(options: Options, local: Zone) -> Request {
     if details is none { fail io.error(study.path(), :missing) }
   }
 
+  if given.cleanups.is_empty() and given.runs.is_empty() {
+    expected = "expected a `clean` line or a `run` line"
+    fail BadInput { message: "{options.rules.text()}: no rules: {expected}" }
+  }
+
   Request {
     rules: given,
     studies: options.studies.map(study => "{study.text()}"),
@@ -94,7 +99,8 @@ fn exit_code(made: Forecast) -> u8 {
   claim is_code_for(result, made)
 
   if not made.gaps.is_empty() { return 3 }
-  if made.studies.all(study => made.fate(study) is :safe) { 0 } else { 1 }
+  if not made.studies.all(study => made.fate(study) is :safe) { return 1 }
+  if made.doubts.is_empty() { 0 } else { 4 }
 }
 
 fn run(options: Options) -> u8 {

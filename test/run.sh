@@ -92,7 +92,7 @@ expect_text out usage
 
 # What's written while the program runs isn't from the future.
 mkdir fresh
-{ sleep 1; touch fresh/notes; } | expect_exit 0 "$PROGRAM" /dev/stdin fresh
+{ sleep 1; touch fresh/notes; cat rules; } | expect_exit 0 "$PROGRAM" /dev/stdin fresh
 if grep 'fresh.* is dated' out; then exit 1; fi
 
 # But --now stands still, however long the survey takes.
