@@ -475,3 +475,26 @@ test "rules with no cleanup and no run are refused" with scenarios {
       == refusal("rules: no rules: expected a `clean` line or a `run` line")
   })
 }
+
+test "a run after the last day vouches for a keep rule that matches it, unplayed" with scenarios {
+  warning = "Check these rules\n  line 2 keeps the newest, but matches no run that's to come\n\n"
+  (path, code, doubts) = each(("gfs/%Y%m%d", 0, ""), ("gfs/gfs.%Y%m%d", 4, warning))
+  with_site("run {path} at @monthly\nclean gfs/20* at @daily keep 1", one_run_site, () => {
+    expect dangle_at_three("gfs/20300101 --days 7") == CommandResult {
+      exit_code: u8(code),
+      stdout: """
+        1 study, played from 2030-01-07 15:00 UTC through 2030-01-14
+
+        Safe through 2030-01-14
+          gfs/20300101
+
+        {doubts}In all, preserve 0 bytes in 0 files
+
+        """,
+    }
+  })
+}
+
+test "the example in README.md isn't doubted if only today is played" with scenarios {
+  with_site(model_rules, model_site, () => { expect dangle("fog --days 0").exit_code == 0 })
+}
