@@ -11,17 +11,20 @@ test "a date is in the future from a nanosecond after now" {
   expect dated_after(tree, Moment.epoch()) == [FutureDate { id, modified: 1 }]
 }
 
-// Returns all that the first of these studies loses.
-fn losses_of(names: [Text], text: Str) -> List<Text> {
-  made = make(Request {
+fn forecast_of(names: [Text], text: Str, days: Int) -> Forecast {
+  make(Request {
     rules: rules.parse(text, "/here", Zone.new_utc()),
     studies: names,
     working_folder: "/here",
     start: at("2030-01-07 12:00"),
-    end: at("2030-01-11 00:00"),
+    end: at("2030-01-08 00:00") + 24h * days,
     is_live: false,
   })
+}
 
+// Returns all that the first of these studies loses.
+fn losses_of(names: [Text], text: Str) -> List<Text> {
+  made = forecast_of(names, text, 3)
   site = made.playback.site
   losses = outlook.losses(made.studies[0], site.removals)
   losses.map(loss => "{site.tree.nodes[loss.need.step].path} {loss.removal}")
@@ -49,5 +52,38 @@ test "a study loses the same, however much else is surveyed" (drawn: [Rule; 3]) 
     + drawn.map(rule => "\n{rule.written}").join("")
   for study in ["wrf/00/out", "store/00/rain"] {
     expect losses_of([study], text) == losses_of([study, "."], text)
+  }
+}
+
+// In the timetable, TIME stands for any schedule.
+table Layout | timetable: Str                                    | pattern: Str   | is_right: Bool {
+  dated      | "gfs/%Y%m%d TIME"                                 | "gfs/20*"      | true
+  mistyped   | "gfs/x%Y%m%d TIME"                                | "gfs/20*"      | false
+  files      | "gfs/%Y%m%d/t2m TIME as file"                     | "gfs/*/t2m"    | true
+  wrong_kind | "gfs/%Y%m%d.nc TIME as file"                      | "gfs/20*/"     | false
+  holders    | "gfs/%Y%m%d/t2m TIME as file"                     | "gfs/20*"      | true
+  months     | "gfs/%Y%m/%d TIME"                                | "gfs/20*"      | true
+  too_high   | "gfs/%Y%m%d TIME"                                 | "*"            | false
+  reused     | "wrf/%H TIME"                                     | "wrf/*"        | true
+  linked     | "slots/%H TIME"                                   | "wrf/*"        | true
+  only_link  | "wrf/%H TIME latest gfs/latest"                   | "gfs/*"        | false
+  moving     | "%j/t2m TIME\nrun %j at @daily latest gfs/latest" | "gfs/latest/*" | true
+}
+
+type Period = daily | weekly | monthly | yearly
+type Few = Int where 0 <= it <= 30
+
+test "a keep rule is doubted just if it's wrong, however few days are played" (
+  period: Period,
+  days: Few,
+) {
+  for path in ["gfs/20300107/t2m", "gfs/203001/07/t2m", "wrf/00/out"] { make_file(path) }
+  make_link("gfs/latest", "20300107")
+  make_link("slots/00", "../wrf/00")
+  for layout in Layout.all {
+    runs = layout.timetable.replace("TIME", "at @{period.name} delay 4h")
+    made = forecast_of([], "run {runs}\nclean {layout.pattern} at @hourly keep 9", days)
+    expect (layout, made.doubts.any(doubt => doubt.sign is :no_new_runs))
+      == (layout, not layout.is_right)
   }
 }
