@@ -52,6 +52,9 @@
 - Future dates are flagged on all that the survey sees: what studies need, and what's in the folders
   that wildcards search. They don't change the exit code.
 - A rule is pointed out if its time never comes, if it's a cleanup that matches nothing on the disk
-  or keeps the newest of what no run adds to, or if it's a run whose `latest` link leads nowhere or
+  or keeps the newest but matches no run, or if it's a run whose `latest` link leads nowhere or
   whose folder, up to the first `%`, isn't there. It's still played as written.
+- A `keep` rule matches a run if it matches what the run makes or reuses, or a folder on the run's
+  path from the first `%` on. Each line's first run after the last day counts too. If that's needed
+  to clear a rule, its path is surveyed, but it removes nothing and is never bad input.
 - `--now` takes the tree as it stands, and plays nothing before that time.

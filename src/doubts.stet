@@ -1,8 +1,9 @@
 // Looks for slips in the rules, which would make studies look safer than they are.
 import ./chains
 import ./playback { Playback }
-import ./rules { Cleanup, Run }
+import ./rules { Rules, Run }
 import ./survey { Survey }
+import ./timetable
 
 pub table Sign      | message: Str {
   never_due         | "is at a time that never comes"
@@ -15,20 +16,26 @@ pub table Sign      | message: Str {
 
 pub data Doubt { line: Int, sign: Sign }
 
-// `cleanups` are those that were played from `start`.
-pub fn about_cleanups(cleanups: [Cleanup], playback: Playback, start: Moment) -> List<Doubt> {
-  var found = List<Doubt>()
-  for index, cleanup in cleanups {
+// `rules` are those that were played from `start` to `end`.
+pub fn about_cleanups(rules: Rules, playback: Playback, start: Moment, end: Moment) -> List<Doubt> {
+  var signs = Map<Size, Sign>()
+  for index, cleanup in rules.cleanups {
     sign = cleanup_sign(
       cleanup.schedule.comes_after(start),
       playback.matched.has(index),
       playback.tally.fed.has(index),
       cleanup.policy is :keep_newest(_),
     )
-    if sign is some(slip) { found.push(Doubt { line: cleanup.line, sign: slip }) }
+    if sign is some(slip) { signs[index] = slip }
   }
 
-  found
+  // Looking past the last day copies the tree, so it's only done if it can clear a rule.
+  if signs.any((_, sign) => sign is :no_new_runs) {
+    fed = playback.fed_after(timetable.next_arrivals(rules.runs, end))
+    signs.retain((index, sign) => not (sign is :no_new_runs and fed.has(index)))
+  }
+
+  signs.map((index, sign) => Doubt { line: rules.cleanups[index].line, sign })
 }
 
 // A run can't vouch for a pattern, since its path may have the same slip.

@@ -112,7 +112,7 @@ fn attempt(request: Request, missed: [Unseen]) -> Forecast {
   // What was written while the survey ran isn't from the future.
   future_dates = dated_after(seen, if request.is_live { Clock.now() } else { request.start })
   played = playback.play(seen, request.rules.cleanups, arrivals, request.start, request.end)
-  cleanup_doubts = doubts.about_cleanups(request.rules.cleanups, played, request.start)
+  cleanup_doubts = doubts.about_cleanups(request.rules, played, request.start, request.end)
   Forecast {
     studies: traced,
     gaps,

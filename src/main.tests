@@ -498,3 +498,10 @@ test "a run after the last day vouches for a keep rule that matches it, unplayed
 test "the example in README.md isn't doubted if only today is played" with scenarios {
   with_site(model_rules, model_site, () => { expect dangle("fog --days 0").exit_code == 0 })
 }
+
+test "a run after the last day replaces nothing, and is never bad input" with scenarios {
+  run = "run gfs/20300101/t2m at @monthly as {each("file", "folder")}"
+  with_site("{run}\nclean gfs/*/* at @daily keep 1", one_run_site, () => {
+    expect dangle("gfs/20300101 --days 7").exit_code == 0
+  })
+}

@@ -116,6 +116,19 @@ pub fn play(
   playback
 }
 
+// Returns the cleanups that would have had a run, if these later ones landed too. They land on a
+// copy, so they remove nothing.
+pub fn Playback.fed_after(self, arrivals: [Arrival]) -> Set<Size> {
+  var trial = copy self
+  for arrival in arrivals {
+    trial.land(arrival) catch Obstacle(_) {}  // That's bad input only for a run that's played.
+    trial.rematch()
+  }
+
+  trial.refuse_guesses()
+  trial.tally.fed
+}
+
 fn Playback.refuse_guesses(self) {
   if not @site.unseen.is_empty() { fail Unsurveyed { parts: @site.unseen.keys() } }
 }
@@ -197,6 +210,7 @@ fn Playback.obstacle(self, id: Id, line: Int) -> Obstacle {
 fn Playback.land(edit self, arrival: Arrival) {
   claim if succeeds { Playback.write(_, arrival) returned _ }
 
+  @tally.add_reused(@site, arrival)
   for link in arrival.dangling {
     if not @site.removals.has(link) { fail @obstacle(link, arrival.line) }
   }

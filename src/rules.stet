@@ -52,6 +52,10 @@ pub data Schedule { cron: Cron, zone: Zone }
 
 pub fn Schedule.comes_after(self, start: Moment) -> Bool { @cron.next(@zone, start) is not none }
 
+pub fn Schedule.first_from(self, moment: Moment) -> Moment? { @cron.next(@zone, moment - 1us) }
+
+pub fn Schedule.last_by(self, moment: Moment) -> Moment? { @cron.previous(@zone, moment + 1us) }
+
 // Returns each time that it's due, strictly between these two.
 pub fn Schedule.between(self, start: Moment, end: Moment) -> List<Moment> {
   var times = List<Moment>(), last = start

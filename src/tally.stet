@@ -1,5 +1,7 @@
 // Notes which cleanups have had a run among their candidates.
+import ./chains { Walk }
 import ./site { Site }
+import ./timetable { Arrival }
 import ./tree { Id }
 
 pub type Tally { runs: Set<Id> = Set(), pub readonly fed: Set<Size> = Set() }
@@ -11,6 +13,18 @@ pub fn Tally.add_run(edit self, site: Site, id: Id) {
 
   @runs.add(id)
   @count(site, id)
+}
+
+// Counts what's already there of a run's own names, such as a reused folder or that of its month.
+pub fn Tally.add_reused(edit self, site: Site, arrival: Arrival) {
+  claim @follows(old self, site)
+
+  var path = arrival.path[..]
+  for _ in 0..arrival.own_names {
+    var walk = Walk(site.tree, site.tree.root(), path)
+    if walk.advance(site.tree) is :ended(:reached(id)) { @add_run(site, id) }
+    path = path.cut_last('/').0
+  }
 }
 
 // Call this when other cleanups have come to look in a folder.

@@ -9,6 +9,7 @@ pub data Arrival {
   at: Moment,
   line: Int,
   path: Text,
+  own_names: Size,  // how many end the path: those from the first with a %, or else the last
   output: Output,
   latest: Text?,
   dangling: List<Id>,  // the links in its way that led nowhere at the survey
@@ -37,18 +38,43 @@ pub fn arrivals(edit survey: Survey, runs: [Run], start: Moment, end: Moment) ->
         if scout(edit survey, latest[..latest.size - 1]) is some(link) { dangling.push(link) }
       }
 
-      found.push(Arrival {
-        at: cycle + run.delay,
-        line: run.line,
-        path: path_of(names),
-        output: run.output,
-        latest: run.latest.map(latest => path_of(latest)),
-        dangling,
-      })
+      found.push(arrival_of(run, cycle, dangling))
     }
   }
 
   found
+}
+
+// Returns the first run of each line from `end` on, in order of time. So that `latest` links are
+// where they'd be for each of those, it includes the runs that last moved them.
+pub fn next_arrivals(runs: [Run], end: Moment) -> List<Arrival> {
+  firsts = runs.filter_map(run => first_landing(run, end))
+  var found = List<Arrival>()
+  for run in runs {
+    first = first_landing(run, end) else continue
+    moments = if run.latest is none { [first] } else { firsts.filter(at => at >= first) }
+    cycles = Set.of(moments.filter_map(at => run.schedule.last_by(at - run.delay)))
+    found.append(cycles.map(cycle => arrival_of(run, cycle, [])))
+  }
+
+  found.sorted_by(arrival => arrival.at)
+}
+
+fn first_landing(run: Run, from: Moment) -> Moment? {
+  run.schedule.first_from(from - run.delay).map(cycle => cycle + run.delay)
+}
+
+fn arrival_of(run: Run, cycle: Moment, take dangling: List<Id>) -> Arrival {
+  names = run.names_at(cycle)
+  Arrival {
+    at: cycle + run.delay,
+    line: run.line,
+    path: path_of(names),
+    own_names: names.size - run.fixed_folder().size,
+    output: run.output,
+    latest: run.latest.map(latest => path_of(latest)),
+    dangling,
+  }
 }
 
 fn path_of(names: [Text]) -> Text { "/{names.join("/")}" }
