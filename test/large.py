@@ -1,5 +1,5 @@
 #!/usr/bin/env python3
-"""Surveys a large site whose cleanups run every minute, and then a very deep study."""
+"""Surveys a large site whose cleanups run every minute, a very deep study, and a moving link."""
 import os
 import subprocess
 import sys
@@ -49,3 +49,12 @@ os.chdir(top)
 done = survey("deep")
 subprocess.run(["rm", "-r", "deep"], check=True)
 assert done.returncode == 1 and "2090-01-07 01:00 line 2 removes gfs/0 " in done.stdout, done
+
+# A link that moves every five minutes mustn't have the whole site matched again each time.
+os.symlink("0", "gfs/latest")
+with open("rules", "w") as rules:
+    rules.write('run gfs/%-M at "*/5 * * * *" latest gfs/latest\n'
+                'clean gfs/*/*.nc at "* * * * *" age 200y\n'
+                'clean gfs/latest/* at "5 0 18 2 *" keep 0\n')
+done = survey("cases/5")
+assert "2090-02-18 00:05 line 3 removes gfs/5/0.nc" in done.stdout, done
