@@ -1,18 +1,10 @@
 # Notes
 
 ## Open questions
-- **Is a "forecast product" a study?** Taken to be so: each study gets one day.
-- **Which bytes "must be preserved"?** Taken to be those of the files that the study needs and
-  that cleanups remove within the weeks that are played, not only on the day that it breaks.
-- **Which of two runs with the same time is the newer?** Taken to be the one whose path sorts last.
-  `ls -t` chooses the other.
-- **Is a file that is exactly as old as the limit removed?** Taken to be so, since a real job starts
-  a moment after its minute.
-- **Does a match that's reached twice count twice?** Taken not to. A job that counts the lines of
-  `ls gfs/*/t2m` counts `gfs/latest/t2m` too, and so removes each run one run sooner than predicted.
-- **Should the table of mounts be read?** It isn't, so a bind mount is known only if the survey
-  comes across the folder at both paths. One of a single file, or of a folder deep in a run that no
-  pattern or study enters, isn't seen to go with that run.
+- **Should runs after a line's next one clear a `keep` rule?** Taken not to. So `clean gfs/*12`,
+  for the noon runs alone, is still doubted if none is played and the next run is midnight's.
+- **Does a run replace a link at its own last name?** Taken not to: it replaces the file that the
+  link leads to. A plain `mv` would replace the link, and spare a study that needs only the file.
 
 ## What must always hold
 1. My study is never called safe if a file, folder or link on the way to its data is going to go.
@@ -26,6 +18,10 @@
 9. A cleanup chooses from just what its pattern would match at the moment that it runs.
 
 ## Other rules
+- A forecast product is a study, and each study gets one day.
+- The bytes to preserve cover all the days played, and not only the day on which the study breaks.
+- Of two runs with the same time, the newer is the one whose path sorts last.
+- A file that's exactly as old as the limit goes.
 - A study needs its own folder and those above it. A link to a folder needs all that's in that
   folder at the survey, and where its links lead. A hard link doesn't need the file's other names.
 - A study with a link that dangles, even deep in a linked folder, is already broken and gets no day.

@@ -106,6 +106,11 @@ calendar always is.
 - A run is taken to rename its new file into place. So the folder that holds it becomes new, and the
   old file's other hard links keep their data and their time. If yours writes in place, the folder
   can go sooner than predicted, and those links lose their data too.
+- A match that's reached twice counts once. A job that counts the lines of `ls gfs/*/t2m` counts
+  `gfs/latest/t2m` too, and so removes each run one run sooner than predicted.
+- The table of mounts isn't read, so a bind mount is known only if the survey comes across the
+  folder at both paths. One of a single file, or of a folder deep in a run that no pattern or study
+  enters, isn't seen to go with that run.
 
 ## What's proved, and what's tested
 The compiler checks that the program can only read the disk. The following is proved, of calls that
@@ -156,4 +161,5 @@ test/kernel.py really lands the runs and does the cleanups on random trees, with
 rules. It asks Linux what each study needs and when it stops opening, and compares the calendar,
 `--list`, the bytes, the total, the future dates and the exit code. Bind mounts are tested only on a
 tree in memory, and failed reads only on a simulated disk.
-A million files take about 5 seconds and 350 MB.
+A million files take about 5 seconds and 350 MB. If a link moves to a folder that wasn't read, the
+survey starts again, and takes that long again.
