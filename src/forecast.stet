@@ -88,22 +88,19 @@ fn attempt(request: Request, missed: [Unseen]) -> Forecast {
   spec was_whole = survey.gaps.is_empty()
   reach.explore(edit survey, request.rules.cleanups)
   spec when_explored = survey.tree
-  spec whole_when_explored = survey.gaps.is_empty()
+
+  // Saying after each stage that no gap was lost keeps the search short.
+  prove if survey.gaps.is_empty() { was_whole }
   arrivals = timetable.arrivals(edit survey, request.rules.runs, request.start, request.end)
   spec when_planned = survey.tree
-  spec whole_when_planned = survey.gaps.is_empty()
+  prove if survey.gaps.is_empty() { was_whole }  // as above
   run_doubts = doubts.about_runs(edit survey, request.rules.runs, request.start)
+  prove if survey.gaps.is_empty() { was_whole }  // as above
 
-  // Since the studies were traced, the survey has lost no name and no gap.
+  // Since the studies were traced, the survey has lost no name.
   prove survey.tree.extends(when_traced) by {
     tree.extends_in_turn(when_traced, when_explored, when_planned)
     tree.extends_in_turn(when_traced, when_planned, survey.tree)
-  }
-
-  prove if survey.gaps.is_empty() { was_whole } by {
-    // Going back one stage at a time keeps the search short.
-    prove whole_when_planned
-    prove whole_when_explored
   }
 
   (seen, gaps) = survey.finish()

@@ -96,6 +96,8 @@ pub fn play(
   spec first = playback.site
   for done, event in events {
     invariant every next in events[done..] { playback.now <= next.at }
+
+    // A time that has changed isn't in the future, which is what `stays_clean` rests on.
     invariant playback.site.keeps_layout_of(first)
       and renewed_by(playback.now, first, playback.site)
     invariant every Playback.play_event(then, past, _) returned _ {
@@ -319,7 +321,6 @@ fn Playback.create(edit self, folder: Id, name: Str, kind: Kind) {
   views = @site.tree.other_views(folder)
   id = @create_in(folder, name, kind)
   for view in views {
-    invariant @now == old @now and changed_at(@now, old @site, @site)
     invariant identical(@site.removals, old @site.removals) and @site.tree.extends(old @site.tree)
 
     if @site.removals.has(view) or @site.tree.child(view, name) is not none { continue }

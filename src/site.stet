@@ -75,11 +75,7 @@ pub fn Site.rematch(edit self) -> Set<Id> {
 
   var changed = Set<Id>()
   while not @stale.is_empty() {
-    invariant @has_same_disk_as(old self)
-
     for id in replace(edit @stale, Set()) {
-      invariant @has_same_disk_as(old self)
-
       if @tree.nodes[id].kind is :link(_) {
         @follow_again(id)
       } else if not @removals.has(id) {
