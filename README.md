@@ -127,10 +127,9 @@ whose survey is incomplete.
 - Every run and cleanup that its schedule makes due is played, in order of time.
 - Once a run is written, its path leads to something of its kind that has that moment's time.
   That's by the same model of Linux, with the links as they are then.
-- Writing a file removes the one that its path led to, and without bind mounts, nothing along with
-  it. Writing a folder removes nothing.
-- A cleanup never chooses while a folder or link is waiting to be matched again. Its candidates are
-  just the matches that were found and are still there, ranked by their present times or by name.
+- Writing a run's file removes the one that its path led to. Writing its folder removes nothing.
+- A cleanup's candidates are just the matches that were found for it and that are still there,
+  ranked by their present times or by name. Finding them is only tested.
 - A cleanup by age chooses exactly those that have reached that age, and so none before its own
   date. One by count chooses the oldest, and spares just as many as it keeps.
 - All that it chooses is removed, with all that's below it. If there are no bind mounts, it removes
@@ -161,5 +160,7 @@ test/kernel.py really lands the runs and does the cleanups on random trees, with
 rules. It asks Linux what each study needs and when it stops opening, and compares the calendar,
 `--list`, the bytes, the total, the future dates and the exit code. Bind mounts are tested only on a
 tree in memory, and failed reads only on a simulated disk.
-A million files take about 5 seconds and 350 MB. If a link moves to a folder that wasn't read, the
-survey starts again, and takes that long again.
+
+A million files take about 4 seconds and 350 MB. If a link moves to a folder that wasn't read, the
+survey starts again, and takes that long again. Each move that changes what a pattern matches costs
+about a microsecond for each file behind the link: 80 seconds for 12,000 moves over 5,000 files.
