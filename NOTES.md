@@ -1,10 +1,8 @@
 # Notes
 
 ## Open questions
-- **Should runs after a line's next one clear a `keep` rule?** Taken not to. So `clean gfs/*12`,
-  for the noon runs alone, is still doubted if none is played and the next run is midnight's.
-- **Does a run replace a link at its own last name?** Taken not to: it replaces the file that the
-  link leads to. A plain `mv` would replace the link, and spare a study that needs only the file.
+- **Is a lost pipe, socket or device in a plan's list?** Taken to be, as `--list` shows it too. It
+  takes no space or time. tar warns of a socket, and leaves it out.
 
 ## What must always hold
 1. My study is never called safe if a file, folder or link on the way to its data is going to go.
@@ -16,6 +14,10 @@
 7. The survey changes nothing on my disk.
 8. My study is never called safe if a run in the timetable is going to replace a file that it needs.
 9. A cleanup chooses from just what its pattern would match at the moment that it runs.
+10. If all was read, and I archive a plan's list today and put it back after the cleanups, each saved
+    study has all the data that it has today.
+11. A plan never takes more than my space, and at my rate nothing in it goes before it's copied.
+12. A study is never left out of a plan for the sake of one that I named after it.
 
 ## Other rules
 - A forecast product is a study, and each study gets one day.
@@ -54,3 +56,11 @@
   path from the first `%` on. Each line's first run after the last day counts too. If that's needed
   to clear a rule, its path is surveyed, but it removes nothing and is never bad input.
 - `--now` takes the tree as it stands, and plays nothing before that time.
+- A SIZE has digits on both sides of any point. Its fraction of a byte is dropped before it's
+  compared with `1000000TB`.
+- In a plan, a file with several hard links counts as one file. A study that needs it by a name that
+  goes sooner adds no bytes, but is left out if the file can't be copied by then.
+- Two spellings of one study, such as `fog` and `fog/`, each get a line in a plan.
+- A plan with no bytes to copy is done by the start, rounded up to the minute.
+- `--files` prints the list even if the survey is incomplete. If the report can't be written to
+  standard error, the list is still printed, and the exit code is 2.

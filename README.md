@@ -106,6 +106,10 @@ calendar always is.
 - A run is taken to rename its new file into place. So the folder that holds it becomes new, and the
   old file's other hard links keep their data and their time. If yours writes in place, the folder
   can go sooner than predicted, and those links lose their data too.
+- If a run's own last name is a link, the run is taken to replace the file that the link leads to. A
+  plain `mv` would replace the link, and spare a study that needs only the file.
+- Past the days played, only each line's next run can vouch for a `keep` rule. So `clean gfs/*12`,
+  for the noon runs alone, is doubted if none is played and the next run is midnight's.
 - A match that's reached twice counts once. A job that counts the lines of `ls gfs/*/t2m` counts
   `gfs/latest/t2m` too, and so removes each run one run sooner than predicted.
 - The table of mounts isn't read, so a bind mount is known only if the survey comes across the
