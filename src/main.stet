@@ -7,10 +7,13 @@ import io
 import system
 import zone { Zone }
 import ./forecast { Forecast, Request }
+import ./load { Limits }
 import ./outlook
+import ./plan
 import ./playback { Obstacle }
 import ./report { Report }
 import ./rules { BadLine }
+import ./sizes { ByteCount }
 
 // The survey changes nothing on the disk.
 claim never uses files except [files.read]
@@ -28,11 +31,14 @@ data Options {
   days: Size = 42,   // how many days after today to play
   now: Text?,        // start from this time, such as 2027-01-07T12:00
   list: Bool,        // list all that each study loses, and not just the first
+  space: Text?,      // plan a rescue that fits in this much room, such as 4TB
 }
 
 type Studies = List<cli.File> where it.size > 0
 
-Options is cli.Cli { rules as "RULES", studies as "STUDY", now as "--now TIME" }
+Options is cli.Cli {
+  rules as "RULES", studies as "STUDY", now as "--now TIME", space as "--space SIZE"
+}
 
 data BadInput { message: Text }
 
@@ -83,6 +89,18 @@ fn parse_time(text: Str, local: Zone) -> Moment {
   }
 }
 
+// Returns none if no plan is asked for.
+fn read_limits(options: Options) -> Limits? {
+  if options.space is none { return none }
+
+  Limits { space: options.space.map(text => parse_size("--space", text)) }
+}
+
+fn parse_size(option: Str, text: Str) -> ByteCount {
+  expected = "a size such as 500, 1.5kB, 100MB, 20GB or 4TB, up to 1000000TB"
+  sizes.parse(text) else fail BadInput { message: "{option} takes {expected}" }
+}
+
 // The exit codes that README.md gives.
 spec fn is_code_for(code: u8, made: Forecast) -> Bool {
   all_spared = every study in made.studies { made.spares(study) }
@@ -110,9 +128,11 @@ fn run(options: Options) -> u8 {
 
   local = zone.local(system.time_zone()) catch e { fail BadInput { message: "{e}" } }
   request = read_request(options, local)
+  limits = read_limits(options)
   made = forecast.make(request)
-  text = Report { request, forecast: made, zone: local, lists_all: options.list }.text()
-  io.with_stdout(print => print(text))
+  planned = limits.map(given => plan.make(made.studies, made.playback.site, given))
+  report = Report { request, forecast: made, plan: planned, zone: local, lists_all: options.list }
+  io.with_stdout(print => print(report.text()))
   exit_code(made)
 }
 

@@ -505,3 +505,90 @@ test "a run after the last day replaces nothing, and is never bad input" with sc
     expect dangle("gfs/20300101 --days 7").exit_code == 0
   })
 }
+
+const gfs_rule = "clean gfs/* at @daily age 7d"
+
+// Runs `scene` on a machine that has files of these sizes.
+fn with_files(text: Str, files: [(Str, Int)], scene: fn()) {
+  with_site(text, () => for (path, bytes) in files { make_file(path, bytes) }, scene)
+}
+
+fn dangle_before_midnight(arguments: Str) -> CommandResult {
+  run_command("rules {arguments} --now 2030-01-07T23:59")
+}
+
+// Returns the section that these options add to the report, and expects nothing else to change.
+fn plan_for(studies: Str, options: Str) -> Text {
+  plain = dangle_before_midnight(studies)
+  outcome = dangle_before_midnight("{studies} {options}")
+  expect outcome.exit_code == plain.exit_code and outcome.stderr == ""
+  expect outcome.stdout.starts_with("{plain.stdout}\n") and outcome.stdout.ends_with("\n")
+  outcome.stdout[plain.stdout.size + 1..outcome.stdout.size - 1]
+}
+
+test "a plan goes on past a study that doesn't fit, and skips a safe one" with scenarios {
+  files = [
+    ("gfs/a/t2m", 5),
+    ("gfs/a/wind", 7),
+    ("gfs/b/t2m", 20),
+    ("gfs/c/t2m", 5),
+    ("kept/notes", 12),
+  ]
+  with_files(gfs_rule, files, () => {
+    expect plan_for("gfs/a kept gfs/b gfs/c", "--space 17") == """
+      Rescue plan
+        save gfs/a: adds 12 bytes in 2 files
+        leave gfs/b: needs 32 bytes of space
+        save gfs/c: adds 5 bytes in 1 file
+        copy 17 bytes in 3 files
+      """
+  })
+}
+
+test "a plan counts a shared file once, and skips a repeated name" with scenarios {
+  with_files(gfs_rule, [("gfs/a/sub/deep/t2m", 1000), ("gfs/a/wind", 5), ("gfs/b/t2m", 1)], () => {
+    expect plan_for("gfs/a/sub gfs/a gfs/a/sub gfs/a/sub/deep gfs/b", "--space 1.0059kB") == """
+      Rescue plan
+        save gfs/a/sub: adds 1,000 bytes (1.0 kB) in 1 file
+        save gfs/a: adds 5 bytes in 1 file
+        save gfs/a/sub/deep: adds 0 bytes in 0 files
+        leave gfs/b: needs 1,006 bytes (1.0 kB) of space
+        copy 1,005 bytes (1.0 kB) in 2 files
+      """
+  })
+}
+
+test "a broken study is planned for what's left, if it loses any of that" with scenarios {
+  with_site(radar_rule, radar_site, () => {
+    expect plan_for("old/lost old old/", "--space 20") == """
+      Rescue plan
+        save old (already broken): adds 20 bytes in 1 file
+        save old/ (already broken): adds 0 bytes in 0 files
+        copy 20 bytes in 1 file
+      """
+    expect plan_for("old", "--space 0") == """
+      Rescue plan
+        leave old (already broken): needs 20 bytes of space
+        copy 0 bytes in 0 files
+      """
+  })
+}
+
+test "a plan says if the survey is incomplete" with scenarios {
+  with_site(radar_rule, unlisted_site, () => {
+    expect plan_for("flood", "--space 1TB") == """
+      Rescue plan, but the survey is incomplete
+        save flood: adds 20 bytes in 1 file
+        copy 20 bytes in 1 file
+      """
+  })
+}
+
+test "a bad size is refused by the name of its option" with scenarios {
+  with_site(radar_rule, radar_site, () => {
+    for size in ["500G", "1000001TB", "-1", "''", ""] {
+      outcome = dangle("hail --space {size}")
+      expect outcome.exit_code == 2 and outcome.stdout == "" and outcome.stderr.contains("--space")
+    }
+  })
+}

@@ -3,13 +3,16 @@ import printf
 import time
 import zone { Zone }
 import ./forecast { Forecast, Request }
+import ./load { Amount, Verdict }
 import ./outlook { Fate, Loss, Rescue }
+import ./plan { Plan }
 import ./studies { Dangling, Study }
 import ./tree { Id, Stamp }
 
 pub data Report {
   request: read Request,
   forecast: read Forecast,
+  plan: Plan?,
   zone: read Zone,
   lists_all: Bool,  // whether to show all of a study's troubles, or only the first
 }
@@ -17,7 +20,7 @@ pub data Report {
 pub fn Report.text(self) -> Text {
   sections = [[@heading()], @already_broken()]
     + @days()
-    + [@safe(), @unknown(), @gaps(), @future_dates(), @doubts(), @total()]
+    + [@safe(), @unknown(), @gaps(), @future_dates(), @doubts(), @total(), @rescue_plan()]
 
   // Other people chose the names, so they mustn't add lines or steer the terminal.
   shown = sections.filter(lines => not lines.is_empty())
@@ -152,11 +155,42 @@ fn Report.total(self) -> List<Text> {
   ["In all, preserve {describe_rescue(rescue)}"]
 }
 
+fn Report.rescue_plan(self) -> List<Text> {
+  plan = @plan else return []
+  var lines = List<Text>()
+  for index, study in @forecast.studies {
+    if plan.verdicts[index] is some(verdict) { lines.push(describe_verdict(study, verdict)) }
+  }
+
+  lines.push("copy {describe_amount(plan.load.amount())}")
+  caveat = if @forecast.gaps.is_empty() { "" } else { ", but the survey is incomplete" }
+  section("Rescue plan{caveat}", lines)
+}
+
+fn describe_verdict(study: Study, verdict: Verdict) -> Text {
+  name = study.name + if study.dangling.is_empty() { "" } else { " (already broken)" }
+  match verdict {
+    :saved(adds) => "save {name}: adds {describe_amount(adds)}"
+    :left(needs) => {
+      var limits = List<Text>()
+      if needs.space is some(space) { limits.push("{describe_bytes(space)} of space") }
+      "leave {name}: needs {limits.join(" and ")}"
+    }
+  }
+}
+
 fn describe_rescue(rescue: Rescue) -> Text {
-  files = rescue.files.size.with_noun("file", "files")
-  bytes = Int.of(rescue.bytes) else return "{rescue.bytes} bytes in {files}"
+  describe_amount(Amount { bytes: rescue.bytes, files: rescue.files.size })
+}
+
+fn describe_amount(amount: Amount) -> Text {
+  "{describe_bytes(amount.bytes)} in {amount.files.with_noun("file", "files")}"
+}
+
+fn describe_bytes(count: i128) -> Text {
+  bytes = Int.of(count) else return "{count} bytes"
   rounded = if bytes < 1000 { "" } else { " ({printf.format_size(bytes, :decimal)})" }
-  "{bytes.with_noun("byte", "bytes")}{rounded} in {files}"
+  "{bytes.with_noun("byte", "bytes")}{rounded}"
 }
 
 fn Report.describe_loss(self, loss: Loss) -> Text {
