@@ -7,7 +7,7 @@ import io
 import system
 import zone { Zone }
 import ./forecast { Forecast, Request }
-import ./load { Limits }
+import ./load { Limits, Rate }
 import ./outlook
 import ./plan
 import ./playback { Obstacle }
@@ -32,12 +32,17 @@ data Options {
   now: Text?,        // start from this time, such as 2027-01-07T12:00
   list: Bool,        // list all that each study loses, and not just the first
   space: Text?,      // plan a rescue that fits in this much room, such as 4TB
+  rate: Text?,       // plan a rescue that copies this much a second, such as 100MB
 }
 
 type Studies = List<cli.File> where it.size > 0
 
 Options is cli.Cli {
-  rules as "RULES", studies as "STUDY", now as "--now TIME", space as "--space SIZE"
+  rules as "RULES",
+  studies as "STUDY",
+  now as "--now TIME",
+  space as "--space SIZE",
+  rate as "--rate SIZE"
 }
 
 data BadInput { message: Text }
@@ -91,9 +96,16 @@ fn parse_time(text: Str, local: Zone) -> Moment {
 
 // Returns none if no plan is asked for.
 fn read_limits(options: Options) -> Limits? {
-  if options.space is none { return none }
+  if options.space is none and options.rate is none { return none }
 
-  Limits { space: options.space.map(text => parse_size("--space", text)) }
+  Limits {
+    space: options.space.map(text => parse_size("--space", text)),
+    rate: options.rate.map(text => parse_rate(text)),
+  }
+}
+
+fn parse_rate(text: Str) -> Rate {
+  Rate.of(parse_size("--rate", text)) else fail BadInput { message: "--rate is under 1 byte" }
 }
 
 fn parse_size(option: Str, text: Str) -> ByteCount {
@@ -130,7 +142,7 @@ fn run(options: Options) -> u8 {
   request = read_request(options, local)
   limits = read_limits(options)
   made = forecast.make(request)
-  planned = limits.map(given => plan.make(made.studies, made.playback.site, given))
+  planned = limits.map(given => plan.make(made.studies, made.playback.site, given, request.start))
   report = Report { request, forecast: made, plan: planned, zone: local, lists_all: options.list }
   io.with_stdout(print => print(report.text()))
   exit_code(made)

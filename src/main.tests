@@ -585,10 +585,64 @@ test "a plan says if the survey is incomplete" with scenarios {
 }
 
 test "a bad size is refused by the name of its option" with scenarios {
+  option = each("--space", "--rate")
   with_site(radar_rule, radar_site, () => {
     for size in ["500G", "1000001TB", "-1", "''", ""] {
-      outcome = dangle("hail --space {size}")
-      expect outcome.exit_code == 2 and outcome.stdout == "" and outcome.stderr.contains("--space")
+      outcome = dangle("hail {option} {size}")
+      expect outcome.exit_code == 2 and outcome.stdout == "" and outcome.stderr.contains(option)
     }
+
+    expect dangle("hail --rate 0.5") == refusal("--rate is under 1 byte")
+  })
+}
+
+const staggered_rules = """
+  clean gfs/* at "1 0 * * *" age 7d
+  clean nam/* at @daily age 7d
+  """
+
+test "a study is left out if it would make one that was named before it late" with scenarios {
+  with_files(staggered_rules, [("gfs/a/t2m", 100), ("nam/b/t2m", 21), ("nam/c/t2m", 20)], () => {
+    expect plan_for("gfs/a nam/b nam/c", "--rate 1") == """
+      Rescue plan
+        save gfs/a: adds 100 bytes in 1 file
+        leave nam/b: needs 2 bytes a second
+        save nam/c: adds 20 bytes in 1 file
+        copy 120 bytes in 2 files, done by 2030-01-08 00:01
+      """
+  })
+}
+
+test "a study that's left out is told just the limits that fall short" with scenarios {
+  with_files(staggered_rules, [("nam/a/t2m", 241), ("gfs/b/t2m", 201), ("gfs/c/t2m", 5)], () => {
+    expect plan_for("nam/a gfs/b gfs/c", "--space 200 --rate 2") == """
+      Rescue plan
+        leave nam/a: needs 241 bytes of space and 5 bytes a second
+        leave gfs/b: needs 201 bytes of space
+        save gfs/c: adds 5 bytes in 1 file
+        copy 5 bytes in 1 file, done by 2030-01-08 00:00
+      """
+  })
+}
+
+fn hard_linked_site() {
+  make_file("gfs/a", 100)
+  make_folder("nam")
+  file_details.make_hard_link("gfs/a", "nam/b")
+}
+
+test "a hard link that goes sooner takes no more space, but needs its file sooner" with scenarios {
+  with_site(staggered_rules, hard_linked_site, () => {
+    expect plan_for("gfs/a nam/b", "--space 100 --rate 1")
+      .contains("leave nam/b: needs 2 bytes a second\n")
+    expect plan_for("gfs/a nam/b", "--space 100 --rate 2")
+      .contains("save nam/b: adds 0 bytes in 0 files\n")
+  })
+}
+
+test "the end of copying is rounded up, however little it's past the minute" with scenarios {
+  with_site(radar_rule, radar_site, () => {
+    expect plan_for("calm", "--rate 1").ends_with("0 files, done by 2030-01-07 23:59")
+    expect plan_for("flood", "--rate 1000000TB").ends_with("1 file, done by 2030-01-08 00:00")
   })
 }

@@ -7,8 +7,8 @@ import ./studies { Study }
 // There's a verdict for each study, which is none if it was skipped.
 pub data Plan { verdicts: List<Verdict?>, load: Load }
 
-pub fn make(studies: [Study], site: Site, limits: Limits) -> Plan {
-  var verdicts = List<Verdict?>(), load = Load(limits), named = Set<Text>()
+pub fn make(studies: [Study], site: Site, limits: Limits, start: Moment) -> Plan {
+  var verdicts = List<Verdict?>(), load = Load(limits, start), named = Set<Text>()
   for study in studies {
     lost = if named.add(study.name) { items.lost_by(study, site) } else { [] }
     verdicts.push(if lost.is_empty() { none } else { load.offer(lost) })

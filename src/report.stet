@@ -162,10 +162,14 @@ fn Report.rescue_plan(self) -> List<Text> {
     if plan.verdicts[index] is some(verdict) { lines.push(describe_verdict(study, verdict)) }
   }
 
-  lines.push("copy {describe_amount(plan.load.amount())}")
+  done = if plan.load.end() is some(end) { ", done by {@minute_up(end)}" } else { "" }
+  lines.push("copy {describe_amount(plan.load.amount())}{done}")
   caveat = if @forecast.gaps.is_empty() { "" } else { ", but the survey is incomplete" }
   section("Rescue plan{caveat}", lines)
 }
+
+// Rounds up to a minute of local time, even in a zone whose offset has seconds.
+fn Report.minute_up(self, at: Moment) -> Text { @zone.format("%F %R", at + 1m - 1us) }
 
 fn describe_verdict(study: Study, verdict: Verdict) -> Text {
   name = study.name + if study.dangling.is_empty() { "" } else { " (already broken)" }
@@ -174,6 +178,7 @@ fn describe_verdict(study: Study, verdict: Verdict) -> Text {
     :left(needs) => {
       var limits = List<Text>()
       if needs.space is some(space) { limits.push("{describe_bytes(space)} of space") }
+      if needs.rate is some(rate) { limits.push("{describe_bytes(rate)} a second") }
       "leave {name}: needs {limits.join(" and ")}"
     }
   }
