@@ -19,6 +19,9 @@ pub data Request {
   is_live: Bool,  // whether `start` came from the clock, and not from --now
 }
 
+// A path is shown as relative if it's below the working folder.
+pub fn Request.short(self, path: Str) -> Text { path.trim_prefix("{@working_folder}/") }
+
 pub data FutureDate { id: Id, modified: Stamp }
 
 pub data Forecast {

@@ -5,8 +5,10 @@ import cli
 import file_details
 import io
 import system
+import unix { Stderr }
 import zone { Zone }
 import ./forecast { Forecast, Request }
+import ./listing
 import ./load { Limits, Rate }
 import ./outlook
 import ./plan
@@ -33,6 +35,7 @@ data Options {
   list: Bool,        // list all that each study loses, and not just the first
   space: Text?,      // plan a rescue that fits in this much room, such as 4TB
   rate: Text?,       // plan a rescue that copies this much a second, such as 100MB
+  files: Bool,       // print the plan's paths for tar --null, and the report on standard error
 }
 
 type Studies = List<cli.File> where it.size > 0
@@ -96,7 +99,7 @@ fn parse_time(text: Str, local: Zone) -> Moment {
 
 // Returns none if no plan is asked for.
 fn read_limits(options: Options) -> Limits? {
-  if options.space is none and options.rate is none { return none }
+  if options.space is none and options.rate is none and not options.files { return none }
 
   Limits {
     space: options.space.map(text => parse_size("--space", text)),
@@ -144,8 +147,20 @@ fn run(options: Options) -> u8 {
   made = forecast.make(request)
   planned = limits.map(given => plan.make(made.studies, made.playback.site, given, request.start))
   report = Report { request, forecast: made, plan: planned, zone: local, lists_all: options.list }
-  io.with_stdout(print => print(report.text()))
+  if options.files and report.plan is some(chosen) {
+    print_list(listing.encode(chosen.load, made.playback.site.tree, request), report.text())
+  } else {
+    io.with_stdout(print => print(report.text()))
+  }
+
   exit_code(made)
+}
+
+// The report goes first, since tar may take hours over the list. Losing it mustn't stop a rescue.
+fn print_list(list: [u8], report: Str) {
+  outcome = Stderr.write(report)
+  io.with_stdout(print => print(list))
+  if outcome is :failed(reason) { fail io.error("standard error", reason) }
 }
 
 fn main() -> u8 {

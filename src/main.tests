@@ -646,3 +646,33 @@ test "the end of copying is rounded up, however little it's past the minute" wit
     expect plan_for("flood", "--rate 1000000TB").ends_with("1 file, done by 2030-01-08 00:00")
   })
 }
+
+test "--files lists each path once, by when it goes and then by its bytes" with scenarios {
+  files = [
+    ("gfs/a/sub/t2m", 5),
+    ("gfs/a/sub.idx", 2),
+    ("gfs/a/two\nlines", 0),
+    ("gfs/b/t2m", 14),
+    ("nam/t00z.grib", 5),
+    ("nam/t12z.grib", 7),
+    ("nam/notes", 12),
+  ]
+  with_files(`clean gfs/* at "30 6 * * *" age 7d` + "\n{nam_rule}", files, () => {
+    arguments = "gfs/a gfs/b nam gfs/a/sub --space 20"
+    report = dangle_before_midnight(arguments).stdout
+    expect report.contains("leave gfs/b: needs 21 bytes of space")
+    list =
+      "nam/t00z.grib|gfs/a|gfs/a/sub|gfs/a/sub.idx|gfs/a/sub/t2m|gfs/a/two\nlines|nam/t12z.grib|"
+    expect dangle_before_midnight("{arguments} --files")
+      == CommandResult { exit_code: 1, stdout: list.replace("|", "\0"), stderr: report }
+  })
+}
+
+test "--files alone asks for a plan, whose list may be empty" with scenarios {
+  with_files("clean gsf/* at @daily age 7d", [("gfs/a/t2m", 5)], () => {
+    outcome = dangle_before_midnight("gfs/a --files")
+    expect outcome.exit_code == 4 and outcome.stdout == ""
+    expect outcome.stderr.contains("line 1 matches nothing")
+    expect outcome.stderr.ends_with("\nRescue plan\n  copy 0 bytes in 0 files\n")
+  })
+}

@@ -98,7 +98,10 @@ fn Report.gaps(self) -> List<Text> {
   // Each gap has a line, below the title.
   claim @forecast.gaps.is_empty() or result.size == @forecast.gaps.size + 1
 
-  section("Couldn't be read", @forecast.gaps.map((path, reason) => "{@short(path)}: {reason}"))
+  section(
+    "Couldn't be read",
+    @forecast.gaps.map((path, reason) => "{@request.short(path)}: {reason}"),
+  )
 }
 
 fn Report.study_lines(self, study: Study, take first_troubles: List<Text>) -> List<Text> {
@@ -205,8 +208,8 @@ fn Report.describe_loss(self, loss: Loss) -> Text {
 
 fn Report.describe_dangling(self, dangling: Dangling) -> Text {
   fault = match dangling.fault {
-    :missing(path) => "{@short(path)} is missing"
-    :not_folder(path) => "{@short(path)} isn't a folder"
+    :missing(path) => "{@request.short(path)} is missing"
+    :not_folder(path) => "{@request.short(path)} isn't a folder"
     :too_many_links => "links loop, or there are too many in a row"
   }
 
@@ -217,6 +220,4 @@ fn Report.blame(self, through: Id?) -> Text {
   if through is some(link) { " (via {@path(link)})" } else { "" }
 }
 
-fn Report.path(self, id: Id) -> Text { @short(@forecast.playback.site.tree.nodes[id].path) }
-
-fn Report.short(self, path: Str) -> Text { path.trim_prefix("{@request.working_folder}/") }
+fn Report.path(self, id: Id) -> Text { @request.short(@forecast.playback.site.tree.nodes[id].path) }

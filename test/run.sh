@@ -99,3 +99,34 @@ if grep 'fresh.* is dated' out; then exit 1; fi
 touch -d '2090-01-07 00:00:00.000001' fresh/notes
 expect_exit 0 "$PROGRAM" --now 2090-01-07 rules fresh
 expect_text out 'fresh/notes is dated'
+
+# A list keeps its paths' bytes, and is sorted by them as they're printed.
+mkdir -p site/out
+for name in '\200' '\303\251' '\364\217\272\200' '\377\n\033' 'a\\n'; do
+  echo data > "site/out/$(printf "$name")"
+done
+ln -s "../radar/$odd" site/-C
+ln -s ../-C site/out/scan
+mkfifo site/out/pipe
+echo 'clean {site,radar}/* at @daily keep 0' > sweep
+(cd site && "$PROGRAM" --now 2090-01-07 ../sweep out --files) > list 2> err || test $? = 1
+{
+  printf '%s\0' -C "$(pwd -P)/radar/$odd" out 'out/a\n' out/pipe out/scan
+  printf 'out/\200\0out/\303\251\0out/\364\217\272\200\0out/\377\n\033\0'
+} | cmp - list
+expect_text err 'save out: adds 5,368,709,145 bytes (5.4 GB) in 6 files'
+
+# tar finds each of them, even one that looks like an option or an escape.
+truncate -s 1 "radar/$odd"
+(cd site && tar --null --no-recursion -T - -cf ../rescue.tar) < list 2> err
+test "$(tar -tf rescue.tar | wc -l)" = 10
+
+# If the list or the report is lost, the other is still written.
+expect_exit 2 sh -c '"$PROGRAM" --now 2090-01-07 sweep hail --files > /dev/full'
+expect_text err 'Rescue plan'
+expect_exit 2 sh -c '"$PROGRAM" --now 2090-01-07 sweep hail --files 2> /dev/full'
+printf '%s\0' "radar/$odd" | cmp - out
+
+# Copying ends in local time, even as the clocks go forward.
+expect_exit 1 env TZ=MST7MDT,M3.2.0,M11.1.0 "$PROGRAM" --now 2090-03-12T01:59 sweep hail --rate 1
+expect_text out 'done by 2090-03-12 03:00'
