@@ -1,6 +1,8 @@
 #!/usr/bin/env python3
 """Builds random sites on the real disk, and asks the program what will happen. Then it really lands
-the runs and does the cleanups, and lets Linux say when each study stops working."""
+the runs and does the cleanups, and lets Linux say when each study stops working. Last, it puts
+back what the plan had it archive."""
+import calendar
 import glob
 import os
 import random
@@ -261,11 +263,15 @@ def live_through(rules):
     return broke, removed
 
 
+def dangle(*arguments):
+    return subprocess.run([os.environ["PROGRAM"], "rules", *arguments, "--days=14",
+                           "--now", text("%FT%R", START)],
+                          capture_output=True, text=True, env={"TZ": "UTC"})
+
+
 class Report:
     def __init__(self, *options):
-        done = subprocess.run([os.environ["PROGRAM"], "rules", *STUDIES, *options, "--days=14",
-                               "--now", text("%FT%R", START)],
-                              capture_output=True, text=True, env={"TZ": "UTC"})
+        done = dangle(*STUDIES, *options)
         assert not done.stderr, done
         self.exit_code, self.text = done.returncode, done.stdout
 
@@ -308,6 +314,76 @@ def check_future_dates(report, before, removed, at_stake):
     same(flagged, sorted(describe(path) for path in seen if before[path].st_mtime > START))
 
 
+def data_of(path):
+    if os.path.isdir(path):
+        return None
+    with open(path, "rb") as file:
+        return file.read()
+
+
+def count(number, noun):
+    return f"{number:,} {noun}" + "s" * (number != 1)
+
+
+def divide_up(amount, divisor):
+    return -(-amount // divisor)
+
+
+class Plan:
+    """Asks for a plan with random limits, and archives its list as README.md says."""
+
+    def __init__(self, rng):
+        self.studies = rng.sample(STUDIES * 2, len(STUDIES) * 2)
+        self.space = rng.choice([None, rng.randrange(500_000)])
+        self.rate = rng.choice([None, 1, 2, 5])
+        options = [f"--{name}={limit}" for name, limit in [("space", self.space), ("rate", self.rate)]
+                   if limit is not None]
+        self.done = dangle(*self.studies, *options, "--files")
+        self.data = {study: {path: data_of(path) for path in filter(os.path.exists, view(study))}
+                     for study in STUDIES}
+        subprocess.run("tar --null --no-recursion -T - -cf ../rescue.tar".split(),
+                       input=self.done.stdout, text=True, check=True)
+
+    def check_choice(self, needs, removed, before, dangling):
+        """Makes the plan the slow way, from what really went. Returns the studies that it saves."""
+        goes = {path: calendar.timegm(time.strptime(when, "%Y-%m-%d %H:%M"))
+                for path, (when, _) in removed.items()}
+        listed, saved, lines, size, files = [], [], [], 0, 0
+        for study in dict.fromkeys(self.studies):
+            lost = needs[study] & removed.keys()
+            if not lost:
+                continue
+            trial = sorted(lost.union(listed), key=lambda path: (goes[path], path))
+            space, all_files = rescue(trial, before)
+            rate = max(divide_up(rescue(trial[:index + 1], before)[0], goes[path] - START)
+                       for index, path in enumerate(trial))
+            short = [f"{count(least, 'byte')} {unit}" for least, limit, unit
+                     in [(space, self.space, "of space"), (rate, self.rate, "a second")]
+                     if limit is not None and limit < least]
+            name = study + " (already broken)" * (study in dangling)
+            if short:
+                lines.append(f"leave {name}: needs {' and '.join(short)}")
+            else:
+                lines.append(f"save {name}: adds {count(space - size, 'byte')}"
+                             f" in {count(all_files - files, 'file')}")
+                listed, size, files = trial, space, all_files
+                saved.append(study)
+
+        lines.append(f"copy {count(size, 'byte')} in {count(files, 'file')}")
+        if self.rate:
+            lines[-1] += text(", done by %F %R", START + divide_up(size, self.rate * 60) * 60)
+        section = self.done.stderr.split("\nRescue plan\n")[1]
+        same(re.sub(r" \([\d.]+ .B\)", "", section), "".join(f"  {line}\n" for line in lines))
+        same(self.done.stdout, "".join(f"{path}\0" for path in listed))
+        return saved
+
+    def check_restored(self, saved):
+        subprocess.run(["tar", "-xf", "../rescue.tar"], check=True)
+        for study in saved:
+            for path, data in self.data[study].items():
+                assert os.path.exists(path) and data_of(path) == data, f"{path} wasn't rescued"
+
+
 def check(seed):
     rng = random.Random(seed)
     build_site(rng)
@@ -324,6 +400,7 @@ def check(seed):
     needed = set().union(*needs.values())
     at_stake = needed.union(*(cleanup.matches() for cleanup in cleanups))
     brief, full = Report(), Report("--list")
+    plan = Plan(rng)
     broke, removed = live_through(runs + cleanups)
 
     safe = [study for study in STUDIES if study not in broke and study not in dangling]
@@ -347,6 +424,8 @@ def check(seed):
             same(read_rescue(report.below(study)[-1]), rescue(lost, before))
             assert study in dangling or study in report.below(f"... {broke[study][:10]}")
 
+    same(plan.done.returncode, brief.exit_code)
+    plan.check_restored(plan.check_choice(needs, removed, before, dangling))
     return len(broke)
 
 
