@@ -39,6 +39,13 @@ for run in range(RUNS):
     when = time.strftime("%F %R", time.gmtime(START + (run + 1) * 3600))
     assert f"{when} line 2 removes gfs/{run} (via cases/{run}/data)" in done.stdout
 
+# One run goes each hour, and this rate copies one in 10,000 seconds.
+done = survey(*(f"cases/{run}" for run in reversed(range(RUNS))), "--files", f"--rate={FILES / 10}")
+saved = range(RUNS - RUNS * 3600 // 10_000, RUNS)
+assert done.stderr.count("\n  save ") == len(saved), done.stderr
+names = sorted([""] + [f"/{number}.nc" for number in range(FILES)])
+assert done.stdout == "".join(f"gfs/{run}{name}\0" for run in saved for name in names)
+
 # This link's path is longer than any that Linux takes in one call.
 top = os.getcwd()
 for name in ["deep"] + ["d" * 200] * 30:
