@@ -1,6 +1,6 @@
 // All that a plan copies. It takes a study's items only if it can then keep within its limits.
-import ./demands { Demand }
-import ./items { Item }
+import ./demands { Demand, can_copy, due_by }
+import ./items { Item, bytes_due, bytes_of }
 import ./sizes { ByteCount }
 import ./tree { Contents }
 
@@ -9,12 +9,51 @@ pub type Rate = Int where it >= 1  // bytes a second
 // A limit that's none doesn't apply.
 pub data Limits { space: ByteCount?, rate: Rate? }
 
+pub spec fn Limits.allow(self, list: [Item], start: Moment) -> Bool {
+  (if @space is some(space) { bytes_of(list) <= space })
+    and if @rate is some(rate) { is_in_time(list, start, rate) }
+}
+
+// All that goes by each moment can be copied by then.
+pub spec fn is_in_time(list: [Item], start: Moment, rate: Int) -> Bool {
+  every by: Moment {
+    if by >= start { can_copy(bytes_due(list, by), start, by, rate) }
+  }
+}
+
 pub data Amount { bytes: i128, files: Size }
 
 // For each limit that falls short, the least that would do.
 pub data Shortfall { space: i128?, rate: i128? }
 
 pub type Verdict = saved(adds: Amount) | left(needs: Shortfall)
+
+pub spec fn Verdict.is_right(
+  self,
+  had: [Item],
+  offered: [Item],
+  limits: Limits,
+  start: Moment,
+) -> Bool {
+  wanted = had + offered
+  match self {
+    :saved(adds) => limits.allow(wanted, start) and adds.bytes == bytes_of(wanted) - bytes_of(had)
+    :left(needs) => not limits.allow(wanted, start) and needs.is_right(wanted, limits, start)
+  }
+}
+
+spec fn Shortfall.is_right(self, wanted: [Item], limits: Limits, start: Moment) -> Bool {
+  (@space is not none) == (limits.space is some(space) and bytes_of(wanted) > space)
+    and (@rate is not none) == (limits.rate is some(rate) and not is_in_time(wanted, start, rate))
+    and (if @space is some(least) { least == bytes_of(wanted) })
+    and if @rate is some(least) { is_least_rate(least, wanted, start) }
+}
+
+spec fn is_least_rate(least: Int, list: [Item], start: Moment) -> Bool {
+  every tried: i128 {
+    if tried >= 0 { is_in_time(list, start, tried) == (tried >= least) }
+  }
+}
 
 pub type Load {
   pub readonly limits: Limits,
@@ -23,6 +62,22 @@ pub type Load {
   deadlines: Map<Contents, Moment> = Map(),  // when the first of each file's names goes
   demands: List<Demand> = [],
   bytes: i128 = 0,
+  pub readonly taken: ProofOnly<List<Item>> = proof_only([]),  // `items`, with repeats
+}
+  claim @limits.allow(@taken, @start)
+  claim every item: Item { @items.has(item) == @taken.has(item) }
+  claim every item in @items { item.goes > @start }
+  claim @bytes == bytes_of(@taken)
+  claim every by: Moment { due_by(@demands, by) == bytes_due(@taken, by) }
+  claim every file: Contents { is_deadline(@deadlines.get(file), file, @taken) }
+
+spec fn is_deadline(deadline: Moment?, file: Contents, list: [Item]) -> Bool {
+  (every item in list {
+    if item.file == file { deadline is some(first) and first <= item.goes }
+  })
+    and if deadline is some(first) {
+      any item in list { item.file == file and item.goes == first }
+    }
 }
 
 pub fn Load.new(limits: Limits, start: Moment) -> Load { Load { limits, start } }
@@ -32,11 +87,19 @@ pub fn Load.amount(self) -> Amount { Amount { bytes: @bytes, files: @deadlines.s
 // Returns when copying ends, if there's a rate.
 pub fn Load.end(self) -> Moment? { @start + demands.time_to_copy(@bytes, try @limits.rate) }
 
-// Takes all of these items, or none. Each goes after the start.
+// Takes all of these items, or none.
 pub fn Load.offer(edit self, offered: [Item]) -> Verdict {
+  require every item in offered { item.goes > @start }
+  claim result.is_right(old @taken, offered, @limits, @start)
+  claim @taken == if result is :saved(_) { old @taken + offered } else { old @taken }
+
   growth = @growth(offered)
   bytes = @bytes + growth.bytes
   all_demands = demands.combined(@demands + growth.demands)
+  prove every rate: i128 {
+    demands.meets(all_demands, @start, rate) == is_in_time(@taken + offered, @start, rate)
+  }
+
   needs = Shortfall {
     space: beyond(@limits.space, bytes),
     rate: beyond(@limits.rate, demands.least_rate(all_demands, @start)),
@@ -46,14 +109,23 @@ pub fn Load.offer(edit self, offered: [Item]) -> Verdict {
 
   earlier_files = @deadlines.size
   @items.extend(offered)
-  for file, deadline in growth.deadlines { @deadlines[file] = deadline }
+  put_all(edit @deadlines, growth.deadlines)
   @demands = all_demands
   @bytes = bytes
+  @taken = proof_only(@taken + offered)
   :saved(Amount { bytes: growth.bytes, files: @deadlines.size - earlier_files })
 }
 
 fn beyond(limit: Int?, needed: i128) -> i128? {
   if needed > try limit { needed } else { none }
+}
+
+fn put_all(edit deadlines: Map<Contents, Moment>, changed: Map<Contents, Moment>) {
+  claim every file: Contents {
+    deadlines.get(file) == (changed.get(file) else (old deadlines).get(file))
+  }
+
+  for file, deadline in changed { deadlines[file] = deadline }
 }
 
 // How a load would change if it took some items.
@@ -63,9 +135,25 @@ type Growth {
   bytes: i128 = 0,
 }
 
+spec fn Growth.leads_to(self, list: [Item], load: Load) -> Bool {
+  load.bytes + @bytes == bytes_of(list)
+    and (every by: Moment {
+      due_by(load.demands, by) + due_by(@demands, by) == bytes_due(list, by)
+    })
+    and every file: Contents {
+      is_deadline(@deadlines.get(file) else load.deadlines.get(file), file, list)
+    }
+}
+
 fn Load.growth(self, offered: [Item]) -> Growth {
+  claim result.leads_to(@taken + offered, self)
+
   var growth = Growth {}
-  for item in offered {
+  for done, item in offered {
+    invariant growth.leads_to(@taken + offered[..done], self)
+
+    proof items.one_more(@taken + offered[..done], item)
+    prove @taken + offered[..done + 1] == @taken + offered[..done] + [item]
     file = item.file else continue
     match growth.deadlines.get(file) else @deadlines.get(file) {
       none => growth.bytes += file.bytes

@@ -15,7 +15,7 @@ fn items_of(drawn: Few) -> List<Item> {
   })
 }
 
-// Goes down the list as the ticket says, and returns what was copied if all of it was in time.
+// Goes down the list one thing at a time, and returns what was copied if all of it was in time.
 fn copy_all(list: [Item], rate: i128) -> Amount? {
   var copied = List<Contents>(), bytes = i128(0)
   for item in list.sorted_by(item => item.goes) {
