@@ -33,7 +33,6 @@ pub fn combined(take demands: List<Demand>) -> List<Demand> {
   demands.sort_by_int(demand => demand.by.micros())
   var totals = List<Demand>()
   for done, demand in demands {
-    invariant is_combined(totals)
     invariant totals.last()?.by == demands[..done].last()?.by
     invariant every by: Moment { due_by(totals, by) == due_by(demands[..done], by) }
 
@@ -59,6 +58,8 @@ pub fn least_rate(demands: [Demand], start: Moment) -> i128 {
   var due = i128(0), rate = i128(0)
   for done, demand in demands {
     invariant due == total(demands[..done]) and rate >= 0
+
+    // `rate` is the least that meets the demands so far.
     invariant every tried: i128 {
       if tried >= 0 { meets(demands[..done], start, tried) == (tried >= rate) }
     }

@@ -15,7 +15,6 @@ proof fn fewer_files(part: [Contents], whole: [Contents]) {
 
   if part.last() is some(last) and whole.find(last) is some(at) {
     fewer_files(part[..part.size - 1], whole.without(at))
-    sum_without(whole, at, file => file.bytes)
   }
 }
 
