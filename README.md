@@ -2,10 +2,11 @@
 
 Predicts the day on which each case study will break, as cleanups remove the model output that it
 links to. It surveys the tree, plays the coming weeks forward in memory, and prints a calendar of
-breakages with the bytes that would have to be preserved. It runs on Linux.
+breakages with the bytes that would have to be preserved. It can also plan which studies to rescue,
+and in what order to copy them. It runs on Linux.
 
     stet build    # writes tmp/main. Put it on your PATH as dangle.
-    dangle RULES STUDY... [--days 42] [--now TIME] [--list]
+    dangle RULES STUDY... [--days 42] [--now TIME] [--list] [--space SIZE] [--rate SIZE] [--files]
 
 `--list` shows every file, folder and link that a study loses, and not just the first. The exit code
 is the first of these that applies:
@@ -63,6 +64,46 @@ In all, preserve 1,258,291,200 bytes (1.3 GB) in 3 files
 
 The report also lists studies that are safe or already broken, whatever is dated in the future or
 couldn't be read, and rules to check because they look mistyped.
+
+## Planning a rescue
+`--space` is the room that you have, and `--rate` is what you can copy in a second. Either of them,
+or `--files`, ends the report with a plan. A limit that isn't given doesn't apply. A SIZE is digits,
+perhaps with a decimal fraction, and then `kB`, `MB`, `GB`, `TB` (powers of 1,000) or nothing, for
+bytes. A fraction of a byte is dropped. The most is `1000000TB`, and the least rate is 1 byte.
+
+```sh
+dangle rules cases/fog cases/* --now 2030-01-07T12:00 --space 1GB --rate 10kB
+```
+
+```text
+Rescue plan
+  save cases/fog: adds 419,430,400 bytes (419.4 MB) in 1 file
+  leave cases/blizzard: needs 1,258,291,200 bytes (1.3 GB) of space
+  save cases/today: adds 0 bytes in 0 files
+  copy 419,430,400 bytes (419.4 MB) in 1 file, done by 2030-01-07 23:40
+```
+
+To save a study is to copy every file, folder and link that it loses in the days played. The saved
+studies make one list, ordered by when each path goes, and then by its bytes. Copying starts when
+the play does, and goes down the list. Only files take space or time, and a file with several hard
+links does so only at its first name. A copy is in time if it ends no later than its path goes.
+
+Studies are taken in the order that you name them. Each is saved if, with those saved before it,
+everything fits and is in time. One that loses nothing is skipped, and so is a repeated name. One
+that's already broken is planned for what's left. `adds` counts the files that weren't in the plan
+yet. `needs` gives the least `--space` or `--rate` that would save the study along with those saved
+above it.
+
+`--files` prints only the list, and sends the report to standard error. Each path keeps its exact
+bytes, and ends with a zero byte:
+
+```sh
+dangle rules cases/* --space 4TB --files | tar --null --no-recursion -T - -cf rescue.tar
+```
+
+dangle copies nothing itself, and putting the data back is left to you. As in the report, a path
+that isn't below the working folder is absolute, and tar drops its first slash unless you add `-P`.
+Leave some room for tar's own headers, which the plan doesn't count: about 1 kB for each path.
 
 ## The rules file
 Each line is `clean PATTERN`, `run PATH` or `zone NAME`, and the first two go on with options.
@@ -160,11 +201,28 @@ new, replacing a `latest` link, and what goes through a bind mount.
 Only tested: putting all that into the report's text, reading the options, and pointing out rules to
 check.
 
+**The rescue plan.**
+- A study is saved just if, with those saved before it, its files fit and all that goes by each
+  moment can be copied by then. Studies that are named later have no say. Just those that lose
+  nothing or repeat a name are skipped.
+- The list has each need of a saved study that goes, and nothing else.
+- The list's files fit in the space. If it's copied from the top at the rate, each copy ends in time.
+- The bytes that a study adds are exact. One that's left out is given just the limits that fall
+  short, and the least of each that would do.
+
+Only tested: reading sizes, handing the options and the forecast to the plan, the counts of files,
+`done by`, the plan's text, the spelling of the list's paths and their order within one moment, and
+that putting the archive back restores a study.
+
 test/kernel.py really lands the runs and does the cleanups on random trees, with every option of the
 rules. It asks Linux what each study needs and when it stops opening, and compares the calendar,
-`--list`, the bytes, the total, the future dates and the exit code. Bind mounts are tested only on a
-tree in memory, and failed reads only on a simulated disk.
+`--list`, the bytes, the total, the future dates and the exit code. It also compares a plan with one
+that's made the slow way, archives its list with tar, puts that back after the cleanups, and reads
+each saved study's data. Bind mounts are tested only on a tree in memory, and failed reads only on a
+simulated disk.
 
 A million files take about 4 seconds and 350 MB. If a link moves to a folder that wasn't read, the
 survey starts again, and takes that long again. Each move that changes what a pattern matches costs
 about a microsecond for each file behind the link: 80 seconds for 12,000 moves over 5,000 files.
+A plan for a million files adds up to 3 seconds and 140 MB. Each study also costs time for each
+moment at which something in the plan goes: 20 seconds for 20,000 studies over 60,000 moments.
