@@ -66,6 +66,8 @@ pub fn make(studies: [Study], site: Site, limits: Limits, start: Moment) -> Plan
     }
 
     lost = if named.add(study.name) { items.lost_by(study, site) } else { [] }
+
+    // allow(slow-guard): It is one more pass over the items that are offered.
     verdicts.push(if lost.is_empty() { none } else { load.offer(lost) })
   }
 
