@@ -1,8 +1,14 @@
 # Notes
 
 ## Open questions
-- **Is a lost pipe, socket or device in a plan's list?** Taken to be, as `--list` shows it too. It
-  takes no space or time. tar warns of a socket, and leaves it out.
+- **Does an ignored link count if other data is reached through it?** The ticket says no, but rules
+  1, 2 and 10 outrank it. So with `t2m -> ../latest/t2m` and `--ignore latest`, losing `latest`
+  breaks the study, and it's shown and rescued. So is `scratch` in `scratch/../t2m`.
+- **Is an ignored folder searched if it's the study itself, or a link that counts ends at it?** Taken
+  to be, for rule 1. The folder isn't a loss, but what's in it can be.
+- **Is a study already broken if `index -> t2m.idx` dangles, and only `*.idx` is ignored?** Taken to
+  be, although it's safe until that file goes. The link isn't ignored, and a missing name may have
+  been a folder or a link with data behind it.
 
 ## What must always hold
 1. My study is never called safe if a file, folder or link on the way to its data is going to go.
@@ -18,6 +24,11 @@
     study has all the data that it has today.
 11. A plan never takes more than my space, and at my rate nothing in it goes before it's copied.
 12. A study is never left out of a plan for the sake of one that I named after it.
+13. Ignoring names never changes what a cleanup or a run removes, or when.
+14. Ignoring names never makes a study lose anything more, or gives it more bytes to preserve.
+
+In these, a study's data leaves out the files that I ignore, and what's only found by searching a
+folder or following a link that's passed over.
 
 ## Other rules
 - A forecast product is a study, and each study gets one day.
@@ -26,7 +37,8 @@
 - A file that's exactly as old as the limit goes.
 - A study needs its own folder and those above it. A link to a folder needs all that's in that
   folder at the survey, and where its links lead. A hard link doesn't need the file's other names.
-- A study with a link that dangles, even deep in a linked folder, is already broken and gets no day.
+- A study with a link that dangles, even deep in a linked folder, is already broken and gets no day,
+  unless that link is passed over.
 - Pointing a `latest` link at a new run removes the old link, so it breaks a study that uses it.
 - Sizes are files' lengths, even if they're sparse. Folders and links count for no bytes, so a study
   that loses only a link has 0 bytes to preserve.
@@ -64,3 +76,8 @@
 - A plan with no bytes to copy is done by the start, rounded up to the minute.
 - `--files` prints the list even if the survey is incomplete. If the report can't be written to
   standard error, the list is still printed, and the exit code is 2.
+- `--ignore` refuses any pattern that's malformed for a cleanup. The limit on choices is for each
+  use. A choice that's empty, `.` or `..` matches nothing.
+- A link that isn't ignored, to a file that is, still needs each step whose name isn't ignored.
+- An ignored link on the way to what can't be read is taken to lead to data. A study whose own path
+  dangles is already broken, whatever its name.
