@@ -58,12 +58,12 @@ fn parse_part(name: Str) -> Part? {
 pub fn Pattern.advance(self, position: Size, name: Str, is_folder: Bool) -> List<Size> {
   var next = List<Size>(), at = position
   while @parts[at] is :any_depth {
-    if is_folder and @fits("*", name) { next.push(at) }
+    if is_folder and fits("*", name, @matches_hidden) { next.push(at) }
     at += 1
   }
 
   if @parts[at] is :exact(wanted) and wanted == name { next.push(at + 1) }
-  if @parts[at] is :wild(wildcard) and @fits(wildcard, name) { next.push(at + 1) }
+  if @parts[at] is :wild(wildcard) and fits(wildcard, name, @matches_hidden) { next.push(at + 1) }
   next
 }
 
@@ -74,7 +74,33 @@ pub fn Pattern.can_finish(self, position: Size) -> Bool {
   @parts[at + 1] is :end
 }
 
-fn Pattern.fits(self, wildcard: Str, name: Str) -> Bool {
-  options = glob.Options { literal_leading_dot: not @matches_hidden }
+fn fits(wildcard: Str, name: Str, matches_hidden: Bool) -> Bool {
+  options = glob.Options { literal_leading_dot: not matches_hidden }
   glob.fnmatch(wildcard, name, options) catch _ { panic("it was checked when it was parsed") }
+}
+
+// The names that match any of some patterns, wherever they are. Wildcards match hidden names too.
+pub type Names { exact: Set<Text> = Set(), wildcards: List<Text> = [] }
+
+pub fn Names.new() -> Names { Names {} }
+
+// Returns none if a pattern is empty, has a slash, or is one that a cleanup would refuse.
+pub fn Names.parse(written: [Text]) -> Names? {
+  var names = Names()
+  for pattern in written {
+    if pattern.is_empty() or pattern.has('/') { return none }
+
+    for choice in try expand(pattern) {
+      match try parse_part(choice) {
+        :exact(name) => names.exact.add(name)
+        else => names.wildcards.push(choice)
+      }
+    }
+  }
+
+  names
+}
+
+pub fn Names.has(self, name: Str) -> Bool {
+  @exact.has(name) or @wildcards.any(wildcard => fits(wildcard, name, matches_hidden: true))
 }

@@ -44,3 +44,33 @@ expect parse(each(`*.{a, b}`, `{a,b}/`.repeat(40))) is none
 test "a pattern that parses can be matched with any name" (text: Text, name: Text) {
   if parse(text) is some(pattern) { _ = pattern.advance(0, name, true) }
 }
+
+fn names_of(written: [Text]) -> Names { Names.parse(written) else panic("a bad pattern") }
+
+test "a name has to match one of the patterns in full" {
+  names = names_of(["*.idx", `{scratch,cor?.[0-9]}`, "[*]", `{,old}`])
+  expect names.has(each("t2m.idx", "two\nlines.idx", "scratch", "core.7", "coré.7", "*", "old"))
+  expect not names.has(each("idx", "t2m.idx2", "t2m.IDX", "scratchy", "core.77", "core.x"))
+  expect not names_of([]).has("t2m")
+}
+
+test "a name's leading dot is matched by any wildcard" {
+  expect names_of([each("*", "**", "*.swp", "?notes.swp", "[.]notes*", ".*")]).has(".notes.swp")
+}
+
+expect Names.parse(["*.idx", each("", "/", "a/b", "a/", `{a,b/c}`, "[/]")]) is none
+expect Names.parse([each(`a\`, "[[:nothing:]]", `{1..3}`, `*.{a, b}`)]) is none
+
+test "each pattern for names may have as many choices as a cleanup" {
+  most = `{0,1,2,3,4,5,6,7,8,9}`.repeat(4)
+  expect names_of([most, "x{most}"]).has(each("2027", "x2027"))
+  expect Names.parse(["\{x,{most}\}"]) is none
+}
+
+test "a pattern matches the same names as in a cleanup" (text: Text, name: Text) {
+  if Names.parse([text]) is some(names) and not name.has('/') {
+    for tried in [name, text] {
+      expect names.has(tried) == matches(text, tried, matches_hidden: true)
+    }
+  }
+}
