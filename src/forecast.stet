@@ -1,6 +1,7 @@
 // Surveys the disk, and then plays the rules forward on what was seen.
 import system { FsError }
 import ./doubts { Doubt }
+import ./patterns { Names }
 import ./playback { Playback, Unsurveyed }
 import ./reach { Unseen }
 import ./rules { Rules }
@@ -13,6 +14,7 @@ import ./outlook
 pub data Request {
   rules: Rules,
   studies: List<Text>,  // paths, as the user wrote them
+  ignored: Names,
   working_folder: Text,
   start: Moment,
   end: Moment,
@@ -133,7 +135,7 @@ fn trace_studies(edit survey: Survey, request: Request) -> List<Study> {
 
     spec earlier = survey.tree
     path = if name.starts_with("/") { name } else { "{request.working_folder}/{name}" }
-    study = studies.trace_study(edit survey, name, path)
+    study = studies.trace_study(edit survey, name, path, request.ignored)
     proof if survey.gaps.is_empty() { stays_traced(request, traced, earlier, survey.tree) }
     traced.push(study)
   }
@@ -145,7 +147,7 @@ fn trace_studies(edit survey: Survey, request: Request) -> List<Study> {
 spec fn Request.is_traced(self, traced: [Study], tree: Tree) -> Bool {
   every index, study in traced {
     @studies.get(index) == study.name
-      and if study.dangling.is_empty() { study.is_complete(tree, @path_of(study.name)) }
+      and if study.dangling.is_empty() { study.is_complete(tree, @ignored, @path_of(study.name)) }
   }
 }
 
@@ -158,9 +160,11 @@ proof fn stays_traced(request: Request, traced: [Study], tree: Tree, later: Tree
   claim request.is_traced(traced, later)
 
   prove every study in traced {
-    if study.dangling.is_empty() { study.is_complete(later, request.path_of(study.name)) }
+    if study.dangling.is_empty() {
+      study.is_complete(later, request.ignored, request.path_of(study.name))
+    }
   } by {
-    studies.stays_complete(study, tree, later, request.path_of(study.name))
+    studies.stays_complete(study, tree, later, request.ignored, request.path_of(study.name))
   }
 }
 

@@ -11,10 +11,11 @@ test "a date is in the future from a nanosecond after now" {
   expect dated_after(tree, Moment.epoch()) == [FutureDate { id, modified: 1 }]
 }
 
-fn forecast_of(names: [Text], text: Str, days: Int) -> Forecast {
+fn forecast_of(names: [Text], text: Str, days: Int, ignored: Names = Names()) -> Forecast {
   make(Request {
     rules: rules.parse(text, "/here", Zone.new_utc()),
     studies: names,
+    ignored,
     working_folder: "/here",
     start: at("2030-01-07 12:00"),
     end: at("2030-01-08 00:00") + 24h * days,

@@ -11,6 +11,7 @@ import ./forecast { Forecast, Request }
 import ./listing
 import ./load { Limits, Rate }
 import ./outlook
+import ./patterns { Names }
 import ./plan
 import ./playback { Obstacle }
 import ./report { Report }
@@ -28,14 +29,15 @@ claim before forecast.make(request) { request.rules.cleanups.size + request.rule
 
 // Predicts the day on which each case study breaks, as cleanups remove what it links to.
 data Options {
-  rules: cli.File,   // the cleanup rules and the timetable of runs
-  studies: Studies,  // a folder of links
-  days: Size = 42,   // how many days after today to play
-  now: Text?,        // start from this time, such as 2027-01-07T12:00
-  list: Bool,        // list all that each study loses, and not just the first
-  space: Text?,      // plan a rescue that fits in this much room, such as 4TB
-  rate: Text?,       // plan a rescue that copies this much a second, such as 100MB
-  files: Bool,       // print the plan's paths for tar --null, and the report on standard error
+  rules: cli.File,     // the cleanup rules and the timetable of runs
+  studies: Studies,    // a folder of links
+  days: Size = 42,     // how many days after today to play
+  now: Text?,          // start from this time, such as 2027-01-07T12:00
+  list: Bool,          // list all that each study loses, and not just the first
+  ignore: List<Text>,  // ignore whatever has a name like this, such as '*.idx'
+  space: Text?,        // plan a rescue that fits in this much room, such as 4TB
+  rate: Text?,         // plan a rescue that copies this much a second, such as 100MB
+  files: Bool,         // print the plan's paths for tar --null, and the report on standard error
 }
 
 type Studies = List<cli.File> where it.size > 0
@@ -44,6 +46,7 @@ Options is cli.Cli {
   rules as "RULES",
   studies as "STUDY",
   now as "--now TIME",
+  ignore as "--ignore NAME",
   space as "--space SIZE",
   rate as "--rate SIZE"
 }
@@ -73,6 +76,7 @@ fn read_request(options: Options, local: Zone) -> Request {
   Request {
     rules: given,
     studies: options.studies.map(study => "{study.text()}"),
+    ignored: parse_ignored(options.ignore),
     working_folder,
     start,
     end: local.start_of_day(day_after),
@@ -95,6 +99,11 @@ fn parse_time(text: Str, local: Zone) -> Moment {
   match parsed.moment_in(local) {
     :unique(at) | :ambiguous(at, _) | :skipped(at, _) => at
   }
+}
+
+fn parse_ignored(written: [Text]) -> Names {
+  expected = "a pattern for one name, such as '*.idx', with no slash and at most 10,000 choices"
+  Names.parse(written) else fail BadInput { message: "--ignore takes {expected}" }
 }
 
 // Returns none if no plan is asked for.

@@ -676,3 +676,166 @@ test "--files alone asks for a plan, whose list may be empty" with scenarios {
     expect outcome.stderr.ends_with("\nRescue plan\n  copy 0 bytes in 0 files\n")
   })
 }
+
+const index_rules = """
+  clean gfs/*/*.idx at @daily age 1d
+  clean gfs/* at "0 6 * * *" age 7d
+  """
+
+test "an ignored file isn't a loss, but still makes its folder new as it goes" with scenarios {
+  with_files(index_rules, [("gfs/a/t2m", 5), ("gfs/a/t2m.idx", 4)], () => {
+    expect dangle_at_three("gfs/a --list --ignore '*.idx'") == CommandResult {
+      exit_code: 1,
+      stdout: """
+        1 study, played from 2030-01-07 15:00 UTC through 2030-02-18
+
+        Tue 2030-01-15
+          gfs/a
+            2030-01-15 06:00 line 2 removes gfs/a
+            2030-01-15 06:00 line 2 removes gfs/a/t2m
+            preserve 5 bytes in 1 file
+
+        In all, preserve 5 bytes in 1 file
+
+        """,
+    }
+  })
+}
+
+test "a part of a name ignores nothing" with scenarios {
+  with_files(index_rules, [("gfs/a/t2m", 5), ("gfs/a/t2m.idx", 4)], () => {
+    expect dangle_at_three("gfs/a --ignore idx") == CommandResult {
+      exit_code: 1,
+      stdout: """
+        1 study, played from 2030-01-07 15:00 UTC through 2030-02-18
+
+        Tue 2030-01-08
+          gfs/a
+            2030-01-08 00:00 line 1 removes gfs/a/t2m.idx
+            preserve 9 bytes in 2 files
+
+        In all, preserve 9 bytes in 2 files
+
+        """,
+    }
+  })
+}
+
+fn edited_site() {
+  make_file("fog/notes", 6)
+  make_file("fog/.notes.swp", 4)
+  if each(false, true) { make_link("fog/.#notes.swp", "me@desk.1234") }
+}
+
+test "a study is safe if only ignored things go or dangle" with scenarios {
+  with_site("clean fog/*.swp at @daily age 1d hidden yes", edited_site, () => {
+    expect dangle_at_three("fog").exit_code == 1
+    expect dangle_at_three("fog --ignore '*.swp'") == CommandResult {
+      exit_code: 0,
+      stdout: """
+        1 study, played from 2030-01-07 15:00 UTC through 2030-02-18
+
+        Safe through 2030-02-18
+          fog
+
+        In all, preserve 0 bytes in 0 files
+
+        """,
+    }
+  })
+}
+
+test "ignored things are left out of a plan and of its list" with scenarios {
+  files = [
+    ("gfs/a/t2m", 5),
+    ("gfs/a/t2m.idx", 4),
+    ("gfs/a/scratch/plot", 14),
+    ("gfs/b/wind", 7),
+    ("gfs/b/core.7", 7),
+  ]
+  with_files(gfs_rule, files, () => {
+    arguments = `gfs/a gfs/b --ignore '*.idx' --ignore '{scratch,cor?.[0-9]}'`
+    report = """
+      2 studies, played from 2030-01-07 15:00 UTC through 2030-02-18
+
+      Tue 2030-01-08
+        gfs/a
+          2030-01-08 00:00 line 1 removes gfs/a
+          preserve 5 bytes in 1 file
+        gfs/b
+          2030-01-08 00:00 line 1 removes gfs/b
+          preserve 7 bytes in 1 file
+
+      In all, preserve 12 bytes in 2 files
+
+      Rescue plan
+        save gfs/a: adds 5 bytes in 1 file
+        save gfs/b: adds 7 bytes in 1 file
+        copy 12 bytes in 2 files
+
+      """
+    expect dangle_at_three("{arguments} --space 12")
+      == CommandResult { exit_code: 1, stdout: report }
+
+    list = "gfs/a\0gfs/a/t2m\0gfs/b\0gfs/b/wind\0"
+    expect dangle_at_three("{arguments} --files")
+      == CommandResult { exit_code: 1, stdout: list, stderr: report }
+  })
+}
+
+test "an ignored file still counts among the newest" with scenarios {
+  files = [("nam/f1", 5), ("nam/f2", 7), ("nam/f2.idx", 4)]
+  with_files("clean nam/* at @daily keep 2 by name", files, () => {
+    expect dangle_at_three("nam --list --ignore '*.idx'") == CommandResult {
+      exit_code: 1,
+      stdout: """
+        1 study, played from 2030-01-07 15:00 UTC through 2030-02-18
+
+        Tue 2030-01-08
+          nam
+            2030-01-08 00:00 line 1 removes nam/f1
+            preserve 5 bytes in 1 file
+
+        Check these rules
+          line 1 keeps the newest, but matches no run that's to come
+
+        In all, preserve 5 bytes in 1 file
+
+        """,
+    }
+  })
+}
+
+test "a bad pattern to ignore is refused by the name of its option" with scenarios {
+  with_site(radar_rule, radar_site, () => {
+    for pattern in ["a/*.idx", "", `{a,b}`.repeat(14), `{1..3}`] {
+      outcome = dangle("hail --ignore '*.idx' --ignore '{pattern}'")
+      expect outcome.exit_code == 2 and outcome.stdout == "" and outcome.stderr.contains("--ignore")
+    }
+  })
+}
+
+test "each hard link is ignored by its own name" with scenarios {
+  with_site(staggered_rules, hard_linked_site, () => {
+    for (ignored, list) in [("a", "nam/b\0"), ("b", "gfs/a\0")] {
+      outcome = dangle("gfs nam --files --ignore {ignored}")
+      expect outcome.stdout == list and outcome.stderr.contains("In all, preserve 100 bytes")
+    }
+  })
+}
+
+test "an ignored file's future date is still flagged" with scenarios {
+  with_site("clean calm/notes at @daily keep 1", skewed_site, () => {
+    expect dangle("radar --ignore b").stdout.contains("radar/b is dated 2030-02-01 00:00")
+  })
+}
+
+test "an ignored folder that can't be read is a gap only if a rule looks in it" with scenarios {
+  with_site(radar_rule, locked_site, () => {
+    arguments = `. --ignore '{radar,hail,flood,old}'`
+    outcome = dangle(arguments)
+    expect outcome.exit_code == 3 and outcome.stdout.contains("\n  radar: access is denied\n")
+    write_file("rules", "clean calm/* at @daily age 200y")
+    expect dangle(arguments).exit_code == 0
+  })
+}

@@ -4,6 +4,7 @@ import ./disks { at, make_file, make_folder, make_link, set_modified }
 import ./rules
 import ./survey { Survey }
 import ./studies
+import ./patterns
 
 with Fs, Disk, FileInfo, FileControl = FakeDisk.new()
 
@@ -14,7 +15,7 @@ fn removed(text: Str, mounts: [(Str, Str)] = []) -> List<Text> {
   (start, end) = (at("2027-01-07 12:00"), at("2027-02-01 00:00"))
   given = rules.parse(text, "/here", Zone.new_utc())
   var survey = Survey()
-  _ = studies.trace_study(edit survey, "everything", "/here")
+  _ = studies.trace_study(edit survey, "everything", "/here", patterns.Names())
   reach.explore(edit survey, given.cleanups)
   arrivals = timetable.arrivals(edit survey, given.runs, start, end)
   var seen = copy survey.tree

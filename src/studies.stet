@@ -2,9 +2,10 @@
 part proofs/studies
 
 import ./chains { Fault }
+import ./patterns { Names }
 import ./routes { route }
 import ./survey { Survey }
-import ./tree { Id, Tree }
+import ./tree { Id, Tree, name_at }
 
 // A file, folder or link that a study depends on. `through` is a link of the study's that leads
 // there, and is none for the study's own folder and what's in it.
@@ -20,21 +21,24 @@ pub data Study {
   dangling: List<Dangling> = [],
 }
 
-// The study has all that it takes to open its own path, and then each name in each folder that it
-// comes to, however deep.
-pub spec fn Study.is_complete(self, tree: Tree, path: [u8]) -> Bool {
-  @covers(tree, tree.root(), path) and every folder in @folders { @covers_all_in(tree, folder) }
+// The study has all that it takes to open its own path, and then each name that isn't ignored in
+// each folder that it comes to, however deep.
+pub spec fn Study.is_complete(self, tree: Tree, ignored: Names, path: [u8]) -> Bool {
+  @covers(tree, ignored, tree.root(), path)
+    and every folder in @folders { @covers_all_in(tree, ignored, folder) }
 }
 
-pub spec fn Study.covers_all_in(self, tree: Tree, folder: Id) -> Bool {
+pub spec fn Study.covers_all_in(self, tree: Tree, ignored: Names, folder: Id) -> Bool {
   tree.is_listed(folder) and every id: Id, node in tree.nodes {
-    if tree.lists(folder, id) { @covers(tree, folder, node.last_name()) }
+    if tree.lists(folder, id) and not is_ignored(ignored, node.path) {
+      @covers(tree, ignored, folder, node.last_name())
+    }
   }
 }
 
 // The path leads somewhere, and each step on the way is needed. If it ends at a folder, so is all
 // of that.
-pub spec fn Study.covers(self, tree: Tree, from: Id, path: [u8]) -> Bool {
+pub spec fn Study.covers(self, tree: Tree, ignored: Names, from: Id, path: [u8]) -> Bool {
   way = route(tree, from, path)
   end = way.end else return false
   node = tree.nodes.get(Int(end)) else return false
@@ -45,21 +49,32 @@ pub spec fn Study.depends_on(self, step: Id) -> Bool {
   any need in @needs { need.step == step }
 }
 
+spec fn is_ignored(ignored: Names, path: Text) -> Bool {
+  has_name_in(ignored, path) returns _ and has_name_in(ignored, path)
+}
+
+fn has_name_in(names: Names, path: Str) -> Bool { names.has(name_at(path)) }
+
 // No link has dangled, and no read has failed.
 spec fn is_clear(study: Study, survey: Survey) -> Bool {
   study.dangling.is_empty() and survey.gaps.is_empty()
 }
 
-type Trace { study: Study, needed: Set<Id> = Set(), folders_left: Deque<Need> = Deque() }
+type Trace {
+  study: Study,
+  ignored: read Names,
+  needed: Set<Id> = Set(),
+  folders_left: Deque<Need> = Deque(),
+}
   claim every step in @needed { @study.depends_on(step) }
   claim every method { @builds_on(old self) }
 
 // `path` is absolute. A link to a folder needs all that's in that folder, and its links in turn.
-pub fn trace_study(edit survey: Survey, name: Str, path: Str) -> Study {
-  claim if is_clear(result, survey) { result.is_complete(survey.tree, path) }
+pub fn trace_study(edit survey: Survey, name: Str, path: Str, ignored: Names) -> Study {
+  claim if is_clear(result, survey) { result.is_complete(survey.tree, ignored, path) }
   claim result.name == name and survey.continues(old survey)
 
-  var found = Trace { study: Study { name } }
+  var found = Trace { study: Study { name }, ignored }
   found.follow(edit survey, survey.tree.root(), path, none)
   while found.folders_left.first() is some(folder) {
     invariant if is_clear(found.study, survey) { found.is_on_track(survey.tree, path) }
@@ -68,7 +83,7 @@ pub fn trace_study(edit survey: Survey, name: Str, path: Str) -> Study {
     spec seen = survey.tree
     found.search(edit survey, folder)
     proof if is_clear(found.study, survey) {
-      cover_stays(earlier.study, found.study, seen, survey.tree)
+      cover_stays(earlier.study, found.study, seen, survey.tree, ignored)
     }
 
     prove if is_clear(found.study, survey) { found.is_on_track(survey.tree, path) }
@@ -80,7 +95,7 @@ pub fn trace_study(edit survey: Survey, name: Str, path: Str) -> Study {
 
 fn Trace.search(edit self, edit survey: Survey, folder: Need) {
   require survey.tree.nodes[folder.step].kind is :folder
-  claim if is_clear(@study, survey) { @study.covers_all_in(survey.tree, folder.step) }
+  claim if is_clear(@study, survey) { @study.covers_all_in(survey.tree, @ignored, folder.step) }
   claim survey.continues(old survey)
 
   entries = survey.list(folder.step)
@@ -90,14 +105,17 @@ fn Trace.search(edit self, edit survey: Survey, folder: Need) {
     invariant @builds_on(old self) and survey.continues(old survey) and survey.tree.extends(listed)
     invariant if is_clear(@study, survey) {
       every each in entries[..done] {
-        @study.covers(survey.tree, folder.step, listed.nodes[each].last_name())
+        is_ignored(@ignored, listed.nodes[each].path)
+          or @study.covers(survey.tree, @ignored, folder.step, listed.nodes[each].last_name())
       }
     }
+
+    if has_name_in(@ignored, survey.tree.nodes[id].path) { continue }
 
     spec earlier = @study
     spec seen = survey.tree
     @visit(edit survey, folder, id)
-    proof cover_stays(earlier, @study, seen, survey.tree)
+    proof cover_stays(earlier, @study, seen, survey.tree, @ignored)
   }
 }
 
@@ -105,7 +123,7 @@ fn Trace.visit(edit self, edit survey: Survey, folder: Need, id: Id) {
   proved require survey.tree.nodes.get(Int(id)) is some(node) and node.parent == folder.step
   proved require survey.tree.nodes[folder.step].kind is :folder
   claim if is_clear(@study, survey) {
-    @study.covers(survey.tree, folder.step, (old survey).tree.nodes[id].last_name())
+    @study.covers(survey.tree, @ignored, folder.step, (old survey).tree.nodes[id].last_name())
   }
 
   claim survey.continues(old survey)
@@ -126,7 +144,7 @@ fn Trace.visit(edit self, edit survey: Survey, folder: Need, id: Id) {
 }
 
 fn Trace.follow(edit self, edit survey: Survey, from: Id, path: Str, through: Id?) {
-  claim if is_clear(@study, survey) { @study.covers(survey.tree, from, path) }
+  claim if is_clear(@study, survey) { @study.covers(survey.tree, @ignored, from, path) }
   claim survey.continues(old survey)
 
   chain = chains.follow(edit survey, from, path)

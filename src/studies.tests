@@ -4,9 +4,10 @@ import ./disks { make_file, make_link }
 with Fs, Disk, FileInfo, FileControl = FakeDisk.new()
 
 // Returns what the folder "study" needs below /here, sorted.
-fn needs() -> Text {
+fn needs(patterns: [Text] = []) -> Text {
+  ignored = Names.parse(patterns) else panic("a bad pattern")
   var survey = Survey()
-  study = trace_study(edit survey, "study", "/here/study")
+  study = trace_study(edit survey, "study", "/here/study", ignored)
   paths = study.needs[1..].map(need => "{survey.tree.nodes[need.step].path.trim_prefix("/here/")}")
   paths.sorted().join(" ")
 }
@@ -46,7 +47,19 @@ test "a link that dangles deep down is blamed on the study's own link" {
   make_link("run/grid", "../gone")
   make_link("study/run", "../run")
   var survey = Survey()
-  [dangling] = trace_study(edit survey, "study", "/here/study").dangling else panic("expected one")
+  [dangling] =
+    trace_study(edit survey, "study", "/here/study", Names()).dangling else panic("expected one")
   expect dangling.fault == :missing("/here/gone")
   expect dangling.through is some(link) and survey.tree.nodes[link].path == "/here/study/run"
+}
+
+test "an ignored file, folder or link is passed over, in a study or in its run" {
+  for path in ["grid", "run/t2m", "run/t2m.idx", "run/scratch/plot", "study/scratch/plot"] {
+    make_file(path)
+  }
+
+  make_link("run/grid.idx", "../grid")
+  make_link("study/scratch/grid", "../../grid")
+  make_link("study/run", "../run")
+  expect needs(["*.idx", "scratch"]) == "run run/t2m study study/run"
 }

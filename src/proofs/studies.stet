@@ -11,6 +11,7 @@ spec fn Trace.is_waiting(self, folder: Id) -> Bool {
 
 spec fn Trace.builds_on(self, earlier: Trace) -> Bool {
   @study.name == earlier.study.name
+    and identical(@ignored, earlier.ignored)
     and @study.includes(earlier.study)
     and @study.dangling.size >= earlier.study.dangling.size
     and earlier.folders_left.items().is_prefix_of(@folders_left.items())
@@ -18,36 +19,45 @@ spec fn Trace.builds_on(self, earlier: Trace) -> Bool {
 }
 
 spec fn Trace.is_on_track(self, tree: Tree, path: Str) -> Bool {
-  @study.covers(tree, tree.root(), path)
-    and every folder in @study.folders { @is_waiting(folder) or @study.covers_all_in(tree, folder) }
+  @study.covers(tree, @ignored, tree.root(), path) and every folder in @study.folders {
+    @is_waiting(folder) or @study.covers_all_in(tree, @ignored, folder)
+  }
 }
 
 // What's covered stays so as the study and the tree grow.
-proof fn cover_stays(study: Study, grown: Study, tree: Tree, later: Tree) {
+proof fn cover_stays(study: Study, grown: Study, tree: Tree, later: Tree, ignored: Names) {
   require grown.includes(study), later.extends(tree)
   claim every from: Id {
     every path: List<u8> {
-      if study.covers(tree, from, path) { grown.covers(later, from, path) }
+      if study.covers(tree, ignored, from, path) { grown.covers(later, ignored, from, path) }
     }
   } by {
-    path_stays(study, grown, tree, later, from, path)
+    path_stays(study, grown, tree, later, ignored, from, path)
   }
 
   claim every folder: Id {
-    if study.covers_all_in(tree, folder) { grown.covers_all_in(later, folder) }
+    if study.covers_all_in(tree, ignored, folder) { grown.covers_all_in(later, ignored, folder) }
   }
 }
 
-proof fn path_stays(study: Study, grown: Study, tree: Tree, later: Tree, from: Id, path: [u8]) {
-  require grown.includes(study), later.extends(tree), study.covers(tree, from, path)
-  claim grown.covers(later, from, path)
+proof fn path_stays(
+  study: Study,
+  grown: Study,
+  tree: Tree,
+  later: Tree,
+  ignored: Names,
+  from: Id,
+  path: [u8],
+) {
+  require grown.includes(study), later.extends(tree), study.covers(tree, ignored, from, path)
+  claim grown.covers(later, ignored, from, path)
 
   routes.route_stays(tree, later, from, path)
 }
 
-pub proof fn stays_complete(study: Study, tree: Tree, later: Tree, path: [u8]) {
-  require study.is_complete(tree, path), later.extends(tree)
-  claim study.is_complete(later, path)
+pub proof fn stays_complete(study: Study, tree: Tree, later: Tree, ignored: Names, path: [u8]) {
+  require study.is_complete(tree, ignored, path), later.extends(tree)
+  claim study.is_complete(later, ignored, path)
 
-  path_stays(study, study, tree, later, tree.root(), path)
+  path_stays(study, study, tree, later, ignored, tree.root(), path)
 }
