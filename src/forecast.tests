@@ -1,6 +1,7 @@
 import system { FakeDisk }
 import zone { Zone }
 import ./disks { at, make_file, make_link }
+import ./site { Removal, Site }
 
 with Fs, Disk, FileInfo, FileControl = FakeDisk.new()
 
@@ -24,8 +25,8 @@ fn forecast_of(names: [Text], text: Str, days: Int, ignored: Names = Names()) ->
 }
 
 // Returns all that the first of these studies loses.
-fn losses_of(names: [Text], text: Str) -> List<Text> {
-  made = forecast_of(names, text, 3)
+fn losses_of(names: [Text], text: Str, ignored: Names = Names()) -> List<Text> {
+  made = forecast_of(names, text, 3, ignored)
   site = made.playback.site
   losses = outlook.losses(made.studies[0], site.removals)
   losses.map(loss => "{site.tree.nodes[loss.need.step].path} {loss.removal}")
@@ -42,18 +43,50 @@ table Rule    | written: Str {
   exact_file  | "clean newest/maps/rain at @daily age 2d"
 }
 
-test "a study loses the same, however much else is surveyed" (drawn: [Rule; 3]) {
+// Builds a site whose `latest` link moves, and returns its rules along with these.
+fn moving_site(drawn: [Rule]) -> Text {
   for hour in ["00", "12"] {
     for path in ["wrf/{hour}/out", "wrf/{hour}/rsl", "store/{hour}/rain"] { make_file(path) }
     make_link("wrf/{hour}/post/maps", "/here/store/{hour}")
   }
 
   make_link("wrf/latest", "12")
-  text = `run wrf/%H at "0 */12 * * *" latest wrf/latest`
-    + drawn.map(rule => "\n{rule.written}").join("")
+  `run wrf/%H at "0 */12 * * *" latest wrf/latest` + drawn.map(rule => "\n{rule.written}").join("")
+}
+
+test "a study loses the same, however much else is surveyed" (drawn: [Rule; 3]) {
+  text = moving_site(drawn)
   for study in ["wrf/00/out", "store/00/rain"] {
     expect losses_of([study], text) == losses_of([study, "."], text)
   }
+}
+
+type Scratch = wrf | store | latest | post | maps | out | rain
+
+test "ignoring names adds no loss, and changes no removal" (
+  drawn: [Rule; 3],
+  scratch: [Scratch; 2],
+) {
+  text = moving_site(drawn)
+  ignored = Names.parse(scratch.map(each => "{each.name}")) else panic("a bad pattern")
+  for study in ["wrf", "wrf/latest"] {
+    expect Set.of(losses_of([study], text)).has_all(Set.of(losses_of([study], text, ignored)))
+  }
+
+  // What's passed over may not be surveyed, so compare the first node at each path that is.
+  whole = forecast_of(["."], text, 3).playback.site
+  partial = forecast_of(["."], text, 3, ignored).playback.site
+  for node in partial.tree.nodes {
+    expect first_removal(partial, node.path) == first_removal(whole, node.path)
+  }
+}
+
+fn first_removal(site: Site, path: Str) -> Removal? {
+  for id: Id, node in site.tree.nodes {
+    if node.path == path { return site.removals.get(id) }
+  }
+
+  panic("{path} wasn't seen")
 }
 
 // In the timetable, TIME stands for any schedule.

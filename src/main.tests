@@ -839,3 +839,22 @@ test "an ignored folder that can't be read is a gap only if a rule looks in it" 
     expect dangle(arguments).exit_code == 0
   })
 }
+
+fn latest_site() {
+  model_site()
+  make_link("today/t2m", "../gfs/latest/t2m.grib")
+}
+
+test "an ignored link on the way to data still breaks a study, and is rescued" with scenarios {
+  with_site(model_rules, latest_site, () => {
+    outcome = dangle("today --days 1 --files --ignore latest")
+    expect outcome.stdout == "gfs/latest\0" and outcome == dangle("today --days 1 --files")
+  })
+}
+
+test "a link that dangles is judged by its own name, and not by the missing one" with scenarios {
+  with_site(radar_rule, radar_site, () => {
+    expect dangle("old --ignore gone") == dangle("old")
+    expect dangle("old --ignore lost").stdout.contains("Tue 2030-01-15\n  old\n")
+  })
+}

@@ -1,11 +1,11 @@
 // Finds all that a case study depends on.
 part proofs/studies
 
-import ./chains { Fault }
+import ./chains { Chain, Fault }
 import ./patterns { Names }
 import ./routes { route }
 import ./survey { Survey }
-import ./tree { Id, Tree, name_at }
+import ./tree { Id, Node, Tree, name_at }
 
 // A file, folder or link that a study depends on. `through` is a link of the study's that leads
 // there, and is none for the study's own folder and what's in it.
@@ -36,13 +36,30 @@ pub spec fn Study.covers_all_in(self, tree: Tree, ignored: Names, folder: Id) ->
   }
 }
 
-// The path leads somewhere, and each step on the way is needed. If it ends at a folder, so is all
-// of that.
+// The path leads somewhere, and each step on the way is needed or excused. If it ends at a folder,
+// even an ignored one, all of that is needed.
 pub spec fn Study.covers(self, tree: Tree, ignored: Names, from: Id, path: [u8]) -> Bool {
   way = route(tree, from, path)
   end = way.end else return false
   node = tree.nodes.get(Int(end)) else return false
-  (every step in way.steps { @depends_on(step) }) and if node.kind is :folder { @folders.has(end) }
+  (every step in way.steps {
+    @depends_on(step) or is_excused(tree, ignored, way.steps, end, step)
+  }) and if node.kind is :folder { @folders.has(end) }
+}
+
+// An ignored step is excused if it's the end, if the end is only an ignored file, or if it holds
+// another step, which can't outlast it.
+spec fn is_excused(tree: Tree, ignored: Names, steps: [Id], end: Id, step: Id) -> Bool {
+  node = tree.nodes.get(Int(step)) else return false
+  is_ignored(ignored, node.path)
+    and (step == end
+      or is_ignored_file(tree, ignored, end)
+      or any other in steps { tree.nodes.get(Int(other))?.parent == step })
+}
+
+spec fn is_ignored_file(tree: Tree, ignored: Names, id: Id) -> Bool {
+  node = tree.nodes.get(Int(id)) else return false
+  node.kind is :file(_) | :special and is_ignored(ignored, node.path)
 }
 
 pub spec fn Study.depends_on(self, step: Id) -> Bool {
@@ -148,8 +165,9 @@ fn Trace.follow(edit self, edit survey: Survey, from: Id, path: Str, through: Id
   claim survey.continues(old survey)
 
   chain = chains.follow(edit survey, from, path)
-  for done, step in chain.steps {
-    invariant every earlier in chain.steps[..done] { @study.depends_on(earlier) }
+  counted = chain.steps.filter(step => counts(survey.tree, @ignored, chain, step))
+  for done, step in counted {
+    invariant every earlier in counted[..done] { @study.depends_on(earlier) }
 
     @need(step, through)
   }
@@ -159,6 +177,23 @@ fn Trace.follow(edit self, edit survey: Survey, from: Id, path: Str, through: Id
     :dangling(fault) => @study.dangling.push(Dangling { fault, through })
     :unreadable => {}  // The survey has it among its gaps.
   }
+}
+
+// An ignored step counts only if data could be cut off by its loss, with no other loss to show it.
+fn counts(tree: Tree, ignored: Names, chain: Chain, step: Id) -> Bool {
+  if not has_name_in(ignored, tree.nodes[step].path) { return true }
+
+  leads_to_data = match chain.end {
+    :reached(end) => step != end and may_be_data(tree.nodes[end], ignored)
+    :dangling(_) => false
+    :unreadable => true
+  }
+
+  leads_to_data and not chain.steps.any(other => tree.nodes[other].parent == step)
+}
+
+fn may_be_data(node: Node, ignored: Names) -> Bool {
+  node.kind is not (:file(_) | :special) or not has_name_in(ignored, node.path)
 }
 
 fn Trace.need(edit self, step: Id, through: Id?) {

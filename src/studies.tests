@@ -63,3 +63,34 @@ test "an ignored file, folder or link is passed over, in a study or in its run" 
   make_link("study/run", "../run")
   expect needs(["*.idx", "scratch"]) == "run run/t2m study study/run"
 }
+
+test "an ignored file isn't needed by a link of another name, and nor is an ignored link to it" {
+  make_file("run/t2m.idx")
+  make_link("latest.idx", "run/t2m.idx")
+  make_link("study/index", "../latest.idx")
+  expect needs(["*.idx"]) == "run study study/index"
+}
+
+test "an ignored link is needed if other data is reached through it" {
+  make_file("run/t2m")
+  make_link("study/scratch", "../run")
+  make_link("study/t2m", each("scratch/t2m", "scratch"))
+  expect needs(["scratch"]) == "run run/t2m study study/scratch study/t2m"
+}
+
+test "an ignored folder on the way is needed only if nothing in it stands for it" {
+  make_file("run/t2m")
+  make_file("run/scratch/plot")
+  (target, needed) = each(
+    ("scratch", "run/scratch/plot"),
+    ("scratch/plot", "run/scratch/plot"),
+    ("scratch/../t2m", "run/scratch run/t2m"),
+  )
+  make_link("study/data", "../run/{target}")
+  expect needs(["scratch"]) == "run {needed} study study/data"
+}
+
+test "a study with an ignored name still needs what's in it" {
+  make_file("study/notes")
+  expect needs(["study"]) == "study/notes"
+}
