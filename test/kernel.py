@@ -3,6 +3,7 @@
 the runs and does the cleanups, and lets Linux say when each study stops working. Last, it puts
 back what the plan had it archive."""
 import calendar
+import fnmatch
 import glob
 import os
 import random
@@ -25,6 +26,11 @@ ZONES = {
     "America/Denver": lambda moment: -7 if moment < START + 21 * HOUR else -6,
 }
 KINDS = {"files": stat.S_ISREG, "folders": stat.S_ISDIR, "links": stat.S_ISLNK}
+
+# These match files, folders and links: in studies, in runs, and on the way to both.
+IGNORABLE = ["*.tmp", "*.nc", "t2m.*", "same.nc", "grid", "work", ".*", "latest", "gfs", "picks",
+             "[0-3]", "2020*", "scratch", "cases", "a", "maps", "one", "lost"]
+ignored = []  # those that were drawn for this site
 
 
 def text(pattern, moment, zone="UTC"):
@@ -215,33 +221,53 @@ def write_rules(rng, rules):
         file.write("\n".join(lines))
 
 
+def is_ignored(path):
+    return any(fnmatch.fnmatchcase(os.path.basename(path), pattern) for pattern in ignored)
+
+
 def view(study):
-    """Returns every path that someone who browses the study can open."""
-    return [os.path.join(top, name) for top, folders, files in os.walk(study, followlinks=True)
-            for name in folders + files]
+    """Returns every path that someone who browses the study can open, and doesn't ignore."""
+    paths = [os.path.join(top, name) for top, folders, files in os.walk(study, followlinks=True)
+             for name in folders + files]
+    return [path for path in paths if not any(map(is_ignored, path[len(study) + 1:].split("/")))]
+
+
+def data_paths(study):
+    return [path for path in view(study)
+            if os.path.exists(path) and not is_ignored(os.path.realpath(path))]
+
+
+def counts(step, steps, path):
+    """Whether a study needs one of the steps that it takes to open a path."""
+    if not is_ignored(step):
+        return True
+    end = os.path.relpath(os.path.realpath(path))
+    may_be_data = os.path.isdir(end) or os.path.exists(end) and not is_ignored(end)
+    return may_be_data and step != end and step not in map(os.path.dirname, steps)
 
 
 def find_needs():
     """Hides each name on the disk in turn. A study needs it if Linux then finds less of that study."""
     views = {study: [study] + view(study) for study in STUDIES}
 
-    def state(study):
-        return [(os.path.lexists(path), os.path.exists(path)) for path in views[study]]
+    def state(path):
+        return os.path.lexists(path), os.path.exists(path)
 
-    whole = {study: state(study) for study in STUDIES}
-    needs = {study: set() for study in STUDIES}
-    for path in everything():
-        os.rename(path, path + "~")
-        for study in STUDIES:
-            if state(study) != whole[study]:
-                needs[study].add(path)
-        os.rename(path + "~", path)
-    return needs
+    whole = {path: state(path) for paths in views.values() for path in paths}
+    steps = {path: set() for path in whole}
+    for hidden in everything():
+        os.rename(hidden, hidden + "~")
+        for path in whole:
+            if state(path) != whole[path]:
+                steps[path].add(hidden)
+        os.rename(hidden + "~", hidden)
+    return {study: {step for path in paths for step in steps[path] if counts(step, steps[path], path)}
+            for study, paths in views.items()}
 
 
 def live_through(rules):
     """Returns when each study stopped working, and when and by which line each name was removed."""
-    views = {study: list(filter(os.path.exists, view(study))) for study in STUDIES}
+    views = {study: data_paths(study) for study in STUDIES}
     names = everything()
     broke, removed = {}, {}
 
@@ -265,6 +291,7 @@ def live_through(rules):
 
 def dangle(*arguments):
     return subprocess.run([os.environ["PROGRAM"], "rules", *arguments, "--days=14",
+                           *(f"--ignore={pattern}" for pattern in ignored),
                            "--now", text("%FT%R", START)],
                           capture_output=True, text=True, env={"TZ": "UTC"})
 
@@ -339,7 +366,7 @@ class Plan:
         options = [f"--{name}={limit}" for name, limit in [("space", self.space), ("rate", self.rate)]
                    if limit is not None]
         self.done = dangle(*self.studies, *options, "--files")
-        self.data = {study: {path: data_of(path) for path in filter(os.path.exists, view(study))}
+        self.data = {study: {path: data_of(path) for path in data_paths(study)}
                      for study in STUDIES}
         subprocess.run("tar --null --no-recursion -T - -cf ../rescue.tar".split(),
                        input=self.done.stdout, text=True, check=True)
@@ -384,12 +411,15 @@ class Plan:
                 assert os.path.exists(path) and data_of(path) == data, f"{path} wasn't rescued"
 
 
-def check(seed):
+def check(seed, ignores):
     rng = random.Random(seed)
+    ignored[:] = rng.sample(IGNORABLE, rng.randrange(1, 6)) if ignores else []
     build_site(rng)
     needs = find_needs()
     set_times(rng)
     dangling = [study for study in STUDIES if not all(map(os.path.exists, view(study)))]
+    ends_at_ignored = [study for study in STUDIES
+                       if any(is_ignored(os.path.realpath(path)) for path in view(study))]
 
     run_choices, patterns = [DATED, MOVING][seed % 2]
     cleanups = [Cleanup(rng, patterns) for _ in range(rng.randrange(1, 5))]
@@ -402,6 +432,12 @@ def check(seed):
     brief, full = Report(), Report("--list")
     plan = Plan(rng)
     broke, removed = live_through(runs + cleanups)
+
+    # A step on the way to an ignored thing can count, although no data goes with it.
+    for study in ends_at_ignored:
+        for path in needs[study] & removed.keys():
+            when = removed[path][0]
+            broke[study] = min(broke.get(study, when), when)
 
     safe = [study for study in STUDIES if study not in broke and study not in dangling]
     for report in brief, full:
@@ -429,13 +465,13 @@ def check(seed):
     return len(broke)
 
 
-sites = int(sys.argv[1]) if len(sys.argv) > 1 else 300
+sites = int(sys.argv[1]) if len(sys.argv) > 1 else 450  # the last third have names to ignore
 breakages = 0
 for seed in range(sites):
     os.mkdir("site")
     os.chdir("site")
     try:
-        breakages += check(seed)
+        breakages += check(seed, ignores=seed >= sites * 2 // 3)
     except AssertionError as failure:
         raise AssertionError(f"seed {seed}, with these rules:\n{open('rules').read()}") from failure
     os.chdir("..")

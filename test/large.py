@@ -46,6 +46,12 @@ assert done.stderr.count("\n  save ") == len(saved), done.stderr
 names = sorted([""] + [f"/{number}.nc" for number in range(FILES)])
 assert done.stdout == "".join(f"gfs/{run}{name}\0" for run in saved for name in names)
 
+# Two of these have as many choices as they may. Only 0.nc to 9.nc are left.
+digit = "{0,1,2,3,4,5,6,7,8,9}"
+done = survey("cases", "--ignore", "{,a,b,c,d,e,f,g,h,i}" * 2 + digit * 2 + ".nc",
+              "--ignore", digit * 4 + ".idx", "--ignore", "???*.nc")
+assert f"in {RUNS * 10:,} files\n" in done.stdout.split("In all")[1], done
+
 # This link's path is longer than any that Linux takes in one call.
 top = os.getcwd()
 for name in ["deep"] + ["d" * 200] * 30:
