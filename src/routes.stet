@@ -54,3 +54,23 @@ pub proof fn one_step(tree: Tree, folder: Id, id: Id) {
   require tree.nodes[folder].kind is :folder
   claim route(tree, folder, tree.nodes[id].last_name()) == Route { steps: [id], end: id }
 }
+
+// Nothing can follow a file.
+pub proof fn file_is_end(tree: Tree, from: Id, path: [u8]) {
+  claim ends_at_any_file(tree, route(tree, from, path), [])
+
+  rest_ends_at_file(tree, start_of(tree, from, path), path.parts('/'), 40, [])
+}
+
+proof fn rest_ends_at_file(tree: Tree, at: Id, names: [[u8]], links_left: Int, steps: [Id]) {
+  claim ends_at_any_file(tree, resume(tree, at, names, links_left, steps), steps)
+}
+
+spec fn ends_at_any_file(tree: Tree, way: Route, passed: [Id]) -> Bool {
+  end = way.end else return true
+  every step in way.steps {
+    if tree.nodes.get(Int(step))?.kind is some(:file(_) | :special) {
+      step == end or passed.has(step)
+    }
+  }
+}

@@ -3,6 +3,7 @@ part proofs/studies
 
 import ./chains { Chain, Fault }
 import ./patterns { Names }
+import ./playback { Playback }
 import ./routes { route }
 import ./survey { Survey }
 import ./tree { Id, Node, Tree, name_at }
@@ -13,7 +14,7 @@ pub data Need { step: Id, through: Id? }
 
 pub data Dangling { fault: Fault, through: Id? }
 
-// A folder comes before what's in it in `needs`, and no step is there twice.
+// A folder that isn't ignored comes before what's in it in `needs`, and no step is there twice.
 pub data Study {
   name: Text,
   needs: List<Need> = [],
@@ -62,6 +63,13 @@ spec fn is_ignored_file(tree: Tree, ignored: Names, id: Id) -> Bool {
   node.kind is :file(_) | :special and is_ignored(ignored, node.path)
 }
 
+// So none is a loss, counts for any bytes or is in a plan.
+spec fn Study.needs_no_ignored_file(self, tree: Tree, ignored: Names) -> Bool {
+  every need in @needs {
+    Int(need.step) < tree.nodes.size and not is_ignored_file(tree, ignored, need.step)
+  }
+}
+
 pub spec fn Study.depends_on(self, step: Id) -> Bool {
   any need in @needs { need.step == step }
 }
@@ -71,6 +79,33 @@ spec fn is_ignored(ignored: Names, path: Text) -> Bool {
 }
 
 fn has_name_in(names: Names, path: Str) -> Bool { names.has(name_at(path)) }
+
+// Ignoring names can't hide or put off a loss of data. If any step on the way to something that
+// isn't ignored goes, then one of the study's needs has gone by then.
+pub proof fn no_loss_is_hidden(
+  study: Study,
+  seen: Tree,
+  played: Playback,
+  ignored: Names,
+  from: Id,
+  path: [u8],
+) {
+  spec way = route(seen, from, path)
+
+  require study.covers(seen, ignored, from, path), played.site.tree.keeps_nodes_of(seen)
+  require way.end is some(end) and not is_ignored(ignored, seen.nodes[end].path)
+
+  claim every step in way.steps { study.is_hit_with(step, played) } by {
+    hit_from_below(study, seen, played, ignored, way.steps, way.end else from, step)
+  }
+}
+
+spec fn Study.is_hit_with(self, step: Id, played: Playback) -> Bool {
+  removal = played.site.removals.get(step) else return true
+  any need in @needs {
+    played.site.removals.get(need.step) is some(loss) and loss.at <= removal.at
+  }
+}
 
 // No link has dangled, and no read has failed.
 spec fn is_clear(study: Study, survey: Survey) -> Bool {
@@ -89,12 +124,14 @@ type Trace {
 // `path` is absolute. A link to a folder needs all that's in that folder, and its links in turn.
 pub fn trace_study(edit survey: Survey, name: Str, path: Str, ignored: Names) -> Study {
   claim if is_clear(result, survey) { result.is_complete(survey.tree, ignored, path) }
+  claim result.needs_no_ignored_file(survey.tree, ignored)
   claim result.name == name and survey.continues(old survey)
 
   var found = Trace { study: Study { name }, ignored }
   found.follow(edit survey, survey.tree.root(), path, none)
   while found.folders_left.first() is some(folder) {
     invariant if is_clear(found.study, survey) { found.is_on_track(survey.tree, path) }
+    invariant found.study.needs_no_ignored_file(survey.tree, ignored)
 
     spec earlier = found
     spec seen = survey.tree
@@ -112,6 +149,8 @@ pub fn trace_study(edit survey: Survey, name: Str, path: Str, ignored: Names) ->
 
 fn Trace.search(edit self, edit survey: Survey, folder: Need) {
   require survey.tree.nodes[folder.step].kind is :folder
+  proved require @study.needs_no_ignored_file(survey.tree, @ignored)
+  claim @study.needs_no_ignored_file(survey.tree, @ignored)
   claim if is_clear(@study, survey) { @study.covers_all_in(survey.tree, @ignored, folder.step) }
   claim survey.continues(old survey)
 
@@ -120,6 +159,7 @@ fn Trace.search(edit self, edit survey: Survey, folder: Need) {
   for done, id in entries {
     // The entries so far stay covered, although following a link adds to the tree.
     invariant @builds_on(old self) and survey.continues(old survey) and survey.tree.extends(listed)
+    invariant @study.needs_no_ignored_file(survey.tree, @ignored)
     invariant if is_clear(@study, survey) {
       every each in entries[..done] {
         is_ignored(@ignored, listed.nodes[each].path)
@@ -139,6 +179,9 @@ fn Trace.search(edit self, edit survey: Survey, folder: Need) {
 fn Trace.visit(edit self, edit survey: Survey, folder: Need, id: Id) {
   proved require survey.tree.nodes.get(Int(id)) is some(node) and node.parent == folder.step
   proved require survey.tree.nodes[folder.step].kind is :folder
+  proved require not is_ignored_file(survey.tree, @ignored, id)
+  proved require @study.needs_no_ignored_file(survey.tree, @ignored)
+  claim @study.needs_no_ignored_file(survey.tree, @ignored)
   claim if is_clear(@study, survey) {
     @study.covers(survey.tree, @ignored, folder.step, (old survey).tree.nodes[id].last_name())
   }
@@ -161,10 +204,13 @@ fn Trace.visit(edit self, edit survey: Survey, folder: Need, id: Id) {
 }
 
 fn Trace.follow(edit self, edit survey: Survey, from: Id, path: Str, through: Id?) {
+  proved require @study.needs_no_ignored_file(survey.tree, @ignored)
+  claim @study.needs_no_ignored_file(survey.tree, @ignored)
   claim if is_clear(@study, survey) { @study.covers(survey.tree, @ignored, from, path) }
   claim survey.continues(old survey)
 
   chain = chains.follow(edit survey, from, path)
+  proof routes.file_is_end(survey.tree, from, path)
   counted = chain.steps.filter(step => counts(survey.tree, @ignored, chain, step))
   for done, step in counted {
     invariant every earlier in counted[..done] { @study.depends_on(earlier) }
@@ -189,7 +235,11 @@ fn counts(tree: Tree, ignored: Names, chain: Chain, step: Id) -> Bool {
     :unreadable => true
   }
 
-  leads_to_data and not chain.steps.any(other => tree.nodes[other].parent == step)
+  match tree.nodes[step].kind {
+    :link(_) => leads_to_data
+    :folder => leads_to_data and not chain.steps.any(other => tree.nodes[other].parent == step)
+    :file(_) | :special => false
+  }
 }
 
 fn may_be_data(node: Node, ignored: Names) -> Bool {

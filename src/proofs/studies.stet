@@ -61,3 +61,27 @@ pub proof fn stays_complete(study: Study, tree: Tree, later: Tree, ignored: Name
 
   path_stays(study, study, tree, later, ignored, tree.root(), path)
 }
+
+// A step that's excused holds another, which goes no later. Going down has to end at a need.
+proof fn hit_from_below(
+  study: Study,
+  seen: Tree,
+  played: Playback,
+  ignored: Names,
+  steps: [Id],
+  end: Id,
+  step: Id,
+) {
+  require every each in steps {
+    study.depends_on(each) or is_excused(seen, ignored, steps, end, each)
+  }
+
+  require seen.nodes.get(Int(end)) is some(node) and not is_ignored(ignored, node.path)
+  require steps.has(step), played.site.tree.keeps_nodes_of(seen)
+  decreases max(seen.nodes.size - Int(step), 0)
+  claim study.is_hit_with(step, played)
+
+  if steps.first_where(other => seen.nodes.get(Int(other))?.parent == step) is some(inner) {
+    hit_from_below(study, seen, played, ignored, steps, end, inner)
+  }
+}
