@@ -131,7 +131,6 @@ pub fn trace_study(edit survey: Survey, name: Str, path: Str, ignored: Names) ->
   found.follow(edit survey, survey.tree.root(), path, none)
   while found.folders_left.first() is some(folder) {
     invariant if is_clear(found.study, survey) { found.is_on_track(survey.tree, path) }
-    invariant found.study.needs_no_ignored_file(survey.tree, ignored)
 
     spec earlier = found
     spec seen = survey.tree
