@@ -9,6 +9,8 @@
 - **Is a study already broken if `index -> t2m.idx` dangles, and only `*.idx` is ignored?** Taken to
   be, although it's safe until that file goes. The link isn't ignored, and a missing name may have
   been a folder or a link with data behind it.
+- **Should a folder that's passed over be searched for bind mounts?** It isn't, as the ticket says not
+  to look. So what goes through a mount that's only seen in there is missed, despite rule 13.
 
 ## What must always hold
 1. My study is never called safe if a file, folder or link on the way to its data is going to go.

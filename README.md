@@ -6,7 +6,8 @@ breakages with the bytes that would have to be preserved. It can also plan which
 and in what order to copy them. It runs on Linux.
 
     stet build    # writes tmp/main. Put it on your PATH as dangle.
-    dangle RULES STUDY... [--days 42] [--now TIME] [--list] [--space SIZE] [--rate SIZE] [--files]
+    dangle RULES STUDY... [--days 42] [--now TIME] [--list] [--ignore NAME]...
+           [--space SIZE] [--rate SIZE] [--files]
 
 `--list` shows every file, folder and link that a study loses, and not just the first. The exit code
 is the first of these that applies:
@@ -64,6 +65,34 @@ In all, preserve 1,258,291,200 bytes (1.3 GB) in 3 files
 
 The report also lists studies that are safe or already broken, whatever is dated in the future or
 couldn't be read, and rules to check because they look mistyped.
+
+## Ignoring scratch files
+```sh
+dangle rules cases/* --ignore '*.idx' --ignore '{.#*,scratch}'
+```
+
+Each `--ignore` adds a pattern, which has to match the whole of one name. It has `*`, `?`, `[a-z]`
+and `{a,b}` as in a cleanup, and its wildcards match a leading dot too. One that's empty, has a slash
+or has over 10,000 choices is bad input.
+
+A file, folder or link with such a name doesn't break a study, whether it goes or dangles. It isn't
+shown as a loss, counts for no bytes or files, and is left out of a rescue. Each hard link goes by
+its own name. An ignored folder or link in a study, or in a run that the study links to, is passed
+over with all that it holds or leads to. Runs and cleanups are played as before, so ignored things
+still go, and still count for `keep`. Future dates and unreadable paths are still reported wherever
+the survey meets them.
+
+Ignoring a name doesn't hide the loss of other data. A study's own path, and each of its links that
+isn't passed over, is still followed to its end. So with `--ignore '{scratch,latest}'`:
+
+| A study's link | What it needs |
+|-|-|
+| `plot -> ../scratch/plot` | `plot`, but not the folder `scratch`, which tar makes again. |
+| `work -> ../scratch` | What's in `scratch`, but not the folder. So does a study of that name. |
+| `t2m -> ../latest/t2m` | The link `latest` too, since `t2m` won't open without it. |
+| `t2m -> ../scratch/../t2m` | The folder `scratch` too, for the same reason. |
+
+If such a link dangles, its study is already broken, even if the missing name is one that you ignore.
 
 ## Planning a rescue
 `--space` is the room that you have, and `--rate` is what you can copy in a second. Either of them,
@@ -155,7 +184,7 @@ calendar always is.
   `gfs/latest/t2m` too, and so removes each run one run sooner than predicted.
 - The table of mounts isn't read, so a bind mount is known only if the survey comes across the
   folder at both paths. One of a single file, or of a folder deep in a run that no pattern or study
-  enters, isn't seen to go with that run.
+  enters, isn't seen to go with that run. A study doesn't enter what `--ignore` passes over.
 
 ## What's proved, and what's tested
 The compiler checks that the program can only read the disk. The following is proved, of calls that
@@ -164,9 +193,14 @@ return. The proofs assume that matching a pattern and listing the coming events 
 **What a study needs.** A path is followed through just the folders, links and file that
 src/routes.stet, a model of Linux, gives on the surveyed tree. If nothing of a study's dangles and
 no read failed, its needs hold every step to the study, and to each thing that was listed in it or
-in a folder that it leads to, however deep. Only tested: that the model is true to Linux, that the
-tree is true to the disk, that the needs hold nothing more, and the needs of a study that dangles or
-whose survey is incomplete.
+in a folder that it leads to, however deep. That leaves out what's passed over, and some steps whose
+names are ignored. But if any step goes on the way to one of those things, and the way doesn't end at
+an ignored name, one of the study's needs has gone by then. An ignored file is never a need.
+
+Only tested: that the model is true to Linux, that the tree is true to the disk, that the needs hold
+nothing more, and the needs of a study that dangles or whose survey is incomplete. So are which names
+`--ignore` matches, that ignored folders and links are left out, and that ignoring names changes no
+removal and adds no loss.
 
 **What goes, and when.**
 - Every run and cleanup that its schedule makes due is played, in order of time.
@@ -218,11 +252,13 @@ test/kernel.py really lands the runs and does the cleanups on random trees, with
 rules. It asks Linux what each study needs and when it stops opening, and compares the calendar,
 `--list`, the bytes, the total, the future dates and the exit code. It also compares a plan with one
 that's made the slow way, archives its list with tar, puts that back after the cleanups, and reads
-each saved study's data. Bind mounts are tested only on a tree in memory, and failed reads only on a
-simulated disk.
+each saved study's data. A third of its sites have names to ignore. Bind mounts are tested only on a
+tree in memory, and failed reads only on a simulated disk.
 
 A million files take about 4 seconds and 350 MB. If a link moves to a folder that wasn't read, the
 survey starts again, and takes that long again. Each move that changes what a pattern matches costs
 about a microsecond for each file behind the link: 80 seconds for 12,000 moves over 5,000 files.
 A plan for a million files adds up to 3 seconds and 140 MB. Each study also costs time for each
 moment at which something in the plan goes: 20 seconds for 20,000 studies over 60,000 moments.
+For a million files, each choice of `--ignore` that has a wildcard adds about 0.04 seconds. Choices
+with none add next to nothing.
