@@ -67,26 +67,41 @@ test "ignoring names adds no loss, and changes no removal" (
   drawn: [Rule; 3],
   scratch: [Scratch; 2],
 ) {
+  compare_ignoring(drawn, scratch)
+}
+
+test "what a run makes in place of something that was passed over goes as before" {
+  compare_ignoring([:inner_link, :second_link, :newest_file], [:wrf])
+}
+
+fn compare_ignoring(drawn: [Rule], scratch: [Scratch]) {
   text = moving_site(drawn)
   ignored = Names.parse(scratch.map(each => "{each.name}")) else panic("a bad pattern")
   for study in ["wrf", "wrf/latest"] {
     expect Set.of(losses_of([study], text)).has_all(Set.of(losses_of([study], text, ignored)))
   }
 
-  // What's passed over may not be surveyed, so compare the first node at each path that is.
+  today = forecast_of(["."], "", 0).playback.site.tree.nodes.map(node => node.path)
   whole = forecast_of(["."], text, 3).playback.site
   partial = forecast_of(["."], text, 3, ignored).playback.site
   for node in partial.tree.nodes {
-    expect first_removal(partial, node.path) == first_removal(whole, node.path)
+    seen = history(partial, node.path)
+    expected = history(whole, node.path)
+
+    // What's at a path today may have been passed over, though later things there are seen.
+    unsurveyed = if today.has(node.path) and seen.size < expected.size { 1 } else { 0 }
+    expect (node.path, seen[..]) == (node.path, expected[unsurveyed..])
   }
 }
 
-fn first_removal(site: Site, path: Str) -> Removal? {
+// Returns each thing that's ever at a path, in order, and its removal.
+fn history(site: Site, path: Str) -> List<(tree.Kind, Removal?)> {
+  var found = List<(tree.Kind, Removal?)>()
   for id: Id, node in site.tree.nodes {
-    if node.path == path { return site.removals.get(id) }
+    if node.path == path { found.push((node.kind, site.removals.get(id))) }
   }
 
-  panic("{path} wasn't seen")
+  found
 }
 
 // In the timetable, TIME stands for any schedule.
