@@ -187,27 +187,33 @@ calendar always is.
   enters, isn't seen to go with that run. A study doesn't enter what `--ignore` passes over.
 
 ## What's proved, and what's tested
-The compiler checks that the program can only read the disk. The following is proved, of calls that
-return. The proofs assume that matching a pattern and listing the coming events do return.
+The compiler checks that the program can only read the disk. The rules in the lists below are proved,
+but not that the program finishes without a crash. The proofs assume that matching a pattern and
+listing the coming events do finish.
 
-**What a study needs.** A path is followed through just the folders, links and file that
-src/routes.stet, a model of Linux, gives on the surveyed tree. If nothing of a study's dangles and
-no read failed, its needs hold every step to the study, and to each thing that was listed in it or
-in a folder that it leads to, however deep. That leaves out what's passed over, and some steps whose
-names are ignored. But if any step goes on the way to one of those things, and the way doesn't end at
-an ignored name, one of the study's needs has gone by then. An ignored file is never a need.
+A *step* is a folder, link or file on the way along a path. A study's *needs* are the steps whose
+loss breaks it. A *gap* is a path that's reported as one that couldn't be read.
 
-Only tested: that the model is true to Linux, that the tree is true to the disk, that the needs hold
-nothing more, and the needs of a study that dangles or whose survey is incomplete. So are which names
-`--ignore` matches, that ignored folders and links are left out, and that ignoring names changes no
-removal and adds no loss.
+**What a study needs.**
+- A path takes just the steps that src/routes.stet, a model of Linux, gives on the surveyed tree.
+- An ignored file is never a need.
+- If a study isn't called already broken, and there's no gap:
+  - It needs every step to itself, and to each thing that was listed in it or in a folder that it
+    leads to, however deep. That leaves out what `--ignore` passes over, and some ignored steps.
+  - Leaving out those steps hides no loss. If one goes on the way to something that isn't ignored,
+    one of the study's needs has gone by then.
+
+Only tested: that the model is true to Linux, that the tree is true to the disk, that a study is
+called already broken only if a link really dangles, that the needs hold nothing more, and the needs
+of a study that's already broken or whose survey has a gap. For `--ignore`, so are which names match,
+that ignored folders and links are left out, and that it changes no removal and adds no loss.
 
 **What goes, and when.**
 - Every run and cleanup that its schedule makes due is played, in order of time.
-- Once a run is written, its path leads to something of its kind that has that moment's time.
+- Once a run is written, its path leads to a folder, or a file for `as file`, dated at that moment.
   That's by the same model of Linux, with the links as they are then.
 - Writing a run's file removes the one that its path led to. Writing its folder removes nothing.
-- A cleanup's candidates are just the matches that were found for it and that are still there,
+- A cleanup chooses from just the matches that were found for it and that are still there,
   ranked by their present times or by name. Finding them is only tested.
 - A cleanup by age chooses exactly those that have reached that age, and so none before its own
   date. One by count chooses the oldest, and spares just as many as it keeps.
@@ -221,8 +227,8 @@ one moment, working out a run's path and kind, that a run changes nothing else, 
 new, replacing a `latest` link, and what goes through a bind mount.
 
 **What you're told.**
-- A study that doesn't dangle breaks at the first removal of any of its needs. It's judged safe just
-  when none goes, none dangles and the survey has no gap.
+- A study that isn't already broken breaks at the first removal of any of its needs. It's judged
+  safe just when none goes, no link of its was found to dangle, and there's no gap.
 - Any read that fails during the survey that's reported leaves a gap. Then the list of safe studies
   is empty, and the list of what couldn't be read has a line for each gap.
 - Once the report is written, the exit code is 3 just when there's a gap. Otherwise it's 1 unless
@@ -245,8 +251,8 @@ check.
   short, and the least of each that would do.
 
 Only tested: reading sizes, handing the options and the forecast to the plan, the counts of files,
-`done by`, the plan's text, the spelling of the list's paths and their order within one moment, and
-that putting the archive back restores a study.
+`done by`, the plan's text, printing the list for `--files`, its order within one moment, and that
+putting the archive back restores a study.
 
 test/kernel.py really lands the runs and does the cleanups on random trees, with every option of the
 rules. It asks Linux what each study needs and when it stops opening, and compares the calendar,
