@@ -55,3 +55,86 @@ README.md or NOTES.md allows each of these, but each could hurt a user. All were
 
 The last open question, a bind mount that's only seen in an ignored folder, could give a false
 "safe". It wasn't tried.
+
+## 2027-01-08, a second review, at 14fa52f
+Four bugs were found. Each was seen in an empty folder, in UTC, with `--now 2030-01-07T12:00`.
+
+### Bugs, worst first
+**1. A study is called safe if a run's path has a strftime field with a width.**
+
+```sh
+mkdir -p goes/2030{005,006,007} fog
+echo x > goes/2030005/ir; ln -s ../goes/2030005/ir fog/ir
+touch -d 2030-01-07 goes/*
+printf '%s\n' 'run goes/%Y%03j at @daily' 'clean goes/* at @daily keep 7' > rules
+dangle rules fog
+```
+
+- Right: fog breaks on January 12, as it did when the runs were made with `date +%Y%03j` and really
+  cleaned up. README.md says that the path is a strftime pattern, and SPEC.md that future runs count.
+  Refusing the line would at least be no wrong answer.
+- Seen: fog is safe through February 18, with no rule to check and exit code 0. It's the same with
+  `%Y%3j` and `%Y%m%02d`, which Linux also takes, and with the slip `%Y%J`. `%Y%j` gives January 12.
+
+**2. `keep` removes the wrong runs if two choices in braces reach one folder by different paths.**
+
+```sh
+mkdir -p disk/{1231,0101} fog; ln -s disk 2029; ln -s disk 2030
+echo x > disk/1231/t2m; ln -s ../2029/1231/t2m fog/t2m
+printf '%s\n' 'run 2030/%m%d at @daily' 'clean {2029/12*,2030/0*} at @daily keep 3 by name' > rules
+dangle rules fog
+```
+
+- Right: fog breaks on January 9, as it did with `ls -d {2029/12*,2030/0*} | head -n -3 | xargs rm -r`.
+  NOTES.md says that a match sorts as the pattern spells it, and `2029/1231` is before `2030/0101`.
+- Seen: fog is safe through February 18, with exit code 0. `disk/0101` is said to go on the 9th in
+  its place, though that really went on the 10th.
+
+**3. A study that's named through `..` is said to break when the working folder goes.**
+
+```sh
+mkdir -p gfs/{a,b} fog kept; echo x > gfs/b/t2m; ln -s ../gfs/b/t2m fog/t2m
+touch -d 2030-01-01 gfs/a; touch -d 2030-01-07 gfs/b
+echo 'clean gfs/* at @daily age 7d' > rules
+cd gfs/a; dangle ../../rules ../../fog ../../kept
+```
+
+- Right: fog breaks on January 14, and kept is safe, as `dangle rules fog kept` says from the top.
+  `gfs/a` isn't above either study, and no link leads through it. NOTES.md's rule 2 rules out a day
+  that's too early.
+- Seen: both break on January 8, when line 1 removes `gfs/a`. kept is only an empty folder.
+
+**4. A pattern with far fewer than 10,000 choices is refused.**
+
+```sh
+mkdir -p gfs/a; touch gfs/a/f000
+echo "clean gfs/*/f{$(seq -ws, 0 384)} at @daily age 3d" > rules
+dangle rules gfs/a
+```
+
+- Right: a calendar. README.md allows 10,000 paths, and gives no other limit. These are 385 forecast
+  hours, written out because `{000..384}` is refused too.
+- Seen: "isn't a valid pattern", with exit code 2. Of such hours, 255 pass and 256 don't. 30 members
+  by 129 hours in one name, which is 3,870 choices in 613 bytes, are refused as well. `--ignore`
+  refuses all of these, saying that it takes "at most 10,000 choices".
+
+### What else was tried
+- 1,500 random timetables and `keep` rules against a separate model, with the run, the cleanup and
+  the calendar each in one of eight zones, mostly as the clocks change. All agreed.
+- About 250 strftime fields against the C library. The plain ones agree. The rest that differ have a
+  width, or a flag that does nothing there, as in `%-u` or `%^Y`, and belong with bug 1.
+- About 25 odd rules, 13 settings of `TZ`, the edges of SIZE, rules that are cut short, the program
+  piped into itself, a study that's an empty word, and links into /dev and /proc. A read that was
+  denied there gave exit code 3, as it should.
+- One folder of 1,100,000 files, with a run and a cleanup each minute: 4 seconds. 3,870 `run` lines:
+  3 seconds. A study 3,000 folders deep: 8 seconds. A year of a link that moves every five minutes:
+  15 seconds.
+
+Not tried: bind mounts, and folders that only another user may read.
+
+### For the owner to decide
+1. Should the survey leave access times alone? It renews those of the folders and links that it
+   reads, as any reader does. Rule 7 says that it changes nothing, and a cleaner that goes by access
+   time could keep those longer.
+2. Should README.md give the cost of a cleanup with many wildcard choices? 9,000 of them over 108,000
+   files took 200 seconds, against 3 with no wildcard. bash took 74 seconds for 3,870 such choices.
