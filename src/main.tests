@@ -858,3 +858,46 @@ test "a link that dangles is judged by its own name, and not by the missing one"
     expect dangle("old --ignore lost").stdout.contains("Tue 2030-01-15\n  old\n")
   })
 }
+
+const goes_rule = "clean goes/* at @daily keep 7 by name"
+
+fn goes_site(prefix: Str = "") {
+  for day in 5..=7 { make_file("goes/{prefix}203000{day}/ir", 5) }
+}
+
+test "a width, an unknown field or a lone % in a run's path is refused" with scenarios {
+  field = each("%03j", "%J", "%Q", "%")
+  run = "run goes/%Y{field} at @daily"
+  (text, line) = each(("{run}\n{goes_rule}", 1), ("{goes_rule}\n{run}", 2))
+  with_site(
+    text,
+    () => goes_site(),
+    () => {
+      expect dangle_at_three("goes/2030005")
+        == refusal("rules:{line}: `{field}` isn't a field that a run's path can have")
+    },
+  )
+}
+
+test "%% in a run's path is a percent sign, whatever follows it" with scenarios {
+  with_site(
+    "run goes/%%J%Y%j at @daily\n{goes_rule}",
+    () => goes_site("%J"),
+    () => {
+      expect dangle_at_three("goes/%J2030005") == CommandResult {
+        exit_code: 1,
+        stdout: """
+          1 study, played from 2030-01-07 15:00 UTC through 2030-02-18
+
+          Sat 2030-01-12
+            goes/%J2030005
+              2030-01-12 00:00 line 2 removes goes/%J2030005
+              preserve 5 bytes in 1 file
+
+          In all, preserve 5 bytes in 1 file
+
+          """,
+      }
+    },
+  )
+}
