@@ -28,6 +28,7 @@
 12. A study is never left out of a plan for the sake of one that I named after it.
 13. Ignoring names never changes what a cleanup or a run removes, or when.
 14. Ignoring names never makes a study lose anything more, or gives it more bytes to preserve.
+15. A run lands just where `date` would put it, or its line is refused.
 
 In these, a study's data leaves out the files that I ignore, and what's only found by searching a
 folder or following a link that's passed over.

@@ -157,6 +157,18 @@ moved. A link that has gone leads nowhere.
 **`run PATH`** is a line of the timetable. The path is a strftime pattern, filled in with the time
 of the run's cycle. If a cleanup matches files inside runs, give those files `run` lines too.
 
+These fields are filled in as `LC_ALL=C date` fills them. Any other is bad input, and so is a width,
+as in `%03j`, or a lone `%`. Write `%%` for a percent sign.
+
+| After | The letter can be |
+|-|-|
+| `%` | `a A b B c C d D e F g G h H I j k l m M n p P r R s S t T u U V w W x X y Y z Z` |
+| `%-`, `%_` or `%0` | `C d e g G H I j k l m M S U V W y Y` |
+| `%^` | `a A b B h p Z` |
+| `%:` | `z` |
+| `%E` | `c C x X y Y` |
+| `%O` | `b B d e h H I m M S u U V w W y` |
+
 | Option | Meaning |
 |-|-|
 | `at "0 */6 * * *"` | The times of the cycles. Required. |

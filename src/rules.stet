@@ -5,6 +5,7 @@ import tzdata
 import zone { Cron, Zone }
 import ./patterns { Pattern }
 import ./retention { Age, Policy }
+import ./templates { Template }
 import ./tree { names_in }
 
 pub data Rules { cleanups: List<Cleanup> = [], runs: List<Run> = [] }
@@ -24,11 +25,11 @@ pub type Order = time | name
 pub type Only = files | folders | links
 
 // A line of the timetable. A run is named for its cycle, which is when `schedule` is due, and lands
-// `delay` later. Its path is the strftime pattern `template`, below the folder `base`.
+// `delay` later. Its path is `template`, below the folder `base`.
 pub data Run {
   line: Int,
   base: List<Text>,
-  template: Text,
+  template: Template,
   schedule: Schedule,
   delay: Duration,
   output: Output,
@@ -38,13 +39,12 @@ pub data Run {
 pub type Output = folder | file
 
 pub fn Run.names_at(self, cycle: Moment) -> List<Text> {
-  @base + names_in(@schedule.zone.format(@template, cycle))
+  @base + names_in(@template.fill(@schedule.zone, cycle))
 }
 
 // Returns the names of the deepest folder that's the same for every cycle.
 pub fn Run.fixed_folder(self) -> List<Text> {
-  before_fields = @template.cut('%').0
-  (folder, some(_)) = before_fields.cut_last('/') else return @base
+  (folder, some(_)) = @template.start.cut_last('/') else return @base
   @base + names_in(folder)
 }
 
@@ -131,10 +131,8 @@ type Answer = yes | no
 fn Reader.run(self, line: Int, path: Str, options: Options) -> Run {
   options.allow_only(["at", "delay", "as", "latest"])
   (base, written) = @locate(path)
-
-  // %.f writes nothing on a whole second, so a name can vanish or turn into dots.
-  if written.any(name => zone.format(name, Moment.epoch()) is "" | "." | "..") {
-    fail mistake("the path names nothing")
+  template = Template.parse(written.join("/")) catch e {
+    fail mistake("`{e.written}` isn't a field that a run's path can have")
   }
 
   var latest: List<Text>? = none
@@ -146,7 +144,7 @@ fn Reader.run(self, line: Int, path: Str, options: Options) -> Run {
   Run {
     line,
     base,
-    template: written.join("/"),
+    template,
     schedule: @schedule(options),
     delay: options.duration("delay") else 0s,
     output: options.get("as", "folder or file", word => Output.from_name(word)) else Output.folder,

@@ -62,7 +62,8 @@ test "a run is named for its cycle, in its own zone" {
   rules = parse("zone Asia/Tokyo\nrun gfs.%Y%m%d/%H at @hourly delay 4h", "/100%d", Zone.new_utc())
   expect rules.runs[0].names_at(at("2027-01-07 18:00")) == ["100%d", "gfs.20270108", "03"]
   expect rules.runs[0].delay == 4h and rules.runs[0].output == :folder
-  expect complaint("run /{each("", ".", "..")}%.f at @daily") == "1: the path names nothing"
+  expect complaint("run /{each("", ".", "..")}%.f at @daily")
+    == "1: `%.f` isn't a field that a run's path can have"
 }
 
 test "a final slash limits a pattern to folders" {
