@@ -901,3 +901,11 @@ test "%% in a run's path is a percent sign, whatever follows it" with scenarios 
     },
   )
 }
+
+test "braces and wildcards in a run's path are refused" with scenarios {
+  path = each(`wrf/%H/{t2m,wind}`, "wrf/%H/*")
+  with_files("run {path} at '0 0,12 * * *' as file", [("wrf/00/t2m", 4)], () => {
+    expect dangle_at_three("wrf/00")
+      == refusal(`rules:1: a run's path can't have *, ?, [ or {: each path needs its own line`)
+  })
+}
