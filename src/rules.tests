@@ -73,3 +73,40 @@ test "a final slash limits a pattern to folders" {
   expect complaint(`clean {gfs/*/,nam/*} keep 1`)
     == "1: a final slash has to be on every choice, or none"
 }
+
+table Piece   | written: Str {
+  letter      | "a"
+  deeper      | "/b"
+  field       | "%H"
+  percent     | "%%"
+  star        | "*"
+  one         | "?"
+  set         | "[ab]"
+  open_set    | "["
+  close_set   | "]"
+  choices     | `{a,b}`
+  open_brace  | `{`
+  close_brace | `}`
+  comma       | ","
+}
+
+test "a run's path is taken just if a cleanup would read it as plain names" (
+  pieces: List<Piece>,
+  in_folder: List<Piece>,
+) {
+  path = "x" + pieces.map(piece => piece.written).join("")
+  folder = "/site" + in_folder.map(piece => piece.written).join("")
+  names = names_in("{folder}/{path}").map(name => patterns.Part.exact(name))
+  is_plain = {
+    rules = parse("clean {path} at @daily keep 1", folder, Zone.new_utc())
+    rules.cleanups[0].pattern.parts == names + [:end]
+  } catch _ {
+    false
+  }
+
+  is_taken = (parse("run {path} at @daily", folder, Zone.new_utc()).runs.size == 1) catch _ {
+    false
+  }
+
+  expect is_taken == is_plain
+}
