@@ -183,6 +183,8 @@ lands on a folder removes nothing, so the files in a reused folder need their ow
 calendar always is.
 
 ## Limits
+- A run's path that's written with `*`, `?`, `[` or `{` is bad input, since each path needs its own
+  `run` line. The folder that holds the rules may have any name.
 - A file that's already at a coming run's path is taken to be lost, even if it's that run's own
   output, and only came early.
 - A run is taken to rename its new file into place. So the folder that holds it becomes new, and the

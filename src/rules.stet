@@ -128,8 +128,14 @@ fn Reader.cleanup(self, line: Int, path: Str, options: Options) -> Cleanup {
 
 type Answer = yes | no
 
+const wildcards = ascii_set(`*?[{`)
+
 fn Reader.run(self, line: Int, path: Str, options: Options) -> Run {
   options.allow_only(["at", "delay", "as", "latest"])
+  if path.find_in(wildcards) is not none {
+    fail mistake(`a run's path can't have *, ?, [ or {: each path needs its own line`)
+  }
+
   (base, written) = @locate(path)
   template = Template.parse(written.join("/")) catch e {
     fail mistake("`{e.written}` isn't a field that a run's path can have")
