@@ -107,6 +107,19 @@ test "a second way to a match doesn't change its place by name" {
   expect removed("clean gfs/*/t2m at @daily keep 1 by name") == ["disk2/run1/t2m 8"]
 }
 
+test "a run sorts under the year whose choice matches it, though both lead to one folder" {
+  for path in ["disk/1231", "disk/0101"] { make_folder(path) }
+  for year in ["2029", "2030"] { make_link(year, "disk") }
+  cleanup = `clean {2029/12*,2030/0*} at @daily keep 3 by name`
+  expect removed("run 2030/%m%d at @daily\n{cleanup}") == ["disk/0101 10", "disk/1231 9"]
+}
+
+test "a way with fewer links doesn't spell a name that it doesn't match" {
+  for path in ["m/a", "m/b"] { make_folder(path) }
+  make_link("z", "m")
+  expect removed(`clean {m/b*,z/a*} at @daily keep 1 by name`) == ["m/b 8"]
+}
+
 const keep_three = `clean gfs/* at "0 6 * * *" keep 3`
 
 fn make_three_runs() {
