@@ -272,8 +272,9 @@ test/kernel.py really lands the runs and does the cleanups on random trees, with
 rules. It asks Linux what each study needs and when it stops opening, and compares the calendar,
 `--list`, the bytes, the total, the future dates and the exit code. It also compares a plan with one
 that's made the slow way, archives its list with tar, puts that back after the cleanups, and reads
-each saved study's data. A third of its sites have names to ignore. Bind mounts are tested only on a
-tree in memory, and failed reads only on a simulated disk.
+each saved study's data. Some of its sites have names to ignore, and some have choices that reach one
+folder by different links. Bind mounts are tested only on a tree in memory, and failed reads only on
+a simulated disk.
 
 A million files take about 4 seconds and 350 MB. If a link moves to a folder that wasn't read, the
 survey starts again, and takes that long again. Each move that changes what a pattern matches costs

@@ -1,3 +1,4 @@
+import glob
 import system { FakeDisk }
 import zone { Zone }
 import ./disks { make_file, make_folder, make_link }
@@ -5,15 +6,22 @@ import ./site { Site }
 
 with Fs, Disk, FileInfo, FileControl = FakeDisk.new()
 
-// Returns the paths below /here that a cleanup with this pattern and these options can remove.
-fn candidates(rule: Str) -> Text {
-  var survey = Survey(), paths = List<Text>()
+// Returns the site as a cleanup with this pattern and these options first finds it.
+fn site_for(rule: Str) -> Site {
+  var survey = Survey()
   cleanups = rules.parse("clean {rule} at @daily keep 1", "/here", Zone.new_utc()).cleanups
   explore(edit survey, cleanups)
   var site = Site(survey.tree, cleanups)
   _ = site.rematch()
   expect site.unseen.is_empty()
-  for node in survey.tree.nodes {
+  site
+}
+
+// Returns the paths below /here that the cleanup can remove.
+fn candidates(rule: Str) -> Text {
+  site = site_for(rule)
+  var paths = List<Text>()
+  for node in site.tree.nodes {
     for _ in site.reach.cleanups_of(node) { paths.push(node.path.trim_prefix("/here/")) }
   }
 
@@ -71,4 +79,52 @@ test "braces match just what their choices match" (first: Piece, second: Piece) 
 
   together = candidates("{before}\{{first.written},{second.written}\}{after}")
   expect together == apart.keys().sorted().join(" ")
+}
+
+table Way     | written: Str {
+  real        | "m/d"
+  early_link  | "a/d"
+  late_link   | "z/d"
+  two_links   | "a/c"
+  either_link | "[az]/d"
+  any_way     | "*/*"
+  any_depth   | "**"
+}
+
+table Leaf  | written: Str {
+  exact     | "1"
+  one       | "2*"
+  two       | "[13]"
+  all_three | "[1-3]"
+}
+
+type Choices = List<(Way, Leaf)> where it.size >= 2
+
+test "a match is ranked by the best of the paths to it that a choice matches" (drawn: Choices) {
+  names = ["1", "2", "3"]
+  for name in names { make_file("m/d/{name}") }
+  for (link, target) in [("a", "m"), ("z", "m"), ("m/c", "d")] { make_link(link, target) }
+  links_by_way = [("m/d", 0), ("a/d", 1), ("z/d", 1), ("m/c", 1), ("a/c", 2), ("z/c", 2)]
+  choices = drawn.map(((way, leaf)) => "{way.written}/{leaf.written}")
+  var expected = List<Text>()
+  for name in names {
+    var spellings = List<(Int, Int, Text)>()
+    for order, choice in choices {
+      for (way, links) in links_by_way {
+        if links > 0 and choice.starts_with("**") { continue }
+        if glob.fnmatch(choice, "{way}/{name}", glob.Options { is_path: true }) {
+          spellings.push((links, order, "/here/{way}/{name}"))
+        }
+      }
+    }
+
+    if spellings.min() is some(best) { expected.push(best.2) }
+  }
+
+  site = site_for("\{{choices.join(",")}\} by name")
+  ranked = site.tree.nodes.flat_map(node => {
+    site.reach.cleanups_of(node).map(cleanup => site.reach.path_for(cleanup, node))
+  })
+
+  expect ranked.sorted() == expected.sorted()
 }

@@ -127,6 +127,12 @@ MOVING = ([("wrf/%H", link) for link in ["wrf/latest", "wrf/latest", "picks/newe
            "wrf/*/work/*", "gfs/latest/*", "*/latest/*.nc", "picks/*/*", "picks/*/work/*",
            "slots/*/*", "picks/*", "wrf/*", "months/*", "months/*/20*"])
 
+# The choices in these reach one folder by different paths, and match different names there.
+FORKED = (DATED[0],
+          ["{months/202003/*[1-4]00,gfs/20*}", "{disk2/gfs/*[5-9]00,months/*/20*}",
+           "{months/202003/20*,gfs/*[13579]00}", "{wrf/*/wind.nc,current/*.nc}",
+           "{today/t2m.nc,gfs/*/wind.nc,picks/*/same.nc}", "{scratch/**/x.tmp,wrf/*/work/*}"])
+
 
 class Run:
     def __init__(self, rng, choices):
@@ -182,10 +188,13 @@ class Cleanup:
                 + (f" hidden {self.hidden}" if self.hidden else ""))
 
     def matches(self):
-        """Returns the real path of each match once, sorted by its spelling with the fewest links."""
-        found = glob.glob(self.pattern, recursive=True, include_hidden=self.hidden == "yes")
+        """Returns the real path of each match once, sorted by its spelling with the fewest links,
+        and then from the earliest choice."""
+        found = [(links_in(os.path.dirname(path)), order, *os.path.split(path))
+                 for order, choice in enumerate(self.pattern.strip("{}").split(","))
+                 for path in glob.glob(choice, recursive=True, include_hidden=self.hidden == "yes")]
         spellings = {}
-        for top, name in sorted(map(os.path.split, found), key=lambda at: (links_in(at[0]), at)):
+        for _, _, top, name in sorted(found):
             spellings.setdefault(f"{os.path.relpath(os.path.realpath(top))}/{name}", f"{top}/{name}")
         return [path for path in sorted(spellings, key=spellings.get)
                 if not self.only or KINDS[self.only](os.lstat(path).st_mode)]
@@ -411,7 +420,7 @@ class Plan:
                 assert os.path.exists(path) and data_of(path) == data, f"{path} wasn't rescued"
 
 
-def check(seed, ignores):
+def check(seed, layout, ignores):
     rng = random.Random(seed)
     ignored[:] = rng.sample(IGNORABLE, rng.randrange(1, 6)) if ignores else []
     build_site(rng)
@@ -421,7 +430,7 @@ def check(seed, ignores):
     ends_at_ignored = [study for study in STUDIES
                        if any(is_ignored(os.path.realpath(path)) for path in view(study))]
 
-    run_choices, patterns = [DATED, MOVING][seed % 2]
+    run_choices, patterns = layout
     cleanups = [Cleanup(rng, patterns) for _ in range(rng.randrange(1, 5))]
     runs = [Run(rng, run_choices) for _ in range(rng.randrange(1, 3))]
     write_rules(rng, runs + cleanups)
@@ -465,13 +474,15 @@ def check(seed, ignores):
     return len(broke)
 
 
-sites = int(sys.argv[1]) if len(sys.argv) > 1 else 450  # the last third have names to ignore
+sites = int(sys.argv[1]) if len(sys.argv) > 1 else 525
 breakages = 0
 for seed in range(sites):
+    seventh = seed * 7 // sites
+    layout = FORKED if seventh == 6 else [DATED, MOVING][seed % 2]
     os.mkdir("site")
     os.chdir("site")
     try:
-        breakages += check(seed, ignores=seed >= sites * 2 // 3)
+        breakages += check(seed, layout, ignores=seventh in (4, 5))
     except AssertionError as failure:
         raise AssertionError(f"seed {seed}, with these rules:\n{open('rules').read()}") from failure
     os.chdir("..")
