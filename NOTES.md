@@ -29,6 +29,7 @@
 13. Ignoring names never changes what a cleanup or a run removes, or when.
 14. Ignoring names never makes a study lose anything more, or gives it more bytes to preserve.
 15. A run lands just where `date` would put it, or its line is refused.
+16. `keep ... by name` ranks each match by a path that the pattern really matches.
 
 In these, a study's data leaves out the files that I ignore, and what's only found by searching a
 folder or following a link that's passed over.
@@ -55,9 +56,9 @@ folder or following a link that's passed over.
   that has dangled since the survey is bad input.
 - If a link that changes leads to a part of the disk that wasn't read, the survey starts again and
   reads that too. The report is of the last survey alone.
-- A pattern leads through links, except by `**`. A match sorts by its path as the pattern spells it,
-  through the fewest links, and is reported under its real path. If spellings have as many links,
-  the first choice in braces counts, and then the one that sorts first.
+- A pattern leads through links, except by `**`. A match is reported under its real path, but sorts
+  by a path that one of the choices matches. Of those, it's the one through the fewest links, then
+  that of the first choice in braces, and then the one that sorts first.
 - A removal or a run is seen through every bind mount of its folder that's known.
 - A study that isn't there is bad input. One that can't be reached counts as unread, and so does a
   name that's too long for the disk.

@@ -8,6 +8,9 @@ import ./patterns { Pattern }
 // How far one cleanup's pattern has got, by what path, and how many of its names are links.
 pub type Progress { cleanup: Size, position: Size, path: Text, links: Size }
 
+// A cleanup that selects a node, and the path by which its pattern matches that.
+pub data Match { cleanup: Size, path: Text }
+
 pub type Reach { pub readonly cleanups: List<Cleanup>, folders: Map<Id, List<Progress>> = Map() }
 
 // A part of the disk that the survey hasn't read: a path, or all that the rest of a cleanup's
@@ -22,16 +25,16 @@ pub spec fn Reach.selects(self, cleanup: Int, node: Node) -> Bool {
   parent = node.parent else return false
   above = @folders.get(parent) else return false
   matching(@cleanups, above, node.path, node.kind) returns _
-    and any index in matching(@cleanups, above, node.path, node.kind) { index == cleanup }
+    and any each in matching(@cleanups, above, node.path, node.kind) { each.cleanup == cleanup }
 }
 
 // The path by which a cleanup knows a node that it selects.
 pub spec fn Reach.spelling(self, cleanup: Int, node: Node) -> Text {
   parent = node.parent else return ""
   above = @folders.get(parent) else return ""
-  index = Size.of(cleanup) else return ""
-  if not (spell(@cleanups, above, index, node.path) returns _) { return "" }
-  spell(@cleanups, above, index, node.path)
+  if not (matching(@cleanups, above, node.path, node.kind) returns _) { return "" }
+  found = matching(@cleanups, above, node.path, node.kind)
+  found.first_where(each => each.cleanup == cleanup)?.path else ""
 }
 
 // Adds all that the cleanups can match to the survey, with the links as they are on the disk.
@@ -108,7 +111,7 @@ pub fn Reach.find_progress(self, tree: Tree, folder: Id, links: [Id]) -> List<Pr
 
   found.sort_by(each => (each.cleanup, each.position, each.links, each.path[..]))
   found.dedup_by(each => (each.cleanup, each.position))
-  found.sort_by(each => each.links)  // `spell` takes the first that will do.
+  found.sort_by(each => each.links)  // `matching` takes the first that will do.
   found
 }
 
@@ -155,36 +158,35 @@ pub fn Reach.unseen_in(self, tree: Tree, folder: Id) -> List<Unseen> {
   found
 }
 
-// Returns the cleanups for which this node is a candidate.
-pub fn Reach.cleanups_of(self, node: Node) -> List<Size> {
-  claim every cleanup: Size { result.has(cleanup) == @selects(cleanup, node) }
-  claim every cleanup in result { cleanup < @cleanups.size }
+// Returns a match for each cleanup that has this node as a candidate.
+pub fn Reach.matches_of(self, node: Node) -> List<Match> {
+  claim every cleanup: Size {
+    result.any(each => each.cleanup == cleanup) == @selects(cleanup, node)
+  }
+
+  claim every each in result {
+    each.cleanup < @cleanups.size and each.path == @spelling(each.cleanup, node)
+  }
 
   parent = node.parent else return []
   above = @folders.get(parent) else return []
   matching(@cleanups, above, node.path, node.kind)
 }
 
-pub fn Reach.path_for(self, cleanup: Size, node: Node) -> Text {
-  claim result == @spelling(cleanup, node)
-
-  parent = node.parent else panic("the root is never a candidate")
-  spell(@cleanups, @folders[parent], cleanup, node.path)
-}
-
-fn spell(cleanups: [Cleanup], above: [Progress], cleanup: Size, path: Str) -> Text {
-  pattern = cleanups[cleanup].pattern
-  folder = above.first_where(each => each.cleanup == cleanup and pattern.can_finish(each.position))
-    else panic("the cleanup selects it")
-  join(folder.path, name_at(path))
-}
-
 // `above` is how far the patterns had got in the folder that holds `path`.
-fn matching(cleanups: [Cleanup], above: [Progress], path: Str, kind: Kind) -> List<Size> {
-  var found = List<Size>()
+fn matching(cleanups: [Cleanup], above: [Progress], path: Str, kind: Kind) -> List<Match> {
+  claim every each in result {
+    each.cleanup < cleanups.size and every other in result {
+      if other.cleanup == each.cleanup { other.path == each.path }
+    }
+  }
+
+  var found = List<Match>()
   for progress in advance(cleanups, above, path, kind) {
-    if is_match(cleanups, progress) and admits(cleanups[progress.cleanup].only, kind) {
-      found.push_unique(progress.cleanup)
+    if is_match(cleanups, progress)
+        and admits(cleanups[progress.cleanup].only, kind)
+        and not found.any(each => each.cleanup == progress.cleanup) {
+      found.push(Match { cleanup: progress.cleanup, path: progress.path })
     }
   }
 

@@ -22,7 +22,7 @@ fn candidates(rule: Str) -> Text {
   site = site_for(rule)
   var paths = List<Text>()
   for node in site.tree.nodes {
-    for _ in site.reach.cleanups_of(node) { paths.push(node.path.trim_prefix("/here/")) }
+    for _ in site.reach.matches_of(node) { paths.push(node.path.trim_prefix("/here/")) }
   }
 
   paths.sorted().join(" ")
@@ -122,9 +122,6 @@ test "a match is ranked by the best of the paths to it that a choice matches" (d
   }
 
   site = site_for("\{{choices.join(",")}\} by name")
-  ranked = site.tree.nodes.flat_map(node => {
-    site.reach.cleanups_of(node).map(cleanup => site.reach.path_for(cleanup, node))
-  })
-
-  expect ranked.sorted() == expected.sorted()
+  ranked = site.tree.nodes.flat_map(node => site.reach.matches_of(node))
+  expect ranked.map(found => found.path).sorted() == expected.sorted()
 }

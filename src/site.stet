@@ -1,6 +1,6 @@
 // The tree as runs and cleanups change it. Each change keeps the cleanups' candidates in step.
 import ./links { Links }
-import ./reach { Progress, Reach, Unseen }
+import ./reach { Match, Progress, Reach, Unseen }
 import ./retention { Candidates, Rank, age_of }
 import ./rules { Cleanup }
 import ./tree { Id, Kind, Node, Stamp, Tree }
@@ -270,17 +270,19 @@ fn enlist(edit candidates: List<Candidates>, reach: Reach, id: Id, node: Node) {
     }
   }
 
-  cleanups = reach.cleanups_of(node)
-  for done, cleanup in cleanups {
+  matches = reach.matches_of(node)
+  for done, found in matches {
     invariant every index, line in candidates {
       every rank: Rank {
         line.has(rank)
           == ((old candidates)[index].has(rank)
-            or (cleanups[..done].has(index) and rank.2 == id and belongs(reach, index, node, rank)))
+            or (matches[..done].any(each => each.cleanup == index)
+              and rank.2 == id
+              and belongs(reach, index, node, rank)))
       }
     }
 
-    candidates[cleanup].add(rank_of(reach, cleanup, id, node))
+    candidates[found.cleanup].add(rank_of(reach, found, id, node))
   }
 }
 
@@ -294,26 +296,25 @@ fn withdraw(edit candidates: List<Candidates>, reach: Reach, id: Id, node: Node)
     }
   }
 
-  cleanups = reach.cleanups_of(node)
-  for done, cleanup in cleanups {
+  matches = reach.matches_of(node)
+  for done, found in matches {
     invariant every index, line in candidates {
       every rank: Rank {
         line.has(rank)
           == ((old candidates)[index].has(rank)
-            and not (cleanups[..done].has(index)
+            and not (matches[..done].any(each => each.cleanup == index)
               and rank.2 == id
               and belongs(reach, index, node, rank)))
       }
     }
 
-    candidates[cleanup].withdraw(rank_of(reach, cleanup, id, node))
+    candidates[found.cleanup].withdraw(rank_of(reach, found, id, node))
   }
 }
 
-fn rank_of(reach: Reach, cleanup: Size, id: Id, node: Node) -> Rank {
-  path = reach.path_for(cleanup, node)
-  match reach.cleanups[cleanup].order {
-    :time => (node.modified, path, id)
-    :name => (0, path, id)
+fn rank_of(reach: Reach, found: Match, id: Id, node: Node) -> Rank {
+  match reach.cleanups[found.cleanup].order {
+    :time => (node.modified, found.path, id)
+    :name => (0, found.path, id)
   }
 }

@@ -47,5 +47,7 @@ pub spec fn Tally.follows(self, earlier: Tally, site: Site) -> Bool {
 
 fn Tally.count(edit self, site: Site, id: Id) {
   node = site.tree.nodes[id]
-  if node.kind is not :link(_) { @fed.extend(site.reach.cleanups_of(node)) }
+  if node.kind is not :link(_) {
+    @fed.extend(site.reach.matches_of(node).map(each => each.cleanup))
+  }
 }
