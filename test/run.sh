@@ -130,3 +130,16 @@ printf '%s\0' "radar/$odd" | cmp - out
 # Copying ends in local time, even as the clocks go forward.
 expect_exit 1 env TZ=MST7MDT,M3.2.0,M11.1.0 "$PROGRAM" --now 2090-03-12T01:59 sweep hail --rate 1
 expect_text out 'done by 2090-03-12 03:00'
+
+# A study doesn't need the working folder, if its name only starts by leaving that.
+mkdir -p gfs/a gfs/b fog empty
+echo x > gfs/b/t2m
+ln -s ../gfs/b/t2m fog/t2m
+touch -d 2030-01-01 gfs/a
+touch -d 2030-01-07 gfs/b
+echo 'clean gfs/* at @daily age 7d' > weekly
+(cd gfs/a && "$PROGRAM" --now 2030-01-07T12:00 ../../weekly ../../fog ../../empty) > out ||
+  test $? = 1
+tr '\n' '|' < out > joined
+expect_text joined '|Mon 2030-01-14|  ../../fog|'
+expect_text joined '|Safe through 2030-02-18|  ../../empty|'
