@@ -12,12 +12,18 @@ test "a date is in the future from a nanosecond after now" {
   expect dated_after(tree, Moment.epoch()) == [FutureDate { id, modified: 1 }]
 }
 
-fn forecast_of(names: [Text], text: Str, days: Int, ignored: Names = Names()) -> Forecast {
+fn forecast_of(
+  names: [Text],
+  text: Str,
+  days: Int,
+  ignored: Names = Names(),
+  working_folder: Str = "/here",
+) -> Forecast {
   make(Request {
     rules: rules.parse(text, "/here", Zone.new_utc()),
     studies: names,
     ignored,
-    working_folder: "/here",
+    working_folder,
     start: at("2030-01-07 12:00"),
     end: at("2030-01-08 00:00") + 24h * days,
     is_live: false,
@@ -135,4 +141,63 @@ test "a keep rule is doubted just if it's wrong, however few days are played" (
     expect (layout, made.doubts.any(doubt => doubt.sign is :no_new_runs))
       == (layout, not layout.is_right)
   }
+}
+
+fn make_fog_site() {
+  for path in ["gfs/a/work/t2m", "gfs/b/t2m", "..x/notes", ".../notes"] { make_file(path) }
+  make_link("fog/t2m", "../gfs/b/t2m")
+  make_link("mist/t2m", "../gfs/a/../b/t2m")
+  make_link("run", "gfs/b")
+}
+
+// Returns what a study loses and when, and what of it dangles, as seen from `working_folder`.
+fn seen_from(working_folder: Str, name: Str) -> List<Text> {
+  text = "clean gfs/a at @daily keep 0\nclean gfs/b at '0 0 9 * *' keep 0"
+  made = forecast_of([name], text, 3, Names(), working_folder)
+  site = made.playback.site
+  losses = outlook.losses(made.studies[0], site.removals)
+  losses.map(loss => "{site.tree.nodes[loss.need.step].path} {zone.format("%-d", loss.removal.at)}")
+    + made.studies[0].dangling.map(link => "{link.fault}")
+}
+
+table Place    | path: Str {
+  root         | "/"
+  top          | "/here"
+  doomed       | "/here/gfs/a"
+  below_doomed | "/here/gfs/a/work"
+  study        | "/here/fog"
+}
+
+type Ascent = plain | after_dot | before_slashes
+
+test "a study's losses don't depend on the working folder" (place: Place, climb: List<Ascent>) {
+  make_fog_site()
+  var reached = tree.names_in(place.path), start = ""
+  for ascent in climb {
+    _ = reached.pop()
+    start.add(match ascent {
+      :plain => "../"
+      :after_dot => "./../"
+      :before_slashes => "..//"
+    })
+  }
+
+  above = "/" + reached.map(name => "{name}/").join("")
+  for study in ["fog", "mist", "run/", "gfs/", "gfs/b/t2m/", "gfs/a/../b", "..x", "..."] {
+    rest = "/here/{study}".strip_prefix(above) else continue
+    expect seen_from(place.path, start + rest) == seen_from("/", "/here/{study}")
+  }
+}
+
+test "a name that's only dots says where the study is" {
+  make_fog_site()
+  for (name, path) in [(".", "/here/gfs/a/work"), ("..", "/here/gfs/a"), ("../../.", "/here/gfs")] {
+    expect seen_from("/here/gfs/a/work", name) == seen_from("/", path)
+  }
+}
+
+test "a later .., or one in a link's target, needs the folder that it leaves" {
+  make_fog_site()
+  expect seen_from("/here/fog", each("../gfs/a/../b/t2m", "../mist"))
+    == ["/here/gfs/a 8", "/here/gfs/b 9", "/here/gfs/b/t2m 9"]
 }
