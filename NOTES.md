@@ -30,6 +30,7 @@
 14. Ignoring names never makes a study lose anything more, or gives it more bytes to preserve.
 15. A run lands just where `date` would put it, or its line is refused.
 16. `keep ... by name` ranks each match by a path that the pattern really matches.
+17. With the same rules file, a study's day and bytes don't depend on the folder that I work in.
 
 In these, a study's data leaves out the files that I ignore, and what's only found by searching a
 folder or following a link that's passed over.
@@ -41,6 +42,8 @@ folder or following a link that's passed over.
 - A file that's exactly as old as the limit goes.
 - A study needs its own folder and those above it. A link to a folder needs all that's in that
   folder at the survey, and where its links lead. A hard link doesn't need the file's other names.
+- Any `.` and `..` at the start of a study's name only say where it is. A later `..`, or one in a
+  link's target, needs the folder that it leaves.
 - A study with a link that dangles, even deep in a linked folder, is already broken and gets no day,
   unless that link is passed over.
 - Pointing a `latest` link at a new run removes the old link, so it breaks a study that uses it.

@@ -15,7 +15,7 @@ pub data Request {
   rules: Rules,
   studies: List<Text>,  // paths, as the user wrote them
   ignored: Names,
-  working_folder: Text,
+  working_folder: Text,  // leads through no link
   start: Moment,
   end: Moment,
   is_live: Bool,  // whether `start` came from the clock, and not from --now
@@ -134,13 +134,32 @@ fn trace_studies(edit survey: Survey, request: Request) -> List<Study> {
     invariant if survey.gaps.is_empty() { request.is_traced(traced, survey.tree) }
 
     spec earlier = survey.tree
-    path = if name.starts_with("/") { name } else { "{request.working_folder}/{name}" }
-    study = studies.trace_study(edit survey, name, path, request.ignored)
+    study = studies.trace_study(edit survey, name, request.locate(name), request.ignored)
     proof if survey.gaps.is_empty() { stays_traced(request, traced, earlier, survey.tree) }
     traced.push(study)
   }
 
   traced
+}
+
+// Returns a study's absolute path. Any `.` and `..` that begin its name only say where it is, so it
+// doesn't need the folders that they leave.
+fn Request.locate(self, name: Str) -> Text {
+  claim result == @path_of(name)
+
+  if name.starts_with("/") { return name }
+
+  var folder = @working_folder[..], rest = name
+  while not rest.is_empty() {
+    invariant path_from(folder, rest) == @path_of(name)
+
+    (first, others) = rest.cut('/')
+    if tree.is_name(first) { break }
+    if first == ".." { folder = folder.cut_last('/').0 }
+    rest = others else ""
+  }
+
+  "{folder}/{rest}"
 }
 
 // These are the first of the studies that were asked for, and each is complete or else dangles.
@@ -152,7 +171,22 @@ spec fn Request.is_traced(self, traced: [Study], tree: Tree) -> Bool {
 }
 
 spec fn Request.path_of(self, name: Str) -> [u8] {
-  if name.starts_with("/") { name } else { @working_folder + "/" + name }
+  if name.starts_with("/") { name } else { path_from(@working_folder, name) }
+}
+
+spec fn path_from(folder: [u8], name: [u8]) -> [u8] {
+  decreases name.size
+
+  (first, rest) = name.cut('/')
+  if name.is_empty() {
+    folder + "/"
+  } else if first == "" or first == "." {
+    path_from(folder, rest else "")
+  } else if first == ".." {
+    path_from(folder.cut_last('/').0, rest else "")
+  } else {
+    folder + "/" + name
+  }
 }
 
 proof fn stays_traced(request: Request, traced: [Study], tree: Tree, later: Tree) {

@@ -183,16 +183,16 @@ test "a study's losses don't depend on the working folder" (place: Place, climb:
   }
 
   above = "/" + reached.map(name => "{name}/").join("")
-  for study in ["fog", "mist", "run/", "gfs/", "gfs/b/t2m/", "gfs/a/../b", "..x", "..."] {
+  for study in ["fog", "mist", "run/", "gfs/", "gfs/b/t2m/", "gfs/b/../a/../b", "..x", "..."] {
     rest = "/here/{study}".strip_prefix(above) else continue
     expect seen_from(place.path, start + rest) == seen_from("/", "/here/{study}")
   }
 }
 
-test "a name that's only dots says where the study is" {
+test "the dots that begin a name only say where the study is" {
   make_fog_site()
-  for (name, path) in [(".", "/here/gfs/a/work"), ("..", "/here/gfs/a"), ("../../.", "/here/gfs")] {
-    expect seen_from("/here/gfs/a/work", name) == seen_from("/", path)
+  for (name, path) in [(".", "a/work"), ("..", "a"), ("../../.", ""), ("..//../b", "b")] {
+    expect seen_from("/here/gfs/a/work", name) == seen_from("/", "/here/gfs/{path}")
   }
 }
 
