@@ -909,3 +909,65 @@ test "braces and wildcards in a run's path are refused" with scenarios {
       == refusal(`rules:1: a run's path can't have *, ?, [ or {: each path needs its own line`)
   })
 }
+
+// Returns braces that list these numbers.
+fn listed(first: Int, last: Int, step: Int, width: Size) -> Text {
+  var numbers = List<Text>()
+  for number in first..=last by step { numbers.push(number.zero_pad(width)) }
+  "\{{numbers.join(",")}\}"
+}
+
+test "a cleanup can list every forecast hour" with scenarios {
+  files = [("gfs/a/f000", 1), ("gfs/a/f384", 2), ("gfs/a/f385", 4)]
+  with_files("clean gfs/*/f{listed(0, 384, 1, 3)} at @daily age 3d", files, () => {
+    expect dangle_at_three("gfs/a --list") == CommandResult {
+      exit_code: 1,
+      stdout: """
+        1 study, played from 2030-01-07 15:00 UTC through 2030-02-18
+
+        Tue 2030-01-08
+          gfs/a
+            2030-01-08 00:00 line 1 removes gfs/a/f000
+            2030-01-08 00:00 line 1 removes gfs/a/f384
+            preserve 3 bytes in 2 files
+
+        In all, preserve 3 bytes in 2 files
+
+        """,
+    }
+  })
+}
+
+test "--ignore can list every member at every hour" with scenarios {
+  files = [
+    ("gefs/a/m01.f000", 1),
+    ("gefs/a/m30.f384", 2),
+    ("gefs/a/m30.f001", 4),
+    ("gefs/a/m31.f000", 8),
+  ]
+  with_files("clean gefs/*/* at @daily age 3d", files, () => {
+    pattern = "m{listed(1, 30, 1, 2)}.f{listed(0, 384, 3, 3)}"
+    expect dangle_at_three("gefs/a --list --ignore '{pattern}'") == CommandResult {
+      exit_code: 1,
+      stdout: """
+        1 study, played from 2030-01-07 15:00 UTC through 2030-02-18
+
+        Tue 2030-01-08
+          gefs/a
+            2030-01-08 00:00 line 1 removes gefs/a/m30.f001
+            2030-01-08 00:00 line 1 removes gefs/a/m31.f000
+            preserve 12 bytes in 2 files
+
+        In all, preserve 12 bytes in 2 files
+
+        """,
+    }
+  })
+}
+
+test "a cleanup with too many choices is told the limit" with scenarios {
+  most = listed(0, 9, 1, 1).repeat(4)
+  with_files("clean gfs/*/\{f{most},x\} at @daily age 3d", [("gfs/a/f0000", 1)], () => {
+    expect dangle_at_three("gfs/a") == refusal("rules:1: the pattern has over 10,000 choices")
+  })
+}
