@@ -74,3 +74,56 @@ test "a pattern matches the same names as in a cleanup" (text: Text, name: Text)
     }
   }
 }
+
+type Grouping = flat | nested | multiplied | across_folders
+type Count = Int where 2 <= it <= 10_002
+type Width = Int where 1 <= it <= 40
+
+// Returns a pattern with about `count` choices, and those choices.
+fn grouped(grouping: Grouping, count: Count, width: Width) -> (Text, List<Text>) {
+  numbers = List.filled_by(count, number => number.zero_pad(width))
+  few = numbers.first_items(count.isqrt())
+  pairs = few.flat_map(left => few.map(right => "{left}.{right}"))
+  square = "{in_braces(few)}.{in_braces(few)}"
+  match grouping {
+    :flat => (in_braces(numbers), numbers)
+    :nested => (in_braces(numbers.chunks(7).map(chunk => in_braces(chunk))), numbers)
+    :multiplied => (square, pairs)
+    :across_folders => (
+      in_braces(["a/{square}", "{square}/b"]),
+      pairs.map(pair => "a/{pair}") + pairs.map(pair => "{pair}/b"),
+    )
+  }
+}
+
+fn in_braces(choices: [Text]) -> Text {
+  if choices is [only] { only } else { "\{{choices.join(",")}\}" }
+}
+
+fn check_limit(grouping: Grouping, count: Count, width: Width) {
+  (pattern, choices) = grouped(grouping, count, width)
+  is_within = choices.size <= 10_000
+  expect (parse(pattern) is not none) == is_within
+  if is_within { expect expand(pattern) == choices }
+  if grouping is not :across_folders {
+    expect (Names.parse([pattern]) is some(names) and choices.all(name => names.has(name)))
+      == is_within
+  }
+}
+
+test "only the number of choices limits a pattern" (
+  grouping: Grouping,
+  count: Count,
+  width: Width,
+) {
+  check_limit(grouping, count, width)
+}
+
+test "the limit is the same, however the choices are grouped" {
+  check_limit(each(Grouping.all), each(5000, 10_000, 10_001), 8)
+}
+
+test "one choice can be of any length" {
+  pattern = "f[{"0".repeat(2000)}1]"
+  expect matches(pattern, "f1") and names_of([pattern]).has("f1")
+}
