@@ -141,9 +141,9 @@ the file, even if you name the file by a link. If the rules are piped in or type
 working folder.
 
 **`clean PATTERN`** removes matches, with all that's in them. A pattern can have `*`, `?`, `[a-z]`,
-`{a,b}` and `**`. Braces are expanded first, as in the shell, to at most 10,000 paths. Each time that
-a cleanup runs, its pattern leads through links as they stand then, even one that a run has made or
-moved. A link that has gone leads nowhere.
+`{a,b}` and `**`. Braces are expanded first, as in the shell, to at most 10,000 paths. A range such as
+`{000..384}` has to be written out. Each time that a cleanup runs, its pattern leads through links as
+they stand then, even one that a run has made or moved. A link that has gone leads nowhere.
 
 | Option | Meaning |
 |-|-|

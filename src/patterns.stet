@@ -1,6 +1,7 @@
 // Shell patterns for paths. They're matched a name at a time, so that the survey reads only the
 // folders that can hold a match, and a new run can be matched from where its folder had got to.
 import glob
+import system
 
 pub type Part = exact(Text) | wild(Text) | any_depth | end
 
@@ -12,19 +13,29 @@ pub type Pattern {
   matches_hidden: Bool,
 }
 
-const max_choices = 10_000  // Each pair of braces can double them.
+pub const max_choices = 10_000  // Each pair of braces can double them.
 
-// Returns the paths that braces stand for, or none if the pattern is malformed. As in the shell,
-// that comes first, so a choice can be empty or have slashes.
+const any_length = glob.Options { max_pattern_bytes: system.no_limit }
+
+// Returns the paths that braces stand for, or none if the pattern is malformed or has too many. As
+// in the shell, that comes first, so a choice can be empty or have slashes.
 pub fn expand(path: Str) -> List<Text>? {
-  // This refuses other tools' syntax, such as `*.{a, b}` or `+(a|b)*`.
-  for name in path.split('/') {
-    if has_wildcard(name) {
-      _ = glob.Pattern.read(name, glob.Options {}) catch _ { return none }
-    }
-  }
+  if path.split('/').any(name => has_wildcard(name) and has_other_syntax(name)) { return none }
 
   glob.expand_braces(path, max_choices)
+}
+
+// Whether a name has another tool's syntax, such as `*.{a, b}` or `+(a|b)*`. Its braces aren't
+// expanded, since a name that's cut from a path can seem to have far more choices than the path.
+fn has_other_syntax(name: Str) -> Bool {
+  options = glob.Options { ..any_length, max_expanded_bytes: 0 }
+  _ = glob.Pattern.read(name, options) catch e { return e.kind is :other_syntax }
+  false
+}
+
+pub fn has_too_many_choices(path: Str) -> Bool {
+  // With no dots, it can't be refused for a range such as `{1..3}`.
+  glob.expand_braces(path.replace(".", "_"), max_choices) is none
 }
 
 // A choice is the names of a folder, which are taken as they are, and the names written below it,
@@ -50,7 +61,7 @@ fn parse_part(name: Str) -> Part? {
   if name == "**" { return :any_depth }
   if not has_wildcard(name) { return :exact(name) }
 
-  _ = glob.fnmatch(name, "", glob.Options {}) catch _ { return none }
+  _ = glob.fnmatch(name, "", any_length) catch _ { return none }
   :wild(name)
 }
 
@@ -75,7 +86,7 @@ pub fn Pattern.can_finish(self, position: Size) -> Bool {
 }
 
 fn fits(wildcard: Str, name: Str, matches_hidden: Bool) -> Bool {
-  options = glob.Options { literal_leading_dot: not matches_hidden }
+  options = glob.Options { ..any_length, literal_leading_dot: not matches_hidden }
   glob.fnmatch(wildcard, name, options) catch _ { panic("it was checked when it was parsed") }
 }
 

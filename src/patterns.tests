@@ -40,6 +40,7 @@ test "the base folder's names aren't patterns" {
 
 expect parse(each(`a\`, "[[:nothing:]]", "x[[:nothing:]]", `{1..3}`)) is none
 expect parse(each(`*.{a, b}`, `{a,b}/`.repeat(40))) is none
+expect parse(each(`{a,[[:nothing:]]}`, `{a,b}\`, `+(a|b){c,d}`)) is none
 
 test "a pattern that parses can be matched with any name" (text: Text, name: Text) {
   if parse(text) is some(pattern) { _ = pattern.advance(0, name, true) }

@@ -108,7 +108,11 @@ fn Reader.cleanup(self, line: Int, path: Str, options: Options) -> Cleanup {
   if order is :name and policy is :remove_at(_) { fail mistake("`by name` goes with `keep`") }
 
   invalid = mistake("{path} isn't a valid pattern")
-  choices = patterns.expand(path) else fail invalid
+  choices = patterns.expand(path) else {
+    if not patterns.has_too_many_choices(path) { fail invalid }
+    fail mistake("the pattern has over {patterns.max_choices.with_commas()} choices")
+  }
+
   var only = options.get("only", "files, folders or links", word => Only.from_name(word))
   slashes = choices.count(choice => choice.ends_with("/"))
   if slashes > 0 {

@@ -50,6 +50,7 @@ test "each mistake is named, with its line" {
   expect complaint("clean x/../y keep 1") == "1: `..` can only come at the start of a path"
   expect complaint("clean {each("/", ".", "''")} keep 1") == "1: the path names nothing"
   expect complaint("clean [[:x:]] keep 1") == "1: [[:x:]] isn't a valid pattern"
+  expect complaint(`clean f{000..384} keep 1`) == `1: f{000..384} isn't a valid pattern`
 }
 
 test "a damaged line is read or refused" (position: u8, inserted: Text) {

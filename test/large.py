@@ -71,3 +71,11 @@ with open("rules", "w") as rules:
                 'clean gfs/latest/* at "5 0 18 2 *" keep 0\n')
 done = survey("cases/5")
 assert "2090-02-18 00:05 line 3 removes gfs/5/0.nc" in done.stdout, done
+
+# As many choices as there may be, all written out.
+hours = "{" + ",".join(map(str, range(10, 10_010))) + "}.nc"
+with open("rules", "w") as rules:
+    rules.write(f"clean gfs/?/{hours} at @daily keep 0\n")
+done = survey("cases/5")
+assert f"In all, preserve {(FILES - 10) * 1000:,} bytes" in done.stdout, done.stderr
+assert survey("cases/5", "--ignore", hours).stdout.endswith("preserve 0 bytes in 0 files\n")
