@@ -971,3 +971,28 @@ test "a cleanup with too many choices is told the limit" with scenarios {
     expect dangle_at_three("gfs/a") == refusal("rules:1: the pattern has over 10,000 choices")
   })
 }
+
+test "a repeated study is shown once, but another spelling is another study" with scenarios {
+  with_files("clean fog/* at @daily age 3d", [("fog/t2m", 4), ("kept/notes", 1)], () => {
+    expect dangle_at_three("fog kept fog fog/ kept") == CommandResult {
+      exit_code: 1,
+      stdout: """
+        3 studies, played from 2030-01-07 15:00 UTC through 2030-02-18
+
+        Tue 2030-01-08
+          fog
+            2030-01-08 00:00 line 1 removes fog/t2m
+            preserve 4 bytes in 1 file
+          fog/
+            2030-01-08 00:00 line 1 removes fog/t2m
+            preserve 4 bytes in 1 file
+
+        Safe through 2030-02-18
+          kept
+
+        In all, preserve 4 bytes in 1 file
+
+        """,
+    }
+  })
+}
