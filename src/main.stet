@@ -27,6 +27,11 @@ claim never uses outlook.fate except [Forecast.fate]
 // With no rules, every study would look safe.
 claim before forecast.make(request) { request.rules.cleanups.size + request.rules.runs.size > 0 }
 
+// All that's reported and planned comes from the forecast, which has no name twice.
+claim before forecast.make(request) {
+  every later, name in request.studies { not request.studies[..later].has(name) }
+}
+
 // Predicts the day on which each case study breaks, as cleanups remove what it links to.
 data Options {
   rules: cli.File,     // the cleanup rules and the timetable of runs

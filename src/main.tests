@@ -996,3 +996,16 @@ test "a repeated study is shown once, but another spelling is another study" wit
     }
   })
 }
+
+type RadarStudy = hail | flood | old | calm
+
+test "naming a study again changes nothing that's printed" (drawn: [RadarStudy; 5]) with scenarios {
+  names = drawn.map(study => "{study.name}")
+  var firsts = List<Text>()
+  for name in names { firsts.push_unique(name) }
+  with_site(radar_rule, radar_site, () => {
+    for options in ["", "--list --space 1kB --files"] {
+      expect dangle("{names.join(" ")} {options}") == dangle("{firsts.join(" ")} {options}")
+    }
+  })
+}
