@@ -79,7 +79,7 @@ folder or following a link that's passed over.
   compared with `1000000TB`.
 - In a plan, a file with several hard links counts as one file. A study that needs it by a name that
   goes sooner adds no bytes, but is left out if the file can't be copied by then.
-- Two spellings of one study, such as `fog` and `fog/`, each get a line in a plan.
+- Two spellings of one study, such as `fog` and `fog/`, count as two, in the calendar and in a plan.
 - A plan with no bytes to copy is done by the start, rounded up to the minute.
 - `--files` prints the list even if the survey is incomplete. If the report can't be written to
   standard error, the list is still printed, and the exit code is 2.

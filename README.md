@@ -9,8 +9,8 @@ and in what order to copy them. It runs on Linux.
     dangle RULES STUDY... [--days 42] [--now TIME] [--list] [--ignore NAME]...
            [--space SIZE] [--rate SIZE] [--files]
 
-`--list` shows every file, folder and link that a study loses, and not just the first. The exit code
-is the first of these that applies:
+A study's name counts only the first time that it's given. `--list` shows every file, folder and link
+that a study loses, and not just the first. The exit code is the first of these that applies:
 
 | Code | Meaning |
 |-|-|
@@ -118,10 +118,9 @@ the play does, and goes down the list. Only files take space or time, and a file
 links does so only at its first name. A copy is in time if it ends no later than its path goes.
 
 Studies are taken in the order that you name them. Each is saved if, with those saved before it,
-everything fits and is in time. One that loses nothing is skipped, and so is a repeated name. One
-that's already broken is planned for what's left. `adds` counts the files that weren't in the plan
-yet. `needs` gives the least `--space` or `--rate` that would save the study along with those saved
-above it.
+everything fits and is in time. One that loses nothing is skipped. One that's already broken is
+planned for what's left. `adds` counts the files that weren't in the plan yet. `needs` gives the least
+`--space` or `--rate` that would save the study along with those saved above it.
 
 `--files` prints only the list, and sends the report to standard error. Each path keeps its exact
 bytes, and ends with a zero byte:
@@ -247,7 +246,8 @@ new, replacing a `latest` link, and what goes through a bind mount.
   is empty, and the list of what couldn't be read has a line for each gap.
 - Once the report is written, the exit code is 3 just when there's a gap. Otherwise it's 1 unless
   every study is safe, and then 4 if a rule was doubted, and 0 if none was.
-- No forecast is made from rules with no cleanup and no run.
+- No forecast is made from rules with no cleanup and no run, or with the same name twice among its
+  studies.
 - The bytes to preserve are the sum over exactly the needed files that go. Names with the same inode
   and size count once.
 - Of the dates that were surveyed, just those after the survey's end, or after `--now`, are flagged.
@@ -258,7 +258,7 @@ check.
 **The rescue plan.**
 - A study is saved just if, with those saved before it, its files fit and all that goes by each
   moment can be copied by then. Studies that are named later have no say. Just those that lose
-  nothing or repeat a name are skipped.
+  nothing are skipped.
 - The list has each need of a saved study that goes, and nothing else.
 - The list's files fit in the space. If it's copied from the top at the rate, each copy ends in time.
 - The bytes that a study adds are exact. One that's left out is given just the limits that fall

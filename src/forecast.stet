@@ -13,7 +13,7 @@ import ./outlook
 
 pub data Request {
   rules: Rules,
-  studies: List<Text>,  // paths, as the user wrote them
+  studies: List<Text>,  // paths, as the user wrote them, each once
   ignored: Names,
   working_folder: Text,  // leads through no link
   start: Moment,

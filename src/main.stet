@@ -80,7 +80,7 @@ fn read_request(options: Options, local: Zone) -> Request {
 
   Request {
     rules: given,
-    studies: options.studies.map(study => "{study.text()}"),
+    studies: Set.of(options.studies.map(study => "{study.text()}")).keys(),
     ignored: parse_ignored(options.ignore),
     working_folder,
     start,

@@ -547,7 +547,28 @@ test "a plan goes on past a study that doesn't fit, and skips a safe one" with s
 
 test "a plan counts a shared file once, and skips a repeated name" with scenarios {
   with_files(gfs_rule, [("gfs/a/sub/deep/t2m", 1000), ("gfs/a/wind", 5), ("gfs/b/t2m", 1)], () => {
-    expect plan_for("gfs/a/sub gfs/a gfs/a/sub gfs/a/sub/deep gfs/b", "--space 1.0059kB") == """
+    names = "gfs/a/sub gfs/a gfs/a/sub gfs/a/sub/deep gfs/b"
+    expect dangle_before_midnight(names).stdout == """
+      4 studies, played from 2030-01-07 23:59 UTC through 2030-02-18
+
+      Tue 2030-01-08
+        gfs/a/sub
+          2030-01-08 00:00 line 1 removes gfs/a
+          preserve 1,000 bytes (1.0 kB) in 1 file
+        gfs/a
+          2030-01-08 00:00 line 1 removes gfs/a
+          preserve 1,005 bytes (1.0 kB) in 2 files
+        gfs/a/sub/deep
+          2030-01-08 00:00 line 1 removes gfs/a
+          preserve 1,000 bytes (1.0 kB) in 1 file
+        gfs/b
+          2030-01-08 00:00 line 1 removes gfs/b
+          preserve 1 byte in 1 file
+
+      In all, preserve 1,006 bytes (1.0 kB) in 3 files
+
+      """
+    expect plan_for(names, "--space 1.0059kB") == """
       Rescue plan
         save gfs/a/sub: adds 1,000 bytes (1.0 kB) in 1 file
         save gfs/a: adds 5 bytes in 1 file

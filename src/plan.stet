@@ -13,12 +13,10 @@ spec fn chosen(studies: [Study], site: Site, limits: Limits, start: Moment) -> [
   earlier = studies[..studies.size - 1]
   had = chosen(earlier, site, limits, start)
   wanted = had + items.losses(last, site)
-  if not is_skipped(last, earlier, site) and limits.allow(wanted, start) { wanted } else { had }
+  if not is_skipped(last, site) and limits.allow(wanted, start) { wanted } else { had }
 }
 
-spec fn is_skipped(study: Study, earlier: [Study], site: Site) -> Bool {
-  items.losses(study, site).is_empty() or any other in earlier { other.name == study.name }
-}
+spec fn is_skipped(study: Study, site: Site) -> Bool { items.losses(study, site).is_empty() }
 
 spec fn is_right(
   verdict: Verdict?,
@@ -28,10 +26,9 @@ spec fn is_right(
   limits: Limits,
   start: Moment,
 ) -> Bool {
-  given = verdict else return is_skipped(study, earlier, site)
+  given = verdict else return is_skipped(study, site)
   had = chosen(earlier, site, limits, start)
-  not is_skipped(study, earlier, site)
-    and given.is_right(had, items.losses(study, site), limits, start)
+  not is_skipped(study, site) and given.is_right(had, items.losses(study, site), limits, start)
 }
 
 pub fn make(studies: [Study], site: Site, limits: Limits, start: Moment) -> Plan {
@@ -49,14 +46,10 @@ pub fn make(studies: [Study], site: Site, limits: Limits, start: Moment) -> Plan
     if result.verdicts[index] is some(:saved(_)) { is_rescued(study, site, result.load) }
   }
 
-  var verdicts = List<Verdict?>(), load = Load(limits, start), named = Set<Text>()
+  var verdicts = List<Verdict?>(), load = Load(limits, start)
   for done, study in studies {
     invariant verdicts.size == done and load.limits == limits and load.start == start
     invariant load.taken == chosen(studies[..done], site, limits, start)
-    invariant every name: Text {
-      named.has(name) == any other in studies[..done] { other.name == name }
-    }
-
     invariant every index in 0..done {
       is_right(verdicts[index], studies[index], studies[..index], site, limits, start)
     }
@@ -65,7 +58,7 @@ pub fn make(studies: [Study], site: Site, limits: Limits, start: Moment) -> Plan
       if verdicts[index] is some(:saved(_)) { is_rescued(studies[index], site, load) }
     }
 
-    lost = if named.add(study.name) { items.lost_by(study, site) } else { [] }
+    lost = items.lost_by(study, site)
 
     // allow(slow-guard): It is one more pass over the items that are offered.
     verdicts.push(if lost.is_empty() { none } else { load.offer(lost) })
