@@ -1,16 +1,7 @@
 # Notes
 
 ## Open questions
-- **Does an ignored link count if other data is reached through it?** The ticket says no, but rules
-  1, 2 and 10 outrank it. So with `t2m -> ../latest/t2m` and `--ignore latest`, losing `latest`
-  breaks the study, and it's shown and rescued. So is `scratch` in `scratch/../t2m`.
-- **Is an ignored folder searched if it's the study itself, or a link that counts ends at it?** Taken
-  to be, for rule 1. The folder isn't a loss, but what's in it can be.
-- **Is a study already broken if `index -> t2m.idx` dangles, and only `*.idx` is ignored?** Taken to
-  be, although it's safe until that file goes. The link isn't ignored, and a missing name may have
-  been a folder or a link with data behind it.
-- **Should a folder that's passed over be searched for bind mounts?** It isn't, as the ticket says not
-  to look. So what goes through a mount that's only seen in there is missed, despite rule 13.
+None.
 
 ## What must always hold
 1. My study is never called safe if a file, folder or link on the way to its data is going to go.
@@ -19,21 +10,23 @@
 4. A file with a future date is flagged, and goes when the rule would take it by that date.
 5. The bytes that I'm told to preserve cover every file that my study would lose, each once.
 6. If the survey couldn't see something, it says so, and calls no study safe.
-7. The survey changes nothing on my disk.
+7. The survey changes nothing on my disk, except the access times of what it reads.
 8. My study is never called safe if a run in the timetable is going to replace a file that it needs.
 9. A cleanup chooses from just what its pattern would match at the moment that it runs.
 10. If all was read, and I archive a plan's list today and put it back after the cleanups, each saved
     study has all the data that it has today.
 11. A plan never takes more than my space, and at my rate nothing in it goes before it's copied.
 12. A study is never left out of a plan for the sake of one that I named after it.
-13. Ignoring names never changes what a cleanup or a run removes, or when.
+13. Ignoring names never changes what a cleanup or a run removes, or when, except through a bind
+    mount that goes unseen because it's in what's passed over.
 14. Ignoring names never makes a study lose anything more, or gives it more bytes to preserve.
 15. A run lands just where `date` would put it, or its line is refused.
 16. `keep ... by name` ranks each match by a path that the pattern really matches.
 17. With the same rules file, a study's day and bytes don't depend on the folder that I work in.
 
 In these, a study's data leaves out the files that I ignore, and what's only found by searching a
-folder or following a link that's passed over.
+folder or following a link that's passed over. So an ignored link still counts if other data is
+reached through it.
 
 ## Other rules
 - A forecast product is a study, and each study gets one day.

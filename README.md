@@ -198,6 +198,20 @@ calendar always is.
 - The table of mounts isn't read, so a bind mount is known only if the survey comes across the
   folder at both paths. One of a single file, or of a folder deep in a run that no pattern or study
   enters, isn't seen to go with that run. A study doesn't enter what `--ignore` passes over.
+- A final slash skips runs that are links to folders. So under `clean gfs/*/`, a study of
+  `gfs/a -> ../disk2/a` is called safe, though a real `rm -rf gfs/*/` removes its data.
+- One mistyped choice, as in `{gfs,nma}/*`, isn't pointed out if another matches. A study that links
+  into `nam` is then called safe.
+- A late run is never counted, if it was due by the start and isn't on the disk yet. When it does
+  land, a `keep` rule removes older runs sooner than predicted.
+- A plan doesn't say if a new run will be in a restore's way. If one makes a folder where a rescued
+  link was, `tar x` fails there, and the study shows the new run until you move that.
+- A study that's wholly ignored is called safe with no warning, as one that holds only
+  `latest -> ../gfs/a` is under `--ignore latest`.
+- Many wildcard choices make a cleanup slow, since each is tried on every name. 10,000 of them over
+  100,000 files take about 220 seconds, and as many with no wildcard about 20.
+- A `zone` line goes by the zone tables that dangle was built with. They can differ from your
+  machine's, and so from its `date`, for a place that has lately changed its clocks.
 
 ## What's proved, and what's tested
 The compiler checks that the program can only read the disk. The rules in the lists below are proved,
@@ -217,9 +231,10 @@ loss breaks it. A *gap* is a path that's reported as one that couldn't be read.
     one of the study's needs has gone by then.
 
 Only tested: that the model is true to Linux, that the tree is true to the disk, that a study is
-called already broken only if a link really dangles, that the needs hold nothing more, and the needs
-of a study that's already broken or whose survey has a gap. For `--ignore`, so are which names match,
-that ignored folders and links are left out, and that it changes no removal and adds no loss.
+called already broken only if a link really dangles, that the needs hold nothing more, that they're
+the same from any working folder, and the needs of a study that's already broken or whose survey has
+a gap. For `--ignore`, so are which names match, that ignored folders and links are left out, and that
+it changes no removal and adds no loss.
 
 **What goes, and when.**
 - Every run and cleanup that its schedule makes due is played, in order of time.
@@ -252,8 +267,8 @@ new, replacing a `latest` link, and what goes through a bind mount.
   and size count once.
 - Of the dates that were surveyed, just those after the survey's end, or after `--now`, are flagged.
 
-Only tested: putting all that into the report's text, reading the options, and pointing out rules to
-check.
+Only tested: putting all that into the report's text, reading the options, that each study that you
+name is kept in its first place, and pointing out rules to check.
 
 **The rescue plan.**
 - A study is saved just if, with those saved before it, its files fit and all that goes by each
@@ -274,7 +289,8 @@ rules. It asks Linux what each study needs and when it stops opening, and compar
 that's made the slow way, archives its list with tar, puts that back after the cleanups, and reads
 each saved study's data. Some of its sites have names to ignore, and some have choices that reach one
 folder by different links. Bind mounts are tested only on a tree in memory, and failed reads only on
-a simulated disk.
+a simulated disk. test/fields.py checks that a run lands where `date` says, or is refused, for each of
+some 3,500 fields.
 
 A million files take about 4 seconds and 350 MB. If a link moves to a folder that wasn't read, the
 survey starts again, and takes that long again. Each move that changes what a pattern matches costs

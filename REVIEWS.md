@@ -1,4 +1,6 @@
 # Reviews
+The bugs below have been fixed, and braces and wildcards in a run's path are now refused. The owner
+has settled the other questions as the program stands.
 
 ## 2027-01-08, at cf99f07
 No bug was found.
