@@ -104,6 +104,7 @@ fn attempt(request: Request, missed: [Unseen]) -> Forecast {
 
   // Since the studies were traced, the survey has lost no name.
   prove survey.tree.extends(when_traced) by {
+    // Each stage extends the one before it.
     tree.extends_in_turn(when_traced, when_explored, when_planned)
     tree.extends_in_turn(when_traced, when_planned, survey.tree)
   }

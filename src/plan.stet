@@ -50,6 +50,8 @@ pub fn make(studies: [Study], site: Site, limits: Limits, start: Moment) -> Plan
   for done, study in studies {
     invariant verdicts.size == done and load.limits == limits and load.start == start
     invariant load.taken == chosen(studies[..done], site, limits, start)
+
+    // A verdict stays right, whatever is offered after it.
     invariant every index in 0..done {
       is_right(verdicts[index], studies[index], studies[..index], site, limits, start)
     }

@@ -94,9 +94,7 @@ pub fn play(
   }
 
   spec first = playback.site
-  for done, event in events {
-    invariant every next in events[done..] { playback.now <= next.at }
-
+  for event in events {
     // A time that has changed isn't in the future, which is what `stays_clean` rests on.
     invariant playback.site.keeps_layout_of(first)
       and renewed_by(playback.now, first, playback.site)
@@ -321,8 +319,6 @@ fn Playback.create(edit self, folder: Id, name: Str, kind: Kind) {
   views = @site.tree.other_views(folder)
   id = @create_in(folder, name, kind)
   for view in views {
-    invariant identical(@site.removals, old @site.removals) and @site.tree.extends(old @site.tree)
-
     if @site.removals.has(view) or @site.tree.child(view, name) is not none { continue }
     twin = @create_in(view, name, kind)
     if kind is :folder { @site.add_view(id, twin) }

@@ -188,6 +188,8 @@ fn Trace.visit(edit self, edit survey: Survey, folder: Need, id: Id) {
   claim survey.continues(old survey)
 
   @need(id, folder.through)
+
+  // Anything but a link is the only step on its own route.
   proof if survey.tree.nodes[id].kind is not :link(_) {
     routes.one_step(survey.tree, folder.step, id)
   }

@@ -14,10 +14,6 @@ proof fn meets_one_more(earlier: [Demand], next: Demand, start: Moment, rate: In
       due_by(earlier, by) == total(earlier) and due_by(all, by) == total(earlier) + next.bytes
     }
   }
-
-  prove every by: Moment {
-    if by < next.by { due_by(all, by) == due_by(earlier, by) }
-  }
 }
 
 spec fn total(demands: [Demand]) -> Int { demands.sum(demand => demand.bytes) }
