@@ -30,12 +30,21 @@ fn forecast_of(
   })
 }
 
-// Returns all that the first of these studies loses.
-fn losses_of(names: [Text], text: Str, ignored: Names = Names()) -> List<Text> {
-  made = forecast_of(names, text, 3, ignored)
+// Returns all that the first of these studies loses in three days, and then what of it dangles.
+fn troubles_of(
+  names: [Text],
+  text: Str,
+  ignored: Names = Names(),
+  working_folder: Str = "/here",
+) -> List<Text> {
+  made = forecast_of(names, text, 3, ignored, working_folder)
   site = made.playback.site
-  losses = outlook.losses(made.studies[0], site.removals)
-  losses.map(loss => "{site.tree.nodes[loss.need.step].path} {loss.removal}")
+  lost = outlook.losses(made.studies[0], site.removals).map(loss => {
+    when = zone.format("%b %-d %T", loss.removal.at)
+    "{site.tree.nodes[loss.need.step].path} {when} line {loss.removal.line}"
+  })
+
+  lost + made.studies[0].dangling.map(link => "{link.fault}")
 }
 
 table Rule    | written: Str {
@@ -63,7 +72,7 @@ fn moving_site(drawn: [Rule]) -> Text {
 test "a study loses the same, however much else is surveyed" (drawn: [Rule; 3]) {
   text = moving_site(drawn)
   for study in ["wrf/00/out", "store/00/rain"] {
-    expect losses_of([study], text) == losses_of([study, "."], text)
+    expect troubles_of([study], text) == troubles_of([study, "."], text)
   }
 }
 
@@ -84,7 +93,7 @@ fn compare_ignoring(drawn: [Rule], scratch: [Scratch]) {
   text = moving_site(drawn)
   ignored = Names.parse(scratch.map(each => "{each.name}")) else panic("a bad pattern")
   for study in ["wrf", "wrf/latest"] {
-    expect Set.of(losses_of([study], text)).has_all(Set.of(losses_of([study], text, ignored)))
+    expect Set.of(troubles_of([study], text)).has_all(Set.of(troubles_of([study], text, ignored)))
   }
 
   today = forecast_of(["."], "", 0).playback.site.tree.nodes.map(node => node.path)
@@ -150,14 +159,9 @@ fn make_fog_site() {
   make_link("run", "gfs/b")
 }
 
-// Returns what a study loses and when, and what of it dangles, as seen from `working_folder`.
 fn seen_from(working_folder: Str, name: Str) -> List<Text> {
   text = "clean gfs/a at @daily keep 0\nclean gfs/b at '0 0 9 * *' keep 0"
-  made = forecast_of([name], text, 3, Names(), working_folder)
-  site = made.playback.site
-  losses = outlook.losses(made.studies[0], site.removals)
-  losses.map(loss => "{site.tree.nodes[loss.need.step].path} {zone.format("%-d", loss.removal.at)}")
-    + made.studies[0].dangling.map(link => "{link.fault}")
+  troubles_of([name], text, Names(), working_folder)
 }
 
 table Place    | path: Str {
@@ -198,6 +202,9 @@ test "the dots that begin a name only say where the study is" {
 
 test "a later .., or one in a link's target, needs the folder that it leaves" {
   make_fog_site()
-  expect seen_from("/here/fog", each("../gfs/a/../b/t2m", "../mist"))
-    == ["/here/gfs/a 8", "/here/gfs/b 9", "/here/gfs/b/t2m 9"]
+  expect seen_from("/here/fog", each("../gfs/a/../b/t2m", "../mist")) == [
+    "/here/gfs/a Jan 8 00:00:00 line 1",
+    "/here/gfs/b Jan 9 00:00:00 line 2",
+    "/here/gfs/b/t2m Jan 9 00:00:00 line 2",
+  ]
 }

@@ -10,8 +10,9 @@ fn with_site(text: Str, build: fn() fails io.Error, scene: fn()) {
   })
 }
 
-fn dangle(arguments: Str) -> CommandResult {
-  run_command("--now 2030-01-07T12:00 rules {arguments}")
+// Runs the command with those rules, as if at this time on January 7, 2030.
+fn dangle(arguments: Str, at: Str = "12:00") -> CommandResult {
+  run_command("--now 2030-01-07T{at} rules {arguments}")
 }
 
 const radar_rule = `clean radar/* at "30 2 * * *" age 10d`
@@ -315,15 +316,11 @@ fn nam_site() {
   make_file("nam/notes", 12)
 }
 
-fn dangle_at_three(arguments: Str) -> CommandResult {
-  run_command("--now 2030-01-07T15:00 rules {arguments}")
-}
-
 test "a study breaks when a run replaces its file, unless a cleanup is first" with scenarios {
   (cleanup, first) =
     each(("", "02:00 line 1"), ("clean nam/t00z.grib at @daily age 1d", "00:00 line 2"))
   with_site("{nam_rule}\n{cleanup}", nam_site, () => {
-    expect dangle_at_three("nam --list") == CommandResult {
+    expect dangle("nam --list", at: "15:00") == CommandResult {
       exit_code: 1,
       stdout: """
         1 study, played from 2030-01-07 15:00 UTC through 2030-02-18
@@ -354,7 +351,7 @@ test "replacing a file makes its folder new, and reusing a folder removes nothin
       make_file("nam/static/terrain", 6)
     },
     () => {
-      expect dangle_at_three("nam/static") == CommandResult {
+      expect dangle("nam/static", at: "15:00") == CommandResult {
         exit_code: 0,
         stdout: """
           1 study, played from 2030-01-07 15:00 UTC through 2030-02-18
@@ -428,7 +425,7 @@ fn one_run_site() {
 
 test "a rule that's doubted gives 4 in place of 0" with scenarios {
   with_site("clean gsf/20* at @daily age 7d", one_run_site, () => {
-    expect dangle_at_three("gfs/20300101") == CommandResult {
+    expect dangle("gfs/20300101", at: "15:00") == CommandResult {
       exit_code: 4,
       stdout: """
         1 study, played from 2030-01-07 15:00 UTC through 2030-02-18
@@ -449,7 +446,7 @@ test "a rule that's doubted gives 4 in place of 0" with scenarios {
 test "a break still gives 1 if a rule is doubted" with scenarios {
   text = "clean gsf/20* at @daily age 7d\nclean gfs/20*/* at @daily age 7d"
   with_site(text, one_run_site, () => {
-    expect dangle_at_three("gfs/20300101") == CommandResult {
+    expect dangle("gfs/20300101", at: "15:00") == CommandResult {
       exit_code: 1,
       stdout: """
         1 study, played from 2030-01-07 15:00 UTC through 2030-02-18
@@ -471,7 +468,7 @@ test "a break still gives 1 if a rule is doubted" with scenarios {
 
 test "rules with no cleanup and no run are refused" with scenarios {
   with_site(each("", "\n", "zone UTC\n# clean gfs/20* at @daily age 7d\n"), one_run_site, () => {
-    expect dangle_at_three("gfs/20300101")
+    expect dangle("gfs/20300101", at: "15:00")
       == refusal("rules: no rules: expected a `clean` line or a `run` line")
   })
 }
@@ -480,7 +477,7 @@ test "a run after the last day vouches for a keep rule that matches it, unplayed
   warning = "Check these rules\n  line 2 keeps the newest, but matches no run that's to come\n\n"
   (path, code, doubts) = each(("gfs/%Y%m%d", 0, ""), ("gfs/gfs.%Y%m%d", 4, warning))
   with_site("run {path} at @monthly\nclean gfs/20* at @daily keep 1", one_run_site, () => {
-    expect dangle_at_three("gfs/20300101 --days 7") == CommandResult {
+    expect dangle("gfs/20300101 --days 7", at: "15:00") == CommandResult {
       exit_code: u8(code),
       stdout: """
         1 study, played from 2030-01-07 15:00 UTC through 2030-01-14
@@ -513,14 +510,10 @@ fn with_files(text: Str, files: [(Str, Int)], scene: fn()) {
   with_site(text, () => for (path, bytes) in files { make_file(path, bytes) }, scene)
 }
 
-fn dangle_before_midnight(arguments: Str) -> CommandResult {
-  run_command("rules {arguments} --now 2030-01-07T23:59")
-}
-
 // Returns the section that these options add to the report, and expects nothing else to change.
 fn plan_for(studies: Str, options: Str) -> Text {
-  plain = dangle_before_midnight(studies)
-  outcome = dangle_before_midnight("{studies} {options}")
+  plain = dangle(studies, at: "23:59")
+  outcome = dangle("{studies} {options}", at: "23:59")
   expect outcome.exit_code == plain.exit_code and outcome.stderr == ""
   expect outcome.stdout.starts_with("{plain.stdout}\n") and outcome.stdout.ends_with("\n")
   outcome.stdout[plain.stdout.size + 1..outcome.stdout.size - 1]
@@ -545,10 +538,10 @@ test "a plan goes on past a study that doesn't fit, and skips a safe one" with s
   })
 }
 
-test "a plan counts a shared file once, and skips a repeated name" with scenarios {
+test "a file that studies share counts once, in the total and in a plan" with scenarios {
   with_files(gfs_rule, [("gfs/a/sub/deep/t2m", 1000), ("gfs/a/wind", 5), ("gfs/b/t2m", 1)], () => {
     names = "gfs/a/sub gfs/a gfs/a/sub gfs/a/sub/deep gfs/b"
-    expect dangle_before_midnight(names).stdout == """
+    expect dangle(names, at: "23:59").stdout == """
       4 studies, played from 2030-01-07 23:59 UTC through 2030-02-18
 
       Tue 2030-01-08
@@ -680,18 +673,18 @@ test "--files lists each path once, by when it goes and then by its bytes" with 
   ]
   with_files(`clean gfs/* at "30 6 * * *" age 7d` + "\n{nam_rule}", files, () => {
     arguments = "gfs/a gfs/b nam gfs/a/sub --space 20"
-    report = dangle_before_midnight(arguments).stdout
+    report = dangle(arguments, at: "23:59").stdout
     expect report.contains("leave gfs/b: needs 21 bytes of space")
     list =
       "nam/t00z.grib|gfs/a|gfs/a/sub|gfs/a/sub.idx|gfs/a/sub/t2m|gfs/a/two\nlines|nam/t12z.grib|"
-    expect dangle_before_midnight("{arguments} --files")
+    expect dangle("{arguments} --files", at: "23:59")
       == CommandResult { exit_code: 1, stdout: list.replace("|", "\0"), stderr: report }
   })
 }
 
 test "--files alone asks for a plan, whose list may be empty" with scenarios {
   with_files("clean gsf/* at @daily age 7d", [("gfs/a/t2m", 5)], () => {
-    outcome = dangle_before_midnight("gfs/a --files")
+    outcome = dangle("gfs/a --files", at: "23:59")
     expect outcome.exit_code == 4 and outcome.stdout == ""
     expect outcome.stderr.contains("line 1 matches nothing")
     expect outcome.stderr.ends_with("\nRescue plan\n  copy 0 bytes in 0 files\n")
@@ -705,7 +698,7 @@ const index_rules = """
 
 test "an ignored file isn't a loss, but still makes its folder new as it goes" with scenarios {
   with_files(index_rules, [("gfs/a/t2m", 5), ("gfs/a/t2m.idx", 4)], () => {
-    expect dangle_at_three("gfs/a --list --ignore '*.idx'") == CommandResult {
+    expect dangle("gfs/a --list --ignore '*.idx'", at: "15:00") == CommandResult {
       exit_code: 1,
       stdout: """
         1 study, played from 2030-01-07 15:00 UTC through 2030-02-18
@@ -725,7 +718,7 @@ test "an ignored file isn't a loss, but still makes its folder new as it goes" w
 
 test "a part of a name ignores nothing" with scenarios {
   with_files(index_rules, [("gfs/a/t2m", 5), ("gfs/a/t2m.idx", 4)], () => {
-    expect dangle_at_three("gfs/a --ignore idx") == CommandResult {
+    expect dangle("gfs/a --ignore idx", at: "15:00") == CommandResult {
       exit_code: 1,
       stdout: """
         1 study, played from 2030-01-07 15:00 UTC through 2030-02-18
@@ -750,8 +743,8 @@ fn edited_site() {
 
 test "a study is safe if only ignored things go or dangle" with scenarios {
   with_site("clean fog/*.swp at @daily age 1d hidden yes", edited_site, () => {
-    expect dangle_at_three("fog").exit_code == 1
-    expect dangle_at_three("fog --ignore '*.swp'") == CommandResult {
+    expect dangle("fog", at: "15:00").exit_code == 1
+    expect dangle("fog --ignore '*.swp'", at: "15:00") == CommandResult {
       exit_code: 0,
       stdout: """
         1 study, played from 2030-01-07 15:00 UTC through 2030-02-18
@@ -795,11 +788,11 @@ test "ignored things are left out of a plan and of its list" with scenarios {
         copy 12 bytes in 2 files
 
       """
-    expect dangle_at_three("{arguments} --space 12")
+    expect dangle("{arguments} --space 12", at: "15:00")
       == CommandResult { exit_code: 1, stdout: report }
 
     list = "gfs/a\0gfs/a/t2m\0gfs/b\0gfs/b/wind\0"
-    expect dangle_at_three("{arguments} --files")
+    expect dangle("{arguments} --files", at: "15:00")
       == CommandResult { exit_code: 1, stdout: list, stderr: report }
   })
 }
@@ -807,7 +800,7 @@ test "ignored things are left out of a plan and of its list" with scenarios {
 test "an ignored file still counts among the newest" with scenarios {
   files = [("nam/f1", 5), ("nam/f2", 7), ("nam/f2.idx", 4)]
   with_files("clean nam/* at @daily keep 2 by name", files, () => {
-    expect dangle_at_three("nam --list --ignore '*.idx'") == CommandResult {
+    expect dangle("nam --list --ignore '*.idx'", at: "15:00") == CommandResult {
       exit_code: 1,
       stdout: """
         1 study, played from 2030-01-07 15:00 UTC through 2030-02-18
@@ -894,7 +887,7 @@ test "a width, an unknown field or a lone % in a run's path is refused" with sce
     text,
     () => goes_site(),
     () => {
-      expect dangle_at_three("goes/2030005")
+      expect dangle("goes/2030005", at: "15:00")
         == refusal("rules:{line}: `{field}` isn't a field that a run's path can have")
     },
   )
@@ -905,7 +898,7 @@ test "%% in a run's path is a percent sign, whatever follows it" with scenarios 
     "run goes/%%J%Y%j at @daily\n{goes_rule}",
     () => goes_site("%J"),
     () => {
-      expect dangle_at_three("goes/%J2030005") == CommandResult {
+      expect dangle("goes/%J2030005", at: "15:00") == CommandResult {
         exit_code: 1,
         stdout: """
           1 study, played from 2030-01-07 15:00 UTC through 2030-02-18
@@ -926,7 +919,7 @@ test "%% in a run's path is a percent sign, whatever follows it" with scenarios 
 test "braces and wildcards in a run's path are refused" with scenarios {
   path = each(`wrf/%H/{t2m,wind}`, "wrf/%H/*")
   with_files("run {path} at '0 0,12 * * *' as file", [("wrf/00/t2m", 4)], () => {
-    expect dangle_at_three("wrf/00")
+    expect dangle("wrf/00", at: "15:00")
       == refusal(`rules:1: a run's path can't have *, ?, [ or {: each path needs its own line`)
   })
 }
@@ -941,7 +934,7 @@ fn listed(first: Int, last: Int, step: Int, width: Size) -> Text {
 test "a cleanup can list every forecast hour" with scenarios {
   files = [("gfs/a/f000", 1), ("gfs/a/f384", 2), ("gfs/a/f385", 4)]
   with_files("clean gfs/*/f{listed(0, 384, 1, 3)} at @daily age 3d", files, () => {
-    expect dangle_at_three("gfs/a --list") == CommandResult {
+    expect dangle("gfs/a --list", at: "15:00") == CommandResult {
       exit_code: 1,
       stdout: """
         1 study, played from 2030-01-07 15:00 UTC through 2030-02-18
@@ -968,7 +961,7 @@ test "--ignore can list every member at every hour" with scenarios {
   ]
   with_files("clean gefs/*/* at @daily age 3d", files, () => {
     pattern = "m{listed(1, 30, 1, 2)}.f{listed(0, 384, 3, 3)}"
-    expect dangle_at_three("gefs/a --list --ignore '{pattern}'") == CommandResult {
+    expect dangle("gefs/a --list --ignore '{pattern}'", at: "15:00") == CommandResult {
       exit_code: 1,
       stdout: """
         1 study, played from 2030-01-07 15:00 UTC through 2030-02-18
@@ -989,13 +982,13 @@ test "--ignore can list every member at every hour" with scenarios {
 test "a cleanup with too many choices is told the limit" with scenarios {
   most = listed(0, 9, 1, 1).repeat(4)
   with_files("clean gfs/*/\{f{most},x\} at @daily age 3d", [("gfs/a/f0000", 1)], () => {
-    expect dangle_at_three("gfs/a") == refusal("rules:1: the pattern has over 10,000 choices")
+    expect dangle("gfs/a", at: "15:00") == refusal("rules:1: the pattern has over 10,000 choices")
   })
 }
 
 test "a repeated study is shown once, but another spelling is another study" with scenarios {
   with_files("clean fog/* at @daily age 3d", [("fog/t2m", 4), ("kept/notes", 1)], () => {
-    expect dangle_at_three("fog kept fog fog/ kept") == CommandResult {
+    expect dangle("fog kept fog fog/ kept", at: "15:00") == CommandResult {
       exit_code: 1,
       stdout: """
         3 studies, played from 2030-01-07 15:00 UTC through 2030-02-18
