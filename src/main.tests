@@ -1,33 +1,27 @@
 // These tests run the real main on a simulated machine.
 import server/scenarios { CommandResult, main_host, run_command, write_file }
 import ./disks { make_file, make_folder, make_link, set_modified }
+import ./scenes/sites {
+  gfs_rule, goes_rule, goes_site, hard_linked_site, locked_site, model_rules, model_site, nam_rule,
+  number_choices, radar_rule, radar_site, skewed_site, staggered_rules, unlisted_site, wrf_rule,
+}
 
 // Runs `scene` on a machine with these rules, and with the files that `build` makes.
-fn with_site(text: Str, build: fn() fails io.Error, scene: fn()) {
+pub fn with_site(text: Str, build: fn() fails io.Error, scene: fn()) {
   scenarios.run(main, autostart: false, files: [("rules", text)], () => {
     main_host().run_function(() => build() catch e { panic("{e}") })
     scene()
   })
 }
 
-// Runs the command with those rules, as if at this time on January 7, 2030.
-fn dangle(arguments: Str, at: Str = "12:00") -> CommandResult {
-  run_command("--now 2030-01-07T{at} rules {arguments}")
+// Runs `scene` on a machine that has files of these sizes.
+pub fn with_files(text: Str, files: [(Str, Int)], scene: fn()) {
+  with_site(text, () => for (path, bytes) in files { make_file(path, bytes) }, scene)
 }
 
-const radar_rule = `clean radar/* at "30 2 * * *" age 10d`
-
-fn radar_site() {
-  make_file("radar/a", 1500)
-  make_file("radar/b", 20)
-  set_modified("radar/a", "2030-01-01 00:00")
-  set_modified("radar/b", "2030-01-05 00:00")
-  make_link("hail/first", "../radar/b")
-  make_link("hail/second", "../radar/a")
-  make_link("flood/scan", "../radar/b")
-  make_link("old/lost", "../radar/gone")
-  make_link("old/scan", "../radar/b")
-  make_file("calm/notes")
+// Runs the command with those rules, as if at this time on January 7, 2030.
+pub fn dangle(arguments: Str, at: Str = "12:00") -> CommandResult {
+  run_command("--now 2030-01-07T{at} rules {arguments}")
 }
 
 test "the calendar is in order of days, and a shared file counts once in all" with scenarios {
@@ -87,11 +81,6 @@ test "all of the last day is played, and no more" with scenarios {
   })
 }
 
-fn locked_site() {
-  radar_site()
-  file_details.chmod("radar", 0)
-}
-
 test "nothing is called safe if a folder can't be read" with scenarios {
   with_site(radar_rule, locked_site, () => {
     outcome = dangle("hail")
@@ -146,11 +135,6 @@ test "whichever read fails, the answer is right or says that it isn't whole" wit
   })
 }
 
-fn unlisted_site() {
-  radar_site()
-  file_details.chmod("radar", 0o111)
-}
-
 test "a break is still found in a folder that can be entered but not listed" with scenarios {
   with_site(radar_rule, unlisted_site, () => {
     outcome = dangle("hail")
@@ -179,13 +163,6 @@ test "bad input is refused with 2" with scenarios {
       expect dangle("calm") == refusal("rules:2: `at` is missing")
     },
   )
-}
-
-fn skewed_site() {
-  radar_site()
-  set_modified("radar/b", "2030-02-01 00:00")
-  last = system.FileTime.from_seconds(each(253_402_300_800, Int.max_value()))
-  file_details.set_times("radar/a", last, last)
 }
 
 test "future dates are flagged, and aged as they stand" with scenarios {
@@ -233,19 +210,6 @@ test "rules mean the same through a link in another folder" with scenarios {
     outcome = run_command("--now 2030-01-07T12:00 etc/rules hail")
     expect outcome.exit_code == 1 and outcome == dangle("hail")
   })
-}
-
-// These are from the example in README.md.
-const model_rules = """
-  run   gfs/%Y%m%d  at @daily        delay 4h  latest gfs/latest
-  clean gfs/20*     at "30 6 * * *"  keep 7
-  """
-
-fn model_site() {
-  make_file("gfs/20300107/t2m.grib")
-  set_modified("gfs/20300107", "2030-01-07 00:00")
-  make_link("gfs/latest", "20300107")
-  make_link("fog/t2m", "../gfs/20300107/t2m.grib")
 }
 
 // Returns the lines under "Check these rules".
@@ -308,8 +272,6 @@ test "a cleanup isn't doubted for relying on a link that goes" with scenarios {
   })
 }
 
-const nam_rule = `run nam/t%Hz.grib at "0 */12 * * *" delay 2h as file`
-
 fn nam_site() {
   make_file("nam/t00z.grib", 5)
   make_file("nam/t12z.grib", 7)
@@ -366,8 +328,6 @@ test "replacing a file makes its folder new, and reusing a folder removes nothin
     },
   )
 }
-
-const wrf_rule = `run wrf/%H at "0 */12 * * *" latest wrf/latest`
 
 fn wrf_site() {
   for hour in ["00", "12"] {
@@ -503,13 +463,6 @@ test "a run after the last day replaces nothing, and is never bad input" with sc
   })
 }
 
-const gfs_rule = "clean gfs/* at @daily age 7d"
-
-// Runs `scene` on a machine that has files of these sizes.
-fn with_files(text: Str, files: [(Str, Int)], scene: fn()) {
-  with_site(text, () => for (path, bytes) in files { make_file(path, bytes) }, scene)
-}
-
 // Returns the section that these options add to the report, and expects nothing else to change.
 fn plan_for(studies: Str, options: Str) -> Text {
   plain = dangle(studies, at: "23:59")
@@ -610,11 +563,6 @@ test "a bad size is refused by the name of its option" with scenarios {
   })
 }
 
-const staggered_rules = """
-  clean gfs/* at "1 0 * * *" age 7d
-  clean nam/* at @daily age 7d
-  """
-
 test "a study is left out if it would make one that was named before it late" with scenarios {
   with_files(staggered_rules, [("gfs/a/t2m", 100), ("nam/b/t2m", 21), ("nam/c/t2m", 20)], () => {
     expect plan_for("gfs/a nam/b nam/c", "--rate 1") == """
@@ -637,12 +585,6 @@ test "a study that's left out is told just the limits that fall short" with scen
         copy 5 bytes in 1 file, done by 2030-01-08 00:00
       """
   })
-}
-
-fn hard_linked_site() {
-  make_file("gfs/a", 100)
-  make_folder("nam")
-  file_details.make_hard_link("gfs/a", "nam/b")
 }
 
 test "a hard link that goes sooner takes no more space, but needs its file sooner" with scenarios {
@@ -873,12 +815,6 @@ test "a link that dangles is judged by its own name, and not by the missing one"
   })
 }
 
-const goes_rule = "clean goes/* at @daily keep 7 by name"
-
-fn goes_site(prefix: Str = "") {
-  for day in 5..=7 { make_file("goes/{prefix}203000{day}/ir", 5) }
-}
-
 test "a width, an unknown field or a lone % in a run's path is refused" with scenarios {
   field = each("%03j", "%J", "%Q", "%")
   run = "run goes/%Y{field} at @daily"
@@ -924,16 +860,9 @@ test "braces and wildcards in a run's path are refused" with scenarios {
   })
 }
 
-// Returns braces that list these numbers.
-fn listed(first: Int, last: Int, step: Int, width: Size) -> Text {
-  var numbers = List<Text>()
-  for number in first..=last by step { numbers.push(number.zero_pad(width)) }
-  "\{{numbers.join(",")}\}"
-}
-
 test "a cleanup can list every forecast hour" with scenarios {
   files = [("gfs/a/f000", 1), ("gfs/a/f384", 2), ("gfs/a/f385", 4)]
-  with_files("clean gfs/*/f{listed(0, 384, 1, 3)} at @daily age 3d", files, () => {
+  with_files("clean gfs/*/f{number_choices(0, 384, 1, 3)} at @daily age 3d", files, () => {
     expect dangle("gfs/a --list", at: "15:00") == CommandResult {
       exit_code: 1,
       stdout: """
@@ -960,7 +889,7 @@ test "--ignore can list every member at every hour" with scenarios {
     ("gefs/a/m31.f000", 8),
   ]
   with_files("clean gefs/*/* at @daily age 3d", files, () => {
-    pattern = "m{listed(1, 30, 1, 2)}.f{listed(0, 384, 3, 3)}"
+    pattern = "m{number_choices(1, 30, 1, 2)}.f{number_choices(0, 384, 3, 3)}"
     expect dangle("gefs/a --list --ignore '{pattern}'", at: "15:00") == CommandResult {
       exit_code: 1,
       stdout: """
@@ -980,7 +909,7 @@ test "--ignore can list every member at every hour" with scenarios {
 }
 
 test "a cleanup with too many choices is told the limit" with scenarios {
-  most = listed(0, 9, 1, 1).repeat(4)
+  most = number_choices(0, 9, 1, 1).repeat(4)
   with_files("clean gfs/*/\{f{most},x\} at @daily age 3d", [("gfs/a/f0000", 1)], () => {
     expect dangle("gfs/a", at: "15:00") == refusal("rules:1: the pattern has over 10,000 choices")
   })
