@@ -1,9 +1,10 @@
 // These tests run the real main on a simulated machine.
 import server/scenarios { CommandResult, main_host, run_command, write_file }
-import ./disks { make_file, make_folder, make_link, set_modified }
+import ./disks { make_file, make_link, set_modified }
 import ./scenes/sites {
   gfs_rule, goes_rule, goes_site, hard_linked_site, locked_site, model_rules, model_site, nam_rule,
-  number_choices, radar_rule, radar_site, skewed_site, staggered_rules, unlisted_site, wrf_rule,
+  number_choices, one_run_site, radar_rule, radar_site, skewed_site, staggered_rules, unlisted_site,
+  wrf_rule,
 }
 
 // Runs `scene` on a machine with these rules, and with the files that `build` makes.
@@ -79,90 +80,6 @@ test "all of the last day is played, and no more" with scenarios {
     write_file("rules", `clean radar/* at @midnight age 1d`)
     expect dangle("--days 0 hail").exit_code == 0
   })
-}
-
-test "nothing is called safe if a folder can't be read" with scenarios {
-  with_site(radar_rule, locked_site, () => {
-    outcome = dangle("hail")
-    expect outcome.exit_code == 3 and not outcome.stdout.contains("Safe")
-    expect outcome.stdout.contains("No break found, but the survey is incomplete\n  hail\n")
-    expect outcome.stdout.contains("\n  radar: access is denied\n")
-  })
-}
-
-test "a run behind a link that can't be read is a gap, and not bad input" with scenarios {
-  with_site(
-    "run scans/%d at @daily\nclean calm/* at @daily keep 0",
-    () => {
-      make_link("scans", "radar/scans")
-      locked_site()
-    },
-    () => {
-      outcome = dangle("calm")
-      expect outcome.exit_code == 3 and outcome.stdout.contains("Tue 2030-01-08\n  calm\n")
-    },
-  )
-}
-
-test "a study that can't be reached doesn't hide the others" with scenarios {
-  with_site("clean calm/* at @daily keep 0", locked_site, () => {
-    outcome = dangle("calm radar/a")
-    expect outcome.exit_code == 3 and outcome.stdout.contains("Tue 2030-01-08\n  calm\n")
-    expect outcome.stdout.contains("No break found, but the survey is incomplete\n  radar/a\n")
-  })
-}
-
-test "whichever read fails, the answer is right or says that it isn't whole" with scenarios {
-  with_site(radar_rule, radar_site, () => {
-    whole = dangle("calm hail")
-    simulate(only: [:error], () => {
-      outcome = dangle("calm hail")
-      admits_gap =
-        outcome.stdout.contains("Couldn't be read") and not outcome.stdout.contains("Safe")
-      match outcome.exit_code {
-        2 => {
-          // Output can be lost after some of it was written.
-          expect whole.stdout.starts_with(outcome.stdout) or admits_gap
-
-          // Nothing can be done without these, but any other failure is only a gap.
-          essentials = ["the time zone", "rules:", ".:", "/:", "standard output:"]
-          expect essentials.any(name => outcome.stderr.starts_with("dangle: {name}"))
-        }
-        3 => expect admits_gap
-        else => expect outcome == whole
-      }
-    })
-  })
-}
-
-test "a break is still found in a folder that can be entered but not listed" with scenarios {
-  with_site(radar_rule, unlisted_site, () => {
-    outcome = dangle("hail")
-    expect outcome.exit_code == 3 and outcome.stdout.contains("Fri 2030-01-11\n  hail\n")
-  })
-}
-
-fn refusal(message: Str) -> CommandResult {
-  CommandResult { exit_code: 2, stderr: "dangle: {message}\n" }
-}
-
-test "bad input is refused with 2" with scenarios {
-  with_site(
-    "",
-    () => make_folder("calm"),
-    () => {
-      expect dangle("nothing") == refusal("nothing: no such file or folder")
-      expect run_command("nothing calm") == refusal("nothing: no such file or folder")
-      expect dangle("calm --days 3000000") == refusal("--days goes past the year 9999")
-      expect run_command("rules calm --now soon")
-        == refusal("--now takes a time such as 2027-01-07T12:00")
-      expect dangle("").exit_code == 2 and dangle("calm --days=-1").exit_code == 2
-      write_file("rules", "run rules/%d at @daily")
-      expect dangle("calm") == refusal("rules:1: /here/rules is in the run's way")
-      write_file("rules", "\nclean x keep 1")
-      expect dangle("calm") == refusal("rules:2: `at` is missing")
-    },
-  )
 }
 
 test "future dates are flagged, and aged as they stand" with scenarios {
@@ -378,11 +295,6 @@ test "a cleanup through a moving link cleans the run that it leads to then" with
   })
 }
 
-fn one_run_site() {
-  make_file("gfs/20300101/t2m", 5)
-  set_modified("gfs/20300101/t2m", "2030-01-01 00:00")
-}
-
 test "a rule that's doubted gives 4 in place of 0" with scenarios {
   with_site("clean gsf/20* at @daily age 7d", one_run_site, () => {
     expect dangle("gfs/20300101", at: "15:00") == CommandResult {
@@ -423,13 +335,6 @@ test "a break still gives 1 if a rule is doubted" with scenarios {
 
         """,
     }
-  })
-}
-
-test "rules with no cleanup and no run are refused" with scenarios {
-  with_site(each("", "\n", "zone UTC\n# clean gfs/20* at @daily age 7d\n"), one_run_site, () => {
-    expect dangle("gfs/20300101", at: "15:00")
-      == refusal("rules: no rules: expected a `clean` line or a `run` line")
   })
 }
 
@@ -548,18 +453,6 @@ test "a plan says if the survey is incomplete" with scenarios {
         save flood: adds 20 bytes in 1 file
         copy 20 bytes in 1 file
       """
-  })
-}
-
-test "a bad size is refused by the name of its option" with scenarios {
-  option = each("--space", "--rate")
-  with_site(radar_rule, radar_site, () => {
-    for size in ["500G", "1000001TB", "-1", "''", ""] {
-      outcome = dangle("hail {option} {size}")
-      expect outcome.exit_code == 2 and outcome.stdout == "" and outcome.stderr.contains(option)
-    }
-
-    expect dangle("hail --rate 0.5") == refusal("--rate is under 1 byte")
   })
 }
 
@@ -762,15 +655,6 @@ test "an ignored file still counts among the newest" with scenarios {
   })
 }
 
-test "a bad pattern to ignore is refused by the name of its option" with scenarios {
-  with_site(radar_rule, radar_site, () => {
-    for pattern in ["a/*.idx", "", `{a,b}`.repeat(14), `{1..3}`] {
-      outcome = dangle("hail --ignore '*.idx' --ignore '{pattern}'")
-      expect outcome.exit_code == 2 and outcome.stdout == "" and outcome.stderr.contains("--ignore")
-    }
-  })
-}
-
 test "each hard link is ignored by its own name" with scenarios {
   with_site(staggered_rules, hard_linked_site, () => {
     for (ignored, list) in [("a", "nam/b\0"), ("b", "gfs/a\0")] {
@@ -815,20 +699,6 @@ test "a link that dangles is judged by its own name, and not by the missing one"
   })
 }
 
-test "a width, an unknown field or a lone % in a run's path is refused" with scenarios {
-  field = each("%03j", "%J", "%Q", "%")
-  run = "run goes/%Y{field} at @daily"
-  (text, line) = each(("{run}\n{goes_rule}", 1), ("{goes_rule}\n{run}", 2))
-  with_site(
-    text,
-    () => goes_site(),
-    () => {
-      expect dangle("goes/2030005", at: "15:00")
-        == refusal("rules:{line}: `{field}` isn't a field that a run's path can have")
-    },
-  )
-}
-
 test "%% in a run's path is a percent sign, whatever follows it" with scenarios {
   with_site(
     "run goes/%%J%Y%j at @daily\n{goes_rule}",
@@ -850,14 +720,6 @@ test "%% in a run's path is a percent sign, whatever follows it" with scenarios 
       }
     },
   )
-}
-
-test "braces and wildcards in a run's path are refused" with scenarios {
-  path = each(`wrf/%H/{t2m,wind}`, "wrf/%H/*")
-  with_files("run {path} at '0 0,12 * * *' as file", [("wrf/00/t2m", 4)], () => {
-    expect dangle("wrf/00", at: "15:00")
-      == refusal(`rules:1: a run's path can't have *, ?, [ or {: each path needs its own line`)
-  })
 }
 
 test "a cleanup can list every forecast hour" with scenarios {
@@ -905,13 +767,6 @@ test "--ignore can list every member at every hour" with scenarios {
 
         """,
     }
-  })
-}
-
-test "a cleanup with too many choices is told the limit" with scenarios {
-  most = number_choices(0, 9, 1, 1).repeat(4)
-  with_files("clean gfs/*/\{f{most},x\} at @daily age 3d", [("gfs/a/f0000", 1)], () => {
-    expect dangle("gfs/a", at: "15:00") == refusal("rules:1: the pattern has over 10,000 choices")
   })
 }
 

@@ -50,6 +50,11 @@ pub fn model_site() {
 
 pub const gfs_rule = "clean gfs/* at @daily age 7d"
 
+pub fn one_run_site() {
+  make_file("gfs/20300101/t2m", 5)
+  set_modified("gfs/20300101/t2m", "2030-01-01 00:00")
+}
+
 pub const nam_rule = `run nam/t%Hz.grib at "0 */12 * * *" delay 2h as file`
 
 pub const wrf_rule = `run wrf/%H at "0 */12 * * *" latest wrf/latest`
