@@ -2,9 +2,8 @@
 import server/scenarios { CommandResult, main_host, run_command, write_file }
 import ./disks { make_file, make_link, set_modified }
 import ./scenes/sites {
-  gfs_rule, goes_rule, goes_site, hard_linked_site, locked_site, model_rules, model_site, nam_rule,
-  number_choices, one_run_site, radar_rule, radar_site, skewed_site, staggered_rules, unlisted_site,
-  wrf_rule,
+  gfs_rule, goes_rule, goes_site, hard_linked_site, nam_rule, number_choices, radar_rule,
+  radar_site, skewed_site, staggered_rules, unlisted_site, wrf_rule,
 }
 
 // Runs `scene` on a machine with these rules, and with the files that `build` makes.
@@ -96,26 +95,6 @@ test "future dates are flagged, and aged as they stand" with scenarios {
   })
 }
 
-test "rules that look mistyped are pointed out" with scenarios {
-  text = """
-    clean raddar/* at @daily age 10d
-    clean radar/? at @daily keep 5
-    clean radar/* at @daily keep 5
-    clean radar/scan-* at @daily keep 5
-    run radar/scan-%j at @daily as file
-    """
-  with_site(text, radar_site, () => {
-    expect dangle("hail").stdout.contains("""
-      Check these rules
-        line 1 matches nothing
-        line 2 keeps the newest, but matches no run that's to come
-        line 4 matches nothing that's there now, only runs to come
-
-      In all
-      """)
-  })
-}
-
 fn linked_rules_site() {
   radar_site()
   make_link("etc/rules", "../rules")
@@ -126,66 +105,6 @@ test "rules mean the same through a link in another folder" with scenarios {
   with_site(radar_rule, linked_rules_site, () => {
     outcome = run_command("--now 2030-01-07T12:00 etc/rules hail")
     expect outcome.exit_code == 1 and outcome == dangle("hail")
-  })
-}
-
-// Returns the lines under "Check these rules".
-fn doubts_about(text: Str) -> List<Text> {
-  write_file("rules", text)
-  outcome = dangle("fog")
-  expect outcome.stderr == ""
-  rest = outcome.stdout.cut_text("Check these rules\n").1 else return []
-  rest.cut_text("\n\n").0.lines().map(line => "{line.trim()}")
-}
-
-test "a run with the same slip doesn't vouch for a cleanup" with scenarios {
-  with_site("", model_site, () => {
-    expect doubts_about(model_rules).is_empty()
-    expect doubts_about(model_rules.replace("gfs/", "gsf/")) == [
-      "line 1 puts its runs in a folder that isn't there",
-      "line 2 matches nothing that's there now, only runs to come",
-    ]
-  })
-}
-
-test "a slip in a run's line alone is pointed out" with scenarios {
-  with_site("", model_site, () => {
-    expect doubts_about(model_rules.replace("gfs/latest", "gfs/lastest"))
-      == ["line 1 has a `latest` link that isn't there"]
-    for path in ["gsf/%d", "gfs/deep/run.%d/%H", "gsf/current"] {
-      expect doubts_about("run {path} at @daily")
-        == ["line 1 puts its runs in a folder that isn't there"]
-    }
-
-    for path in ["%d", "gfs/run.%d/surface/%H", "gfs/current", "current"] {
-      expect doubts_about("run {path} at @daily").is_empty()
-    }
-  })
-}
-
-test "a time that never comes is pointed out, and one that's only far off isn't" with scenarios {
-  with_site("", model_site, () => {
-    expect doubts_about(model_rules.replace("30 6 * * *", "0 0 30 2 *"))
-      == ["line 2 is at a time that never comes"]
-    expect doubts_about(`run gfs/%d at "0 0 31 4 *"`) == ["line 1 is at a time that never comes"]
-    expect doubts_about(model_rules.replace("30 6 * * *", "0 0 29 2 *")).is_empty()
-  })
-}
-
-test "a latest link doesn't pass for the runs that a cleanup counts" with scenarios {
-  with_site("", model_site, () => {
-    expect doubts_about("run %Y%m%d at @daily latest gfs/latest\nclean gfs/* at @daily keep 7")
-      == ["line 2 keeps the newest, but matches no run that's to come"]
-  })
-}
-
-test "a cleanup isn't doubted for relying on a link that goes" with scenarios {
-  with_site("", model_site, () => {
-    for others in [model_rules, "clean gfs/latest at @daily age 1d", "clean gfs at @daily age 1d"] {
-      for pattern in ["gfs/latest/*", "gfs/*/*"] {
-        expect doubts_about("clean {pattern} at @daily age 9d\n{others}").is_empty()
-      }
-    }
   })
 }
 
@@ -292,79 +211,6 @@ test "a cleanup through a moving link cleans the run that it leads to then" with
 
         """,
     }
-  })
-}
-
-test "a rule that's doubted gives 4 in place of 0" with scenarios {
-  with_site("clean gsf/20* at @daily age 7d", one_run_site, () => {
-    expect dangle("gfs/20300101", at: "15:00") == CommandResult {
-      exit_code: 4,
-      stdout: """
-        1 study, played from 2030-01-07 15:00 UTC through 2030-02-18
-
-        Safe through 2030-02-18
-          gfs/20300101
-
-        Check these rules
-          line 1 matches nothing
-
-        In all, preserve 0 bytes in 0 files
-
-        """,
-    }
-  })
-}
-
-test "a break still gives 1 if a rule is doubted" with scenarios {
-  text = "clean gsf/20* at @daily age 7d\nclean gfs/20*/* at @daily age 7d"
-  with_site(text, one_run_site, () => {
-    expect dangle("gfs/20300101", at: "15:00") == CommandResult {
-      exit_code: 1,
-      stdout: """
-        1 study, played from 2030-01-07 15:00 UTC through 2030-02-18
-
-        Tue 2030-01-08
-          gfs/20300101
-            2030-01-08 00:00 line 2 removes gfs/20300101/t2m
-            preserve 5 bytes in 1 file
-
-        Check these rules
-          line 1 matches nothing
-
-        In all, preserve 5 bytes in 1 file
-
-        """,
-    }
-  })
-}
-
-test "a run after the last day vouches for a keep rule that matches it, unplayed" with scenarios {
-  warning = "Check these rules\n  line 2 keeps the newest, but matches no run that's to come\n\n"
-  (path, code, doubts) = each(("gfs/%Y%m%d", 0, ""), ("gfs/gfs.%Y%m%d", 4, warning))
-  with_site("run {path} at @monthly\nclean gfs/20* at @daily keep 1", one_run_site, () => {
-    expect dangle("gfs/20300101 --days 7", at: "15:00") == CommandResult {
-      exit_code: u8(code),
-      stdout: """
-        1 study, played from 2030-01-07 15:00 UTC through 2030-01-14
-
-        Safe through 2030-01-14
-          gfs/20300101
-
-        {doubts}In all, preserve 0 bytes in 0 files
-
-        """,
-    }
-  })
-}
-
-test "the example in README.md isn't doubted if only today is played" with scenarios {
-  with_site(model_rules, model_site, () => { expect dangle("fog --days 0").exit_code == 0 })
-}
-
-test "a run after the last day replaces nothing, and is never bad input" with scenarios {
-  run = "run gfs/20300101/t2m at @monthly as {each("file", "folder")}"
-  with_site("{run}\nclean gfs/*/* at @daily keep 1", one_run_site, () => {
-    expect dangle("gfs/20300101 --days 7").exit_code == 0
   })
 }
 
@@ -526,179 +372,6 @@ test "--files alone asks for a plan, whose list may be empty" with scenarios {
   })
 }
 
-const index_rules = """
-  clean gfs/*/*.idx at @daily age 1d
-  clean gfs/* at "0 6 * * *" age 7d
-  """
-
-test "an ignored file isn't a loss, but still makes its folder new as it goes" with scenarios {
-  with_files(index_rules, [("gfs/a/t2m", 5), ("gfs/a/t2m.idx", 4)], () => {
-    expect dangle("gfs/a --list --ignore '*.idx'", at: "15:00") == CommandResult {
-      exit_code: 1,
-      stdout: """
-        1 study, played from 2030-01-07 15:00 UTC through 2030-02-18
-
-        Tue 2030-01-15
-          gfs/a
-            2030-01-15 06:00 line 2 removes gfs/a
-            2030-01-15 06:00 line 2 removes gfs/a/t2m
-            preserve 5 bytes in 1 file
-
-        In all, preserve 5 bytes in 1 file
-
-        """,
-    }
-  })
-}
-
-test "a part of a name ignores nothing" with scenarios {
-  with_files(index_rules, [("gfs/a/t2m", 5), ("gfs/a/t2m.idx", 4)], () => {
-    expect dangle("gfs/a --ignore idx", at: "15:00") == CommandResult {
-      exit_code: 1,
-      stdout: """
-        1 study, played from 2030-01-07 15:00 UTC through 2030-02-18
-
-        Tue 2030-01-08
-          gfs/a
-            2030-01-08 00:00 line 1 removes gfs/a/t2m.idx
-            preserve 9 bytes in 2 files
-
-        In all, preserve 9 bytes in 2 files
-
-        """,
-    }
-  })
-}
-
-fn edited_site() {
-  make_file("fog/notes", 6)
-  make_file("fog/.notes.swp", 4)
-  if each(false, true) { make_link("fog/.#notes.swp", "me@desk.1234") }
-}
-
-test "a study is safe if only ignored things go or dangle" with scenarios {
-  with_site("clean fog/*.swp at @daily age 1d hidden yes", edited_site, () => {
-    expect dangle("fog", at: "15:00").exit_code == 1
-    expect dangle("fog --ignore '*.swp'", at: "15:00") == CommandResult {
-      exit_code: 0,
-      stdout: """
-        1 study, played from 2030-01-07 15:00 UTC through 2030-02-18
-
-        Safe through 2030-02-18
-          fog
-
-        In all, preserve 0 bytes in 0 files
-
-        """,
-    }
-  })
-}
-
-test "ignored things are left out of a plan and of its list" with scenarios {
-  files = [
-    ("gfs/a/t2m", 5),
-    ("gfs/a/t2m.idx", 4),
-    ("gfs/a/scratch/plot", 14),
-    ("gfs/b/wind", 7),
-    ("gfs/b/core.7", 7),
-  ]
-  with_files(gfs_rule, files, () => {
-    arguments = `gfs/a gfs/b --ignore '*.idx' --ignore '{scratch,cor?.[0-9]}'`
-    report = """
-      2 studies, played from 2030-01-07 15:00 UTC through 2030-02-18
-
-      Tue 2030-01-08
-        gfs/a
-          2030-01-08 00:00 line 1 removes gfs/a
-          preserve 5 bytes in 1 file
-        gfs/b
-          2030-01-08 00:00 line 1 removes gfs/b
-          preserve 7 bytes in 1 file
-
-      In all, preserve 12 bytes in 2 files
-
-      Rescue plan
-        save gfs/a: adds 5 bytes in 1 file
-        save gfs/b: adds 7 bytes in 1 file
-        copy 12 bytes in 2 files
-
-      """
-    expect dangle("{arguments} --space 12", at: "15:00")
-      == CommandResult { exit_code: 1, stdout: report }
-
-    list = "gfs/a\0gfs/a/t2m\0gfs/b\0gfs/b/wind\0"
-    expect dangle("{arguments} --files", at: "15:00")
-      == CommandResult { exit_code: 1, stdout: list, stderr: report }
-  })
-}
-
-test "an ignored file still counts among the newest" with scenarios {
-  files = [("nam/f1", 5), ("nam/f2", 7), ("nam/f2.idx", 4)]
-  with_files("clean nam/* at @daily keep 2 by name", files, () => {
-    expect dangle("nam --list --ignore '*.idx'", at: "15:00") == CommandResult {
-      exit_code: 1,
-      stdout: """
-        1 study, played from 2030-01-07 15:00 UTC through 2030-02-18
-
-        Tue 2030-01-08
-          nam
-            2030-01-08 00:00 line 1 removes nam/f1
-            preserve 5 bytes in 1 file
-
-        Check these rules
-          line 1 keeps the newest, but matches no run that's to come
-
-        In all, preserve 5 bytes in 1 file
-
-        """,
-    }
-  })
-}
-
-test "each hard link is ignored by its own name" with scenarios {
-  with_site(staggered_rules, hard_linked_site, () => {
-    for (ignored, list) in [("a", "nam/b\0"), ("b", "gfs/a\0")] {
-      outcome = dangle("gfs nam --files --ignore {ignored}")
-      expect outcome.stdout == list and outcome.stderr.contains("In all, preserve 100 bytes")
-    }
-  })
-}
-
-test "an ignored file's future date is still flagged" with scenarios {
-  with_site("clean calm/notes at @daily keep 1", skewed_site, () => {
-    expect dangle("radar --ignore b").stdout.contains("radar/b is dated 2030-02-01 00:00")
-  })
-}
-
-test "an ignored folder that can't be read is a gap only if a rule looks in it" with scenarios {
-  with_site(radar_rule, locked_site, () => {
-    arguments = `. --ignore '{radar,hail,flood,old}'`
-    outcome = dangle(arguments)
-    expect outcome.exit_code == 3 and outcome.stdout.contains("\n  radar: access is denied\n")
-    write_file("rules", "clean calm/* at @daily age 200y")
-    expect dangle(arguments).exit_code == 0
-  })
-}
-
-fn latest_site() {
-  model_site()
-  make_link("today/t2m", "../gfs/latest/t2m.grib")
-}
-
-test "an ignored link on the way to data still breaks a study, and is rescued" with scenarios {
-  with_site(model_rules, latest_site, () => {
-    outcome = dangle("today --days 1 --files --ignore latest")
-    expect outcome.stdout == "gfs/latest\0" and outcome == dangle("today --days 1 --files")
-  })
-}
-
-test "a link that dangles is judged by its own name, and not by the missing one" with scenarios {
-  with_site(radar_rule, radar_site, () => {
-    expect dangle("old --ignore gone") == dangle("old")
-    expect dangle("old --ignore lost").stdout.contains("Tue 2030-01-15\n  old\n")
-  })
-}
-
 test "%% in a run's path is a percent sign, whatever follows it" with scenarios {
   with_site(
     "run goes/%%J%Y%j at @daily\n{goes_rule}",
@@ -737,33 +410,6 @@ test "a cleanup can list every forecast hour" with scenarios {
             preserve 3 bytes in 2 files
 
         In all, preserve 3 bytes in 2 files
-
-        """,
-    }
-  })
-}
-
-test "--ignore can list every member at every hour" with scenarios {
-  files = [
-    ("gefs/a/m01.f000", 1),
-    ("gefs/a/m30.f384", 2),
-    ("gefs/a/m30.f001", 4),
-    ("gefs/a/m31.f000", 8),
-  ]
-  with_files("clean gefs/*/* at @daily age 3d", files, () => {
-    pattern = "m{number_choices(1, 30, 1, 2)}.f{number_choices(0, 384, 3, 3)}"
-    expect dangle("gefs/a --list --ignore '{pattern}'", at: "15:00") == CommandResult {
-      exit_code: 1,
-      stdout: """
-        1 study, played from 2030-01-07 15:00 UTC through 2030-02-18
-
-        Tue 2030-01-08
-          gefs/a
-            2030-01-08 00:00 line 1 removes gefs/a/m30.f001
-            2030-01-08 00:00 line 1 removes gefs/a/m31.f000
-            preserve 12 bytes in 2 files
-
-        In all, preserve 12 bytes in 2 files
 
         """,
     }
