@@ -1,6 +1,6 @@
 // When a rule is pointed out under "Check these rules", and what that does to the exit code.
 import server/scenarios { CommandResult, write_file }
-import ../main { dangle, with_site }
+import ../main { dangle, with_files, with_site }
 import ./sites { model_rules, model_site, one_run_site, radar_site }
 
 // Returns the lines under "Check these rules".
@@ -49,6 +49,33 @@ test "a break still gives 1 if a rule is doubted" with scenarios {
           line 1 matches nothing
 
         In all, preserve 5 bytes in 1 file
+
+        """,
+    }
+  })
+}
+
+test "doubts about runs and cleanups are listed together" with scenarios {
+  text = """
+    run gsf/%Y%m%d at @daily
+    clean gsf/* at @daily keep 3
+    clean gfs/* at "0 0 30 2 *" age 7d
+    """
+  with_files(text, [("gfs/20300107/t2m", 5)], () => {
+    expect dangle("gfs/20300107", at: "15:00") == CommandResult {
+      exit_code: 4,
+      stdout: """
+        1 study, played from 2030-01-07 15:00 UTC through 2030-02-18
+
+        Safe through 2030-02-18
+          gfs/20300107
+
+        Check these rules
+          line 1 puts its runs in a folder that isn't there
+          line 2 matches nothing that's there now, only runs to come
+          line 3 is at a time that never comes
+
+        In all, preserve 0 bytes in 0 files
 
         """,
     }
@@ -122,6 +149,36 @@ test "a cleanup isn't doubted for relying on a link that goes" with scenarios {
       for pattern in ["gfs/latest/*", "gfs/*/*"] {
         expect doubts_about("clean {pattern} at @daily age 9d\n{others}").is_empty()
       }
+    }
+  })
+}
+
+test "rules are doubted if their link isn't there yet, but are still played" with scenarios {
+  text = """
+    run wrf/%H at "0 0,12 * * *" latest wrf/latest
+    clean wrf/latest/* at "30 6 * * *" age 1d
+    """
+  with_files(text, [("wrf/00/out", 5), ("wrf/12/out", 4)], () => {
+    expect dangle("wrf/00 wrf/12", at: "15:00") == CommandResult {
+      exit_code: 1,
+      stdout: """
+        2 studies, played from 2030-01-07 15:00 UTC through 2030-02-18
+
+        Tue 2030-01-08
+          wrf/00
+            2030-01-08 06:30 line 2 removes wrf/00/out
+            preserve 5 bytes in 1 file
+
+        Safe through 2030-02-18
+          wrf/12
+
+        Check these rules
+          line 1 has a `latest` link that isn't there
+          line 2 matches nothing
+
+        In all, preserve 5 bytes in 1 file
+
+        """,
     }
   })
 }

@@ -3,7 +3,9 @@
 import server/scenarios { CommandResult, run_command, write_file }
 import ../disks { make_folder }
 import ../main { dangle, with_files, with_site }
-import ./sites { goes_rule, goes_site, number_choices, one_run_site, radar_rule, radar_site }
+import ./sites {
+  gfs_rule, goes_rule, goes_site, number_choices, one_run_site, radar_rule, radar_site,
+}
 
 fn refusal(message: Str) -> CommandResult {
   CommandResult { exit_code: 2, stderr: "dangle: {message}\n" }
@@ -26,6 +28,12 @@ test "bad input is refused with 2" with scenarios {
       expect dangle("calm") == refusal("rules:2: `at` is missing")
     },
   )
+}
+
+test "one study that isn't there is refused, with no report of the others" with scenarios {
+  with_files(gfs_rule, [("gfs/a/t2m", 5), ("cases/fog/notes", 5)], () => {
+    expect dangle("gfs/a cases/fgo", at: "15:00") == refusal("cases/fgo: no such file or folder")
+  })
 }
 
 test "a bad size is refused by the name of its option" with scenarios {
@@ -82,5 +90,11 @@ test "braces and wildcards in a run's path are refused" with scenarios {
   with_files("run {path} at '0 0,12 * * *' as file", [("wrf/00/t2m", 4)], () => {
     expect dangle("wrf/00", at: "15:00")
       == refusal(`rules:1: a run's path can't have *, ?, [ or {: each path needs its own line`)
+  })
+}
+
+test "a run that finds a file for its folder is refused" with scenarios {
+  with_files("run nam/t%Hz.grib at @daily", [("nam/t00z.grib", 5)], () => {
+    expect dangle("nam", at: "15:00") == refusal("rules:1: /here/nam/t00z.grib is in the run's way")
   })
 }

@@ -57,8 +57,6 @@ pub fn one_run_site() {
 
 pub const nam_rule = `run nam/t%Hz.grib at "0 */12 * * *" delay 2h as file`
 
-pub const wrf_rule = `run wrf/%H at "0 */12 * * *" latest wrf/latest`
-
 pub const goes_rule = "clean goes/* at @daily keep 7 by name"
 
 pub fn goes_site(prefix: Str = "") {
