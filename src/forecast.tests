@@ -91,7 +91,7 @@ test "what a run makes in place of something that was passed over goes as before
 
 fn compare_ignoring(drawn: [Rule], scratch: [Scratch]) {
   text = moving_site(drawn)
-  ignored = Names.parse(scratch.map(each => "{each.name}")) else panic("a bad pattern")
+  ignored = Names.parse(scratch.map(each => "{each.name}"))
   for study in ["wrf", "wrf/latest"] {
     expect Set.of(troubles_of([study], text)).has_all(Set.of(troubles_of([study], text, ignored)))
   }

@@ -108,7 +108,7 @@ fn parse_time(text: Str, local: Zone) -> Moment {
 
 fn parse_ignored(written: [Text]) -> Names {
   expected = "a pattern for one name, such as '*.idx', with no slash and at most 10,000 choices"
-  Names.parse(written) else fail BadInput { message: "--ignore takes {expected}" }
+  Names.parse(written) catch _ { fail BadInput { message: "--ignore takes {expected}" } }
 }
 
 // Returns none if no plan is asked for.

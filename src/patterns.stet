@@ -17,12 +17,32 @@ pub const max_choices = 10_000  // Each pair of braces can double them.
 
 const any_length = glob.Options { max_pattern_bytes: system.no_limit }
 
-// Returns the paths that braces stand for, or none if the pattern is malformed or has too many. As
-// in the shell, that comes first, so a choice can be empty or have slashes.
-pub fn expand(path: Str) -> List<Text>? {
-  if path.split('/').any(name => has_wildcard(name) and has_other_syntax(name)) { return none }
+const wildcard_starts = ascii_set(`*?[{`)
 
-  glob.expand_braces(path, max_choices)
+pub fn has_wildcard(text: Str) -> Bool { text.find_in(wildcard_starts) is not none }
+
+// Whether a name in a pattern stands for just itself. One with a backslash doesn't, since that
+// escapes the next character.
+fn is_literal(name: Str) -> Bool { not has_wildcard(name) and not name.has('\\') }
+
+pub type BadPattern = malformed | too_many_choices
+
+// Returns the paths that braces stand for. As in the shell, that comes first, so a choice can be
+// empty or have slashes.
+pub fn expand(path: Str) -> List<Text> {
+  choices = glob.expand_braces(path, max_choices) else fail fault_in_braces(path)
+  if path.split('/').any(name => not is_literal(name) and has_other_syntax(name)) {
+    fail BadPattern.malformed
+  }
+
+  choices
+}
+
+// `glob` refuses too many choices, or a range such as `{1..3}`, and doesn't say which it found.
+// Without its dots, a pattern can only be refused for its choices.
+fn fault_in_braces(path: Str) -> BadPattern {
+  is_too_many = glob.expand_braces(path.replace(".", "_"), max_choices) is none
+  if is_too_many { :too_many_choices } else { :malformed }
 }
 
 // Whether a name has another tool's syntax, such as `*.{a, b}` or `+(a|b)*`. Its braces aren't
@@ -33,19 +53,14 @@ fn has_other_syntax(name: Str) -> Bool {
   false
 }
 
-pub fn has_too_many_choices(path: Str) -> Bool {
-  // With no dots, it can't be refused for a range such as `{1..3}`.
-  glob.expand_braces(path.replace(".", "_"), max_choices) is none
-}
-
 // A choice is the names of a folder, which are taken as they are, and the names written below it,
-// with their braces expanded. Returns none if one is malformed.
-pub fn Pattern.parse(choices: [(List<Text>, List<Text>)], matches_hidden: Bool) -> Pattern? {
+// with their braces expanded.
+pub fn Pattern.parse(choices: [(List<Text>, List<Text>)], matches_hidden: Bool) -> Pattern {
   var pattern = Pattern { matches_hidden }
   for (base, written) in choices {
     pattern.starts.push(pattern.parts.size)
     for name in base { pattern.parts.push(:exact(name)) }
-    for name in written { pattern.parts.push(try parse_part(name)) }
+    for name in written { pattern.parts.push(parse_part(name)) }
     if pattern.parts.last() is some(:any_depth) { pattern.parts.push(:wild("*")) }
     pattern.parts.push(:end)
   }
@@ -53,15 +68,11 @@ pub fn Pattern.parse(choices: [(List<Text>, List<Text>)], matches_hidden: Bool) 
   pattern
 }
 
-const special = ascii_set(`*?[{\`)
-
-fn has_wildcard(name: Str) -> Bool { name.find_in(special) is not none }
-
-fn parse_part(name: Str) -> Part? {
+fn parse_part(name: Str) -> Part {
   if name == "**" { return :any_depth }
-  if not has_wildcard(name) { return :exact(name) }
+  if is_literal(name) { return :exact(name) }
 
-  _ = glob.fnmatch(name, "", any_length) catch _ { return none }
+  _ = glob.fnmatch(name, "", any_length) catch _ { fail BadPattern.malformed }
   :wild(name)
 }
 
@@ -95,14 +106,14 @@ pub type Names { exact: Set<Text> = Set(), wildcards: List<Text> = [] }
 
 pub fn Names.new() -> Names { Names {} }
 
-// Returns none if a pattern is empty, has a slash, or is one that a cleanup would refuse.
-pub fn Names.parse(written: [Text]) -> Names? {
+// Fails if a pattern is empty, has a slash, or is one that a cleanup would refuse.
+pub fn Names.parse(written: [Text]) -> Names {
   var names = Names()
   for pattern in written {
-    if pattern.is_empty() or pattern.has('/') { return none }
+    if pattern.is_empty() or pattern.has('/') { fail BadPattern.malformed }
 
-    for choice in try expand(pattern) {
-      match try parse_part(choice) {
+    for choice in expand(pattern) {
+      match parse_part(choice) {
         :exact(name) => names.exact.add(name)
         else => names.wildcards.push(choice)
       }

@@ -1,7 +1,7 @@
 fn parse(text: Str, matches_hidden: Bool = false) -> Pattern? {
-  choices = try expand(text)
+  choices = expand(text) catch _ { return none }
   located = choices.map(path => (List<Text>(), path.split('/').map(name => "{name}")))
-  Pattern.parse(located, matches_hidden)
+  Pattern.parse(located, matches_hidden) catch _ { return none }
 }
 
 // Every name is taken to be a folder, except "link".
@@ -34,7 +34,7 @@ test "hidden names match only when that's asked for" {
 }
 
 test "the base folder's names aren't patterns" {
-  pattern = Pattern.parse([(["[a]"], [])], false) else panic("a bad pattern")
+  pattern = Pattern.parse([(["[a]"], [])], false)
   expect pattern.advance(0, "[a]", true) == [1] and pattern.advance(0, "a", true).is_empty()
 }
 
@@ -46,30 +46,29 @@ test "a pattern that parses can be matched with any name" (text: Text, name: Tex
   if parse(text) is some(pattern) { _ = pattern.advance(0, name, true) }
 }
 
-fn names_of(written: [Text]) -> Names { Names.parse(written) else panic("a bad pattern") }
-
 test "a name has to match one of the patterns in full" {
-  names = names_of(["*.idx", `{scratch,cor?.[0-9]}`, "[*]", `{,old}`])
+  names = Names.parse(["*.idx", `{scratch,cor?.[0-9]}`, "[*]", `{,old}`])
   expect names.has(each("t2m.idx", "two\nlines.idx", "scratch", "core.7", "coré.7", "*", "old"))
   expect not names.has(each("idx", "t2m.idx2", "t2m.IDX", "scratchy", "core.77", "core.x"))
-  expect not names_of([]).has("t2m")
+  expect not Names.parse([]).has("t2m")
 }
 
 test "a name's leading dot is matched by any wildcard" {
-  expect names_of([each("*", "**", "*.swp", "?notes.swp", "[.]notes*", ".*")]).has(".notes.swp")
+  expect Names.parse([each("*", "**", "*.swp", "?notes.swp", "[.]notes*", ".*")]).has(".notes.swp")
 }
 
-expect Names.parse(["*.idx", each("", "/", "a/b", "a/", `{a,b/c}`, "[/]")]) is none
-expect Names.parse([each(`a\`, "[[:nothing:]]", `{1..3}`, `*.{a, b}`)]) is none
+expect Names.parse(["*.idx", each("", "/", "a/b", "a/", `{a,b/c}`, "[/]")]) fails :malformed
+expect Names.parse([each(`a\`, "[[:nothing:]]", `{1..3}`, `*.{a, b}`)]) fails :malformed
 
 test "each pattern for names may have as many choices as a cleanup" {
   most = `{0,1,2,3,4,5,6,7,8,9}`.repeat(4)
-  expect names_of([most, "x{most}"]).has(each("2027", "x2027"))
-  expect Names.parse(["\{x,{most}\}"]) is none
+  expect Names.parse([most, "x{most}"]).has(each("2027", "x2027"))
+  expect Names.parse(["\{x,{most}\}"]) fails :too_many_choices
 }
 
 test "a pattern matches the same names as in a cleanup" (text: Text, name: Text) {
-  if Names.parse([text]) is some(names) and not name.has('/') {
+  names = Names.parse([text]) catch _ { return }
+  if not name.has('/') {
     for tried in [name, text] {
       expect names.has(tried) == matches(text, tried, matches_hidden: true)
     }
@@ -105,10 +104,18 @@ fn check_limit(grouping: Grouping, count: Count, width: Width) {
   (pattern, choices) = grouped(grouping, count, width)
   is_within = choices.size <= 10_000
   expect (parse(pattern) is not none) == is_within
-  if is_within { expect expand(pattern) == choices }
-  if grouping is not :across_folders {
-    expect (Names.parse([pattern]) is some(names) and choices.all(name => names.has(name)))
-      == is_within
+  if is_within {
+    expect expand(pattern) == choices
+  } else {
+    expect expand(pattern) fails :too_many_choices
+  }
+
+  if grouping is :across_folders { return }
+  if is_within {
+    names = Names.parse([pattern])
+    expect choices.all(name => names.has(name))
+  } else {
+    expect Names.parse([pattern]) fails :too_many_choices
   }
 }
 
@@ -126,5 +133,5 @@ test "the limit is the same, however the choices are grouped" {
 
 test "one choice can be of any length" {
   pattern = "f[{"0".repeat(2000)}1]"
-  expect matches(pattern, "f1") and names_of([pattern]).has("f1")
+  expect matches(pattern, "f1") and Names.parse([pattern]).has("f1")
 }

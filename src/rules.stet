@@ -3,7 +3,7 @@ import shlex
 import time
 import tzdata
 import zone { Cron, Zone }
-import ./patterns { Pattern }
+import ./patterns { BadPattern, Pattern }
 import ./retention { Age, Policy }
 import ./templates { Template }
 import ./tree { names_in }
@@ -98,45 +98,43 @@ fn mistake(message: Str) -> Mistake { Mistake { message } }
 
 fn Reader.cleanup(self, line: Int, path: Str, options: Options) -> Cleanup {
   options.allow_only(["at", "age", "keep", "by", "only", "hidden"])
-  policy: Policy = match (options.duration("age"), options.count("keep")) {
-    (some(age), none) => :remove_at(age)
-    (none, some(count)) => :keep_newest(count)
-    else => fail mistake("a cleanup needs either `age` or `keep`")
-  }
-
-  order = options.get("by", "time or name", word => Order.from_name(word)) else Order.time
-  if order is :name and policy is :remove_at(_) { fail mistake("`by name` goes with `keep`") }
-
-  invalid = mistake("{path} isn't a valid pattern")
-  choices = patterns.expand(path) else {
-    if not patterns.has_too_many_choices(path) { fail invalid }
-    fail mistake("the pattern has over {patterns.max_choices.with_commas()} choices")
-  }
-
-  var only = options.get("only", "files, folders or links", word => Only.from_name(word))
-  slashes = choices.count(choice => choice.ends_with("/"))
-  if slashes > 0 {
-    if slashes < choices.size {
-      fail mistake("a final slash has to be on every choice, or none")
-    }
-
-    if only is some(:files | :links) { fail mistake("a final slash matches only folders") }
-    only = :folders
-  }
-
-  hidden = options.get("hidden", "yes or no", word => Answer.from_name(word))
-  located = choices.map(choice => @locate(choice))
-  pattern = Pattern.parse(located, matches_hidden: hidden == :yes) else fail invalid
+  policy = options.policy()
+  order = options.order(policy)
+  choices = patterns.expand(path) catch fault { fail pattern_mistake(path, fault) }
+  only = apply_final_slash(options.only(), choices)
+  pattern = @pattern(path, choices, options.matches_hidden())
   Cleanup { line, pattern, schedule: @schedule(options), policy, order, only }
 }
 
-type Answer = yes | no
+fn Reader.pattern(self, path: Str, choices: [Text], matches_hidden: Bool) -> Pattern {
+  split = choices.map(choice => @locate(choice))
+  Pattern.parse(split, matches_hidden) catch fault { fail pattern_mistake(path, fault) }
+}
 
-const wildcards = ascii_set(`*?[{`)
+fn pattern_mistake(path: Str, fault: BadPattern) -> Mistake {
+  mistake(match fault {
+    :malformed => "{path} isn't a valid pattern"
+    :too_many_choices => "the pattern has over {patterns.max_choices.with_commas()} choices"
+  })
+}
+
+// A final slash on a pattern means `only folders`.
+fn apply_final_slash(only: Only?, choices: [Text]) -> Only? {
+  slashes = choices.count(choice => choice.ends_with("/"))
+  if slashes == 0 { return only }
+  if slashes < choices.size {
+    fail mistake("a final slash has to be on every choice, or none")
+  }
+
+  if only is some(:files | :links) { fail mistake("a final slash matches only folders") }
+  :folders
+}
 
 fn Reader.run(self, line: Int, path: Str, options: Options) -> Run {
   options.allow_only(["at", "delay", "as", "latest"])
-  if path.find_in(wildcards) is not none {
+
+  // A run's path isn't a pattern, so a backslash in it is an ordinary character.
+  if patterns.has_wildcard(path) {
     fail mistake(`a run's path can't have *, ?, [ or {: each path needs its own line`)
   }
 
@@ -210,4 +208,28 @@ fn Options.duration(self, name: Str) -> Age? {
 
 fn Options.count(self, name: Str) -> Size? {
   @get(name, "a count such as 8", text => Size.of(try text.to_int()))
+}
+
+fn Options.policy(self) -> Policy {
+  match (@duration("age"), @count("keep")) {
+    (some(age), none) => :remove_at(age)
+    (none, some(count)) => :keep_newest(count)
+    else => fail mistake("a cleanup needs either `age` or `keep`")
+  }
+}
+
+fn Options.order(self, policy: Policy) -> Order {
+  order = @get("by", "time or name", word => Order.from_name(word)) else Order.time
+  if order is :name and policy is :remove_at(_) { fail mistake("`by name` goes with `keep`") }
+  order
+}
+
+fn Options.only(self) -> Only? {
+  @get("only", "files, folders or links", word => Only.from_name(word))
+}
+
+type Answer = yes | no
+
+fn Options.matches_hidden(self) -> Bool {
+  @get("hidden", "yes or no", word => Answer.from_name(word)) == :yes
 }

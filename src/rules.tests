@@ -53,6 +53,16 @@ test "each mistake is named, with its line" {
   expect complaint(`clean f{000..384} keep 1`) == `1: f{000..384} isn't a valid pattern`
 }
 
+test "a pattern with too many choices is told so, even if it's malformed too" {
+  pattern = `{a,b}`.repeat(14) + each("", `{1..3}`, "+(a|b)", "[[:x:]]")
+  expect complaint("clean '{pattern}' keep 1") == "1: the pattern has over 10,000 choices"
+}
+
+test "a backslash is an escape in a cleanup's pattern, but not in a run's path" {
+  expect read(`clean '/a\-b' at @daily keep 1`).cleanups[0].pattern.advance(0, "a-b", true) == [1]
+  expect read(`run '/a\-b' at @daily`).runs[0].names_at(Moment.epoch()) == [`a\-b`]
+}
+
 test "a damaged line is read or refused" (position: u8, inserted: Text) {
   line = `clean ../a/**/*.{nc,h5} at "0 */6 * * mon" keep 3 by name hidden yes`
   cut = Int(position) % line.size

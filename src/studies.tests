@@ -5,7 +5,7 @@ with Fs, Disk, FileInfo, FileControl = FakeDisk.new()
 
 // Returns what the folder "study" needs below /here, sorted.
 fn needs(patterns: [Text] = []) -> Text {
-  ignored = Names.parse(patterns) else panic("a bad pattern")
+  ignored = Names.parse(patterns)
   var survey = Survey()
   study = trace_study(edit survey, "study", "/here/study", ignored)
   paths = study.needs[1..].map(need => "{survey.tree.nodes[need.step].path.trim_prefix("/here/")}")
