@@ -2,6 +2,7 @@
 import ./chains
 import ./playback { Playback }
 import ./rules { Rules, Run }
+import ./run_paths { RunPath }
 import ./survey { Survey }
 import ./timetable
 
@@ -55,11 +56,11 @@ pub fn about_runs(edit survey: Survey, runs: [Run], start: Moment) -> List<Doubt
 
 fn run_sign(edit survey: Survey, run: Run, start: Moment) -> Sign? {
   if not run.schedule.comes_after(start) { return :never_due }
-  if is_missing(edit survey, run.fixed_folder()) { return :no_folder }
+  if is_missing(edit survey, run.fixed_folder) { return :no_folder }
   if run.latest is some(link) and is_missing(edit survey, link) { return :no_latest }
   none
 }
 
-fn is_missing(edit survey: Survey, names: [Text]) -> Bool {
-  chains.follow(edit survey, survey.tree.root(), names.join("/")).end is :dangling(_)
+fn is_missing(edit survey: Survey, path: RunPath) -> Bool {
+  chains.follow(edit survey, survey.tree.root(), path.text).end is :dangling(_)
 }

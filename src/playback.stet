@@ -5,6 +5,7 @@ import ./reach { Reach, Unseen }
 import ./retention { Age, age_of }
 import ./routes { route }
 import ./rules { Cleanup, Output }
+import ./run_paths { RunPath }
 import ./site { Removal, Site }
 import ./tally { Tally }
 import ./timetable { Arrival }
@@ -212,53 +213,53 @@ fn Playback.land(edit self, arrival: Arrival) {
 
   @tally.add_reused(@site, arrival)
   for link in arrival.dangling {
-    if not @site.removals.has(link) { fail @obstacle(link, arrival.line) }
+    if not @site.removals.has(link) { fail @obstacle(link, arrival.run.line) }
   }
 
   run = @write(arrival)
-  if arrival.latest is some(link) { @point(link, run, arrival.line) }
+  if arrival.run.latest is some(link) { @point(link, run, arrival.run.line) }
 }
 
 // A folder that's there already is reused. A file is replaced, as by a rename.
 fn Playback.write(edit self, arrival: Arrival) -> Id {
   // Afterwards, Linux would find something new at the run's path, of the right kind.
   claim if succeeds {
-    route(@site.tree, @site.tree.root(), arrival.path).end == result
+    route(@site.tree, @site.tree.root(), arrival.path.text).end == result
       and @site.has(result)
-      and is_kind(@site.tree.nodes[result].kind, arrival.output)
+      and is_kind(@site.tree.nodes[result].kind, arrival.run.output)
       and age_of(@site.tree.nodes[result].modified, @now) == 0
   }
 
   // Any file that Linux would have found there before has gone, and the run is to blame.
-  spec former = route(old @site.tree, (old @site.tree).root(), arrival.path).end
-  claim if succeeds and arrival.output is :file and former is some(file) {
-    @site.removals.has(file) and took_only([file], arrival.line, old @site, @site)
+  spec former = route(old @site.tree, (old @site.tree).root(), arrival.path.text).end
+  claim if succeeds and arrival.run.output is :file and former is some(file) {
+    @site.removals.has(file) and took_only([file], arrival.run.line, old @site, @site)
   }
 
-  claim if arrival.output is :folder { identical(@site.removals, old @site.removals) }
+  claim if arrival.run.output is :folder { identical(@site.removals, old @site.removals) }
 
   earlier_nodes = @site.tree.nodes.size
-  var run = @make_path(arrival.path, arrival.output, arrival.line)
+  var run = @make_path(arrival.path, arrival.run.output, arrival.run.line)
   proof if former is not none {
-    routes.route_stays(old @site.tree, @site.tree, @site.tree.root(), arrival.path)
+    routes.route_stays(old @site.tree, @site.tree, @site.tree.root(), arrival.path.text)
   }
 
-  if arrival.output is :file and Int(run) < earlier_nodes {
-    @remove(run, arrival.line)
-    run = @make_path(arrival.path, :file, arrival.line)
+  if arrival.run.output is :file and Int(run) < earlier_nodes {
+    @remove(run, arrival.run.line)
+    run = @make_path(arrival.path, :file, arrival.run.line)
   }
 
   spec made = @site.tree
   @renew(run)
-  proof routes.route_stays(made, @site.tree, made.root(), arrival.path)
+  proof routes.route_stays(made, @site.tree, made.root(), arrival.path.text)
   run
 }
 
 // The old link is removed, as by `ln -sfn`. So a study that leads through it breaks, although it
 // would still open: it would show another day's weather.
-fn Playback.point(edit self, link: Str, run: Id, line: Int) {
-  (above, some(name)) = link.cut_last('/') else panic("the path is absolute")
-  folder = @make_path(above, :folder, line)
+fn Playback.point(edit self, link: RunPath, run: Id, line: Int) {
+  folder = @make_path(link.parent(), :folder, line)
+  name = link.last_name()
   if @site.tree.is_unseen(folder, name) {
     @site.guess_missing(join(@site.tree.nodes[folder].path, name))
   }
@@ -276,9 +277,9 @@ fn Playback.point(edit self, link: Str, run: Id, line: Int) {
 }
 
 // Follows a path through the links as they are now, and makes whatever is missing.
-fn Playback.make_path(edit self, path: Str, output: Output, line: Int) -> Id {
+fn Playback.make_path(edit self, path: RunPath, output: Output, line: Int) -> Id {
   claim if succeeds {
-    route(@site.tree, @site.tree.root(), path).end == result
+    route(@site.tree, @site.tree.root(), path.text).end == result
       and @site.has(result)
       and is_kind(@site.tree.nodes[result].kind, output)
   }
@@ -286,11 +287,11 @@ fn Playback.make_path(edit self, path: Str, output: Output, line: Int) -> Id {
   claim identical(@site.removals, old @site.removals) and @site.tree.extends(old @site.tree)
 
   root = @site.tree.root()
-  var walk = Walk(@site.tree, root, path)
+  var walk = Walk(@site.tree, root, path.text)
   loop {
     invariant @site.has(walk.at) and @now == old @now and changed_at(@now, old @site, @site)
     invariant identical(@site.removals, old @site.removals) and @site.tree.extends(old @site.tree)
-    invariant walk.is_along(@site.tree, root, path)
+    invariant walk.is_along(@site.tree, root, path.text)
 
     match walk.advance(@site.tree) {
       :lacks(name) => {

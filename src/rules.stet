@@ -5,6 +5,7 @@ import tzdata
 import zone { Cron, Zone }
 import ./patterns { BadPattern, Pattern }
 import ./retention { Age, Policy }
+import ./run_paths { RunPath }
 import ./templates { Template }
 import ./tree { names_in }
 
@@ -25,27 +26,21 @@ pub type Order = time | name
 pub type Only = files | folders | links
 
 // A line of the timetable. A run is named for its cycle, which is when `schedule` is due, and lands
-// `delay` later. Its path is `template`, below the folder `base`.
+// `delay` later.
 pub data Run {
   line: Int,
-  base: List<Text>,
-  template: Template,
+  fixed_folder: RunPath,  // the deepest that's the same for every cycle
+  template: Template,     // the rest of the path
   schedule: Schedule,
   delay: Duration,
   output: Output,
-  latest: List<Text>?,  // the names that lead to a link that each run replaces
+  latest: RunPath?,  // a link that each run replaces
 }
 
 pub type Output = folder | file
 
-pub fn Run.names_at(self, cycle: Moment) -> List<Text> {
-  @base + names_in(@template.fill(@schedule.zone, cycle))
-}
-
-// Returns the names of the deepest folder that's the same for every cycle.
-pub fn Run.fixed_folder(self) -> List<Text> {
-  (folder, some(_)) = @template.start.cut_last('/') else return @base
-  @base + names_in(folder)
+pub fn Run.path_at(self, cycle: Moment) -> RunPath {
+  @fixed_folder.followed_by(@template.fill(@schedule.zone, cycle))
 }
 
 pub data Schedule { cron: Cron, zone: Zone }
@@ -139,19 +134,20 @@ fn Reader.run(self, line: Int, path: Str, options: Options) -> Run {
   }
 
   (base, written) = @locate(path)
-  template = Template.parse(written.join("/")) catch e {
+  fixed_names = written.find_where(name => name.has('%')) else (written.size - 1)
+  template = Template.parse(written[fixed_names..].join("/")) catch e {
     fail mistake("`{e.written}` isn't a field that a run's path can have")
   }
 
-  var latest: List<Text>? = none
+  var latest: RunPath? = none
   if options.values.get("latest") is some(link) {
     (folder, names) = @locate(link)
-    latest = folder + names
+    latest = RunPath.of(folder + names)
   }
 
   Run {
     line,
-    base,
+    fixed_folder: RunPath.of(base + written[..fixed_names]),
     template,
     schedule: @schedule(options),
     delay: options.duration("delay") else 0s,

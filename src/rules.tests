@@ -60,7 +60,7 @@ test "a pattern with too many choices is told so, even if it's malformed too" {
 
 test "a backslash is an escape in a cleanup's pattern, but not in a run's path" {
   expect read(`clean '/a\-b' at @daily keep 1`).cleanups[0].pattern.advance(0, "a-b", true) == [1]
-  expect read(`run '/a\-b' at @daily`).runs[0].names_at(Moment.epoch()) == [`a\-b`]
+  expect read(`run '/a\-b' at @daily`).runs[0].path_at(Moment.epoch()).text == `/a\-b`
 }
 
 test "a damaged line is read or refused" (position: u8, inserted: Text) {
@@ -71,7 +71,7 @@ test "a damaged line is read or refused" (position: u8, inserted: Text) {
 
 test "a run is named for its cycle, in its own zone" {
   rules = parse("zone Asia/Tokyo\nrun gfs.%Y%m%d/%H at @hourly delay 4h", "/100%d", Zone.new_utc())
-  expect rules.runs[0].names_at(at("2027-01-07 18:00")) == ["100%d", "gfs.20270108", "03"]
+  expect rules.runs[0].path_at(at("2027-01-07 18:00")).text == "/100%d/gfs.20270108/03"
   expect rules.runs[0].delay == 4h and rules.runs[0].output == :folder
   expect complaint("run /{each("", ".", "..")}%.f at @daily")
     == "1: `%.f` isn't a field that a run's path can have"

@@ -19,11 +19,11 @@ pub fn Tally.add_run(edit self, site: Site, id: Id) {
 pub fn Tally.add_reused(edit self, site: Site, arrival: Arrival) {
   claim @follows(old self, site)
 
-  var path = arrival.path[..]
-  for _ in 0..arrival.own_names {
-    var walk = Walk(site.tree, site.tree.root(), path)
+  var path = arrival.path
+  while path != arrival.run.fixed_folder {
+    var walk = Walk(site.tree, site.tree.root(), path.text)
     if walk.advance(site.tree) is :ended(:reached(id)) { @add_run(site, id) }
-    path = path.cut_last('/').0
+    path = path.parent()
   }
 }
 

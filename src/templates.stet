@@ -24,7 +24,7 @@ fn is_supported(field: Str) -> Bool {
 }
 
 pub type Template {
-  pub readonly start: Text,          // all that comes before the first field
+  start: Text,                       // all that comes before the first field
   fields: List<(Field, Text)> = [],  // each with the text that follows it
 }
 

@@ -1,18 +1,20 @@
 // Works out when and where each run that's still to come will land.
 import ./chains
-import ./rules { Output, Run }
+import ./rules { Run }
+import ./run_paths { RunPath }
 import ./survey { Survey }
 import ./tree { Id }
 
-// `path` and `latest` are absolute, and may lead through links.
+// One cycle's run.
 pub data Arrival {
+  run: read Run,  // its line of the timetable
   at: Moment,
-  line: Int,
-  path: Text,
-  own_names: Size,  // how many end the path: those from the first with a %, or else the last
-  output: Output,
-  latest: Text?,
+  path: RunPath,
   dangling: List<Id>,  // the links in its way that led nowhere at the survey
+}
+
+pub fn Arrival.new(run: Run, cycle: Moment) -> Arrival {
+  Arrival { run, at: cycle + run.delay, path: run.path_at(cycle), dangling: [] }
 }
 
 // Returns the runs that land after `start` and before `end`, even those that began earlier.
@@ -22,23 +24,18 @@ pub fn arrivals(edit survey: Survey, runs: [Run], start: Moment, end: Moment) ->
   // No cycle is left out.
   claim every run in runs {
     every cycle in run.schedule.between(start - run.delay, end - run.delay) {
-      any arrival in result { arrival.line == run.line and arrival.at == cycle + run.delay }
+      any arrival in result {
+        arrival.run.line == run.line and arrival.at == cycle + run.delay
+      }
     }
   }
 
   var found = List<Arrival>()
   for run in runs {
     for cycle in run.schedule.between(start - run.delay, end - run.delay) {
-      names = run.names_at(cycle)
-      var dangling = List<Id>()
-      if scout(edit survey, names) is some(link) { dangling.push(link) }
-      if run.latest is some(latest) {
-        // That link itself may dangle, since it's replaced.
-        _ = scout(edit survey, latest)
-        if scout(edit survey, latest[..latest.size - 1]) is some(link) { dangling.push(link) }
-      }
-
-      found.push(arrival_of(run, cycle, dangling))
+      var arrival = Arrival(run, cycle)
+      arrival.dangling = scout_run(edit survey, arrival.path, run.latest)
+      found.push(arrival)
     }
   }
 
@@ -54,7 +51,7 @@ pub fn next_arrivals(runs: [Run], end: Moment) -> List<Arrival> {
     first = first_landing(run, end) else continue
     moments = if run.latest is none { [first] } else { firsts.filter(at => at >= first) }
     cycles = Set.of(moments.filter_map(at => run.schedule.last_by(at - run.delay)))
-    found.append(cycles.map(cycle => arrival_of(run, cycle, [])))
+    found.append(cycles.map(cycle => Arrival(run, cycle)))
   }
 
   found.sorted_by(arrival => arrival.at)
@@ -64,28 +61,28 @@ fn first_landing(run: Run, from: Moment) -> Moment? {
   run.schedule.first_from(from - run.delay).map(cycle => cycle + run.delay)
 }
 
-fn arrival_of(run: Run, cycle: Moment, take dangling: List<Id>) -> Arrival {
-  names = run.names_at(cycle)
-  Arrival {
-    at: cycle + run.delay,
-    line: run.line,
-    path: path_of(names),
-    own_names: names.size - run.fixed_folder().size,
-    output: run.output,
-    latest: run.latest.map(latest => path_of(latest)),
-    dangling,
-  }
-}
+// Scouts all that a run will write to, and returns the links in its way that dangle.
+fn scout_run(edit survey: Survey, path: RunPath, latest: RunPath?) -> List<Id> {
+  claim survey.continues(old survey)
 
-fn path_of(names: [Text]) -> Text { "/{names.join("/")}" }
+  var dangling = List<Id>()
+  if scout(edit survey, path) is some(id) { dangling.push(id) }
+  if latest is some(link) {
+    // That link itself may dangle, since it's replaced.
+    _ = scout(edit survey, link)
+    if scout(edit survey, link.parent()) is some(id) { dangling.push(id) }
+  }
+
+  dangling
+}
 
 // Adds as much of a path as exists to the survey, so that the playback can take the rest to be
 // missing. If one of these names is a link that dangles, returns that.
-fn scout(edit survey: Survey, names: [Text]) -> Id? {
+fn scout(edit survey: Survey, path: RunPath) -> Id? {
   claim survey.continues(old survey)
 
   var folder = survey.tree.root()
-  for name in names {
+  for name in path.names() {
     chain = chains.follow(edit survey, folder, name)
     match chain.end {
       :reached(inner) => folder = inner
