@@ -135,7 +135,7 @@ fn trace_studies(edit survey: Survey, request: Request) -> List<Study> {
     invariant if survey.gaps.is_empty() { request.is_traced(traced, survey.tree) }
 
     spec earlier = survey.tree
-    study = studies.trace_study(edit survey, name, request.locate(name), request.ignored)
+    study = studies.trace_study(edit survey, name, request.locate_study(name), request.ignored)
     proof if survey.gaps.is_empty() { stays_traced(request, traced, earlier, survey.tree) }
     traced.push(study)
   }
@@ -145,14 +145,14 @@ fn trace_studies(edit survey: Survey, request: Request) -> List<Study> {
 
 // Returns a study's absolute path. Any `.` and `..` that begin its name only say where it is, so it
 // doesn't need the folders that they leave.
-fn Request.locate(self, name: Str) -> Text {
-  claim result == @path_of(name)
+fn Request.locate_study(self, name: Str) -> Text {
+  claim result == @study_path(name)
 
   if name.starts_with("/") { return name }
 
   var folder = @working_folder[..], rest = name
   while not rest.is_empty() {
-    invariant path_from(folder, rest) == @path_of(name)
+    invariant path_from(folder, rest) == @study_path(name)
 
     (first, others) = rest.cut('/')
     if tree.is_name(first) { break }
@@ -167,11 +167,13 @@ fn Request.locate(self, name: Str) -> Text {
 spec fn Request.is_traced(self, traced: [Study], tree: Tree) -> Bool {
   every index, study in traced {
     @studies.get(index) == study.name
-      and if study.dangling.is_empty() { study.is_complete(tree, @ignored, @path_of(study.name)) }
+      and if study.dangling.is_empty() {
+        study.is_complete(tree, @ignored, @study_path(study.name))
+      }
   }
 }
 
-spec fn Request.path_of(self, name: Str) -> [u8] {
+spec fn Request.study_path(self, name: Str) -> [u8] {
   if name.starts_with("/") { name } else { path_from(@working_folder, name) }
 }
 
@@ -196,10 +198,10 @@ proof fn stays_traced(request: Request, traced: [Study], tree: Tree, later: Tree
 
   prove every study in traced {
     if study.dangling.is_empty() {
-      study.is_complete(later, request.ignored, request.path_of(study.name))
+      study.is_complete(later, request.ignored, request.study_path(study.name))
     }
   } by {
-    studies.stays_complete(study, tree, later, request.ignored, request.path_of(study.name))
+    studies.stays_complete(study, tree, later, request.ignored, request.study_path(study.name))
   }
 }
 

@@ -8,7 +8,7 @@ import ./tree { Tree }
 
 // Returns each path, and a zero byte after it.
 pub fn encode(load: Load, tree: Tree, request: Request) -> List<u8> {
-  in_order(load, tree, request).flat_map(item => path_of(item, tree, request) + [0])
+  in_order(load, tree, request).flat_map(item => printed_bytes(item, tree, request) + [0])
 }
 
 fn in_order(load: Load, tree: Tree, request: Request) -> List<Item> {
@@ -23,7 +23,7 @@ fn in_order(load: Load, tree: Tree, request: Request) -> List<Item> {
   }
 
   var list = load.items.keys()
-  list.sort_by(item => (item.goes, path_of(item, tree, request)))
+  list.sort_by(item => (item.goes, printed_bytes(item, tree, request)))
   proof items.part_takes_less(list, load.taken)
   prove every index, item in list {
     bytes_of(list[..index + 1]) <= items.bytes_due(load.taken, item.goes)
@@ -35,6 +35,6 @@ fn in_order(load: Load, tree: Tree, request: Request) -> List<Item> {
 }
 
 // A Text holds invalid UTF-8 as escapes, which don't sort as the bytes that they stand for do.
-fn path_of(item: Item, tree: Tree, request: Request) -> List<u8> {
+fn printed_bytes(item: Item, tree: Tree, request: Request) -> List<u8> {
   system.raw_name_bytes(request.short(tree.nodes[item.id].path))
 }

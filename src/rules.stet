@@ -102,7 +102,7 @@ fn Reader.cleanup(self, line: Int, path: Str, options: Options) -> Cleanup {
 }
 
 fn Reader.pattern(self, path: Str, choices: [Text], matches_hidden: Bool) -> Pattern {
-  split = choices.map(choice => @locate(choice))
+  split = choices.map(choice => @split_path(choice))
   Pattern.parse(split, matches_hidden) catch fault { fail pattern_mistake(path, fault) }
 }
 
@@ -133,7 +133,7 @@ fn Reader.run(self, line: Int, path: Str, options: Options) -> Run {
     fail mistake(`a run's path can't have *, ?, [ or {: each path needs its own line`)
   }
 
-  (base, written) = @locate(path)
+  (base, written) = @split_path(path)
   fixed_names = written.find_where(name => name.has('%')) else (written.size - 1)
   template = Template.parse(written[fixed_names..].join("/")) catch e {
     fail mistake("`{e.written}` isn't a field that a run's path can have")
@@ -141,7 +141,7 @@ fn Reader.run(self, line: Int, path: Str, options: Options) -> Run {
 
   var latest: RunPath? = none
   if options.values.get("latest") is some(link) {
-    (folder, names) = @locate(link)
+    (folder, names) = @split_path(link)
     latest = RunPath.of(folder + names)
   }
 
@@ -162,7 +162,7 @@ fn Reader.schedule(self, options: Options) -> Schedule {
 }
 
 // Splits a path into the names of the folder that it starts in, and the names written after that.
-fn Reader.locate(self, path: Str) -> (List<Text>, List<Text>) {
+fn Reader.split_path(self, path: Str) -> (List<Text>, List<Text>) {
   var base = if path.starts_with("/") { List<Text>() } else { copy @folder }
   var written = names_in(path)
   while written.first() == ".." {
