@@ -1,5 +1,6 @@
 // Looks for slips in the rules, which would make studies look safer than they are.
 import ./chains
+import ./evidence
 import ./playback { Playback }
 import ./rules { Rules, Run }
 import ./run_paths { RunPath }
@@ -18,13 +19,13 @@ pub table Sign      | message: Str {
 pub data Doubt { line: Int, sign: Sign }
 
 // `rules` are those that were played from `start` to `end`.
-pub fn about_cleanups(rules: Rules, playback: Playback, start: Moment, end: Moment) -> List<Doubt> {
+pub fn about_cleanups(rules: Rules, played: Playback, start: Moment, end: Moment) -> List<Doubt> {
   var signs = Map<Size, Sign>()
   for index, cleanup in rules.cleanups {
     sign = cleanup_sign(
       cleanup.schedule.comes_after(start),
-      playback.matched.has(index),
-      playback.tally.fed.has(index),
+      played.evidence.matching_disk.has(index),
+      played.evidence.matching_runs.has(index),
       cleanup.policy is :keep_newest(_),
     )
     if sign is some(slip) { signs[index] = slip }
@@ -32,8 +33,8 @@ pub fn about_cleanups(rules: Rules, playback: Playback, start: Moment, end: Mome
 
   // Looking past the last day copies the tree, so it's only done if it can clear a rule.
   if signs.any((_, sign) => sign is :no_new_runs) {
-    fed = playback.fed_after(timetable.next_arrivals(rules.runs, end))
-    signs.retain((index, sign) => not (sign is :no_new_runs and fed.has(index)))
+    cleared = evidence.matching_with_next_runs(played, rules.runs, end)
+    signs.retain((index, sign) => not (sign is :no_new_runs and cleared.has(index)))
   }
 
   signs.map((index, sign) => Doubt { line: rules.cleanups[index].line, sign })

@@ -1,20 +1,19 @@
 // Plays the coming weeks forward on the tree in memory, and notes when each node is removed.
 import ./agenda { Event }
 import ./chains { Walk }
+import ./evidence { Evidence }
 import ./reach { Reach, Unseen }
 import ./retention { Age, age_of }
 import ./routes { route }
 import ./rules { Cleanup, Output }
 import ./run_paths { RunPath }
 import ./site { Removal, Site }
-import ./tally { Tally }
 import ./timetable { Arrival }
 import ./tree { Contents, Id, Inode, Kind, Stamp, Tree, join, stamp_at }
 
 pub type Playback {
   pub readonly site: Site,
-  pub readonly matched: Set<Size> = Set(),  // the cleanups that had a candidate at the start
-  pub readonly tally: Tally = Tally(),
+  pub readonly evidence: Evidence = Evidence(),  // It's told what happens, and never asked.
   now: Moment,
 }
   // Nothing outlasts the folder that it's in.
@@ -90,9 +89,7 @@ pub fn play(
   events = agenda.events(cleanups, arrivals, start, end)
   var playback = Playback { site: Site(tree, cleanups), now: events.first()?.at else start }
   playback.rematch()
-  for index, line in playback.site.candidates {
-    if not line.is_empty() { playback.matched.add(index) }
-  }
+  playback.evidence.note_start(playback.site)
 
   spec first = playback.site
   for event in events {
@@ -112,32 +109,19 @@ pub fn play(
     proof stays_clean(first, earlier.site, playback.site, event.at)
   }
 
-  playback.rematch()  // The runs since the last cleanup are tallied too.
+  playback.rematch()  // The runs since the last cleanup are evidence too.
   playback.refuse_guesses()
   playback
 }
 
-// Returns the cleanups that would have had a run, if these later ones landed too. They land on a
-// copy, so they remove nothing.
-pub fn Playback.fed_after(self, arrivals: [Arrival]) -> Set<Size> {
-  var trial = copy self
-  for arrival in arrivals {
-    trial.land(arrival) catch Obstacle(_) {}  // That's bad input only for a run that's played.
-    trial.rematch()
-  }
-
-  trial.refuse_guesses()
-  trial.tally.fed
-}
-
-fn Playback.refuse_guesses(self) {
+pub fn Playback.refuse_guesses(self) {
   if not @site.unseen.is_empty() { fail Unsurveyed { parts: @site.unseen.keys() } }
 }
 
-fn Playback.rematch(edit self) {
+pub fn Playback.rematch(edit self) {
   claim @site.is_matched() and @site.has_same_disk_as(old @site)
 
-  for folder in @site.rematch() { @tally.recount(@site, folder) }
+  for folder in @site.rematch() { @evidence.note_rematched(@site, folder) }
 }
 
 // If this is a cleanup by age, each node of `tree` that it selects has gone by then, unless it's
@@ -208,10 +192,10 @@ fn Playback.obstacle(self, id: Id, line: Int) -> Obstacle {
   Obstacle { line, path: @site.tree.nodes[id].path }
 }
 
-fn Playback.land(edit self, arrival: Arrival) {
+pub fn Playback.land(edit self, arrival: Arrival) {
   claim if succeeds { Playback.write(_, arrival) returned _ }
 
-  @tally.add_reused(@site, arrival)
+  @evidence.note_reused(@site, arrival)
   for link in arrival.dangling {
     if not @site.removals.has(link) { fail @obstacle(link, arrival.run.line) }
   }
@@ -332,7 +316,7 @@ fn Playback.create_in(edit self, folder: Id, name: Str, take kind: Kind) -> Id {
   claim identical(@site.removals, old @site.removals)
 
   id = @site.add(folder, name, kind, stamp_at(@now))
-  @tally.add_run(@site, id)
+  @evidence.note_part(@site, id)
   @touch(folder)
   id
 }

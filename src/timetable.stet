@@ -42,25 +42,6 @@ pub fn arrivals(edit survey: Survey, runs: [Run], start: Moment, end: Moment) ->
   found
 }
 
-// Returns the first run of each line from `end` on, in order of time. So that `latest` links are
-// where they'd be for each of those, it includes the runs that last moved them.
-pub fn next_arrivals(runs: [Run], end: Moment) -> List<Arrival> {
-  firsts = runs.filter_map(run => first_landing(run, end))
-  var found = List<Arrival>()
-  for run in runs {
-    first = first_landing(run, end) else continue
-    moments = if run.latest is none { [first] } else { firsts.filter(at => at >= first) }
-    cycles = Set.of(moments.filter_map(at => run.schedule.last_by(at - run.delay)))
-    found.append(cycles.map(cycle => Arrival(run, cycle)))
-  }
-
-  found.sorted_by(arrival => arrival.at)
-}
-
-fn first_landing(run: Run, from: Moment) -> Moment? {
-  run.schedule.first_from(from - run.delay).map(cycle => cycle + run.delay)
-}
-
 // Scouts all that a run will write to, and returns the links in its way that dangle.
 fn scout_run(edit survey: Survey, path: RunPath, latest: RunPath?) -> List<Id> {
   claim survey.continues(old survey)
