@@ -1,8 +1,8 @@
 // Finds which cleanups match something on the disk, and which match a run. That only decides
 // whether a rule is doubted, and has no say in what's removed.
 //
-// A cleanup *matches a run* if it ever selects one of that run's *parts*. Those are the folders and
-// files that the run makes, and those that it reuses below its line's fixed folder.
+// A cleanup *matches a run* if it ever selects one of that run's *outputs*. Those are the folders
+// and files that the run makes, and those that it reuses below its line's fixed folder.
 import ./chains { Walk }
 import ./playback { Obstacle, Playback }
 import ./rules { Run }
@@ -14,7 +14,7 @@ import ./tree { Id }
 pub type Evidence {
   pub readonly matching_disk: Set<Size> = Set(),
   pub readonly matching_runs: Set<Size> = Set(),
-  parts: Set<Id> = Set(),
+  outputs: Set<Id> = Set(),
 }
 
 pub fn Evidence.new() -> Evidence { Evidence {} }
@@ -26,21 +26,21 @@ pub fn Evidence.note_start(edit self, site: Site) {
   }
 }
 
-pub fn Evidence.note_part(edit self, site: Site, id: Id) {
+pub fn Evidence.note_output(edit self, site: Site, id: Id) {
   claim @follows(old self, site)
 
-  @parts.add(id)
+  @outputs.add(id)
   @note_matches(site, id)
 }
 
-// Notes the parts that are there before a run lands, such as the folder of its month.
+// Notes the outputs that are there before a run lands, such as the folder of its month.
 pub fn Evidence.note_reused(edit self, site: Site, arrival: Arrival) {
   claim @follows(old self, site)
 
   var path = arrival.path
   while path != arrival.run.fixed_folder {
     var walk = Walk(site.tree, site.tree.root(), path.text)
-    if walk.advance(site.tree) is :ended(:reached(id)) { @note_part(site, id) }
+    if walk.advance(site.tree) is :ended(:reached(id)) { @note_output(site, id) }
     path = path.parent()
   }
 }
@@ -50,7 +50,7 @@ pub fn Evidence.note_rematched(edit self, site: Site, folder: Id) {
   claim @follows(old self, site)
 
   for id in site.tree.nodes[folder].children {
-    if @parts.has(id) and not site.removals.has(id) { @note_matches(site, id) }
+    if @outputs.has(id) and not site.removals.has(id) { @note_matches(site, id) }
   }
 }
 

@@ -121,10 +121,12 @@ fn Playback.play_event(edit self, event: Event, arrivals: [Arrival]) {
   }
 }
 
+// Fails if anything was taken to be missing only because the survey didn't look for it.
 pub fn Playback.refuse_guesses(self) {
   if not @site.unseen.is_empty() { fail Unsurveyed { parts: @site.unseen.keys() } }
 }
 
+// Brings each cleanup's candidates up to date with the folders and links as they now are.
 pub fn Playback.rematch(edit self) {
   claim @site.is_matched() and @site.has_same_disk_as(old @site)
 

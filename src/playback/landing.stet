@@ -135,7 +135,7 @@ fn Playback.create_in(edit self, folder: Id, name: Str, take kind: Kind) -> Id {
   claim identical(@site.removals, old @site.removals)
 
   id = @site.add(folder, name, kind, stamp_at(@now))
-  @evidence.note_part(@site, id)
+  @evidence.note_output(@site, id)
   @touch(folder)
   id
 }
