@@ -2,9 +2,10 @@
 import system { FsError }
 import ./doubts { Doubt }
 import ./patterns { Names }
-import ./playback { Playback, Unsurveyed }
+import ./playback { Unsurveyed }
 import ./reach { Unseen }
 import ./rules { Rules }
+import ./site { Site }
 import ./studies { Study }
 import ./survey { Survey, any_read_failed }
 import ./timetable
@@ -31,7 +32,7 @@ pub data Forecast {
   gaps: Map<Text, FsError>,
   future_dates: List<FutureDate>,
   doubts: List<Doubt>,
-  playback: Playback,
+  site: Site,  // as it is after the last day, with all that was removed
 }
 
 // Only playing shows where links will lead. If that's to a part of the disk that wasn't read, this
@@ -58,7 +59,7 @@ fn attempt(request: Request, missed: [Unseen]) -> Forecast {
   // of its needs, unless it dangles or there's a gap.
   claim if succeeds {
     any playback.play(seen, cleanups, _, start, end) returned played {
-      identical(played, result.playback)
+      identical(played.site, result.site)
         and identical(cleanups, request.rules.cleanups)
         and (start, end) == (request.start, request.end)
         and result.studies.size == request.studies.size
@@ -121,7 +122,7 @@ fn attempt(request: Request, missed: [Unseen]) -> Forecast {
     gaps,
     future_dates,
     doubts: (run_doubts + cleanup_doubts).sorted_by(doubt => doubt.line),
-    playback: played,
+    site: played.site,
   }
 }
 
@@ -229,12 +230,12 @@ pub fn Forecast.fate(self, study: Study) -> outlook.Fate {
   // A gap anywhere keeps every study from being safe, but hides no break that was found.
   claim (result is :safe) == (@gaps.is_empty() and @spares(study))
   claim (result is :unknown) == (not @gaps.is_empty() and @spares(study))
-  claim @spares(study) or result == outlook.fate(study, @playback.site.removals, has_gaps: false)
+  claim @spares(study) or result == outlook.fate(study, @site.removals, has_gaps: false)
 
-  outlook.fate(study, @playback.site.removals, has_gaps: not @gaps.is_empty())
+  outlook.fate(study, @site.removals, has_gaps: not @gaps.is_empty())
 }
 
 // Nothing of the study's dangles, and nothing that it needs is removed.
 pub spec fn Forecast.spares(self, study: Study) -> Bool {
-  study.dangling.is_empty() and not outlook.loses_anything(study, @playback.site.removals)
+  study.dangling.is_empty() and not outlook.loses_anything(study, @site.removals)
 }

@@ -1,7 +1,7 @@
 import system { FakeDisk }
 import zone { Zone }
 import ./disks { at, make_file, make_link }
-import ./site { Removal, Site }
+import ./site { Removal }
 
 with Fs, Disk, FileInfo, FileControl = FakeDisk.new()
 
@@ -38,7 +38,7 @@ fn troubles_of(
   working_folder: Str = "/here",
 ) -> List<Text> {
   made = forecast_of(names, text, 3, ignored, working_folder)
-  site = made.playback.site
+  site = made.site
   lost = outlook.losses(made.studies[0], site.removals).map(loss => {
     when = zone.format("%b %-d %T", loss.removal.at)
     "{site.tree.nodes[loss.need.step].path} {when} line {loss.removal.line}"
@@ -96,9 +96,9 @@ fn compare_ignoring(drawn: [Rule], scratch: [Scratch]) {
     expect Set.of(troubles_of([study], text)).has_all(Set.of(troubles_of([study], text, ignored)))
   }
 
-  today = forecast_of(["."], "", 0).playback.site.tree.nodes.map(node => node.path)
-  whole = forecast_of(["."], text, 3).playback.site
-  partial = forecast_of(["."], text, 3, ignored).playback.site
+  today = forecast_of(["."], "", 0).site.tree.nodes.map(node => node.path)
+  whole = forecast_of(["."], text, 3).site
+  partial = forecast_of(["."], text, 3, ignored).site
   for node in partial.tree.nodes {
     seen = history(partial, node.path)
     expected = history(whole, node.path)

@@ -159,10 +159,10 @@ fn run(options: Options) -> u8 {
   request = read_request(options, local)
   limits = read_limits(options)
   made = forecast.make(request)
-  planned = limits.map(given => plan.make(made.studies, made.playback.site, given, request.start))
+  planned = limits.map(given => plan.make(made.studies, made.site, given, request.start))
   report = Report { request, forecast: made, plan: planned, zone: local, lists_all: options.list }
   if options.files and report.plan is some(chosen) {
-    print_list(listing.encode(chosen.load, made.playback.site.tree, request), report.text())
+    print_list(listing.encode(chosen.load, made.site.tree, request), report.text())
   } else {
     io.with_stdout(print => print(report.text()))
   }

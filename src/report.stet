@@ -47,7 +47,7 @@ fn Report.already_broken(self) -> List<Text> {
 
     // What's left of it may still be worth saving, so say how long there is.
     var troubles: List<Text> = [@describe_dangling(study.dangling[0])]
-    if outlook.first_loss(study, @forecast.playback.site.removals) is some(next) {
+    if outlook.first_loss(study, @forecast.site.removals) is some(next) {
       troubles.push(@describe_loss(next))
     }
 
@@ -107,20 +107,19 @@ fn Report.gaps(self) -> List<Text> {
 fn Report.study_lines(self, study: Study, take first_troubles: List<Text>) -> List<Text> {
   var lines = if @lists_all { @all_troubles(study) } else { first_troubles }
   var rescue = Rescue()
-  rescue.cover(study, @forecast.playback.site.tree, @forecast.playback.site.removals)
+  rescue.cover(study, @forecast.site.tree, @forecast.site.removals)
   lines.push("preserve {describe_rescue(rescue)}")
   section(study.name, lines)
 }
 
 fn Report.all_troubles(self, study: Study) -> List<Text> {
-  losses =
-    outlook.losses(study, @forecast.playback.site.removals).sorted_by(loss => loss.removal.at)
+  losses = outlook.losses(study, @forecast.site.removals).sorted_by(loss => loss.removal.at)
   study.dangling.map(each => @describe_dangling(each)) + losses.map(loss => @describe_loss(loss))
 }
 
 fn Report.future_dates(self) -> List<Text> {
   lines = @forecast.future_dates.map(flag => {
-    end = match @forecast.playback.site.removals.get(flag.id) {
+    end = match @forecast.site.removals.get(flag.id) {
       some(removal) => "line {removal.line} removes it on {@zone.format("%F", removal.at)}"
       none => "stays through {@last_day()}"
     }
@@ -152,7 +151,7 @@ fn Report.doubts(self) -> List<Text> {
 fn Report.total(self) -> List<Text> {
   var rescue = Rescue()
   for study in @forecast.studies {
-    rescue.cover(study, @forecast.playback.site.tree, @forecast.playback.site.removals)
+    rescue.cover(study, @forecast.site.tree, @forecast.site.removals)
   }
 
   ["In all, preserve {describe_rescue(rescue)}"]
@@ -220,4 +219,4 @@ fn Report.blame(self, through: Id?) -> Text {
   if through is some(link) { " (via {@path(link)})" } else { "" }
 }
 
-fn Report.path(self, id: Id) -> Text { @request.short(@forecast.playback.site.tree.nodes[id].path) }
+fn Report.path(self, id: Id) -> Text { @request.short(@forecast.site.tree.nodes[id].path) }
