@@ -230,12 +230,12 @@ pub fn Forecast.fate(self, study: Study) -> outlook.Fate {
   // A gap anywhere keeps every study from being safe, but hides no break that was found.
   claim (result is :safe) == (@gaps.is_empty() and @spares(study))
   claim (result is :unknown) == (not @gaps.is_empty() and @spares(study))
-  claim @spares(study) or result == outlook.fate(study, @site.removals, has_gaps: false)
+  claim @spares(study) or result == outlook.fate(study, @site, has_gaps: false)
 
-  outlook.fate(study, @site.removals, has_gaps: not @gaps.is_empty())
+  outlook.fate(study, @site, has_gaps: not @gaps.is_empty())
 }
 
 // Nothing of the study's dangles, and nothing that it needs is removed.
 pub spec fn Forecast.spares(self, study: Study) -> Bool {
-  study.dangling.is_empty() and not outlook.loses_anything(study, @site.removals)
+  study.dangling.is_empty() and not outlook.loses_anything(study, @site)
 }

@@ -1,6 +1,7 @@
 import system { FakeDisk }
 import zone { Zone }
 import ./disks { at, make_file, make_link }
+import ./losses { lost_by }
 import ./site { Removal }
 
 with Fs, Disk, FileInfo, FileControl = FakeDisk.new()
@@ -38,10 +39,9 @@ fn troubles_of(
   working_folder: Str = "/here",
 ) -> List<Text> {
   made = forecast_of(names, text, 3, ignored, working_folder)
-  site = made.site
-  lost = outlook.losses(made.studies[0], site.removals).map(loss => {
+  lost = lost_by(made.studies[0], made.site).map(loss => {
     when = zone.format("%b %-d %T", loss.removal.at)
-    "{site.tree.nodes[loss.need.step].path} {when} line {loss.removal.line}"
+    "{made.site.tree.nodes[loss.need.step].path} {when} line {loss.removal.line}"
   })
 
   lost + made.studies[0].dangling.map(link => "{link.fault}")

@@ -1,13 +1,15 @@
+import ./site { Removal }
+import ./studies { Need }
 import ./tree { Inode, Tree }
 
 type Small = Int where 1 <= it <= 6
 type Few = List<(Small?, Small)> where it.size <= 5
 
 // Each pair is a file's number, or none for a folder, and the second at which that name goes.
-fn items_of(drawn: Few) -> List<Item> {
-  drawn.map(((number, second)) => Item {
-    id: Tree(0).root(),
-    goes: Moment.from_seconds(second),
+fn losses_of(drawn: Few) -> List<Loss> {
+  drawn.map(((number, second)) => Loss {
+    need: Need { step: step_numbered((number else 0) * 6 + second), through: none },
+    removal: Removal { at: Moment.from_seconds(second), line: 1 },
     file: number.map(n => Contents {
       inode: Inode { device: 1, number: n },
       bytes: u64(n / 2 * 3),
@@ -15,16 +17,22 @@ fn items_of(drawn: Few) -> List<Item> {
   })
 }
 
+fn step_numbered(number: Int) -> Id {
+  var tree = Tree(0)
+  for name in 0..number { _ = tree.add(tree.root(), "{name}", :folder, 0) }
+  Id.at(tree.nodes, number)
+}
+
 // Goes down the list one thing at a time, and returns what was copied if all of it was in time.
-fn copy_all(list: [Item], rate: i128) -> Amount? {
+fn copy_all(list: [Loss], rate: i128) -> Amount? {
   var copied = List<Contents>(), bytes = i128(0)
-  for item in list.sorted_by(item => item.goes) {
-    if item.file is some(file) and not copied.has(file) {
+  for loss in list.sorted_by(loss => loss.removal.at) {
+    if loss.file is some(file) and not copied.has(file) {
       copied.push(file)
       bytes += file.bytes
     }
 
-    if bytes > rate * item.goes.seconds() { return none }
+    if bytes > rate * loss.removal.at.seconds() { return none }
   }
 
   Amount { bytes, files: copied.size }
@@ -33,9 +41,9 @@ fn copy_all(list: [Item], rate: i128) -> Amount? {
 test "a load agrees with copying down the list" (offers: List<Few>, room: Small?, rate: Small?) {
   space = room.map(n => n * 4)
   var load = Load(Limits { space: space.map(n => ByteCount(n)), rate }, Moment.epoch())
-  var list = List<Item>(), had = Amount { bytes: 0, files: 0 }
+  var list = List<Loss>(), had = Amount { bytes: 0, files: 0 }
   for offer in offers {
-    wanted = list + items_of(offer)
+    wanted = list + losses_of(offer)
     var least = 1
     while copy_all(wanted, least) is none { least += 1 }
     amount = copy_all(wanted, least) else panic("it's fast enough")
@@ -44,7 +52,7 @@ test "a load agrees with copying down the list" (offers: List<Few>, room: Small?
       rate: if rate is some(limit) and limit < least { i128(least) } else { none },
     }
 
-    verdict = load.offer(items_of(offer))
+    verdict = load.offer(losses_of(offer))
     if needs.space is none and needs.rate is none {
       adds = Amount { bytes: amount.bytes - had.bytes, files: amount.files - had.files }
       expect verdict == :saved(adds)
@@ -54,6 +62,14 @@ test "a load agrees with copying down the list" (offers: List<Few>, room: Small?
       expect verdict == :left(needs)
     }
 
-    expect load.items == Set.of(list) and load.amount() == had
+    expect load.losses.values() == Set.of(list).keys() and load.amount() == had
   }
+}
+
+test "a step that two studies reach by different links is copied once" {
+  [direct] = losses_of([(some(2), 1)]) else panic("expected one")
+  linked = Loss { ..direct, need: Need { ..direct.need, through: step_numbered(1) } }
+  var load = Load(Limits { space: none, rate: none }, Moment.epoch())
+  for loss in [direct, linked] { expect load.offer([loss]) is :saved(_) }
+  expect load.losses.keys() == [direct.need.step]
 }

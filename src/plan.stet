@@ -1,5 +1,5 @@
 // Chooses the studies to save, in the order that they were named.
-import ./items { Item }
+import ./losses { Loss }
 import ./load { Limits, Load, Verdict }
 import ./site { Site }
 import ./studies { Study }
@@ -8,15 +8,15 @@ import ./studies { Study }
 pub data Plan { verdicts: List<Verdict?>, load: Load }
 
 // Each study is saved if it can be, along with those that were saved before it.
-spec fn chosen(studies: [Study], site: Site, limits: Limits, start: Moment) -> [Item] {
+spec fn chosen(studies: [Study], site: Site, limits: Limits, start: Moment) -> [Loss] {
   last = studies.last() else return []
   earlier = studies[..studies.size - 1]
   had = chosen(earlier, site, limits, start)
-  wanted = had + items.losses(last, site)
+  wanted = had + losses.expected(last, site)
   if not is_skipped(last, site) and limits.allow(wanted, start) { wanted } else { had }
 }
 
-spec fn is_skipped(study: Study, site: Site) -> Bool { items.losses(study, site).is_empty() }
+spec fn is_skipped(study: Study, site: Site) -> Bool { losses.expected(study, site).is_empty() }
 
 spec fn is_right(
   verdict: Verdict?,
@@ -28,7 +28,7 @@ spec fn is_right(
 ) -> Bool {
   given = verdict else return is_skipped(study, site)
   had = chosen(earlier, site, limits, start)
-  not is_skipped(study, site) and given.is_right(had, items.losses(study, site), limits, start)
+  not is_skipped(study, site) and given.is_right(had, losses.expected(study, site), limits, start)
 }
 
 pub fn make(studies: [Study], site: Site, limits: Limits, start: Moment) -> Plan {
@@ -60,9 +60,9 @@ pub fn make(studies: [Study], site: Site, limits: Limits, start: Moment) -> Plan
       if verdicts[index] is some(:saved(_)) { is_rescued(studies[index], site, load) }
     }
 
-    lost = items.lost_by(study, site)
+    lost = losses.lost_by(study, site)
 
-    // allow(slow-guard): It is one more pass over the items that are offered.
+    // allow(slow-guard): It is one more pass over the losses that are offered.
     verdicts.push(if lost.is_empty() { none } else { load.offer(lost) })
   }
 
@@ -72,7 +72,7 @@ pub fn make(studies: [Study], site: Site, limits: Limits, start: Moment) -> Plan
 spec fn is_rescued(study: Study, site: Site, load: Load) -> Bool {
   every need in study.needs {
     if site.removals.get(need.step) is some(removal) {
-      any item in load.taken { item.id == need.step and item.goes == removal.at }
+      any loss in load.taken { loss.need == need and loss.removal == removal }
     }
   }
 }

@@ -4,7 +4,8 @@ import time
 import zone { Zone }
 import ./forecast { Forecast, Request }
 import ./load { Amount, Verdict }
-import ./outlook { Fate, Loss, Rescue }
+import ./losses { Loss, lost_by }
+import ./outlook { Fate, Rescue }
 import ./plan { Plan }
 import ./studies { Dangling, Study }
 import ./tree { Id, Stamp }
@@ -47,7 +48,7 @@ fn Report.already_broken(self) -> List<Text> {
 
     // What's left of it may still be worth saving, so say how long there is.
     var troubles: List<Text> = [@describe_dangling(study.dangling[0])]
-    if outlook.first_loss(study, @forecast.site.removals) is some(next) {
+    if outlook.first_loss(study, @forecast.site) is some(next) {
       troubles.push(@describe_loss(next))
     }
 
@@ -107,13 +108,13 @@ fn Report.gaps(self) -> List<Text> {
 fn Report.study_lines(self, study: Study, take first_troubles: List<Text>) -> List<Text> {
   var lines = if @lists_all { @all_troubles(study) } else { first_troubles }
   var rescue = Rescue()
-  rescue.cover(study, @forecast.site.tree, @forecast.site.removals)
+  rescue.cover(study, @forecast.site)
   lines.push("preserve {describe_rescue(rescue)}")
   section(study.name, lines)
 }
 
 fn Report.all_troubles(self, study: Study) -> List<Text> {
-  losses = outlook.losses(study, @forecast.site.removals).sorted_by(loss => loss.removal.at)
+  losses = lost_by(study, @forecast.site).sorted_by(loss => loss.removal.at)
   study.dangling.map(each => @describe_dangling(each)) + losses.map(loss => @describe_loss(loss))
 }
 
@@ -150,9 +151,7 @@ fn Report.doubts(self) -> List<Text> {
 
 fn Report.total(self) -> List<Text> {
   var rescue = Rescue()
-  for study in @forecast.studies {
-    rescue.cover(study, @forecast.site.tree, @forecast.site.removals)
-  }
+  for study in @forecast.studies { rescue.cover(study, @forecast.site) }
 
   ["In all, preserve {describe_rescue(rescue)}"]
 }
