@@ -21,12 +21,10 @@ pub spec fn is_in_time(list: [Loss], start: Moment, rate: Int) -> Bool {
   }
 }
 
-pub data Amount { bytes: i128, files: Size }
-
 // For each limit that falls short, the least that would do.
 pub data Shortfall { space: i128?, rate: i128? }
 
-pub type Verdict = saved(adds: Amount) | left(needs: Shortfall)
+pub type Verdict = saved(adds: losses.Amount) | left(needs: Shortfall)
 
 pub spec fn Verdict.is_right(
   self,
@@ -88,7 +86,9 @@ spec fn is_deadline(deadline: Moment?, file: Contents, list: [Loss]) -> Bool {
 
 pub fn Load.new(limits: Limits, start: Moment) -> Load { Load { limits, start } }
 
-pub fn Load.amount(self) -> Amount { Amount { bytes: @bytes, files: @deadlines.size } }
+pub fn Load.amount(self) -> losses.Amount {
+  losses.Amount { bytes: @bytes, files: @deadlines.size }
+}
 
 // Returns when copying ends, if there's a rate.
 pub fn Load.end(self) -> Moment? { @start + demands.time_to_copy(@bytes, try @limits.rate) }
@@ -119,7 +119,7 @@ pub fn Load.offer(edit self, offered: [Loss]) -> Verdict {
   @demands = all_demands
   @bytes = bytes
   @taken = proof_only(@taken + offered)
-  :saved(Amount { bytes: growth.bytes, files: @deadlines.size - earlier_files })
+  :saved(losses.Amount { bytes: growth.bytes, files: @deadlines.size - earlier_files })
 }
 
 fn beyond(limit: Int?, needed: i128) -> i128? {

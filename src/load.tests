@@ -24,7 +24,7 @@ fn step_numbered(number: Int) -> Id {
 }
 
 // Goes down the list one thing at a time, and returns what was copied if all of it was in time.
-fn copy_all(list: [Loss], rate: i128) -> Amount? {
+fn copy_all(list: [Loss], rate: i128) -> losses.Amount? {
   var copied = List<Contents>(), bytes = i128(0)
   for loss in list.sorted_by(loss => loss.removal.at) {
     if loss.file is some(file) and not copied.has(file) {
@@ -35,13 +35,13 @@ fn copy_all(list: [Loss], rate: i128) -> Amount? {
     if bytes > rate * loss.removal.at.seconds() { return none }
   }
 
-  Amount { bytes, files: copied.size }
+  losses.Amount { bytes, files: copied.size }
 }
 
 test "a load agrees with copying down the list" (offers: List<Few>, room: Small?, rate: Small?) {
   space = room.map(n => n * 4)
   var load = Load(Limits { space: space.map(n => ByteCount(n)), rate }, Moment.epoch())
-  var list = List<Loss>(), had = Amount { bytes: 0, files: 0 }
+  var list = List<Loss>(), had = losses.Amount { bytes: 0, files: 0 }
   for offer in offers {
     wanted = list + losses_of(offer)
     var least = 1
@@ -54,7 +54,7 @@ test "a load agrees with copying down the list" (offers: List<Few>, room: Small?
 
     verdict = load.offer(losses_of(offer))
     if needs.space is none and needs.rate is none {
-      adds = Amount { bytes: amount.bytes - had.bytes, files: amount.files - had.files }
+      adds = losses.Amount { bytes: amount.bytes - had.bytes, files: amount.files - had.files }
       expect verdict == :saved(adds)
       list = wanted
       had = amount

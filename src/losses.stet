@@ -8,6 +8,8 @@ import ./tree { Contents, Kind }
 // A file, folder or link that's needed, and its removal. Only a file has bytes to count.
 pub data Loss { need: Need, removal: Removal, file: Contents? }
 
+pub data Amount { bytes: i128, files: Size }
+
 pub fn lost_by(study: Study, site: Site) -> List<Loss> {
   claim result == expected(study, site)
 

@@ -1,5 +1,5 @@
-// What the removals mean for one study: when it breaks, and what would save it.
-import ./losses { Loss, lost_by }
+// What the removals mean for one study: when it breaks, and the bytes to preserve.
+import ./losses { Amount, Loss, lost_by }
 import ./site { Site }
 import ./studies { Need, Study }
 import ./tree { Contents }
@@ -40,13 +40,15 @@ pub fn first_loss(study: Study, site: Site) -> Loss? {
 }
 
 // The files to preserve. Hard links to one file have the same Contents, and so count once.
-pub type Rescue { pub readonly files: Set<Contents> = Set(), pub readonly bytes: i128 = 0 }
+pub type LostFiles { pub readonly files: Set<Contents> = Set(), pub readonly bytes: i128 = 0 }
   claim @bytes == @files.keys().sum(file => file.bytes)
 
-pub fn Rescue.new() -> Rescue { Rescue {} }
+pub fn LostFiles.new() -> LostFiles { LostFiles {} }
+
+pub fn LostFiles.amount(self) -> Amount { Amount { bytes: @bytes, files: @files.size } }
 
 // Adds the files that this study would lose.
-pub fn Rescue.cover(edit self, study: Study, site: Site) {
+pub fn LostFiles.cover(edit self, study: Study, site: Site) {
   // No file that the study would lose is left out.
   claim every need in study.needs {
     if lost_file(need, site) is some(file) { @files.has(file) }

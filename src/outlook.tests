@@ -39,11 +39,11 @@ test "a study that loses nothing is safe only if the survey saw everything" {
 }
 
 test "each lost file counts once, however large it is and however many names it has" {
-  var sample = Sample(), rescue = Rescue()
+  var sample = Sample(), lost = LostFiles()
   _ = sample.add(1, 1 << 63, "2027-01-09 00:00")
   _ = sample.add(1, 1 << 63, "2027-01-10 00:00")
   _ = sample.add(2, 1 << 63, "2027-01-20 00:00")
   _ = sample.add(3, 7, none)
-  for _ in 0..2 { rescue.cover(sample.study, sample.site) }
-  expect rescue.files.size == 2 and rescue.bytes == 1 << 64
+  for _ in 0..2 { lost.cover(sample.study, sample.site) }
+  expect lost.amount() == Amount { bytes: 1 << 64, files: 2 }
 }

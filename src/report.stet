@@ -3,9 +3,9 @@ import printf
 import time
 import zone { Zone }
 import ./forecast { Forecast, Request }
-import ./load { Amount, Verdict }
+import ./load { Verdict }
 import ./losses { Loss, lost_by }
-import ./outlook { Fate, Rescue }
+import ./outlook { Fate, LostFiles }
 import ./plan { Plan }
 import ./studies { Dangling, Study }
 import ./tree { Id, Stamp }
@@ -107,9 +107,9 @@ fn Report.gaps(self) -> List<Text> {
 
 fn Report.study_lines(self, study: Study, take first_troubles: List<Text>) -> List<Text> {
   var lines = if @lists_all { @all_troubles(study) } else { first_troubles }
-  var rescue = Rescue()
-  rescue.cover(study, @forecast.site)
-  lines.push("preserve {describe_rescue(rescue)}")
+  var lost = LostFiles()
+  lost.cover(study, @forecast.site)
+  lines.push("preserve {describe_amount(lost.amount())}")
   section(study.name, lines)
 }
 
@@ -150,10 +150,10 @@ fn Report.doubts(self) -> List<Text> {
 }
 
 fn Report.total(self) -> List<Text> {
-  var rescue = Rescue()
-  for study in @forecast.studies { rescue.cover(study, @forecast.site) }
+  var lost = LostFiles()
+  for study in @forecast.studies { lost.cover(study, @forecast.site) }
 
-  ["In all, preserve {describe_rescue(rescue)}"]
+  ["In all, preserve {describe_amount(lost.amount())}"]
 }
 
 fn Report.rescue_plan(self) -> List<Text> {
@@ -185,11 +185,7 @@ fn describe_verdict(study: Study, verdict: Verdict) -> Text {
   }
 }
 
-fn describe_rescue(rescue: Rescue) -> Text {
-  describe_amount(Amount { bytes: rescue.bytes, files: rescue.files.size })
-}
-
-fn describe_amount(amount: Amount) -> Text {
+fn describe_amount(amount: losses.Amount) -> Text {
   "{describe_bytes(amount.bytes)} in {amount.files.with_noun("file", "files")}"
 }
 
