@@ -114,7 +114,7 @@ pub fn Load.offer(edit self, offered: [Loss]) -> Verdict {
   if needs.space is not none or needs.rate is not none { return :left(needs) }
 
   earlier_files = @deadlines.size
-  for loss in offered { @losses[loss.need.step] = loss }
+  for loss in offered { _ = @losses.get_or_insert(loss.need.step, loss) }
   put_all(edit @deadlines, growth.deadlines)
   @demands = all_demands
   @bytes = bytes

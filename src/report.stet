@@ -19,9 +19,12 @@ pub data Report {
 }
 
 pub fn Report.text(self) -> Text {
-  sections = [[@heading()], @already_broken()]
-    + @days()
-    + [@safe(), @unknown(), @gaps(), @future_dates(), @doubts(), @total(), @rescue_plan()]
+  // Each fate takes a pass over all that the study needs, so it's found just once.
+  fates = @forecast.studies.map(study => @forecast.fate(study))
+  sections = [[@heading()], @already_broken(fates)]
+    + @days(fates)
+    + [@safe(fates), @unknown(fates)]
+    + [@gaps(), @future_dates(), @doubts(), @total(), @rescue_plan()]
 
   // Other people chose the names, so they mustn't add lines or steer the terminal.
   shown = sections.filter(lines => not lines.is_empty())
@@ -41,10 +44,10 @@ fn section(title: Str, lines: [Text]) -> List<Text> {
   if lines.is_empty() { [] } else { ["{title}"] + lines.map(line => "  {line}") }
 }
 
-fn Report.already_broken(self) -> List<Text> {
+fn Report.already_broken(self, fates: [Fate]) -> List<Text> {
   var lines = List<Text>()
-  for study in @forecast.studies {
-    if @forecast.fate(study) is not :already_broken { continue }
+  for index, study in @forecast.studies {
+    if fates[index] is not :already_broken { continue }
 
     // What's left of it may still be worth saving, so say how long there is.
     var troubles: List<Text> = [@describe_dangling(study.dangling[0])]
@@ -59,10 +62,10 @@ fn Report.already_broken(self) -> List<Text> {
 }
 
 // Returns a section for each day on which a study breaks.
-fn Report.days(self) -> List<List<Text>> {
+fn Report.days(self, fates: [Fate]) -> List<List<Text>> {
   var breakages = List<(Moment, List<Text>)>()
-  for study in @forecast.studies {
-    if @forecast.fate(study) is :breaks(first) {
+  for index, study in @forecast.studies {
+    if fates[index] is :breaks(first) {
       breakages.push((first.removal.at, @study_lines(study, [@describe_loss(first)])))
     }
   }
@@ -76,23 +79,26 @@ fn Report.days(self) -> List<List<Text>> {
   days.map((day, lines) => section(day, lines))
 }
 
-fn Report.safe(self) -> List<Text> {
+fn Report.safe(self, fates: [Fate]) -> List<Text> {
+  proved require @forecast.gaps.is_empty() or not fates.has(:safe)
+
   // If there's a gap, no study is listed as safe.
   claim @forecast.gaps.is_empty() or result.is_empty()
 
-  section("Safe through {@last_day()}", @names_with(:safe))
+  section("Safe through {@last_day()}", @names_with(:safe, fates))
 }
 
-fn Report.unknown(self) -> List<Text> {
-  section("No break found, but the survey is incomplete", @names_with(:unknown))
+fn Report.unknown(self, fates: [Fate]) -> List<Text> {
+  section("No break found, but the survey is incomplete", @names_with(:unknown, fates))
 }
 
-fn Report.names_with(self, fate: Fate) -> List<Text> {
-  @forecast.studies.filter_map(study => if @forecast.fate(study) == fate {
-    study.name
-  } else {
-    none
-  })
+fn Report.names_with(self, fate: Fate, fates: [Fate]) -> List<Text> {
+  var names = List<Text>()
+  for index, study in @forecast.studies {
+    if fates[index] == fate { names.push(study.name) }
+  }
+
+  names
 }
 
 fn Report.gaps(self) -> List<Text> {
