@@ -3,6 +3,7 @@
 the runs and does the cleanups, and lets Linux say when each study stops working. Last, it puts
 back what the plan had it archive."""
 import calendar
+import collections
 import fnmatch
 import glob
 import os
@@ -33,7 +34,7 @@ IGNORABLE = ["*.tmp", "*.nc", "t2m.*", "same.nc", "grid", "work", ".*", "latest"
 ignored = []  # those that were drawn for this site
 
 
-def text(pattern, moment, zone="UTC"):
+def format_time(pattern, moment, zone="UTC"):
     return time.strftime(pattern, time.gmtime(moment + ZONES[zone](moment) * HOUR))
 
 
@@ -133,6 +134,13 @@ FORKED = (DATED[0],
            "{months/202003/20*,gfs/*[13579]00}", "{wrf/*/wind.nc,current/*.nc}",
            "{today/t2m.nc,gfs/*/wind.nc,picks/*/same.nc}", "{scratch/**/x.tmp,wrf/*/work/*}"])
 
+# The sites are shared equally among the entries of MIX. Each takes its layouts in turn.
+SiteKind = collections.namedtuple("SiteKind", "layouts ignores")
+PLAIN = SiteKind([DATED, MOVING], ignores=False)
+IGNORING = SiteKind([DATED, MOVING], ignores=True)
+FORKING = SiteKind([FORKED], ignores=False)
+MIX = [PLAIN, PLAIN, PLAIN, PLAIN, IGNORING, IGNORING, FORKING]
+
 
 class Run:
     def __init__(self, rng, choices):
@@ -149,9 +157,9 @@ class Run:
 
     def act(self, now, settle):
         cycle = now - self.delay * HOUR
-        if int(text("%H", cycle, self.zone)) % self.every != 0:
+        if int(format_time("%H", cycle, self.zone)) % self.every != 0:
             return
-        path = os.path.realpath(text(self.folder, cycle, self.zone) + self.file)
+        path = os.path.realpath(format_time(self.folder, cycle, self.zone) + self.file)
         if self.file:
             # As with a rename, the old file's other hard links are left alone.
             if os.path.exists(path):
@@ -200,7 +208,7 @@ class Cleanup:
                 if not self.only or KINDS[self.only](os.lstat(path).st_mode)]
 
     def act(self, now, settle):
-        if int(text("%H", now, self.zone)) != self.hour:
+        if int(format_time("%H", now, self.zone)) != self.hour:
             return
         paths = self.matches()
         if "name" not in self.policy:
@@ -286,10 +294,10 @@ def live_through(rules):
                 os.utime(path, (now, now), follow_symlinks=False)
         for path in names:
             if path not in removed and not os.path.lexists(path):
-                removed[path] = (text("%F %R", now), line)
+                removed[path] = (format_time("%F %R", now), line)
         for study, paths in views.items():
             if study not in broke and not all(map(os.path.exists, paths)):
-                broke[study] = text("%F %R", now)
+                broke[study] = format_time("%F %R", now)
 
     for now in HOURS:
         for rule in sorted(rules, key=lambda rule: (isinstance(rule, Cleanup), rule.line)):
@@ -301,7 +309,7 @@ def live_through(rules):
 def dangle(*arguments):
     return subprocess.run([os.environ["PROGRAM"], "rules", *arguments, "--days=14",
                            *(f"--ignore={pattern}" for pattern in ignored),
-                           "--now", text("%FT%R", START)],
+                           "--now", format_time("%FT%R", START)],
                           capture_output=True, text=True, env={"TZ": "UTC"})
 
 
@@ -320,12 +328,13 @@ class Report:
         return [line.split(" (via ")[0] for line in self.below(study) if " removes " in line]
 
 
-def read_rescue(line):
+def read_amount(line):
     found = re.search(r"preserve ([\d,]+) byte.* in (\d+) file", line)
     return int(found[1].replace(",", "")), int(found[2])
 
 
-def rescue(lost, before):
+def amount_of(lost, before):
+    """Returns the bytes and the number of files in these paths. Hard links count once."""
     sizes = {before[path].st_ino: before[path].st_size
              for path in lost if stat.S_ISREG(before[path].st_mode)}
     return sum(sizes.values()), len(sizes)
@@ -337,10 +346,10 @@ def same(predicted, happened):
 
 def check_future_dates(report, before, removed, at_stake):
     def describe(path):
-        end = f"stays through {text('%F', HOURS[-1])}"
+        end = f"stays through {format_time('%F', HOURS[-1])}"
         if path in removed:
             end = f"line {removed[path][1]} removes it on {removed[path][0][:10]}"
-        return f"{path} is dated {text('%F %R', before[path].st_mtime)}, and {end}"
+        return f"{path} is dated {format_time('%F %R', before[path].st_mtime)}, and {end}"
 
     # The folders above the site have the real date, which is in this future.
     flagged = [line for line in report.below("Dated in the future") if not line.startswith("/")]
@@ -390,8 +399,8 @@ class Plan:
             if not lost:
                 continue
             trial = sorted(lost.union(listed), key=lambda path: (goes[path], path))
-            space, all_files = rescue(trial, before)
-            rate = max(divide_up(rescue(trial[:index + 1], before)[0], goes[path] - START)
+            space, all_files = amount_of(trial, before)
+            rate = max(divide_up(amount_of(trial[:index + 1], before)[0], goes[path] - START)
                        for index, path in enumerate(trial))
             short = [f"{count(least, 'byte')} {unit}" for least, limit, unit
                      in [(space, self.space, "of space"), (rate, self.rate, "a second")]
@@ -407,7 +416,7 @@ class Plan:
 
         lines.append(f"copy {count(size, 'byte')} in {count(files, 'file')}")
         if self.rate:
-            lines[-1] += text(", done by %F %R", START + divide_up(size, self.rate * 60) * 60)
+            lines[-1] += format_time(", done by %F %R", START + divide_up(size, self.rate * 60) * 60)
         section = self.done.stderr.split("\nRescue plan\n")[1]
         same(re.sub(r" \([\d.]+ .B\)", "", section), "".join(f"  {line}\n" for line in lines))
         same(self.done.stdout, "".join(f"{path}\0" for path in listed))
@@ -454,7 +463,7 @@ def check(seed, layout, ignores):
         same(report.exit_code, 1 if safe != STUDIES else 4 if is_doubted else 0)
         same(report.below("Safe through .*"), safe)
         same([line for line in report.below("Already broken") if line in STUDIES], dangling)
-        same(read_rescue(report.text.splitlines()[-1]), rescue(needed & removed.keys(), before))
+        same(read_amount(report.text.splitlines()[-1]), amount_of(needed & removed.keys(), before))
         check_future_dates(report, before, removed, at_stake)
 
     for study in sorted(set(STUDIES) - set(safe)):
@@ -466,7 +475,7 @@ def check(seed, layout, ignores):
         same(brief.losses(study), listed[:1])
         same(listed[0][:16] if listed else None, broke.get(study))
         for report in brief, full:
-            same(read_rescue(report.below(study)[-1]), rescue(lost, before))
+            same(read_amount(report.below(study)[-1]), amount_of(lost, before))
             assert study in dangling or study in report.below(f"... {broke[study][:10]}")
 
     same(plan.done.returncode, brief.exit_code)
@@ -477,12 +486,12 @@ def check(seed, layout, ignores):
 sites = int(sys.argv[1]) if len(sys.argv) > 1 else 525
 breakages = 0
 for seed in range(sites):
-    seventh = seed * 7 // sites
-    layout = FORKED if seventh == 6 else [DATED, MOVING][seed % 2]
+    kind = MIX[seed * len(MIX) // sites]
+    layout = kind.layouts[seed % len(kind.layouts)]
     os.mkdir("site")
     os.chdir("site")
     try:
-        breakages += check(seed, layout, ignores=seventh in (4, 5))
+        breakages += check(seed, layout, kind.ignores)
     except AssertionError as failure:
         raise AssertionError(f"seed {seed}, with these rules:\n{open('rules').read()}") from failure
     os.chdir("..")
