@@ -31,7 +31,6 @@ KINDS = {"files": stat.S_ISREG, "folders": stat.S_ISDIR, "links": stat.S_ISLNK}
 # These match files, folders and links: in studies, in runs, and on the way to both.
 IGNORABLE = ["*.tmp", "*.nc", "t2m.*", "same.nc", "grid", "work", ".*", "latest", "gfs", "picks",
              "[0-3]", "2020*", "scratch", "cases", "a", "maps", "one", "lost"]
-ignored = []  # those that were drawn for this site
 
 
 def format_time(pattern, moment, zone="UTC"):
@@ -57,7 +56,7 @@ def add_link(rng, path, targets):
     os.symlink(rng.choice([up, os.getcwd() + "/"]) + target, path)
 
 
-def build_site(rng):
+def build_tree(rng):
     os.makedirs("disk2/gfs")
     os.symlink("disk2/gfs", "gfs")
     write("disk2/grid", 77)
@@ -238,55 +237,94 @@ def write_rules(rng, rules):
         file.write("\n".join(lines))
 
 
-def is_ignored(path):
-    return any(fnmatch.fnmatchcase(os.path.basename(path), pattern) for pattern in ignored)
+# When each study broke, and when and by which line each name was removed.
+History = collections.namedtuple("History", "broke removed")
 
 
-def view(study):
-    """Returns every path that someone who browses the study can open, and doesn't ignore."""
-    paths = [os.path.join(top, name) for top, folders, files in os.walk(study, followlinks=True)
-             for name in folders + files]
-    return [path for path in paths if not any(map(is_ignored, path[len(study) + 1:].split("/")))]
+class Site:
+    """A random tree and rules in the working folder, and what Linux says of them at the start."""
+
+    def __init__(self, rng, layout, ignores):
+        self.ignored = rng.sample(IGNORABLE, rng.randrange(1, 6)) if ignores else []
+        build_tree(rng)
+        self.needs = self.find_needs()  # This changes folders' times, so it has to come first.
+        set_times(rng)
+
+        run_choices, patterns = layout
+        cleanups = [Cleanup(rng, patterns) for _ in range(rng.randrange(1, 5))]
+        runs = [Run(rng, run_choices) for _ in range(rng.randrange(1, 3))]
+        self.rules = runs + cleanups
+        write_rules(rng, self.rules)
+
+        self.before = {path: os.lstat(path) for path in everything()}
+        self.needed = set().union(*self.needs.values())
+        self.matched = set().union(*(cleanup.matches() for cleanup in cleanups))
+        self.dangling = [study for study in STUDIES
+                         if not all(map(os.path.exists, self.view(study)))]
+
+    def is_ignored(self, path):
+        return any(fnmatch.fnmatchcase(os.path.basename(path), pattern) for pattern in self.ignored)
+
+    def view(self, study):
+        """Returns every path that someone who browses the study can open, and doesn't ignore."""
+        paths = [os.path.join(top, name) for top, folders, files in os.walk(study, followlinks=True)
+                 for name in folders + files]
+        return [path for path in paths
+                if not any(map(self.is_ignored, path[len(study) + 1:].split("/")))]
+
+    def data_paths(self, study):
+        return [path for path in self.view(study)
+                if os.path.exists(path) and not self.is_ignored(os.path.realpath(path))]
+
+    def leads_to_ignored(self, study):
+        return any(self.is_ignored(os.path.realpath(path)) for path in self.view(study))
+
+    def counts(self, step, steps, path):
+        """Whether a study needs one of the steps that it takes to open a path."""
+        if not self.is_ignored(step):
+            return True
+        end = os.path.relpath(os.path.realpath(path))
+        may_be_data = os.path.isdir(end) or os.path.exists(end) and not self.is_ignored(end)
+        return may_be_data and step != end and step not in map(os.path.dirname, steps)
+
+    def find_needs(self):
+        """Hides each name in turn. A study needs it if Linux then finds less of that study."""
+        views = {study: [study] + self.view(study) for study in STUDIES}
+
+        def state(path):
+            return os.path.lexists(path), os.path.exists(path)
+
+        whole = {path: state(path) for paths in views.values() for path in paths}
+        steps = {path: set() for path in whole}
+        for hidden in everything():
+            os.rename(hidden, hidden + "~")
+            for path in whole:
+                if state(path) != whole[path]:
+                    steps[path].add(hidden)
+            os.rename(hidden + "~", hidden)
+        return {study: {step for path in paths for step in steps[path]
+                        if self.counts(step, steps[path], path)}
+                for study, paths in views.items()}
+
+    def amount_of(self, paths):
+        """Returns the bytes and the number of files in these paths. Hard links count once."""
+        sizes = {self.before[path].st_ino: self.before[path].st_size
+                 for path in paths if stat.S_ISREG(self.before[path].st_mode)}
+        return sum(sizes.values()), len(sizes)
 
 
-def data_paths(study):
-    return [path for path in view(study)
-            if os.path.exists(path) and not is_ignored(os.path.realpath(path))]
+def live_through(site):
+    """Really lands the runs and does the cleanups, and returns the History."""
+    views = {study: site.data_paths(study) for study in STUDIES}
 
-
-def counts(step, steps, path):
-    """Whether a study needs one of the steps that it takes to open a path."""
-    if not is_ignored(step):
-        return True
-    end = os.path.relpath(os.path.realpath(path))
-    may_be_data = os.path.isdir(end) or os.path.exists(end) and not is_ignored(end)
-    return may_be_data and step != end and step not in map(os.path.dirname, steps)
-
-
-def find_needs():
-    """Hides each name on the disk in turn. A study needs it if Linux then finds less of that study."""
-    views = {study: [study] + view(study) for study in STUDIES}
-
-    def state(path):
-        return os.path.lexists(path), os.path.exists(path)
-
-    whole = {path: state(path) for paths in views.values() for path in paths}
-    steps = {path: set() for path in whole}
-    for hidden in everything():
-        os.rename(hidden, hidden + "~")
-        for path in whole:
-            if state(path) != whole[path]:
-                steps[path].add(hidden)
-        os.rename(hidden + "~", hidden)
-    return {study: {step for path in paths for step in steps[path] if counts(step, steps[path], path)}
-            for study, paths in views.items()}
-
-
-def live_through(rules):
-    """Returns when each study stopped working, and when and by which line each name was removed."""
-    views = {study: data_paths(study) for study in STUDIES}
+    # A step on the way to an ignored thing can break a study, although no data goes with it.
+    watched = {study: site.needs[study] if site.leads_to_ignored(study) else set()
+               for study in STUDIES}
     names = everything()
     broke, removed = {}, {}
+
+    def is_whole(study):
+        return all(map(os.path.exists, views[study])) and watched[study].isdisjoint(removed)
 
     def settle(now, line):
         for path in everything():
@@ -295,27 +333,27 @@ def live_through(rules):
         for path in names:
             if path not in removed and not os.path.lexists(path):
                 removed[path] = (format_time("%F %R", now), line)
-        for study, paths in views.items():
-            if study not in broke and not all(map(os.path.exists, paths)):
+        for study in STUDIES:
+            if study not in broke and not is_whole(study):
                 broke[study] = format_time("%F %R", now)
 
     for now in HOURS:
-        for rule in sorted(rules, key=lambda rule: (isinstance(rule, Cleanup), rule.line)):
+        for rule in sorted(site.rules, key=lambda rule: (isinstance(rule, Cleanup), rule.line)):
             rule.act(now, settle)
 
-    return broke, removed
+    return History(broke, removed)
 
 
-def dangle(*arguments):
+def dangle(site, *arguments):
     return subprocess.run([os.environ["PROGRAM"], "rules", *arguments, "--days=14",
-                           *(f"--ignore={pattern}" for pattern in ignored),
+                           *(f"--ignore={pattern}" for pattern in site.ignored),
                            "--now", format_time("%FT%R", START)],
                           capture_output=True, text=True, env={"TZ": "UTC"})
 
 
 class Report:
-    def __init__(self, *options):
-        done = dangle(*STUDIES, *options)
+    def __init__(self, site, *options):
+        done = dangle(site, *STUDIES, *options)
         assert not done.stderr, done
         self.exit_code, self.text = done.returncode, done.stdout
 
@@ -333,18 +371,13 @@ def read_amount(line):
     return int(found[1].replace(",", "")), int(found[2])
 
 
-def amount_of(lost, before):
-    """Returns the bytes and the number of files in these paths. Hard links count once."""
-    sizes = {before[path].st_ino: before[path].st_size
-             for path in lost if stat.S_ISREG(before[path].st_mode)}
-    return sum(sizes.values()), len(sizes)
-
-
 def same(predicted, happened):
     assert predicted == happened, f"predicted {predicted}, but {happened} happened"
 
 
-def check_future_dates(report, before, removed, at_stake):
+def check_future_dates(report, site, removed):
+    before = site.before
+
     def describe(path):
         end = f"stays through {format_time('%F', HOURS[-1])}"
         if path in removed:
@@ -355,7 +388,7 @@ def check_future_dates(report, before, removed, at_stake):
     flagged = [line for line in report.below("Dated in the future") if not line.startswith("/")]
 
     # Whatever else the survey came across is flagged too, and has to be just as right.
-    seen = at_stake | {line.split()[0] for line in flagged}
+    seen = site.needed | site.matched | {line.split()[0] for line in flagged}
     same(flagged, sorted(describe(path) for path in seen if before[path].st_mtime > START))
 
 
@@ -377,35 +410,35 @@ def divide_up(amount, divisor):
 class Plan:
     """Asks for a plan with random limits, and archives its list as README.md says."""
 
-    def __init__(self, rng):
+    def __init__(self, rng, site):
         self.studies = rng.sample(STUDIES * 2, len(STUDIES) * 2)
         self.space = rng.choice([None, rng.randrange(500_000)])
         self.rate = rng.choice([None, 1, 2, 5])
         options = [f"--{name}={limit}" for name, limit in [("space", self.space), ("rate", self.rate)]
                    if limit is not None]
-        self.done = dangle(*self.studies, *options, "--files")
-        self.data = {study: {path: data_of(path) for path in data_paths(study)}
+        self.done = dangle(site, *self.studies, *options, "--files")
+        self.data = {study: {path: data_of(path) for path in site.data_paths(study)}
                      for study in STUDIES}
         subprocess.run("tar --null --no-recursion -T - -cf ../rescue.tar".split(),
                        input=self.done.stdout, text=True, check=True)
 
-    def check_choice(self, needs, removed, before, dangling):
+    def check_choice(self, site, removed):
         """Makes the plan the slow way, from what really went. Returns the studies that it saves."""
         goes = {path: calendar.timegm(time.strptime(when, "%Y-%m-%d %H:%M"))
                 for path, (when, _) in removed.items()}
         listed, saved, lines, size, files = [], [], [], 0, 0
         for study in dict.fromkeys(self.studies):
-            lost = needs[study] & removed.keys()
+            lost = site.needs[study] & removed.keys()
             if not lost:
                 continue
             trial = sorted(lost.union(listed), key=lambda path: (goes[path], path))
-            space, all_files = amount_of(trial, before)
-            rate = max(divide_up(amount_of(trial[:index + 1], before)[0], goes[path] - START)
+            space, all_files = site.amount_of(trial)
+            rate = max(divide_up(site.amount_of(trial[:index + 1])[0], goes[path] - START)
                        for index, path in enumerate(trial))
             short = [f"{count(least, 'byte')} {unit}" for least, limit, unit
                      in [(space, self.space, "of space"), (rate, self.rate, "a second")]
                      if limit is not None and limit < least]
-            name = study + " (already broken)" * (study in dangling)
+            name = study + " (already broken)" * (study in site.dangling)
             if short:
                 lines.append(f"leave {name}: needs {' and '.join(short)}")
             else:
@@ -429,58 +462,48 @@ class Plan:
                 assert os.path.exists(path) and data_of(path) == data, f"{path} wasn't rescued"
 
 
-def check(seed, layout, ignores):
-    rng = random.Random(seed)
-    ignored[:] = rng.sample(IGNORABLE, rng.randrange(1, 6)) if ignores else []
-    build_site(rng)
-    needs = find_needs()
-    set_times(rng)
-    dangling = [study for study in STUDIES if not all(map(os.path.exists, view(study)))]
-    ends_at_ignored = [study for study in STUDIES
-                       if any(is_ignored(os.path.realpath(path)) for path in view(study))]
+def check_summary(report, site, history, safe):
+    """Compares all but what the report says below each study's name."""
+    is_doubted = bool(report.below("Check these rules"))
+    same(report.exit_code, 1 if safe != STUDIES else 4 if is_doubted else 0)
+    same(report.below("Safe through .*"), safe)
+    same([line for line in report.below("Already broken") if line in STUDIES], site.dangling)
+    lost = site.needed & history.removed.keys()
+    same(read_amount(report.text.splitlines()[-1]), site.amount_of(lost))
+    check_future_dates(report, site, history.removed)
 
-    run_choices, patterns = layout
-    cleanups = [Cleanup(rng, patterns) for _ in range(rng.randrange(1, 5))]
-    runs = [Run(rng, run_choices) for _ in range(rng.randrange(1, 3))]
-    write_rules(rng, runs + cleanups)
-    before = {path: os.lstat(path) for path in everything()}
 
-    needed = set().union(*needs.values())
-    at_stake = needed.union(*(cleanup.matches() for cleanup in cleanups))
-    brief, full = Report(), Report("--list")
-    plan = Plan(rng)
-    broke, removed = live_through(runs + cleanups)
-
-    # A step on the way to an ignored thing can count, although no data goes with it.
-    for study in ends_at_ignored:
-        for path in needs[study] & removed.keys():
-            when = removed[path][0]
-            broke[study] = min(broke.get(study, when), when)
-
-    safe = [study for study in STUDIES if study not in broke and study not in dangling]
+def check_study(study, brief, full, site, history):
+    """Compares the losses, the day and the bytes of a study that isn't safe."""
+    broke, removed = history
+    lost = site.needs[study] & removed.keys()
+    losses = sorted("{} line {} removes {}".format(*removed[path], path) for path in lost)
+    listed = full.losses(study)
+    same(sorted(listed), losses)
+    same([line[:16] for line in listed], [line[:16] for line in losses])
+    same(brief.losses(study), listed[:1])
+    same(listed[0][:16] if listed else None, broke.get(study))
     for report in brief, full:
-        is_doubted = bool(report.below("Check these rules"))
-        same(report.exit_code, 1 if safe != STUDIES else 4 if is_doubted else 0)
-        same(report.below("Safe through .*"), safe)
-        same([line for line in report.below("Already broken") if line in STUDIES], dangling)
-        same(read_amount(report.text.splitlines()[-1]), amount_of(needed & removed.keys(), before))
-        check_future_dates(report, before, removed, at_stake)
+        same(read_amount(report.below(study)[-1]), site.amount_of(lost))
+        assert study in site.dangling or study in report.below(f"... {broke[study][:10]}")
 
+
+def check(seed, layout, ignores):
+    """Tries one site, and returns how many of its studies broke."""
+    rng = random.Random(seed)
+    site = Site(rng, layout, ignores)
+    brief, full, plan = Report(site), Report(site, "--list"), Plan(rng, site)
+    history = live_through(site)
+
+    safe = [study for study in STUDIES if study not in history.broke and study not in site.dangling]
+    for report in brief, full:
+        check_summary(report, site, history, safe)
     for study in sorted(set(STUDIES) - set(safe)):
-        lost = needs[study] & removed.keys()
-        losses = sorted("{} line {} removes {}".format(*removed[path], path) for path in lost)
-        listed = full.losses(study)
-        same(sorted(listed), losses)
-        same([line[:16] for line in listed], [line[:16] for line in losses])
-        same(brief.losses(study), listed[:1])
-        same(listed[0][:16] if listed else None, broke.get(study))
-        for report in brief, full:
-            same(read_amount(report.below(study)[-1]), amount_of(lost, before))
-            assert study in dangling or study in report.below(f"... {broke[study][:10]}")
+        check_study(study, brief, full, site, history)
 
     same(plan.done.returncode, brief.exit_code)
-    plan.check_restored(plan.check_choice(needs, removed, before, dangling))
-    return len(broke)
+    plan.check_restored(plan.check_choice(site, history.removed))
+    return len(history.broke)
 
 
 sites = int(sys.argv[1]) if len(sys.argv) > 1 else 525
