@@ -1,5 +1,13 @@
 #!/usr/bin/env python3
-"""Surveys a large site whose cleanups run every minute, a very deep study, and a moving link."""
+"""Checks that the built program gives the right answer in good time on large inputs:
+- a site of 200 runs whose cleanups run every minute;
+- a rescue plan and its list for that site, at a rate that saves only some of it;
+- patterns for --ignore with 10,000 choices each;
+- a study whose path is longer than Linux takes in one call;
+- a link that moves every five minutes;
+- 10,000 choices that are all written out, in a cleanup and then for --ignore.
+
+An argument sets the number of files in each run."""
 import os
 import subprocess
 import sys
