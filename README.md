@@ -1,16 +1,33 @@
 # dangle
 
-Predicts the day on which each case study will break, as cleanups remove the model output that it
-links to. It surveys the tree, plays the coming weeks forward in memory, and prints a calendar of
-breakages with the bytes that would have to be preserved. It can also plan which studies to rescue,
-and in what order to copy them. It runs on Linux.
+Forecasters save case studies as folders of links into model output, which scheduled cleanups later
+remove. dangle predicts the day on which each study will break. It surveys the tree, plays the coming
+weeks forward in memory, and prints a calendar of breakages with the bytes that would have to be
+preserved. It can also plan which studies to rescue, and in what order to copy them. It runs on Linux,
+and only reads the disk.
 
-    stet build    # writes tmp/main. Put it on your PATH as dangle.
-    dangle RULES STUDY... [--days 42] [--now TIME] [--list] [--ignore NAME]...
-           [--space SIZE] [--rate SIZE] [--files]
+## Running it
+To build it and put it on this shell's PATH, run these in the project's folder:
 
-A study's name counts only the first time that it's given. `--list` shows every file, folder and link
-that a study loses, and not just the first. The exit code is the first of these that applies:
+```sh
+stet build
+cp tmp/main tmp/dangle
+export PATH="$PWD/tmp:$PATH"
+```
+
+The command is `dangle RULES STUDY...`. RULES is [a file](#the-rules-file) that lists your cleanups
+and the timetable of new runs, and each STUDY is the path of a study. It takes these options:
+
+| Option | Meaning |
+|-|-|
+| `--days N` | Plays this many days after today. The default is 42. |
+| `--now TIME` | Starts from a time such as `2030-01-07T12:00`, and not from the clock's. |
+| `--list` | Shows every file, folder and link that a study loses, and not just the first. |
+| `--ignore NAME` | [Ignores scratch files](#ignoring-scratch-files). It can be repeated. |
+| `--space SIZE`, `--rate SIZE`, `--files` | [Plans a rescue](#planning-a-rescue). |
+
+A study's name counts only the first time that it's given. The exit code is the first of these that
+applies:
 
 | Code | Meaning |
 |-|-|
@@ -21,7 +38,8 @@ that a study loses, and not just the first. The exit code is the first of these 
 | 0 | Every study is safe, all was read, and no rule was doubted. |
 
 ## An example
-In an empty folder:
+Run this in an empty folder. It makes three daily runs, three studies and a rule that keeps the
+newest seven runs. The later examples go on in the same shell and folder.
 
 ```sh
 export TZ=UTC
@@ -67,8 +85,26 @@ The report also lists studies that are safe or already broken, whatever is dated
 couldn't be read, and rules to check because they look mistyped.
 
 ## Ignoring scratch files
+This study has a link to an index that has gone, and an editor's lock, which always dangles. Either
+would have it reported as already broken. With those ignored, it gets the day on which its data goes:
+
 ```sh
-dangle rules cases/* --ignore '*.idx' --ignore '{.#*,scratch}'
+mkdir -p drafts/frost
+ln -s ../../gfs/20300106/t2m.grib drafts/frost/t2m
+ln -s ../../gfs/20300106/t2m.idx drafts/frost/t2m.idx
+ln -s me@desk.1234 'drafts/frost/.#notes'
+dangle rules drafts/frost --now 2030-01-07T12:00 --ignore '*.idx' --ignore '{.#*,scratch}'
+```
+
+```text
+1 study, played from 2030-01-07 12:00 UTC through 2030-02-18
+
+Sun 2030-01-13
+  drafts/frost
+    2030-01-13 06:30 line 2 removes gfs/20300106 (via drafts/frost/t2m)
+    preserve 419,430,400 bytes (419.4 MB) in 1 file
+
+In all, preserve 419,430,400 bytes (419.4 MB) in 1 file
 ```
 
 Each `--ignore` adds a pattern, which has to match the whole of one name. It has `*`, `?`, `[a-z]`
@@ -104,6 +140,8 @@ bytes. A fraction of a byte is dropped. The most is `1000000TB`, and the least r
 dangle rules cases/fog cases/* --now 2030-01-07T12:00 --space 1GB --rate 10kB
 ```
 
+The report now ends with:
+
 ```text
 Rescue plan
   save cases/fog: adds 419,430,400 bytes (419.4 MB) in 1 file
@@ -123,10 +161,22 @@ planned for what's left. `adds` counts the files that weren't in the plan yet. `
 `--space` or `--rate` that would save the study along with those saved above it.
 
 `--files` prints only the list, and sends the report to standard error. Each path keeps its exact
-bytes, and ends with a zero byte:
+bytes, and ends with a zero byte. This saves all three studies, in an archive of 1.3 GB:
 
 ```sh
-dangle rules cases/* --space 4TB --files | tar --null --no-recursion -T - -cf rescue.tar
+dangle rules cases/* --now 2030-01-07T12:00 --space 4TB --files |
+  tar --null --no-recursion -T - -cvf rescue.tar
+```
+
+After the report, tar lists what it has archived:
+
+```text
+gfs/latest
+gfs/20300105/
+gfs/20300105/t2m.grib
+gfs/20300105/wind.grib
+gfs/20300107/
+gfs/20300107/t2m.grib
 ```
 
 dangle copies nothing itself, and putting the data back is left to you. As in the report, a path
