@@ -204,7 +204,9 @@ they stand then, even one that a run has made or moved. A link that has gone lea
 | `hidden yes` | Lets wildcards match a leading dot, as `find` does. |
 
 **`run PATH`** is a line of the timetable. The path is a strftime pattern, filled in with the time
-of the run's cycle. If a cleanup matches files inside runs, give those files `run` lines too.
+of the run's cycle. If a cleanup matches files inside runs, give those files `run` lines too. A path
+that's written with `*`, `?`, `[` or `{` is bad input, since each path needs its own line. A backslash
+is an ordinary character, and the folder that holds the rules may have any name.
 
 These fields are filled in as `LC_ALL=C date` fills them. Any other is bad input, and so is a width,
 as in `%03j`, or a lone `%`. Write `%%` for a percent sign.
@@ -223,7 +225,7 @@ as in `%03j`, or a lone `%`. Write `%%` for a percent sign.
 | `at "0 */6 * * *"` | The times of the cycles. Required. |
 | `delay 4h` | How long after its cycle a run lands. |
 | `as file` | The run is a file and not a folder. |
-| `latest PATH` | A link that's pointed at each run as it lands. |
+| `latest PATH` | A link that's pointed at each run as it lands. Its path is read literally. |
 
 A run that lands on a file removes the old file, even one that may only have come early. A run that
 lands on a folder removes nothing, so the files in a reused folder need their own `run` lines.
@@ -232,36 +234,55 @@ lands on a folder removes nothing, so the files in a reused folder need their ow
 calendar always is.
 
 ## Limits
-- A run's path that's written with `*`, `?`, `[` or `{` is bad input, since each path needs its own
-  `run` line. The folder that holds the rules may have any name.
-- A file that's already at a coming run's path is taken to be lost, even if it's that run's own
-  output, and only came early.
-- A run is taken to rename its new file into place. So the folder that holds it becomes new, and the
-  old file's other hard links keep their data and their time. If yours writes in place, the folder
-  can go sooner than predicted, and those links lose their data too.
-- If a run's own last name is a link, the run is taken to replace the file that the link leads to. A
-  plain `mv` would replace the link, and spare a study that needs only the file.
-- Past the days played, only each line's next run can vouch for a `keep` rule. So `clean gfs/*12`,
-  for the noon runs alone, is doubted if none is played and the next run is midnight's.
-- A match that's reached twice counts once. A job that counts the lines of `ls gfs/*/t2m` counts
-  `gfs/latest/t2m` too, and so removes each run one run sooner than predicted.
-- The table of mounts isn't read, so a bind mount is known only if the survey comes across the
-  folder at both paths. One of a single file, or of a folder deep in a run that no pattern or study
-  enters, isn't seen to go with that run. A study doesn't enter what `--ignore` passes over.
+### These can give a false "safe"
 - A final slash skips runs that are links to folders. So under `clean gfs/*/`, a study of
   `gfs/a -> ../disk2/a` is called safe, though a real `rm -rf gfs/*/` removes its data.
 - One mistyped choice, as in `{gfs,nma}/*`, isn't pointed out if another matches. A study that links
   into `nam` is then called safe.
-- A late run is never counted, if it was due by the start and isn't on the disk yet. When it does
-  land, a `keep` rule removes older runs sooner than predicted.
-- A plan doesn't say if a new run will be in a restore's way. If one makes a folder where a rescued
-  link was, `tar x` fails there, and the study shows the new run until you move that.
 - A study that's wholly ignored is called safe with no warning, as one that holds only
   `latest -> ../gfs/a` is under `--ignore latest`.
+- A run that reuses a folder is taken to leave the files in it alone. Unless those have their own
+  `run` lines, a study that links to them is called safe.
+- A run is taken to rename its new file into place. So the folder that holds it becomes new, and the
+  old file's other hard links keep their data and their time. If yours writes in place, the folder
+  can go sooner than predicted, and those links lose their data too.
+- The table of mounts isn't read, so a bind mount is known only if the survey comes across the
+  folder at both paths. One of a single file, or of a folder deep in a run that no pattern or study
+  enters, isn't seen to go with that run. A study doesn't enter what `--ignore` passes over.
+
+### These can give a day that's too late
+If that day is past the last one played, they give a false "safe" too.
+- A late run is never counted, if it was due by the start and isn't on the disk yet. When it does
+  land, a `keep` rule removes older runs sooner than predicted.
+- A match that's reached twice counts once. A job that counts the lines of `ls gfs/*/t2m` counts
+  `gfs/latest/t2m` too, and so removes each run one run sooner than predicted.
+- A `zone` line goes by the zone tables that dangle was built with. They can differ from your
+  machine's, and so from its `date`, for a place that has lately changed its clocks. The day can then
+  be wrong either way.
+
+### These can give a false alarm
+- A file that's already at a coming run's path is taken to be lost, even if it's that run's own
+  output, and only came early.
+- If a run's own last name is a link, the run is taken to replace the file that the link leads to. A
+  plain `mv` would replace the link, and spare a study that needs only the file.
+- Past the days played, only each line's next run can vouch for a `keep` rule. So `clean gfs/*12`,
+  for the noon runs alone, is doubted if none is played and the next run is midnight's.
+
+### This can get in the way of a restore
+- A plan doesn't say if a new run will be in a restore's way. If one makes a folder where a rescued
+  link was, `tar x` fails there, and the study shows the new run until you move that.
+
+## Time and memory
+A survey of a million files takes about 4 seconds and 350 MB. These things add to that:
+- A plan for a million files adds up to 3 seconds and 170 MB. Each study also costs time for each
+  moment at which something in the plan goes, so 20,000 studies over 60,000 moments take 20 seconds.
 - Many wildcard choices make a cleanup slow, since each is tried on every name. 10,000 of them over
   100,000 files take about 220 seconds, and as many with no wildcard about 20.
-- A `zone` line goes by the zone tables that dangle was built with. They can differ from your
-  machine's, and so from its `date`, for a place that has lately changed its clocks.
+- For a million files, each choice of `--ignore` that has a wildcard adds about 0.04 seconds. Choices
+  with none add next to nothing.
+- If a link moves to a folder that wasn't read, the survey starts again, and takes that long again.
+- Each move of a link that changes what a pattern matches costs about a microsecond for each file
+  behind the link, so 12,000 moves over 5,000 files take 80 seconds.
 
 ## What's proved, and what's tested
 The compiler checks that the program can only read the disk. The rules in the lists below are proved,
@@ -341,11 +362,3 @@ each saved study's data. Some of its sites have names to ignore, and some have c
 folder by different links. Bind mounts are tested only on a tree in memory, and failed reads only on
 a simulated disk. test/fields.py checks that a run lands where `date` says, or is refused, for each of
 some 3,500 fields.
-
-A million files take about 4 seconds and 350 MB. If a link moves to a folder that wasn't read, the
-survey starts again, and takes that long again. Each move that changes what a pattern matches costs
-about a microsecond for each file behind the link: 80 seconds for 12,000 moves over 5,000 files.
-A plan for a million files adds up to 3 seconds and 140 MB. Each study also costs time for each
-moment at which something in the plan goes: 20 seconds for 20,000 studies over 60,000 moments.
-For a million files, each choice of `--ignore` that has a wildcard adds about 0.04 seconds. Choices
-with none add next to nothing.
