@@ -285,14 +285,16 @@ A survey of a million files takes about 4 seconds and 350 MB. These things add t
   behind the link, so 12,000 moves over 5,000 files take 80 seconds.
 
 ## What's proved, and what's tested
-The compiler checks that the program can only read the disk. The rules in the lists below are proved,
-but not that the program finishes without a crash. The proofs assume that matching a pattern and
-listing the coming events do finish.
+The compiler checks that the program can only read the disk. What's called proved below holds for
+every input on which the program finishes. It isn't proved that the program always finishes without a
+crash, and the proofs assume that matching a pattern and listing the coming events do finish. What's
+only tested has been tried on examples or on random inputs.
 
 A *step* is a folder, link or file on the way along a path. A study's *needs* are the steps whose
 loss breaks it. A *gap* is a path that's reported as one that couldn't be read.
 
-**What a study needs.**
+### What a study needs
+These are proved:
 - A path takes just the steps that src/routes.stet, a model of Linux, gives on the surveyed tree.
 - An ignored file is never a need.
 - If a study isn't called already broken, and there's no gap:
@@ -301,13 +303,16 @@ loss breaks it. A *gap* is a path that's reported as one that couldn't be read.
   - Leaving out those steps hides no loss. If one goes on the way to something that isn't ignored,
     one of the study's needs has gone by then.
 
-Only tested: that the model is true to Linux, that the tree is true to the disk, that a study is
-called already broken only if a link really dangles, that the needs hold nothing more, that they're
-the same from any working folder, and the needs of a study that's already broken or whose survey has
-a gap. For `--ignore`, so are which names match, that ignored folders and links are left out, and that
-it changes no removal and adds no loss.
+These are only tested:
+- Linux follows a path as the model does, and the surveyed tree is true to the disk.
+- A study is called already broken only if one of its links really dangles.
+- A study needs nothing more than the steps above, and needs the same from any working folder.
+- A study's needs are still right if it's already broken, or if the survey has a gap.
+- `--ignore` matches the right names, and leaves out ignored folders and links. It changes no removal
+  and adds no loss.
 
-**What goes, and when.**
+### What goes, and when
+These are proved:
 - Every run and cleanup that its schedule makes due is played, in order of time.
 - Once a run is written, its path leads to a folder, or a file for `as file`, dated at that moment.
   That's by the same model of Linux, with the links as they are then.
@@ -320,12 +325,19 @@ it changes no removal and adds no loss.
   nothing else.
 - A removal has the time of the first run or cleanup that takes that thing.
 
-Only tested: reading the rules, what a pattern matches as folders and links change and how it spells
-that, that the survey reads all that a moved link leads to, when a schedule is due, the order within
-one moment, working out a run's path and kind, that a run changes nothing else, which folders become
-new, replacing a `latest` link, and what goes through a bind mount.
+These are only tested:
+- The rules file is read as it's described above, and each schedule is due at the right times.
+- At the same moment, runs land first, and then cleanups run in the order of their lines.
+- A pattern finds the right matches as folders and links change, and `by name` sorts each by the
+  right path.
+- The survey reads all that a link leads to after it has moved.
+- A run gets the path that its line gives, is a file or a folder as that says, and replaces its
+  `latest` link. It changes nothing else.
+- A folder becomes new when a name is added to it or removed from it.
+- A removal or a run is seen through each bind mount that's known.
 
-**What you're told.**
+### What you're told
+These are proved:
 - A study that isn't already broken breaks at the first removal of any of its needs. It's judged
   safe just when none goes, no link of its was found to dangle, and there's no gap.
 - Any read that fails during the survey that's reported leaves a gap. Then the list of safe studies
@@ -338,21 +350,31 @@ new, replacing a `latest` link, and what goes through a bind mount.
   and size count once.
 - Of the dates that were surveyed, just those after the survey's end, or after `--now`, are flagged.
 
-Only tested: putting all that into the report's text, reading the options, that each study that you
-name is kept in its first place, and pointing out rules to check.
+These are only tested:
+- The report's text shows the days, bytes and dates that were worked out.
+- The options are read correctly, and each study is kept in the place where you first named it.
+- The right rules are pointed out under "Check these rules".
 
-**The rescue plan.**
+### The rescue plan
+These are proved:
 - A study is saved just if, with those saved before it, its files fit and all that goes by each
   moment can be copied by then. Studies that are named later have no say. Just those that lose
   nothing are skipped.
-- The list has each need of a saved study that goes, and nothing else.
+- The list has each need of a saved study that goes, once, and nothing else.
 - The list's files fit in the space. If it's copied from the top at the rate, each copy ends in time.
 - The bytes that a study adds are exact. One that's left out is given just the limits that fall
   short, and the least of each that would do.
 
-Only tested: reading sizes, handing the options and the forecast to the plan, the counts of files,
-`done by`, the plan's text, printing the list for `--files`, its order within one moment, and that
-putting the archive back restores a study.
+These are only tested:
+- A SIZE is read correctly, and the plan is made from your limits and the calendar's own forecast.
+- The plan's text shows what was decided, with the right counts of files and time for `done by`.
+- `--files` prints the whole list, and sorts paths that go at the same moment by their bytes.
+- Putting the archive back restores each saved study.
+
+### The tests
+`stet prove` checks the proofs, and `stet test --scripts` runs all the tests. Those in src/scenes/ run
+the whole command on a simulated machine, with a file for each subject. Those in test/ run the built
+program on the real disk.
 
 test/kernel.py really lands the runs and does the cleanups on random trees, with every option of the
 rules. It asks Linux what each study needs and when it stops opening, and compares the calendar,
