@@ -107,6 +107,8 @@ fn attempt(request: Request, missed: [Unseen]) -> Forecast {
   prove survey.tree.extends(when_traced) by {
     // Each stage extends the one before it.
     tree.extends_in_turn(when_traced, when_explored, when_planned)
+
+    // So does the last, which looked for the runs' folders and links.
     tree.extends_in_turn(when_traced, when_planned, survey.tree)
   }
 

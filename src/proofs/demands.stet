@@ -9,6 +9,8 @@ proof fn meets_one_more(earlier: [Demand], next: Demand, start: Moment, rate: In
   all = earlier + [next]
   just_before = next.by - 1us
   prove due_by(all, just_before) == total(earlier)
+
+  // From the last demand's moment on, all of them are due.
   prove every by: Moment {
     if by >= next.by {
       due_by(earlier, by) == total(earlier) and due_by(all, by) == total(earlier) + next.bytes
