@@ -89,13 +89,6 @@ pub fn Pattern.advance(self, position: Size, name: Str, is_folder: Bool) -> List
   next
 }
 
-// Returns whether one more name can be enough for a match.
-pub fn Pattern.can_finish(self, position: Size) -> Bool {
-  var at = position
-  while @parts[at] is :any_depth { at += 1 }
-  @parts[at + 1] is :end
-}
-
 fn fits(wildcard: Str, name: Str, matches_hidden: Bool) -> Bool {
   options = glob.Options { ..any_length, literal_leading_dot: not matches_hidden }
   glob.fnmatch(wildcard, name, options) catch _ { panic("it was checked when it was parsed") }
