@@ -4,6 +4,8 @@ the runs and does the cleanups, and lets Linux say when each study stops working
 back what the plan had it archive."""
 import calendar
 import collections
+import concurrent.futures
+import contextlib
 import fnmatch
 import glob
 import os
@@ -15,6 +17,7 @@ import subprocess
 import sys
 import time
 
+SITES = int(sys.argv[1]) if len(sys.argv) > 1 else 525
 HOUR = 3600
 START = 1_583_582_400  # 2020-03-07 12:00 UTC, so any time that Linux sets stands out as later
 HOURS = range(START + HOUR, START + (12 + 14 * 24) * HOUR, HOUR)
@@ -506,19 +509,22 @@ def check(seed, layout, ignores):
     return len(history.broke)
 
 
-sites = int(sys.argv[1]) if len(sys.argv) > 1 else 525
-breakages = 0
-for seed in range(sites):
-    kind = MIX[seed * len(MIX) // sites]
+def check_in_own_folder(seed):
+    kind = MIX[seed * len(MIX) // SITES]
     layout = kind.layouts[seed % len(kind.layouts)]
-    os.mkdir("site")
-    os.chdir("site")
-    try:
-        breakages += check(seed, layout, kind.ignores)
-    except AssertionError as failure:
-        raise AssertionError(f"seed {seed}, with these rules:\n{open('rules').read()}") from failure
-    os.chdir("..")
-    shutil.rmtree("site")
+    os.makedirs(f"{seed}/site")  # The plan's archive goes beside the site.
+    with contextlib.chdir(f"{seed}/site"):
+        try:
+            broken = check(seed, layout, kind.ignores)
+        except AssertionError as failure:
+            rules = open("rules").read()
+            raise AssertionError(f"seed {seed}, with these rules:\n{rules}") from failure
+    shutil.rmtree(str(seed))
+    return broken
 
-print(f"{breakages} of {sites * len(STUDIES)} studies broke, each as predicted")
-assert 0 < breakages < sites * len(STUDIES)
+
+if __name__ == "__main__":
+    with concurrent.futures.ProcessPoolExecutor() as pool:
+        breakages = sum(pool.map(check_in_own_folder, range(SITES)))
+    print(f"{breakages} of {SITES * len(STUDIES)} studies broke, each as predicted")
+    assert 0 < breakages < SITES * len(STUDIES)
